@@ -1,0 +1,33 @@
+// The calculations that a transaction can leave for later.
+
+// Names a cell of the graph. Ids count up from 0, so a formula's inputs have lower ids than it has.
+pub type Id = Size
+
+// A figure that a script gives: what a meter's register shows, or a corrected usage.
+pub type Figure = Int where it >= 0
+
+// A usage or a total. A transaction adds less than 2^63 to their sum, so no run of commits can
+// overflow this, and the deferred part of a transaction has no way to fail.
+pub type Amount = i128
+
+pub type Formula =
+  | advance(base: Id, from: Figure, to: Figure)  // base + (to - from)
+  | add(total: Id, usage: Id)                    // total + usage
+  | subtract(total: Id, usage: Id)               // total - usage
+  | revise(total: Id, usage: Id, to: Figure)     // total + (to - usage)
+
+pub fn Formula.inputs(self) -> List<Id> {
+  match self {
+    :advance(base, _, _) => [base]
+    :add(total, usage) | :subtract(total, usage) | :revise(total, usage, _) => [total, usage]
+  }
+}
+
+pub fn Formula.calculate(self, value_of: fn(Id) -> Amount) -> Amount {
+  match self {
+    :advance(base, from, to) => value_of(base) + (to - from)
+    :add(total, usage) => value_of(total) + value_of(usage)
+    :subtract(total, usage) => value_of(total) - value_of(usage)
+    :revise(total, usage, to) => value_of(total) - value_of(usage) + to
+  }
+}
