@@ -7,9 +7,18 @@ import ./formula { Amount, Formula, Id }
 
 type Content = known(Amount) | placeholder(Formula)
 
-type Cell { content: Content }
+// `holders` counts the records and the placeholders that refer to the cell. Whoever adds a cell is
+// its first holder.
+type Cell { content: Content, holders: Size = 1 }
 
-pub type Graph { cells: Map<Id, Cell> = Map(), next_id: Id = 0 }
+// What has become of the placeholders so far.
+pub data Work {
+  created: Size = 0,
+  done_for_reads: Size = 0,
+  unnecessary: Size = 0,  // dropped without being evaluated
+}
+
+pub type Graph { cells: Map<Id, Cell> = Map(), next_id: Id = 0, pub readonly work: Work = Work {} }
 
 pub fn Graph.new() -> Graph { Graph {} }
 
@@ -18,6 +27,8 @@ pub fn Graph.store(edit self, value: Amount) -> Id { @add(Cell { content: :known
 
 // Adds a placeholder.
 pub fn Graph.defer(edit self, formula: Formula) -> Id {
+  for input in formula.inputs() { @cell(input).holders += 1 }
+  @work.created += 1
   @add(Cell { content: :placeholder(formula) })
 }
 
@@ -28,9 +39,33 @@ fn Graph.add(edit self, take cell: Cell) -> Id {
   id
 }
 
+// Gives up a hold on a cell, because its record has been overwritten. A placeholder that loses its
+// last holder can never be read, so it's dropped, and gives up its own holds.
+pub fn Graph.release(edit self, id: Id) {
+  var released: List<Id> = [id]
+  while released.pop() is some(next) {
+    if @drop_hold(next) is some(:placeholder(formula)) {
+      @work.unnecessary += 1
+      released.extend(formula.inputs())
+    }
+  }
+}
+
+// If that was the cell's last holder, removes the cell and returns what was in it.
+fn Graph.drop_hold(edit self, id: Id) -> Content? {
+  @cell(id).holders -= 1
+  if @cell(id).holders > 0 { return none }
+  @cells.swap_remove(id)?.content
+}
+
+// The number of placeholders that are still waiting.
+pub fn Graph.postponed(self) -> Size { @cells.count((_, cell) => cell.content is :placeholder(_)) }
+
 // Returns a cell's value, after evaluating the placeholders that it depends on.
 pub fn Graph.read(edit self, id: Id) -> Amount {
-  for needed in @placeholders_behind(id) { @evaluate(needed) }
+  needed = @placeholders_behind(id)
+  for each in needed { @evaluate(each) }
+  @work.done_for_reads += needed.size
   @known_value(id)
 }
 
@@ -58,6 +93,7 @@ fn Graph.evaluate(edit self, id: Id) {
   :placeholder(formula) = @cell(id).content else panic("a placeholder is evaluated once")
   value = formula.calculate(input => @known_value(input))
   @cell(id).content = :known(value)
+  for input in formula.inputs() { _ = @drop_hold(input) }
 }
 
 fn Graph.known_value(self, id: Id) -> Amount {

@@ -28,3 +28,39 @@ test "a placeholder that's reached by many paths is evaluated once" {
   expect graph.placeholders_behind(top).size == 100
   expect graph.read(top) == i128(1) << 100
 }
+
+// Writes a new version of a record, which was at `id`.
+fn Graph.advance(edit self, id: Id) -> Id {
+  next = @defer(:advance(id, 0, 1))
+  @release(id)
+  next
+}
+
+fn Graph.chain(edit self, length: Int) -> Id {
+  var top = @store(0)
+  for _ in 0..length { top = @advance(top) }
+  top
+}
+
+test "an overwritten chain is dropped without being evaluated" {
+  var graph = Graph()
+  graph.release(graph.chain(3))
+  expect graph.work == Work { created: 3, unnecessary: 3 }
+  expect graph.cells.is_empty()
+}
+
+test "an overwritten placeholder stays while another depends on it" {
+  var graph = Graph()
+  shared_part = graph.chain(2)
+  total = graph.defer(:add(graph.store(10), shared_part))
+  graph.release(graph.advance(shared_part))
+  expect graph.work.unnecessary == 1 and graph.postponed() == 3
+  expect graph.read(total) == 12
+}
+
+test "a chain that has been read takes one cell" {
+  var graph = Graph()
+  expect graph.read(graph.chain(5)) == 5
+  expect graph.work == Work { created: 5, done_for_reads: 5 }
+  expect graph.cells.size == 1 and graph.postponed() == 0
+}
