@@ -7,29 +7,81 @@ import ./formula { Amount, Formula, Id }
 
 type Content = known(Amount) | placeholder(Formula)
 
-// `holders` counts the records and the placeholders that refer to the cell. Whoever adds a cell is
-// its first holder.
-type Cell { content: Content, holders: Size = 1 }
+type Cell {
+  content: Content,
+  // No chain of placeholders that ends here is longer than this. A cell doesn't know who uses it,
+  // so evaluating one can leave its users' bounds too high.
+  depth_bound: Size = 0,
+  // The records and the placeholders that refer to the cell. Whoever adds it is the first.
+  holders: Size = 1,
+}
+
+pub type DepthLimit = Int where it >= 1, "must be at least 1"
 
 // What has become of the placeholders so far.
 pub data Work {
   created: Size = 0,
   done_for_reads: Size = 0,
+  done_for_limit: Size = 0,
   unnecessary: Size = 0,  // dropped without being evaluated
 }
 
-pub type Graph { cells: Map<Id, Cell> = Map(), next_id: Id = 0, pub readonly work: Work = Work {} }
+pub type Graph {
+  pub readonly depth_limit: DepthLimit,
+  pub readonly work: Work = Work {},
+  cells: Map<Id, Cell> = Map(),
+  next_id: Id = 0,
+}
 
-pub fn Graph.new() -> Graph { Graph {} }
+pub fn Graph.new(depth_limit: DepthLimit) -> Graph { Graph { depth_limit } }
 
 // Adds a cell whose value is known.
 pub fn Graph.store(edit self, value: Amount) -> Id { @add(Cell { content: :known(value) }) }
 
-// Adds a placeholder.
+// Adds a placeholder. An input whose chain is already as long as the limit is evaluated first.
 pub fn Graph.defer(edit self, formula: Formula) -> Id {
-  for input in formula.inputs() { @cell(input).holders += 1 }
+  for input in formula.inputs() {
+    @make_room_after(input)
+    @cell(input).holders += 1
+  }
+
   @work.created += 1
-  @add(Cell { content: :placeholder(formula) })
+  @add(Cell { content: :placeholder(formula), depth_bound: @depth_bound_of(formula) })
+}
+
+fn Graph.make_room_after(edit self, id: Id) {
+  if @cell(id).depth_bound < @depth_limit { return }
+
+  // The bound may be too high, and only a chain that's really at the limit is worth evaluating.
+  behind = @placeholders_behind(id)
+  @tighten_bounds(behind)
+  if @cell(id).depth_bound < @depth_limit { return }
+
+  for each in behind { @evaluate(each) }
+  @work.done_for_limit += behind.size
+}
+
+fn Graph.depth_bound_of(self, formula: Formula) -> Size {
+  var deepest: Size = 0
+  for input in formula.inputs() { deepest = max(deepest, @cell(input).depth_bound) }
+  deepest + 1
+}
+
+// Makes these placeholders' bounds exact, if each comes after the placeholders that it depends on.
+fn Graph.tighten_bounds(edit self, ids: [Id]) {
+  for id in ids {
+    if @cell(id).content is :placeholder(formula) {
+      bound = @depth_bound_of(formula)
+      @cell(id).depth_bound = bound
+    }
+  }
+}
+
+// The number of placeholders in the longest chain.
+pub fn Graph.longest_chain(edit self) -> Size {
+  ids = @cells.keys().sorted()
+  @tighten_bounds(ids)
+  ids.map(id => @cell(id).depth_bound).max() else 0
 }
 
 fn Graph.add(edit self, take cell: Cell) -> Id {
@@ -93,6 +145,7 @@ fn Graph.evaluate(edit self, id: Id) {
   :placeholder(formula) = @cell(id).content else panic("a placeholder is evaluated once")
   value = formula.calculate(input => @known_value(input))
   @cell(id).content = :known(value)
+  @cell(id).depth_bound = 0
   for input in formula.inputs() { _ = @drop_hold(input) }
 }
 

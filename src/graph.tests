@@ -1,5 +1,5 @@
 test "each formula gives its value" {
-  var graph = Graph()
+  var graph = Graph(1000)
   total = graph.store(100)
   usage = graph.defer(:advance(graph.store(5), 10, 12))
   expect graph.read(graph.defer(:add(total, usage))) == 107
@@ -8,7 +8,7 @@ test "each formula gives its value" {
 }
 
 test "a read leaves later and unrelated placeholders alone" {
-  var graph = Graph()
+  var graph = Graph(1000)
   zero = graph.store(0)
   first = graph.defer(:advance(zero, 0, 1))
   unrelated = graph.defer(:advance(zero, 0, 2))
@@ -22,7 +22,7 @@ test "a read leaves later and unrelated placeholders alone" {
 }
 
 test "a placeholder that's reached by many paths is evaluated once" {
-  var graph = Graph()
+  var graph = Graph(1000)
   var top = graph.store(1)
   for _ in 0..100 { top = graph.defer(:add(top, top)) }
   expect graph.placeholders_behind(top).size == 100
@@ -43,14 +43,14 @@ fn Graph.chain(edit self, length: Int) -> Id {
 }
 
 test "an overwritten chain is dropped without being evaluated" {
-  var graph = Graph()
+  var graph = Graph(1000)
   graph.release(graph.chain(3))
   expect graph.work == Work { created: 3, unnecessary: 3 }
   expect graph.cells.is_empty()
 }
 
 test "an overwritten placeholder stays while another depends on it" {
-  var graph = Graph()
+  var graph = Graph(1000)
   shared_part = graph.chain(2)
   total = graph.defer(:add(graph.store(10), shared_part))
   graph.release(graph.advance(shared_part))
@@ -59,8 +59,37 @@ test "an overwritten placeholder stays while another depends on it" {
 }
 
 test "a chain that has been read takes one cell" {
-  var graph = Graph()
+  var graph = Graph(1000)
   expect graph.read(graph.chain(5)) == 5
   expect graph.work == Work { created: 5, done_for_reads: 5 }
   expect graph.cells.size == 1 and graph.postponed() == 0
+}
+
+test "a chain grows to the limit, and is evaluated before it would pass it" {
+  var graph = Graph(3)
+  full = graph.chain(3)
+  expect graph.longest_chain() == 3 and graph.work.done_for_limit == 0
+
+  top = graph.advance(full)
+  expect graph.longest_chain() == 1 and graph.work.done_for_limit == 3
+  expect graph.read(top) == 4
+}
+
+test "the limit evaluates only the input that has reached it" {
+  var graph = Graph(3)
+  short = graph.chain(2)
+  long = graph.chain(3)
+  top = graph.defer(:add(short, long))
+  expect graph.work.done_for_limit == 3 and graph.longest_chain() == 3
+  expect graph.read(top) == 5
+}
+
+test "a chain that a read has shortened has room to grow again" {
+  var graph = Graph(3)
+  usage = graph.chain(2)
+  total = graph.defer(:add(graph.store(0), usage))
+  expect graph.read(usage) == 2
+
+  _ = graph.advance(graph.advance(total))
+  expect graph.work.done_for_limit == 0 and graph.longest_chain() == 3
 }
