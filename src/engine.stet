@@ -1,0 +1,133 @@
+// Meters, neighborhoods and the transactions on them.
+//
+// A transaction's quick part uses only what's always up to date: which meters there are, where each
+// is, and its last reading. Its deferred part is the placeholders that it leaves in the records.
+import ./formula { Amount, Figure, Formula, Id }
+import ./graph { DepthLimit, Graph }
+
+pub type Transaction =
+  | install(meter: Text, neighborhood: Text, reading: Figure)
+  | update(meter: Text, reading: Figure)
+  | correct(meter: Text, usage: Figure)
+  | move(meter: Text, neighborhood: Text)
+  | reset(neighborhood: Text)
+
+// Something that can be read.
+pub type Record = usage(meter: Text) | total(neighborhood: Text)
+
+pub type Refusal =
+  | unknown_meter(Text)
+  | unknown_neighborhood(Text)
+  | already_installed(meter: Text)
+  | already_there(meter: Text, neighborhood: Text)
+  | reading_went_down(meter: Text, last_reading: Figure)
+
+type Meter { neighborhood: Text, reading: Figure, usage: Id }
+type Neighborhood { meters: Set<Text> = Set(), total: Id }
+
+pub type Engine {
+  pub readonly committed: Size = 0,
+  meters: Map<Text, Meter> = Map(),
+  neighborhoods: Map<Text, Neighborhood> = Map(),
+  graph: Graph,
+}
+
+pub fn Engine.new(depth_limit: DepthLimit) -> Engine { Engine { graph: Graph(depth_limit) } }
+
+pub fn Engine.commit(edit self, transaction: Transaction) {
+  if @refusal(transaction) is some(reason) { fail reason }
+  @committed += 1
+  match transaction {
+    :install(meter, neighborhood, reading) => @install(meter, neighborhood, reading)
+    :update(meter, reading) => @update(meter, reading)
+    :correct(meter, usage) => @correct(meter, usage)
+    :move(meter, neighborhood) => @move(meter, neighborhood)
+    :reset(neighborhood) => @reset(neighborhood)
+  }
+}
+
+// The quick part. It can't evaluate anything, since it can't edit the engine.
+fn Engine.refusal(self, transaction: Transaction) -> Refusal? {
+  match transaction {
+    :install(name, _, _) => if @meters.has(name) { return :already_installed(name) }
+    :update(name, reading) => {
+      meter = @meters.get(name) else return :unknown_meter(name)
+      if reading < meter.reading { return :reading_went_down(name, meter.reading) }
+    }
+    :correct(name, _) => if not @meters.has(name) { return :unknown_meter(name) }
+    :move(name, neighborhood) => {
+      meter = @meters.get(name) else return :unknown_meter(name)
+      if meter.neighborhood == neighborhood { return :already_there(name, neighborhood) }
+    }
+    :reset(name) => if not @neighborhoods.has(name) { return :unknown_neighborhood(name) }
+  }
+
+  none
+}
+
+fn Engine.install(edit self, name: Text, neighborhood: Text, reading: Figure) {
+  @open_neighborhood(neighborhood)
+  @meters[name] = Meter { neighborhood, reading, usage: @graph.store(0) }
+  @neighborhoods[neighborhood].meters.add(name)
+}
+
+fn Engine.update(edit self, name: Text, reading: Figure) {
+  edit meter = @meters[name]
+  edit total = @neighborhoods[meter.neighborhood].total
+  write_later(edit @graph, edit meter.usage, :advance(meter.usage, meter.reading, reading))
+  write_later(edit @graph, edit total, :advance(total, meter.reading, reading))
+  meter.reading = reading
+}
+
+fn Engine.correct(edit self, name: Text, usage: Figure) {
+  edit meter = @meters[name]
+  edit total = @neighborhoods[meter.neighborhood].total
+  write_later(edit @graph, edit total, :revise(total, meter.usage, usage))
+  write_now(edit @graph, edit meter.usage, usage)
+}
+
+fn Engine.move(edit self, name: Text, neighborhood: Text) {
+  @open_neighborhood(neighborhood)
+  edit meter = @meters[name]
+  edit from = @neighborhoods[meter.neighborhood]
+  write_later(edit @graph, edit from.total, :subtract(from.total, meter.usage))
+  _ = from.meters.swap_remove(name)
+
+  edit to = @neighborhoods[neighborhood]
+  write_later(edit @graph, edit to.total, :add(to.total, meter.usage))
+  to.meters.add(name)
+  meter.neighborhood = neighborhood
+}
+
+fn Engine.reset(edit self, name: Text) {
+  edit neighborhood = @neighborhoods[name]
+  write_now(edit @graph, edit neighborhood.total, 0)
+  for meter in neighborhood.meters { write_now(edit @graph, edit @meters[meter].usage, 0) }
+}
+
+fn Engine.open_neighborhood(edit self, name: Text) {
+  if not @neighborhoods.has(name) {
+    @neighborhoods[name] = Neighborhood { total: @graph.store(0) }
+  }
+}
+
+// Points a record at a new placeholder. The old cell is released last, since it may be an input.
+fn write_later(edit graph: Graph, edit record: Id, take formula: Formula) {
+  placeholder = graph.defer(formula)
+  graph.release(replace(edit record, placeholder))
+}
+
+// Overwrites a record with a value that depends on nothing.
+fn write_now(edit graph: Graph, edit record: Id, value: Amount) {
+  cell = graph.store(value)
+  graph.release(replace(edit record, cell))
+}
+
+pub fn Engine.read(edit self, record: Record) -> Amount { @graph.read(@cell_of(record)) }
+
+fn Engine.cell_of(self, record: Record) -> Id {
+  match record {
+    :usage(name) => @meters.get(name)?.usage else fail Refusal.unknown_meter(name)
+    :total(name) => @neighborhoods.get(name)?.total else fail Refusal.unknown_neighborhood(name)
+  }
+}

@@ -1,0 +1,72 @@
+import ./graph { Work }
+
+// Ann has used 30 and Bo 5, and nothing has been evaluated.
+fn two_neighbors() -> Engine {
+  var engine = Engine(100)
+  engine.commit(:install("ann", "north", 1000))
+  engine.commit(:install("bo", "north", 0))
+  engine.commit(:update("ann", 1010))
+  engine.commit(:update("bo", 5))
+  engine.commit(:update("ann", 1030))
+  engine
+}
+
+test "reading a usage evaluates neither the total nor a neighbor's usage" {
+  var engine = two_neighbors()
+  expect engine.graph.work == Work { created: 6 }
+  expect engine.read(:usage("ann")) == 30
+  expect engine.graph.work == Work { created: 6, done_for_reads: 2 }
+  expect engine.read(:total("north")) == 35
+  expect engine.graph.work == Work { created: 6, done_for_reads: 5 }
+}
+
+test "a correction replaces the usage, and later updates add to it" {
+  var engine = two_neighbors()
+  engine.commit(:correct("ann", 7))
+  engine.commit(:update("ann", 1031))
+  expect engine.read(:usage("ann")) == 8 and engine.read(:total("north")) == 13
+}
+
+test "a meter that moves takes its usage along" {
+  var engine = two_neighbors()
+  engine.commit(:move("ann", "south"))
+  expect engine.read(:total("north")) == 5
+
+  engine.commit(:reset("north"))
+  expect engine.read(:total("south")) == 30 and engine.read(:usage("ann")) == 30
+}
+
+test "a reset makes unread work unnecessary, and keeps the readings" {
+  var engine = two_neighbors()
+  engine.commit(:reset("north"))
+  expect engine.read(:total("north")) == 0
+  expect engine.graph.work == Work { created: 6, unnecessary: 6 }
+
+  engine.commit(:update("ann", 1034))
+  expect engine.read(:usage("ann")) == 4
+}
+
+test "the quick part refuses what can't commit" {
+  var engine = two_neighbors()
+  expect engine.commit(:install("ann", "south", 0)) fails :already_installed("ann")
+  expect engine.commit(:update("ann", 1029)) fails :reading_went_down("ann", 1030)
+  expect engine.commit(:update("cy", 1)) fails :unknown_meter("cy")
+  expect engine.commit(:correct("cy", 1)) fails :unknown_meter("cy")
+  expect engine.commit(:move("cy", "south")) fails :unknown_meter("cy")
+  expect engine.commit(:move("ann", "north")) fails :already_there("ann", "north")
+  expect engine.commit(:reset("south")) fails :unknown_neighborhood("south")
+  expect engine.read(:total("south")) fails :unknown_neighborhood("south")
+  expect engine.committed == 5 and engine.graph.work == Work { created: 6 }
+}
+
+test "usage and totals can pass the largest reading" {
+  var engine = Engine(100)
+  for meter in ["ann", "bo"] {
+    engine.commit(:install(meter, "north", 0))
+    engine.commit(:correct(meter, Int.max_value()))
+    engine.commit(:update(meter, Int.max_value()))
+  }
+
+  expect engine.read(:usage("bo")) == i128(Int.max_value()) * 2
+  expect engine.read(:total("north")) == i128(Int.max_value()) * 4
+}
