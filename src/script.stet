@@ -1,0 +1,67 @@
+// Reads the lines of a script.
+import ./engine { Record, Transaction }
+import ./formula { Figure }
+
+pub type Request = commit(Transaction) | read(Record) | report
+
+pub table Mistake | message: LogLine {
+  not_utf8        | "the line isn't UTF-8"
+  unprintable     | "the line has a control character"
+  unknown_command | "expected install, update, correct, move, reset, read or report"
+  bad_figure      | "expected a whole number from 0 to 9223372036854775807"
+  bad_install     | "expected install METER NEIGHBORHOOD READING"
+  bad_update      | "expected update METER READING"
+  bad_correct     | "expected correct METER USAGE"
+  bad_move        | "expected move METER NEIGHBORHOOD"
+  bad_reset       | "expected reset NEIGHBORHOOD"
+  bad_read        | "expected read usage METER, or read total NEIGHBORHOOD"
+  bad_report      | "expected nothing after report"
+}
+
+// Returns none for a line that's blank, or only a comment.
+pub fn parse(line: [u8]) -> Request? {
+  match words_of(line) {
+    [] => none
+    ["install", meter, neighborhood, reading] =>
+      :commit(:install(meter, neighborhood, parse_figure(reading)))
+    ["update", meter, reading] => :commit(:update(meter, parse_figure(reading)))
+    ["correct", meter, usage] => :commit(:correct(meter, parse_figure(usage)))
+    ["move", meter, neighborhood] => :commit(:move(meter, neighborhood))
+    ["reset", neighborhood] => :commit(:reset(neighborhood))
+    ["read", "usage", meter] => :read(:usage(meter))
+    ["read", "total", neighborhood] => :read(:total(neighborhood))
+    ["report"] => :report
+    [command, ..] => fail misuse_of(command)
+  }
+}
+
+table misuse_of(command: Str) -> Mistake {
+  "install" => :bad_install
+  "update"  => :bad_update
+  "correct" => :bad_correct
+  "move"    => :bad_move
+  "reset"   => :bad_reset
+  "read"    => :bad_read
+  "report"  => :bad_report
+  else      => :unknown_command
+}
+
+// A comment begins at a word that starts with #, so a name such as flat#2 is read whole.
+fn words_of(line: [u8]) -> List<Str> {
+  text = line.utf8() else fail Mistake.not_utf8
+  var words = List<Str>()
+  for word in text.words() {
+    if word.starts_with("#") { break }
+
+    // Answers repeat names, so a name mustn't be able to steer a terminal.
+    if word.chars.any(char => char.is_unsafe_to_print()) { fail Mistake.unprintable }
+    words.push(word)
+  }
+
+  words
+}
+
+fn parse_figure(word: Str) -> Figure {
+  digits = word.parse_digits(10) else fail Mistake.bad_figure
+  Figure.of(digits) else fail Mistake.bad_figure
+}

@@ -1,0 +1,33 @@
+test "each kind of line" {
+  expect parse("install ann north 12") == :commit(:install("ann", "north", 12))
+  expect parse("update ann 9223372036854775807") == :commit(:update("ann", Int.max_value()))
+  expect parse("correct ann 0") == :commit(:correct("ann", 0))
+  expect parse("move ann südstadt") == :commit(:move("ann", "südstadt"))
+  expect parse("reset north") == :commit(:reset("north"))
+  expect parse("read usage ann") == :read(:usage("ann"))
+  expect parse("read total north") == :read(:total("north"))
+  expect parse("report") == :report
+}
+
+test "spaces and comments are skipped" {
+  expect parse(each("", " \t\r", "# update ann 1")) is none
+  expect parse(" update\tflat#2  7 # by hand\r") == :commit(:update("flat#2", 7))
+}
+
+test "a figure is a whole number that isn't negative, and fits" {
+  figure = each("-1", "+1", "1.5", "1e3", "ten", "9223372036854775808", "99999999999999999999")
+  expect parse("update ann {figure}") fails :bad_figure
+}
+
+test "a mistake says what was expected" {
+  expect parse("install ann 12") fails :bad_install
+  expect parse("update ann 1 2") fails :bad_update
+  expect parse("correct ann") fails :bad_correct
+  expect parse("move ann") fails :bad_move
+  expect parse("reset") fails :bad_reset
+  expect parse("read ann") fails :bad_read
+  expect parse("report north") fails :bad_report
+  expect parse("Update ann 1") fails :unknown_command
+  expect parse([0xff]) fails :not_utf8
+  expect parse("reset \u{1b}[2J") fails :unprintable
+}
