@@ -3,7 +3,7 @@
 // A transaction's quick part uses only what's always up to date: which meters there are, where each
 // is, and its last reading. Its deferred part is the placeholders that it leaves in the records.
 import ./formula { Amount, Figure, Formula, Id }
-import ./graph { DepthLimit, Graph }
+import ./graph { DepthLimit, Graph, Work }
 
 pub type Transaction =
   | install(meter: Text, neighborhood: Text, reading: Figure)
@@ -129,5 +129,26 @@ fn Engine.cell_of(self, record: Record) -> Id {
   match record {
     :usage(name) => @meters.get(name)?.usage else fail Refusal.unknown_meter(name)
     :total(name) => @neighborhoods.get(name)?.total else fail Refusal.unknown_neighborhood(name)
+  }
+}
+
+pub data Report {
+  committed: Size,
+  work: Work,
+  postponed: Size,
+  longest_chain: Size,
+  depth_limit: DepthLimit,
+}
+
+pub fn Engine.work(self) -> Work { @graph.work }
+
+// This evaluates nothing, but visits every cell.
+pub fn Engine.report(edit self) -> Report {
+  Report {
+    committed: @committed,
+    work: @graph.work,
+    postponed: @graph.postponed(),
+    longest_chain: @graph.longest_chain(),
+    depth_limit: @graph.depth_limit,
   }
 }

@@ -1,5 +1,3 @@
-import ./graph { Work }
-
 // Ann has used 30 and Bo 5, and nothing has been evaluated.
 fn two_neighbors() -> Engine {
   var engine = Engine(100)

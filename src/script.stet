@@ -1,8 +1,6 @@
 // Reads the lines of a script.
-import ./engine { Record, Transaction }
 import ./formula { Figure }
-
-pub type Request = commit(Transaction) | read(Record) | report
+import ./requests { Request }
 
 pub table Mistake | message: LogLine {
   not_utf8        | "the line isn't UTF-8"

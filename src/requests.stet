@@ -1,0 +1,61 @@
+// What a user can ask of the engine, and its answers.
+import ./engine { Engine, Record, Refusal, Report, Transaction }
+import ./formula { Amount }
+
+pub type Request = commit(Transaction) | read(Record) | report
+
+pub type Answer =
+  | committed(number: Size)
+  | value(Record, Amount, evaluated: Int)
+  | report(Report)
+  | refused(Refusal)
+
+pub fn answer(edit engine: Engine, request: Request) -> Answer {
+  match request {
+    :commit(transaction) => {
+      engine.commit(transaction) catch reason { return :refused(reason) }
+      :committed(engine.committed)
+    }
+    :read(record) => {
+      done_before = engine.work().done_for_reads
+      value = engine.read(record) catch reason { return :refused(reason) }
+      :value(record, value, engine.work().done_for_reads - done_before)
+    }
+    :report => :report(engine.report())
+  }
+}
+
+// The lines that the user sees.
+pub fn Answer.text(self) -> Text {
+  match self {
+    :committed(number) => "committed {number}\n"
+    :value(:usage(name), value, evaluated) => "usage {name} {value} (evaluated {evaluated})\n"
+    :value(:total(name), value, evaluated) => "total {name} {value} (evaluated {evaluated})\n"
+    :report(report) => report_text(report)
+    :refused(reason) => "refused: {refusal_text(reason)}\n"
+  }
+}
+
+pub fn refusal_text(reason: Refusal) -> Text {
+  match reason {
+    :unknown_meter(name) => "there's no meter {name}"
+    :unknown_neighborhood(name) => "there's no neighborhood {name}"
+    :already_installed(meter) => "{meter} is already installed"
+    :already_there(meter, neighborhood) => "{meter} is already in {neighborhood}"
+    :reading_went_down(meter, last_reading) => "{meter} already reads {last_reading}"
+  }
+}
+
+fn report_text(report: Report) -> Text {
+  """
+    transactions: {report.committed}
+    placeholders: {report.work.created}
+      done for reads: {report.work.done_for_reads}
+      done for the depth limit: {report.work.done_for_limit}
+      postponed: {report.postponed}
+      made unnecessary: {report.work.unnecessary}
+    longest chain: {report.longest_chain}
+    depth limit: {report.depth_limit}
+
+    """
+}

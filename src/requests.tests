@@ -1,0 +1,51 @@
+import ./script
+
+fn answers_to(lines: [Str]) -> Text {
+  var engine = Engine(2), output = ""
+  for line in lines {
+    request = script.parse(line) else continue
+    output.add(answer(edit engine, request).text())
+  }
+
+  output
+}
+
+test "commits are numbered, and a read says what it evaluated" {
+  expect answers_to(["install ann north 10", "update ann 15", "read usage ann", "read usage ann"])
+    == "committed 1\ncommitted 2\nusage ann 5 (evaluated 1)\nusage ann 5 (evaluated 0)\n"
+}
+
+test "a refusal says why" {
+  (line, reason) = each(
+    ("install ann south 0", "ann is already installed"),
+    ("update ann 9", "ann already reads 10"),
+    ("move ann north", "ann is already in north"),
+    ("read usage bo", "there's no meter bo"),
+    ("read total south", "there's no neighborhood south"),
+  )
+  expect answers_to(["install ann north 10", line]) == "committed 1\nrefused: {reason}\n"
+}
+
+test "the report accounts for every placeholder" {
+  output = answers_to([
+    "install ann north 0",
+    "update ann 1",
+    "update ann 2",
+    "update ann 3",
+    "read usage ann",
+    "reset north",
+    "update ann 4",
+    "report",
+  ])
+  expect output.ends_with("""
+    transactions: 6
+    placeholders: 8
+      done for reads: 1
+      done for the depth limit: 4
+      postponed: 2
+      made unnecessary: 1
+    longest chain: 1
+    depth limit: 2
+
+    """)
+}
