@@ -1,3 +1,4 @@
+import ./model { SmallLimit, Step }
 import ./script
 
 fn answers_to(lines: [Str]) -> Text {
@@ -48,4 +49,12 @@ test "the report accounts for every placeholder" {
     depth limit: 2
 
     """)
+}
+
+test "every answer matches the model's" (limit: SmallLimit, steps: List<Step>) {
+  var engine = Engine(limit)
+  for exchange in model.exchanges(limit, steps) {
+    request = script.parse(exchange.line) else panic("the model writes no blank lines")
+    expect answer(edit engine, request).text() == exchange.answer
+  }
 }

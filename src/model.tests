@@ -1,0 +1,199 @@
+// A slow, plain version of the whole engine, which calls none of its code.
+//
+// Values are worked out at once, and a total by adding up the meters. Beside that, the model keeps
+// every placeholder there has ever been, without its arithmetic, to say which are evaluated when.
+
+// There are few names, so that steps often meet.
+pub type MeterName = ann | bo | cy
+pub type Place = north | south
+
+pub type Step =
+  | install(MeterName, Place, reading: u8)
+  | updates(List<(MeterName, u8)>)  // Each adds to the last reading, so that chains get long.
+  | update(MeterName, reading: u8)
+  | correct(MeterName, usage: u8)
+  | move(MeterName, Place)
+  | reset(Place)
+  | read_usage(MeterName)
+  | read_total(Place)
+  | report
+
+pub type SmallLimit = Int where 1 <= it <= 6
+
+// A line of a script, and what the engine should answer.
+pub data Exchange { line: Text, answer: Text }
+
+type Meter { place: Place, reading: Int, usage: Int = 0 }
+type Status = waiting | done_for_read | done_for_limit
+type Placeholder { inputs: List<Int>, status: Status = :waiting }
+
+type Model {
+  limit: Int,
+  committed: Int = 0,
+  meters: Map<MeterName, Meter> = Map(),
+  places: Set<Place> = Set(),
+  placeholders: List<Placeholder> = [],
+  // The placeholder that was last written to a meter's or a place's record, if it's still there.
+  latest: Map<Text, Int> = Map(),
+}
+
+// Cy isn't installed at first, so that some steps are refused.
+pub fn exchanges(limit: Int, steps: [Step]) -> List<Exchange> {
+  var model = Model { limit }
+  start: List<Step> = [:install(:ann, :north, 0), :install(:bo, :north, 9)]
+  end: List<Step> = [:report, :read_total(:north), :read_total(:south), :read_usage(:ann), :report]
+  var all = List<Exchange>()
+  for step in start + steps + end { all.append(model.play(step)) }
+  all
+}
+
+fn Model.play(edit self, step: Step) -> List<Exchange> {
+  (line, answer) = match step {
+    :install(name, place, reading) =>
+      ("install {name} {place} {reading}", @install(name, place, reading))
+    :updates(rises) => return @play_updates(rises)
+    :update(name, reading) => ("update {name} {reading}", @update(name, reading))
+    :correct(name, usage) => ("correct {name} {usage}", @correct(name, usage))
+    :move(name, place) => ("move {name} {place}", @move(name, place))
+    :reset(place) => ("reset {place}", @reset(place))
+    :read_usage(name) => ("read usage {name}", @read_usage(name))
+    :read_total(place) => ("read total {place}", @read_total(place))
+    :report => ("report", @report())
+  }
+
+  [Exchange { line: "{line}\n", answer: "{answer}\n" }]
+}
+
+fn Model.play_updates(edit self, rises: [(MeterName, u8)]) -> List<Exchange> {
+  var all = List<Exchange>()
+  for (name, rise) in rises {
+    reading = (@meters.get(name)?.reading else 0) + rise
+    all.push(Exchange { line: "update {name} {reading}\n", answer: "{@update(name, reading)}\n" })
+  }
+
+  all
+}
+
+fn Model.install(edit self, name: MeterName, place: Place, reading: Int) -> Text {
+  if @meters.has(name) { return "refused: {name} is already installed" }
+  @meters[name] = Meter { place, reading }
+  @places.add(place)
+  @commit()
+}
+
+fn Model.update(edit self, name: MeterName, reading: Int) -> Text {
+  meter = @meters.get(name) else return "refused: there's no meter {name}"
+  if reading < meter.reading { return "refused: {name} already reads {meter.reading}" }
+  @meters[name] = Meter { ..meter, reading, usage: meter.usage + reading - meter.reading }
+  @write(name.name, [name.name])
+  @write(meter.place.name, [meter.place.name])
+  @commit()
+}
+
+fn Model.correct(edit self, name: MeterName, usage: Int) -> Text {
+  meter = @meters.get(name) else return "refused: there's no meter {name}"
+  @meters[name].usage = usage
+  @write(meter.place.name, [meter.place.name, name.name])
+  _ = @latest.swap_remove(name.name)
+  @commit()
+}
+
+fn Model.move(edit self, name: MeterName, place: Place) -> Text {
+  meter = @meters.get(name) else return "refused: there's no meter {name}"
+  if meter.place == place { return "refused: {name} is already in {place}" }
+  @meters[name].place = place
+  @places.add(place)
+  @write(meter.place.name, [meter.place.name, name.name])
+  @write(place.name, [place.name, name.name])
+  @commit()
+}
+
+fn Model.reset(edit self, place: Place) -> Text {
+  if not @places.has(place) { return "refused: there's no neighborhood {place}" }
+  _ = @latest.swap_remove(place.name)
+  for name in MeterName.all {
+    if @meters.get(name)?.place == place {
+      @meters[name].usage = 0
+      _ = @latest.swap_remove(name.name)
+    }
+  }
+
+  @commit()
+}
+
+fn Model.commit(edit self) -> Text {
+  @committed += 1
+  "committed {@committed}"
+}
+
+fn Model.read_usage(edit self, name: MeterName) -> Text {
+  meter = @meters.get(name) else return "refused: there's no meter {name}"
+  "usage {name} {meter.usage} (evaluated {@evaluate_record(name.name)})"
+}
+
+fn Model.read_total(edit self, place: Place) -> Text {
+  if not @places.has(place) { return "refused: there's no neighborhood {place}" }
+  total = @meters.values().filter(meter => meter.place == place).sum(meter => meter.usage)
+  "total {place} {total} (evaluated {@evaluate_record(place.name)})"
+}
+
+fn Model.write(edit self, record: Str, input_records: [Str]) {
+  inputs = input_records.filter_map(input => @latest.get(input))
+  for input in inputs {
+    if @depth(input) == @limit { _ = @evaluate(input, :done_for_limit) }
+  }
+
+  @latest[record] = @placeholders.size
+  @placeholders.push(Placeholder { inputs })
+}
+
+fn Model.evaluate_record(edit self, record: Str) -> Int {
+  @evaluate(@latest.get(record) else return 0, :done_for_read)
+}
+
+// Returns how many placeholders it evaluated.
+fn Model.evaluate(edit self, at: Int, status: Status) -> Int {
+  if @placeholders[at].status != :waiting { return 0 }
+  @placeholders[at].status = status
+  var count = 1
+  for input in copy @placeholders[at].inputs { count += @evaluate(input, status) }
+  count
+}
+
+fn Model.depth(self, at: Int) -> Int {
+  if @placeholders[at].status != :waiting { return 0 }
+  1 + (@placeholders[at].inputs.map(input => @depth(input)).max() else 0)
+}
+
+// Whether a read could still evaluate this placeholder.
+fn Model.is_postponed(self, at: Int) -> Bool {
+  @placeholders[at].status == :waiting and @latest.any((_, top) => @waits_for(top, at))
+}
+
+fn Model.waits_for(self, top: Int, at: Int) -> Bool {
+  @placeholders[top].status == :waiting
+    and (top == at or @placeholders[top].inputs.any(input => @waits_for(input, at)))
+}
+
+fn Model.count(self, status: Status) -> Int { @placeholders.count(each => each.status == status) }
+
+fn Model.report(self) -> Text {
+  var postponed = 0, longest = 0
+  for at in 0..@placeholders.size {
+    if @is_postponed(at) {
+      (postponed, longest) = (postponed + 1, max(longest, @depth(at)))
+    }
+  }
+
+  expect longest <= @limit
+  """
+    transactions: {@committed}
+    placeholders: {@placeholders.size}
+      done for reads: {@count(:done_for_read)}
+      done for the depth limit: {@count(:done_for_limit)}
+      postponed: {postponed}
+      made unnecessary: {@count(:waiting) - postponed}
+    longest chain: {longest}
+    depth limit: {@limit}
+    """
+}
