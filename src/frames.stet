@@ -1,0 +1,53 @@
+// The layout of the journal's file. It's a row of frames, each of which has:
+//
+//     salt (8 bytes) | payload's size (8) | payload | CRC-32C of all that (4)
+//
+// The salt is random, and the same throughout a file. It tells this file's frames from those of an
+// earlier one, which a power cut can expose, and lets us find a frame that follows a damaged one.
+import crc
+
+const header_size = 16
+const checksum_size = 4
+
+pub data Frames {
+  salt: u64,
+  first: [u8],
+  rest: List<[u8]>,
+  has_torn_end: Bool,  // whether a write was cut short after the last whole frame
+}
+
+pub data Damaged { at: Size }
+
+pub fn encode(salt: u64, payload: [u8]) -> List<u8> {
+  var frame = concat([salt.le_bytes(), u64(payload.size).le_bytes(), payload])
+  frame.put_le32(crc.crc32c(0, frame))
+  frame
+}
+
+// The first frame is saved whole, and each other is synced before the next is begun. So a crash can
+// only tear the last, and a bad frame anywhere else is damage.
+pub fn decode(file: [u8]) -> Frames {
+  salt = file.le64(0) else fail Damaged { at: 0 }
+  first = first_payload(file, salt) else fail Damaged { at: 0 }
+  var rest = List<[u8]>(), at = frame_size(first)
+  while first_payload(file[at..], salt) is some(payload) {
+    rest.push(payload)
+    at += frame_size(payload)
+  }
+
+  has_torn_end = at < file.size
+  if has_torn_end and file[at + 1..].contains(salt.le_bytes()) { fail Damaged { at } }
+  Frames { salt, first, rest, has_torn_end }
+}
+
+fn frame_size(payload: [u8]) -> Size { header_size + payload.size + checksum_size }
+
+// Returns none unless the bytes begin with a whole frame that has this salt.
+fn first_payload(bytes: [u8], salt: u64) -> [u8]? {
+  if bytes.le64(0) != salt { return none }
+  size = try Size.of(try bytes.le64(8))
+  end = header_size + size
+  checksum = try bytes.le32(end)
+  if checksum != crc.crc32c(0, bytes[..end]) { return none }
+  bytes[header_size..end]
+}
