@@ -3,7 +3,7 @@
 // A transaction's quick part uses only what's always up to date: which meters there are, where each
 // is, and its last reading. Its deferred part is the placeholders that it leaves in the records.
 import ./formula { Amount, Figure, Formula, Id }
-import ./graph { DepthLimit, Graph, Work }
+import ./graph { DepthLimit, Graph, SavedGraph, Work }
 
 pub type Transaction =
   | install(meter: Text, neighborhood: Text, reading: Figure)
@@ -22,7 +22,7 @@ pub type Refusal =
   | already_there(meter: Text, neighborhood: Text)
   | reading_went_down(meter: Text, last_reading: Figure)
 
-type Meter { neighborhood: Text, reading: Figure, usage: Id }
+pub data Meter { neighborhood: Text, reading: Figure, usage: Id }
 type Neighborhood { meters: Set<Text> = Set(), total: Id }
 
 pub type Engine {
@@ -151,4 +151,34 @@ pub fn Engine.report(edit self) -> Report {
     longest_chain: @graph.longest_chain(),
     depth_limit: @graph.depth_limit,
   }
+}
+
+// The whole engine as plain data, with its placeholders still unevaluated.
+pub data Snapshot {
+  committed: Size,
+  meters: Map<Text, Meter>,
+  totals: Map<Text, Id>,
+  graph: SavedGraph,
+}
+
+pub fn Engine.snapshot(self) -> Snapshot {
+  (graph, saved_ids) = @graph.save()
+  var meters = copy @meters, totals = Map<Text, Id>()
+  for _, edit meter in meters { meter.usage = saved_ids[meter.usage] }
+  for name, neighborhood in @neighborhoods { totals[name] = saved_ids[neighborhood.total] }
+  Snapshot { committed: @committed, meters, totals, graph }
+}
+
+// Returns none if the snapshot refers to a cell or a neighborhood that it doesn't have.
+pub fn Engine.restore(take snapshot: Snapshot) -> Engine? {
+  Snapshot { committed, meters, totals, graph } = take snapshot
+  var neighborhoods = Map<Text, Neighborhood>()
+  for name, total in totals { neighborhoods[name] = Neighborhood { total } }
+  for name, meter in meters {
+    edit neighborhood = neighborhoods.get(meter.neighborhood) else return none
+    neighborhood.meters.add(name)
+  }
+
+  roots = totals.values() + meters.map((_, meter) => meter.usage)
+  Engine { committed, meters, neighborhoods, graph: try Graph.restore(graph, roots) }
 }

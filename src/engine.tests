@@ -68,3 +68,16 @@ test "usage and totals can pass the largest reading" {
   expect engine.read(:usage("bo")) == i128(Int.max_value()) * 2
   expect engine.read(:total("north")) == i128(Int.max_value()) * 4
 }
+
+test "a snapshot that refers to what it doesn't have isn't restored" {
+  var snapshot = two_neighbors().snapshot()
+  cell_count = snapshot.graph.cells.size
+  match each(0..4) {
+    0 => snapshot.meters["bo"].neighborhood = "south"
+    1 => snapshot.meters["bo"].usage = cell_count
+    2 => snapshot.totals["north"] = cell_count
+    else => snapshot.graph.cells[1] = :placeholder(:add(0, 1))
+  }
+
+  expect Engine.restore(snapshot) is none
+}

@@ -23,6 +23,15 @@ pub fn Formula.inputs(self) -> List<Id> {
   }
 }
 
+pub fn Formula.with_inputs(self, new_id: fn(Id) -> Id) -> Formula {
+  match self {
+    :advance(base, from, to) => :advance(new_id(base), from, to)
+    :add(total, usage) => :add(new_id(total), new_id(usage))
+    :subtract(total, usage) => :subtract(new_id(total), new_id(usage))
+    :revise(total, usage, to) => :revise(new_id(total), new_id(usage), to)
+  }
+}
+
 pub fn Formula.calculate(self, value_of: fn(Id) -> Amount) -> Amount {
   match self {
     :advance(base, from, to) => value_of(base) + (to - from)

@@ -5,7 +5,7 @@
 // Nothing here recurses, since a chain can be longer than the stack is deep.
 import ./formula { Amount, Formula, Id }
 
-type Content = known(Amount) | placeholder(Formula)
+pub type Content = known(Amount) | placeholder(Formula)
 
 type Cell {
   content: Content,
@@ -156,4 +156,42 @@ fn Graph.known_value(self, id: Id) -> Amount {
 
 fn Graph.cell(self, id: Id) -> edit Cell {
   @cells.get(id) else panic("a cell is kept while anything refers to it")
+}
+
+// A graph as plain data. A cell's id is its position, and what can be worked out is left out.
+pub data SavedGraph { depth_limit: DepthLimit, work: Work, cells: List<Content> }
+
+// Also returns the id that each cell has in the saved graph.
+pub fn Graph.save(self) -> (SavedGraph, Map<Id, Id>) {
+  var cells = List<Content>(), saved_ids = Map<Id, Id>()
+  for id in @cells.keys().sorted() {
+    saved_ids[id] = cells.size
+    cells.push(match @cell(id).content {
+      :known(value) => :known(value)
+      :placeholder(formula) => :placeholder(formula.with_inputs(input => saved_ids[input]))
+    })
+  }
+
+  (SavedGraph { depth_limit: @depth_limit, work: @work, cells }, saved_ids)
+}
+
+// Rebuilds a graph, with one hold for each of `roots`. Returns none if an id names no earlier cell.
+// Placeholders go in by `defer`, so the depth limit doesn't depend on what the file says.
+pub fn Graph.restore(saved: SavedGraph, roots: [Id]) -> Graph? {
+  var graph = Graph(saved.depth_limit)
+  for id, content in saved.cells {
+    _ = match content {
+      :known(value) => graph.store(value)
+      :placeholder(formula) => {
+        if formula.inputs().any(input => input >= id) { return none }
+        graph.defer(formula)
+      }
+    }
+  }
+
+  if roots.any(root => root >= saved.cells.size) { return none }
+  for root in roots { graph.cell(root).holders += 1 }
+  for id in 0..saved.cells.size { graph.release(id) }
+  graph.work = saved.work
+  graph
 }

@@ -93,3 +93,12 @@ test "a chain that a read has shortened has room to grow again" {
   _ = graph.advance(graph.advance(total))
   expect graph.work.done_for_limit == 0 and graph.longest_chain() == 3
 }
+
+test "a saved chain that's over the limit is evaluated as it's restored" {
+  var graph = Graph(10)
+  top = graph.chain(10)
+  (saved, saved_ids) = graph.save()
+  var restored = Graph.restore(SavedGraph { ..saved, depth_limit: 4 }, [saved_ids[top]])
+    else panic("its ids are sound")
+  expect restored.longest_chain() == 2 and restored.read(saved_ids[top]) == 10
+}

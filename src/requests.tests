@@ -58,3 +58,12 @@ test "every answer matches the model's" (limit: SmallLimit, steps: List<Step>) {
     expect answer(edit engine, request).text() == exchange.answer
   }
 }
+
+test "going through a snapshot changes no answer" (limit: SmallLimit, steps: List<Step>) {
+  var engine = Engine(limit)
+  for exchange in model.exchanges(limit, steps) {
+    engine = Engine.restore(engine.snapshot()) else panic("a snapshot can be restored")
+    request = script.parse(exchange.line) else panic("the model writes no blank lines")
+    expect answer(edit engine, request).text() == exchange.answer
+  }
+}
