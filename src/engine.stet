@@ -2,6 +2,7 @@
 //
 // A transaction's quick part uses only what's always up to date: which meters there are, where each
 // is, and its last reading. Its deferred part is the placeholders that it leaves in the records.
+import bytes { Bytes }
 import ./formula { Amount, Figure, Formula, Id }
 import ./graph { DepthLimit, Graph, SavedGraph, Work }
 
@@ -160,6 +161,8 @@ pub data Snapshot {
   totals: Map<Text, Id>,
   graph: SavedGraph,
 }
+
+pub Snapshot is Bytes { is_saved = true }
 
 pub fn Engine.snapshot(self) -> Snapshot {
   (graph, saved_ids) = @graph.save()

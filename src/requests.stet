@@ -1,8 +1,11 @@
 // What a user can ask of the engine, and its answers.
+import bytes { Bytes }
 import ./engine { Engine, Record, Refusal, Report, Transaction }
 import ./formula { Amount }
 
 pub type Request = commit(Transaction) | read(Record) | report
+
+pub Request is Bytes { is_saved = true }
 
 pub type Answer =
   | committed(number: Size)
@@ -22,6 +25,15 @@ pub fn answer(edit engine: Engine, request: Request) -> Answer {
       :value(record, value, engine.work().done_for_reads - done_before)
     }
     :report => :report(engine.report())
+  }
+}
+
+// Whether the request changed the engine, and so has to be replayed after a kill.
+pub fn Answer.is_change(self) -> Bool {
+  match self {
+    :committed(_) => true
+    :value(_, _, evaluated) => evaluated > 0
+    :report(_) | :refused(_) => false
   }
 }
 

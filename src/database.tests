@@ -1,0 +1,95 @@
+import sim
+import system { FakeDisk }
+import ./model { SmallLimit, Step }
+import ./script
+
+with Fs, Disk, FileInfo, FileControl = FakeDisk.new()
+
+fn Database.ask(edit self, line: Str) -> Text {
+  request = script.parse(line) else panic("the line isn't blank")
+  @run([request])[0].text()
+}
+
+// Leaves a journal with two records, as a kill would.
+fn abandon_database() {
+  create("db", 10)
+  var database = open("db")
+  expect database.ask("install ann north 0") == "committed 1\n"
+  expect database.ask("update ann 7") == "committed 2\n"
+}
+
+fn record_count() -> Int { frames.decode(Fs.files["db/journal"]).rest.size }
+
+type Ending = close | kill | power_cut
+
+test "answers match the model's, however each run ends" (
+  limit: SmallLimit,
+  steps: List<Step>,
+  runs: List<(u8, Ending)>,
+) {
+  create("db", limit)
+  var script_left = model.exchanges(limit, steps)
+  for (length, ending) in runs + [(255, :close)] {
+    var database = open("db", min_record_bytes: 1)
+    later = script_left.split_off(min(Int(length), script_left.size))
+    for exchange in script_left { expect database.ask(exchange.line) == exchange.answer }
+    script_left = later
+    if ending == :close { database.close() } else { _ = take database }
+    if ending == :power_cut { Disk.restart(Sim.below(9)) }
+  }
+}
+
+test "a refusal, a report and a read that evaluates nothing aren't written" {
+  abandon_database()
+  var database = open("db")
+  _ = database.ask("read usage ann")
+  before = copy Fs.files["db/journal"]
+  _ = database.ask(each("update ann 6", "report", "read usage ann"))
+  expect Fs.files["db/journal"] == before
+}
+
+test "a long run folds its records into a snapshot, and so does closing" {
+  create("db", 10)
+  var database = open("db", min_record_bytes: 500)
+  _ = database.ask("install ann north 0")
+  for reading in 0..200 {
+    _ = database.ask("update ann {reading}")
+    expect 1 <= record_count() <= 20
+  }
+
+  database.close()
+  expect record_count() == 0
+}
+
+test "a torn record is dropped, and new ones can follow" {
+  abandon_database()
+  Fs.files["db/journal"].truncate(Fs.files["db/journal"].size - 1)
+  expect open("db").ask("update ann 3") == "committed 2\n"
+  expect open("db").ask("read usage ann") == "usage ann 3 (evaluated 1)\n"
+}
+
+test "a damaged journal is refused, and left as it is" {
+  abandon_database()
+  Fs.files["db/journal"][20] ^= 1
+  damaged = copy Fs.files["db/journal"]
+  expect open("db") fails Unusable.damaged(0)
+  expect Fs.files["db/journal"] == damaged
+}
+
+test "a whole record that makes no sense is refused" {
+  abandon_database()
+  refused: List<Request> = [:commit(:reset("south"))]
+  record = each(bytes.encode(refused), copy "nonsense".bytes)
+  salt = frames.decode(Fs.files["db/journal"]).salt
+  Fs.files["db/journal"].append(frames.encode(salt, record))
+  expect open("db") fails Unusable.unreadable
+}
+
+test "a database is created once, and only on request" {
+  expect open("db") fails Unusable.missing
+  io.make_folders("db")
+  expect open("db") fails Unusable.missing
+  abandon_database()
+  expect create("db", 10) fails Unusable.exists
+  expect open("db").ask("read usage ann") == "usage ann 7 (evaluated 1)\n"
+}

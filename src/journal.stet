@@ -1,0 +1,43 @@
+// The database's one file: a snapshot, followed by a record for each batch of changes since then.
+import io
+import ./frames
+
+pub unique type Journal { file: io.Appender, salt: u64, snapshot_end: Size }
+
+// Saves a new journal, and fails if there's one already.
+pub fn create(path: Path, snapshot: [u8]) { io.save_new(path, frames.encode(new_salt(), snapshot)) }
+
+// Replaces the journal with one that has only this snapshot. A crash leaves one or the other.
+pub fn replace_with(path: Path, snapshot: [u8]) -> Journal {
+  salt = new_salt()
+  io.save(path, frames.encode(salt, snapshot))
+  open_at_snapshot(path, salt)
+}
+
+// Opens a journal that has nothing after its snapshot.
+pub fn reopen(path: Path, salt: u64) -> Journal {
+  // The run that saved it may have been killed before the name was on the disk.
+  io.sync_parent(path)
+  open_at_snapshot(path, salt)
+}
+
+fn open_at_snapshot(path: Path, salt: u64) -> Journal {
+  file = io.open_appender(path)
+  snapshot_end = file.size
+  Journal { file, salt, snapshot_end }
+}
+
+fn new_salt() -> u64 { Random.bytes(8).load_le64(0) }
+
+// The record is on the disk when this returns.
+pub fn Journal.append(edit self, record: [u8]) {
+  @file.add(frames.encode(@salt, record))
+  @file.sync()
+}
+
+pub fn Journal.has_records(self) -> Bool { @file.size > @snapshot_end }
+
+// Waiting until the records outweigh the snapshot keeps the cost of snapshots in proportion.
+pub fn Journal.is_due_for_snapshot(self, min_record_bytes: Size) -> Bool {
+  @file.size - @snapshot_end >= max(@snapshot_end, min_record_bytes)
+}
