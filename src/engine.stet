@@ -113,7 +113,7 @@ fn Engine.open_neighborhood(edit self, name: Text) {
 }
 
 // Points a record at a new placeholder. The old cell is released last, since it may be an input.
-fn write_later(edit graph: Graph, edit record: Id, take formula: Formula) {
+fn write_later(edit graph: Graph, edit record: Id, formula: Formula) {
   placeholder = graph.defer(formula)
   graph.release(replace(edit record, placeholder))
 }

@@ -14,6 +14,7 @@ pub table Mistake | message: LogLine {
   bad_reset       | "expected reset NEIGHBORHOOD"
   bad_read        | "expected read usage METER, or read total NEIGHBORHOOD"
   bad_report      | "expected nothing after report"
+  unfinished      | "a transaction has to end with a newline, or it may be cut short"
 }
 
 // Returns none for a line that's blank, or only a comment.
