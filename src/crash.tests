@@ -1,0 +1,122 @@
+// These tests kill the real main, cut its power and fail its disk, and run it beside itself.
+import sim
+import tasks
+import server/scenarios {
+  CommandResult, becomes_true, check_all_or_nothing, check_concurrent, kill, power_loss,
+  run_command, start_command, wait,
+}
+import ./main
+import ./model { Exchange, Step }
+
+with scenarios
+
+const depth_limit = 3
+
+// This has chains that reach the limit, cross between records, are read and are overwritten.
+fn story() -> List<Exchange> {
+  model.exchanges(depth_limit, [
+    :updates([(:ann, 1), (:bo, 2), (:ann, 3), (:ann, 4), (:ann, 5)]),
+    :move(:ann, :south),
+    :read_usage(:ann),
+    :correct(:bo, 6),
+    :reset(:north),
+    :updates([(:bo, 7), (:ann, 8)]),
+  ])
+}
+
+fn lines(exchanges: [Exchange]) -> Text { exchanges.map(each => each.line).join("") }
+fn answers(exchanges: [Exchange]) -> Text { exchanges.map(each => each.answer).join("") }
+
+fn with_database(scene: fn()) {
+  scenarios.run(main.main, autostart: false, () => {
+    expect run_command("init db --depth-limit {depth_limit}") == CommandResult {}
+    scene()
+  })
+}
+
+// The number of lines of the story that the database has saved, going by its report. The story's
+// first read is the only line before its end that isn't a commit.
+fn saved_line_count() -> Int {
+  report = run_command("report db")
+  expect report.exit_code == 0
+  committed = report.stdout.words().get(1)?.to_int() else panic("a report begins with the commits")
+  if report.stdout.contains("done for reads: 0\n") { committed } else { committed + 1 }
+}
+
+// Where the story is cut into batches. The lines after the last cut are left for a later run.
+const cuts = [0, 4, 9, 12]
+
+// Sends the batches, and returns what was answered.
+fn tell(story: [Exchange]) -> Text {
+  process = start_command("run db")
+  for at in 1..cuts.size {
+    process.type_text(lines(story[cuts[at - 1]..cuts[at]]))
+    wait(1s)
+  }
+
+  process.close_input()
+  expect process.wait_for_exit(1h) is not none
+  process.stdout()
+}
+
+test "whatever fails, no answer is taken back, and the script can go on from where it stopped" {
+  set_time_limit(120s)
+  exchanges = story()
+  with_database(() => {
+    answered = simulate(() => tell(exchanges))
+    expect answers(exchanges).starts_with(answered)
+
+    // A line may be saved and not answered. Once a report has shown it, it has to stay too.
+    saved = saved_line_count()
+    expect saved >= answered.count("\n")
+    power_loss()
+
+    rest = exchanges[saved..]
+    expect run_command("run db", input: lines(rest)) == CommandResult { stdout: answers(rest) }
+  })
+}
+
+test "a fault during recovery loses nothing" {
+  set_time_limit(120s)
+  exchanges = story()
+  with_database(() => {
+    process = start_command("run db")
+    process.type_text(lines(exchanges[..9]))
+    expect becomes_true(1s, () => process.stdout() == answers(exchanges[..9]))
+    kill()
+
+    _ = simulate(() => run_command("report db"))
+    expect run_command("run db", input: lines(exchanges[9..]))
+      == CommandResult { stdout: answers(exchanges[9..]) }
+  })
+}
+
+test "a database is created whole or not at all" {
+  scenarios.run(main.main, autostart: false, () => {
+    check_all_or_nothing("init db", reads: ["report db"])
+  })
+}
+
+table Concurrent | arguments: Str        | input: Str {
+  update         | "run db"              | "update ann 20\nupdate bo 20\n"
+  reset          | "run db"              | "reset north\n"
+  read           | "read db total north" | ""
+  report         | "report db"           | ""
+}
+
+test "two commands at once act as if one ran after the other" (
+  first: Concurrent,
+  second: Concurrent,
+) {
+  set_time_limit(120s)
+  with_database(() => {
+    expect run_command("run db", input: lines(story()[..4])).exit_code == 0
+    check_concurrent(
+      first.arguments,
+      second.arguments,
+      reads: ["report db", "read db total north"],
+      first_input: first.input,
+      second_input: second.input,
+    )
+  })
+}
