@@ -1,0 +1,91 @@
+#!/usr/bin/env python3
+# Kills the built program, $PROGRAM, again and again during one long script. After each kill, every
+# record has to hold what running the surviving transactions at once would have left in it.
+import os
+import random
+import subprocess
+
+PROGRAM = os.environ["PROGRAM"]
+DEPTH_LIMIT = 20
+METERS = [f"m{n}" for n in range(500)]
+PLACES = [f"p{n}" for n in range(10)]
+rng = random.Random(1)
+
+
+def make_script(length):
+    """Returns transactions that all commit, so that a transaction's number is its line's."""
+    places = {meter: PLACES[n % len(PLACES)] for n, meter in enumerate(METERS)}
+    readings = dict.fromkeys(METERS, 0)
+    script = [("install", meter, place, 0) for meter, place in places.items()]
+    while len(script) < length:
+        meter, roll = rng.choice(METERS), rng.random()
+        if roll < 0.002:
+            script.append(("reset", rng.choice(PLACES)))
+        elif roll < 0.02:
+            script.append(("correct", meter, rng.randrange(1000)))
+        elif roll < 0.04:
+            places[meter] = rng.choice([place for place in PLACES if place != places[meter]])
+            script.append(("move", meter, places[meter]))
+        else:
+            readings[meter] += rng.randrange(50)
+            script.append(("update", meter, readings[meter]))
+    return script
+
+
+class Immediate:
+    def __init__(self):
+        self.place, self.reading, self.usage = {}, {}, {}
+
+    def run(self, command, name, *rest):
+        if command == "install":
+            self.place[name], self.reading[name], self.usage[name] = *rest, 0
+        elif command == "update":
+            self.usage[name] += rest[0] - self.reading[name]
+            self.reading[name] = rest[0]
+        elif command == "correct":
+            self.usage[name] = rest[0]
+        elif command == "move":
+            self.place[name] = rest[0]
+        else:
+            self.usage.update({meter: 0 for meter in METERS if self.place[meter] == name})
+
+    def records(self):
+        usages = [("usage", meter, self.usage[meter]) for meter in METERS]
+        return usages + [
+            ("total", place, sum(self.usage[m] for m in METERS if self.place[m] == place))
+            for place in PLACES
+        ]
+
+
+def later(*arguments, script=""):
+    return subprocess.check_output([PROGRAM, *arguments], input=script, text=True).splitlines()
+
+
+def run_until_killed(transactions, answer_count):
+    """Returns the number of the last commit that the program announced."""
+    with open("script", "w") as file:
+        file.writelines(" ".join(map(str, words)) + "\n" for words in transactions)
+    with subprocess.Popen([PROGRAM, "run", "db", "script"], stdout=subprocess.PIPE) as process:
+        answers = b"".join(process.stdout.readline() for _ in range(answer_count))
+        process.kill()
+        answers += process.stdout.read()
+    assert process.returncode == -9, "the script ended before the kill"
+    return int(answers.split(b"\n")[-2].split()[1])
+
+
+script, immediate, done = make_script(500_000), Immediate(), 0
+later("init", "db", "--depth-limit", str(DEPTH_LIMIT))
+for _ in range(10):
+    announced = run_until_killed(script[done : done + 100_000], rng.randrange(1000, 20_000))
+    report = {name.strip(): int(n) for name, n in (line.split(":") for line in later("report", "db"))}
+    assert report["transactions"] >= announced, (report, announced)
+    assert 0 < report["longest chain"] <= DEPTH_LIMIT, report
+    fates = ["done for reads", "done for the depth limit", "postponed", "made unnecessary"]
+    assert sum(report[fate] for fate in fates) == report["placeholders"], report
+
+    for words in script[done : report["transactions"]]:
+        immediate.run(*words)
+    done = report["transactions"]
+    records = immediate.records()
+    answers = later("run", "db", script="".join(f"read {kind} {name}\n" for kind, name, _ in records))
+    assert [line.split()[:3] for line in answers] == [list(map(str, each)) for each in records]
