@@ -16,7 +16,23 @@ pub type Formula =
   | subtract(total: Id, usage: Id)               // total - usage
   | revise(total: Id, usage: Id, to: Figure)     // total + (to - usage)
 
+// A formula's inputs, for claims. If it has only one, they're the same.
+pub spec fn Formula.first(self) -> Id {
+  match self {
+    :advance(id, _, _) | :add(id, _) | :subtract(id, _) | :revise(id, _, _) => id
+  }
+}
+
+pub spec fn Formula.last(self) -> Id {
+  match self {
+    :advance(id, _, _) | :add(_, id) | :subtract(_, id) | :revise(_, id, _) => id
+  }
+}
+
 pub fn Formula.inputs(self) -> List<Id> {
+  claim 1 <= result.size <= 2
+  claim result[0] == @first() and result[result.size - 1] == @last()
+
   match self {
     :advance(base, _, _) => [base]
     :add(total, usage) | :subtract(total, usage) | :revise(total, usage, _) => [total, usage]

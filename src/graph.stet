@@ -32,6 +32,40 @@ pub type Graph {
   cells: Map<Id, Cell> = Map(),
   next_id: Id = 0,
 }
+  claim every id, cell in @cells { id < @next_id and cell.depth_bound <= @depth_limit }
+  claim every _, cell in @cells { cell.content is :placeholder(_) or cell.depth_bound == 0 }
+  claim every id, cell in @cells {
+    if cell.content is :placeholder(formula) {
+      formula.first() < id
+        and formula.last() < id
+        and cell.depth_bound > inputs_bound(@cells, formula)
+    }
+  }
+
+spec fn bound_at(cells: Map<Id, Cell>, id: Id) -> Int { cells.get(id)?.depth_bound else 0 }
+
+spec fn inputs_bound(cells: Map<Id, Cell>, formula: Formula) -> Int {
+  max(bound_at(cells, formula.first()), bound_at(cells, formula.last()))
+}
+
+spec fn formula_at(cells: Map<Id, Cell>, id: Id) -> Formula? {
+  if cells.get(id) is some(cell) and cell.content is :placeholder(formula) { formula } else { none }
+}
+
+// Whether `user` is a placeholder that has `input` as an input.
+spec fn uses_input(cells: Map<Id, Cell>, user: Id, input: Id) -> Bool {
+  formula_at(cells, user) is some(formula) and (formula.first() == input or formula.last() == input)
+}
+
+// No chain of unevaluated placeholders is longer than the limit. This is about any graph at all, so
+// it covers one that's restored or replayed.
+pub proof fn no_chain_exceeds_the_limit(graph: Graph, chain: [Id]) {
+  require every id in chain { formula_at(graph.cells, id) is not none }
+  require every at in 1..chain.size { uses_input(graph.cells, chain[at], chain[at - 1]) }
+  claim chain.size <= graph.depth_limit
+
+  prove every at in 0..chain.size { graph.cells[chain[at]].depth_bound > at }
+}
 
 pub fn Graph.new(depth_limit: DepthLimit) -> Graph { Graph { depth_limit } }
 
@@ -50,6 +84,9 @@ pub fn Graph.defer(edit self, formula: Formula) -> Id {
 }
 
 fn Graph.make_room_after(edit self, id: Id) {
+  claim id < @next_id and bound_at(@cells, id) < @depth_limit
+  claim every other: Id { bound_at(@cells, other) <= bound_at(old @cells, other) }
+
   if @cell(id).depth_bound < @depth_limit { return }
 
   // The bound may be too high, and only a chain that's really at the limit is worth evaluating.
@@ -62,6 +99,8 @@ fn Graph.make_room_after(edit self, id: Id) {
 }
 
 fn Graph.depth_bound_of(self, formula: Formula) -> Size {
+  claim result == inputs_bound(@cells, formula) + 1
+
   var deepest: Size = 0
   for input in formula.inputs() { deepest = max(deepest, @cell(input).depth_bound) }
   deepest + 1
@@ -69,6 +108,9 @@ fn Graph.depth_bound_of(self, formula: Formula) -> Size {
 
 // Makes these placeholders' bounds exact, if each comes after the placeholders that it depends on.
 fn Graph.tighten_bounds(edit self, ids: [Id]) {
+  claim every id: Id { bound_at(@cells, id) <= bound_at(old @cells, id) }
+  claim every id: Id { formula_at(@cells, id) == formula_at(old @cells, id) }
+
   for id in ids {
     if @cell(id).content is :placeholder(formula) {
       bound = @depth_bound_of(formula)
@@ -85,6 +127,14 @@ pub fn Graph.longest_chain(edit self) -> Size {
 }
 
 fn Graph.add(edit self, take cell: Cell) -> Id {
+  proved require cell.depth_bound <= @depth_limit
+  proved require cell.content is :placeholder(_) or cell.depth_bound == 0
+  proved require if cell.content is :placeholder(formula) {
+    formula.first() < @next_id
+      and formula.last() < @next_id
+      and cell.depth_bound > inputs_bound(@cells, formula)
+  }
+
   id = @next_id
   @next_id += 1
   @cells[id] = cell
@@ -124,6 +174,8 @@ pub fn Graph.read(edit self, id: Id) -> Amount {
 // Lists the placeholders that a cell's value depends on, itself included, oldest first. So each
 // comes after its inputs.
 fn Graph.placeholders_behind(self, root: Id) -> List<Id> {
+  claim if formula_at(@cells, root) is not none { result.has(root) }
+
   var found = List<Id>(), to_visit = Heap<Id>()
   to_visit.push(root, is_newer)
   while to_visit.pop(is_newer) is some(id) {
@@ -142,6 +194,9 @@ fn is_newer(a: Id, b: Id) -> Bool { a > b }
 
 // Replaces a placeholder, whose inputs have to be known, with its value.
 fn Graph.evaluate(edit self, id: Id) {
+  claim bound_at(@cells, id) == 0
+  claim every other: Id { bound_at(@cells, other) <= bound_at(old @cells, other) }
+
   :placeholder(formula) = @cell(id).content else panic("a placeholder is evaluated once")
   value = formula.calculate(input => @known_value(input))
   @cell(id).content = :known(value)
