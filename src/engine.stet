@@ -124,7 +124,16 @@ fn write_now(edit graph: Graph, edit record: Id, value: Amount) {
   graph.release(replace(edit record, cell))
 }
 
-pub fn Engine.read(edit self, record: Record) -> Amount { @graph.read(@cell_of(record)) }
+pub fn Engine.read(edit self, record: Record) -> Amount {
+  // A read evaluates only what the record's value depends on, and a refused one changes nothing.
+  claim if succeeds {
+    @graph.evaluated_only_for((old self).cell_of(record), old @graph)
+  }
+
+  claim if fails { identical(self, old self) }
+
+  @graph.read(@cell_of(record))
+}
 
 fn Engine.cell_of(self, record: Record) -> Id {
   match record {

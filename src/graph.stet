@@ -57,6 +57,21 @@ spec fn uses_input(cells: Map<Id, Cell>, user: Id, input: Id) -> Bool {
   formula_at(cells, user) is some(formula) and (formula.first() == input or formula.last() == input)
 }
 
+// Whether a chain of placeholders leads from the cell `id` up to `root`, or they're the same.
+spec fn is_behind(cells: Map<Id, Cell>, root: Id, id: Id) -> Bool {
+  decreases max(root - id, 0)
+
+  id == root
+    or any user in id + 1..root + 1 { uses_input(cells, user, id) and is_behind(cells, root, user) }
+}
+
+// Whether every placeholder of `before` is still waiting, except for those that `root` depends on.
+pub spec fn Graph.evaluated_only_for(self, root: Id, before: Graph) -> Bool {
+  every id: Id {
+    formula_at(@cells, id) == formula_at(before.cells, id) or is_behind(before.cells, root, id)
+  }
+}
+
 // No chain of unevaluated placeholders is longer than the limit. This is about any graph at all, so
 // it covers one that's restored or replayed.
 pub proof fn no_chain_exceeds_the_limit(graph: Graph, chain: [Id]) {
@@ -165,6 +180,8 @@ pub fn Graph.postponed(self) -> Size { @cells.count((_, cell) => cell.content is
 
 // Returns a cell's value, after evaluating the placeholders that it depends on.
 pub fn Graph.read(edit self, id: Id) -> Amount {
+  claim @evaluated_only_for(id, old self)
+
   needed = @placeholders_behind(id)
   for each in needed { @evaluate(each) }
   @work.done_for_reads += needed.size
@@ -175,10 +192,13 @@ pub fn Graph.read(edit self, id: Id) -> Amount {
 // comes after its inputs.
 fn Graph.placeholders_behind(self, root: Id) -> List<Id> {
   claim if formula_at(@cells, root) is not none { result.has(root) }
+  claim every id in result { is_behind(@cells, root, id) }
 
   var found = List<Id>(), to_visit = Heap<Id>()
   to_visit.push(root, is_newer)
   while to_visit.pop(is_newer) is some(id) {
+    invariant every each in to_visit.items() { each <= root and is_behind(@cells, root, each) }
+
     // The newest comes out first, so a cell that's reached by several paths comes out in a run.
     if found.last() == id { continue }
     :placeholder(formula) = @cell(id).content else continue
@@ -194,6 +214,10 @@ fn is_newer(a: Id, b: Id) -> Bool { a > b }
 
 // Replaces a placeholder, whose inputs have to be known, with its value.
 fn Graph.evaluate(edit self, id: Id) {
+  claim every other: Id {
+    other == id or formula_at(@cells, other) == formula_at(old @cells, other)
+  }
+
   claim bound_at(@cells, id) == 0
   claim every other: Id { bound_at(@cells, other) <= bound_at(old @cells, other) }
 
