@@ -29,6 +29,16 @@ pub spec fn Formula.last(self) -> Id {
   }
 }
 
+// What a formula comes to, given the values of its first and last inputs.
+pub spec fn Formula.meaning(self, first: Int, last: Int) -> Int {
+  match self {
+    :advance(_, from, to) => first + to - from
+    :add(_, _) => first + last
+    :subtract(_, _) => first - last
+    :revise(_, _, to) => first + to - last
+  }
+}
+
 pub fn Formula.inputs(self) -> List<Id> {
   claim 1 <= result.size <= 2
   claim result[0] == @first() and result[result.size - 1] == @last()

@@ -26,12 +26,18 @@ pub data Work {
   unnecessary: Size = 0,  // dropped without being evaluated
 }
 
+pub spec data Exact { value: Int }
+
 pub type Graph {
   pub readonly depth_limit: DepthLimit,
   pub readonly work: Work = Work {},
   cells: Map<Id, Cell> = Map(),
   next_id: Id = 0,
+  // For each id so far, the value that the cell would have had if it had been evaluated at once.
+  pub readonly values: ProofOnly<List<Exact>> = proof_only([]),
 }
+  claim @values.size == @next_id
+  claim every id, cell in @cells { value_at(@values, id) == meaning_of(@values, cell.content) }
   claim every id, cell in @cells { id < @next_id and cell.depth_bound <= @depth_limit }
   claim every _, cell in @cells { cell.content is :placeholder(_) or cell.depth_bound == 0 }
   claim every id, cell in @cells {
@@ -41,6 +47,16 @@ pub type Graph {
         and cell.depth_bound > inputs_bound(@cells, formula)
     }
   }
+
+pub spec fn value_at(values: [Exact], id: Id) -> Int { values.get(id)?.value else 0 }
+
+pub spec fn meaning_of(values: [Exact], content: Content) -> Int {
+  match content {
+    :known(value) => value
+    :placeholder(formula) =>
+      formula.meaning(value_at(values, formula.first()), value_at(values, formula.last()))
+  }
+}
 
 spec fn bound_at(cells: Map<Id, Cell>, id: Id) -> Int { cells.get(id)?.depth_bound else 0 }
 
@@ -85,10 +101,17 @@ pub proof fn no_chain_exceeds_the_limit(graph: Graph, chain: [Id]) {
 pub fn Graph.new(depth_limit: DepthLimit) -> Graph { Graph { depth_limit } }
 
 // Adds a cell whose value is known.
-pub fn Graph.store(edit self, value: Amount) -> Id { @add(Cell { content: :known(value) }) }
+pub fn Graph.store(edit self, value: Amount) -> Id {
+  claim result == old @values.size and @values == old @values + [Exact { value }]
+
+  @add(Cell { content: :known(value) })
+}
 
 // Adds a placeholder. An input whose chain is already as long as the limit is evaluated first.
 pub fn Graph.defer(edit self, formula: Formula) -> Id {
+  claim result == old @values.size
+  claim @values == old @values + [Exact { value: meaning_of(old @values, :placeholder(formula)) }]
+
   for input in formula.inputs() {
     @make_room_after(input)
     @cell(input).holders += 1
@@ -152,6 +175,7 @@ fn Graph.add(edit self, take cell: Cell) -> Id {
 
   id = @next_id
   @next_id += 1
+  @values = proof_only(@values + [Exact { value: meaning_of(@values, cell.content) }])
   @cells[id] = cell
   id
 }
@@ -159,6 +183,8 @@ fn Graph.add(edit self, take cell: Cell) -> Id {
 // Gives up a hold on a cell, because its record has been overwritten. A placeholder that loses its
 // last holder can never be read, so it's dropped, and gives up its own holds.
 pub fn Graph.release(edit self, id: Id) {
+  claim @values == old @values
+
   var released: List<Id> = [id]
   while released.pop() is some(next) {
     if @drop_hold(next) is some(:placeholder(formula)) {
@@ -180,6 +206,7 @@ pub fn Graph.postponed(self) -> Size { @cells.count((_, cell) => cell.content is
 
 // Returns a cell's value, after evaluating the placeholders that it depends on.
 pub fn Graph.read(edit self, id: Id) -> Amount {
+  claim result == value_at(@values, id) and @values == old @values
   claim @evaluated_only_for(id, old self)
 
   needed = @placeholders_behind(id)
