@@ -2,9 +2,11 @@
 //
 // A transaction's quick part uses only what's always up to date: which meters there are, where each
 // is, and its last reading. Its deferred part is the placeholders that it leaves in the records.
+part immediate
+
 import bytes { Bytes }
 import ./formula { Amount, Figure, Formula, Id }
-import ./graph { DepthLimit, Graph, SavedGraph, Work }
+import ./graph { DepthLimit, Graph, SavedGraph, Work, value_at }
 
 pub type Transaction =
   | install(meter: Text, neighborhood: Text, reading: Figure)
@@ -32,10 +34,33 @@ pub type Engine {
   neighborhoods: Map<Text, Neighborhood> = Map(),
   graph: Graph,
 }
+  claim every _, meter in @meters { meter.usage < @graph.values.size }
+  claim every _, neighborhood in @neighborhoods { neighborhood.total < @graph.values.size }
+  claim every method { @graph.depth_limit == old @graph.depth_limit }
+  // A neighborhood lists exactly the meters that are in it.
+  claim every name, meter in @meters {
+    @neighborhoods.get(meter.neighborhood) is some(neighborhood) and neighborhood.meters.has(name)
+  }
+  claim every place, neighborhood in @neighborhoods {
+    every name in neighborhood.meters {
+      @meters.get(name) is some(meter) and meter.neighborhood == place
+    }
+  }
 
-pub fn Engine.new(depth_limit: DepthLimit) -> Engine { Engine { graph: Graph(depth_limit) } }
+pub fn Engine.new(depth_limit: DepthLimit) -> Engine {
+  claim result.meters.is_empty() and result.neighborhoods.is_empty()
+  claim result.graph.depth_limit == depth_limit
+
+  Engine { graph: Graph(depth_limit) }
+}
 
 pub fn Engine.commit(edit self, transaction: Transaction) {
+  claim succeeds == (old self).may_commit(transaction)
+  claim if fails { identical(self, old self) }
+  claim if succeeds {
+    @follows(old self, transaction) and @committed == old @committed + 1
+  }
+
   if @refusal(transaction) is some(reason) { fail reason }
   @committed += 1
   match transaction {
@@ -67,12 +92,17 @@ fn Engine.refusal(self, transaction: Transaction) -> Refusal? {
 }
 
 fn Engine.install(edit self, name: Text, neighborhood: Text, reading: Figure) {
+  proved require not @meters.has(name)
+  claim @follows(old self, :install(name, neighborhood, reading))
+
   @open_neighborhood(neighborhood)
   @meters[name] = Meter { neighborhood, reading, usage: @graph.store(0) }
   @neighborhoods[neighborhood].meters.add(name)
 }
 
 fn Engine.update(edit self, name: Text, reading: Figure) {
+  claim @follows(old self, :update(name, reading))
+
   edit meter = @meters[name]
   edit total = @neighborhoods[meter.neighborhood].total
   write_later(edit @graph, edit meter.usage, :advance(meter.usage, meter.reading, reading))
@@ -81,6 +111,8 @@ fn Engine.update(edit self, name: Text, reading: Figure) {
 }
 
 fn Engine.correct(edit self, name: Text, usage: Figure) {
+  claim @follows(old self, :correct(name, usage))
+
   edit meter = @meters[name]
   edit total = @neighborhoods[meter.neighborhood].total
   write_later(edit @graph, edit total, :revise(total, meter.usage, usage))
@@ -88,6 +120,9 @@ fn Engine.correct(edit self, name: Text, usage: Figure) {
 }
 
 fn Engine.move(edit self, name: Text, neighborhood: Text) {
+  proved require not @is_in(name, neighborhood)
+  claim @follows(old self, :move(name, neighborhood))
+
   @open_neighborhood(neighborhood)
   edit meter = @meters[name]
   edit from = @neighborhoods[meter.neighborhood]
@@ -101,9 +136,22 @@ fn Engine.move(edit self, name: Text, neighborhood: Text) {
 }
 
 fn Engine.reset(edit self, name: Text) {
+  claim @follows(old self, :reset(name))
+
   edit neighborhood = @neighborhoods[name]
   write_now(edit @graph, edit neighborhood.total, 0)
-  for meter in neighborhood.meters { write_now(edit @graph, edit @meters[meter].usage, 0) }
+  for meter in neighborhood.meters {
+    invariant every each: Text {
+      @usage(each)
+        == if (old self).is_in(each, name) and not _rest.has(each) {
+          0
+        } else {
+          (old self).usage(each)
+        }
+    }
+
+    write_now(edit @graph, edit @meters[meter].usage, 0)
+  }
 }
 
 fn Engine.open_neighborhood(edit self, name: Text) {
@@ -125,6 +173,20 @@ fn write_now(edit graph: Graph, edit record: Id, value: Amount) {
 }
 
 pub fn Engine.read(edit self, record: Record) -> Amount {
+  claim if succeeds {
+    result == match record {
+      :usage(name) => @usage(name)
+      :total(name) => @total(name)
+    }
+  }
+
+  claim succeeds == match record {
+    :usage(name) => @meters.has(name)
+    :total(name) => @neighborhoods.has(name)
+  }
+
+  claim @stands_for_the_same_as(old self)
+
   // A read evaluates only what the record's value depends on, and a refused one changes nothing.
   claim if succeeds {
     @graph.evaluated_only_for((old self).cell_of(record), old @graph)
@@ -154,6 +216,8 @@ pub fn Engine.work(self) -> Work { @graph.work }
 
 // This evaluates nothing, but visits every cell.
 pub fn Engine.report(edit self) -> Report {
+  claim @stands_for_the_same_as(old self)
+
   Report {
     committed: @committed,
     work: @graph.work,

@@ -284,6 +284,10 @@ pub fn Graph.save(self) -> (SavedGraph, Map<Id, Id>) {
 // Rebuilds a graph, with one hold for each of `roots`. Returns none if an id names no earlier cell.
 // Placeholders go in by `defer`, so the depth limit doesn't depend on what the file says.
 pub fn Graph.restore(saved: SavedGraph, roots: [Id]) -> Graph? {
+  claim if result is some(graph) {
+    every root in roots { root < graph.values.size }
+  }
+
   var graph = Graph(saved.depth_limit)
   for id, content in saved.cells {
     _ = match content {

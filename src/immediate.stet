@@ -1,0 +1,88 @@
+// What it means to run a transaction at once, with no placeholders. Only claims use this.
+part of engine
+
+// The value that a record stands for, whether or not it has been evaluated. It's 0 if there's no
+// such record yet.
+spec fn Engine.usage(self, name: Text) -> Int {
+  if @meters.get(name) is some(meter) { value_at(@graph.values, meter.usage) } else { 0 }
+}
+
+spec fn Engine.total(self, name: Text) -> Int {
+  if @neighborhoods.get(name) is some(place) { value_at(@graph.values, place.total) } else { 0 }
+}
+
+spec fn Engine.reading(self, name: Text) -> Int { @meters.get(name)?.reading else 0 }
+
+spec fn Engine.is_in(self, name: Text, place: Text) -> Bool {
+  @meters.get(name) is some(meter) and meter.neighborhood == place
+}
+
+spec fn Engine.may_commit(self, transaction: Transaction) -> Bool {
+  match transaction {
+    :install(meter, _, _) => not @meters.has(meter)
+    :update(meter, reading) => @meters.has(meter) and reading >= @reading(meter)
+    :correct(meter, _) => @meters.has(meter)
+    :move(meter, place) => @meters.has(meter) and not @is_in(meter, place)
+    :reset(place) => @neighborhoods.has(place)
+  }
+}
+
+spec fn Engine.usage_after(self, transaction: Transaction, name: Text) -> Int {
+  match transaction {
+    :update(meter, reading) if meter == name => @usage(name) + reading - @reading(name)
+    :correct(meter, usage) if meter == name => usage
+    :reset(place) if @is_in(name, place) => 0
+    else => @usage(name)
+  }
+}
+
+spec fn Engine.total_after(self, transaction: Transaction, name: Text) -> Int {
+  match transaction {
+    :update(meter, reading) if @is_in(meter, name) => @total(name) + reading - @reading(meter)
+    :correct(meter, usage) if @is_in(meter, name) => @total(name) + usage - @usage(meter)
+    :move(meter, _) if @is_in(meter, name) => @total(name) - @usage(meter)
+    :move(meter, place) if place == name => @total(name) + @usage(meter)
+    :reset(place) if place == name => 0
+    else => @total(name)
+  }
+}
+
+spec fn Engine.reading_after(self, transaction: Transaction, name: Text) -> Int {
+  match transaction {
+    :install(meter, _, reading) | :update(meter, reading) if meter == name => reading
+    else => @reading(name)
+  }
+}
+
+spec fn Engine.is_in_after(self, transaction: Transaction, name: Text, place: Text) -> Bool {
+  match transaction {
+    :install(meter, to, _) | :move(meter, to) if meter == name => to == place
+    else => @is_in(name, place)
+  }
+}
+
+spec fn Engine.has_place_after(self, transaction: Transaction, name: Text) -> Bool {
+  @neighborhoods.has(name)
+    or (transaction is :install(_, place, _) | :move(_, place) and place == name)
+}
+
+// Whether this engine stands for what running the transaction on `before` would leave.
+spec fn Engine.follows(self, before: Engine, transaction: Transaction) -> Bool {
+  (every name: Text { @usage(name) == before.usage_after(transaction, name) })
+    and (every name: Text { @total(name) == before.total_after(transaction, name) })
+    and (every name: Text { @reading(name) == before.reading_after(transaction, name) })
+    and (every name: Text {
+      @neighborhoods.has(name) == before.has_place_after(transaction, name)
+    })
+    and every name: Text {
+      every place: Text {
+        @is_in(name, place) == before.is_in_after(transaction, name, place)
+      }
+    }
+}
+
+spec fn Engine.stands_for_the_same_as(self, before: Engine) -> Bool {
+  identical(@meters, before.meters)
+    and identical(@neighborhoods, before.neighborhoods)
+    and @graph.values == before.graph.values
+}
