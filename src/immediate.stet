@@ -86,3 +86,55 @@ spec fn Engine.stands_for_the_same_as(self, before: Engine) -> Bool {
     and identical(@neighborhoods, before.neighborhoods)
     and @graph.values == before.graph.values
 }
+
+// The rules above could be wrong, so these two lemmas say what must never happen to a customer.
+
+pub proof fn no_usage_turns_negative(
+  before: Engine,
+  transaction: Transaction,
+  after: Engine,
+  name: Text,
+) {
+  require before.may_commit(transaction), after.follows(before, transaction)
+  require before.usage(name) >= 0
+  claim after.usage(name) >= 0
+}
+
+// A total that's the sum of its meters' usage stays so. `names` lists each meter once. It may list
+// others too, such as those that are installed later.
+pub proof fn totals_add_up(
+  before: Engine,
+  transaction: Transaction,
+  after: Engine,
+  place: Text,
+  names: [Text],
+) {
+  require before.may_commit(transaction), after.follows(before, transaction)
+  require every name, _ in before.meters { names.count_of(name) == 1 }
+  require before.total(place) == names.sum(name => before.share(name, place))
+  claim after.total(place) == names.sum(name => after.share(name, place))
+
+  match transaction {
+    :install(meter, _, _) | :update(meter, _) | :correct(meter, _) | :move(meter, _) =>
+      one_share_changes(before, after, place, names, meter)
+    :reset(_) => {}
+  }
+}
+
+spec fn Engine.share(self, name: Text, place: Text) -> Int {
+  if @is_in(name, place) { @usage(name) } else { 0 }
+}
+
+proof fn one_share_changes(before: Engine, after: Engine, place: Text, names: [Text], meter: Text) {
+  require every name in names {
+    name == meter or after.share(name, place) == before.share(name, place)
+  }
+
+  claim names.sum(name => after.share(name, place))
+    == names.sum(name => before.share(name, place))
+      + names.count_of(meter) * (after.share(meter, place) - before.share(meter, place))
+
+  if names.size > 0 {
+    one_share_changes(before, after, place, names[..names.size - 1], meter)
+  }
+}
