@@ -69,6 +69,8 @@ fn replay(snapshot: [u8], records: [[u8]]) -> Engine? {
 // Answers the requests in order. What they changed is on the disk, by one sync, when this returns.
 // After a failure the engine may be ahead of its journal, so drop the database without closing it.
 pub fn Database.run(edit self, batch: [Request]) -> List<Answer> {
+  claim if succeeds and result.any(answer => answer.is_change()) { Journal.append returned _ }
+
   if @journal.is_due_for_snapshot(@min_record_bytes) { @save_snapshot() }
 
   var answers = List<Answer>(), changes = List<Request>()

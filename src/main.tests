@@ -82,3 +82,13 @@ test "each failure has its message and its exit code" {
     expect run_command("report db") == failure(3, "the journal is damaged, in the frame at byte 0")
   })
 }
+
+test "a commit stands even if its answer can't be printed" {
+  with_database(100, () => {
+    process = start_command("run db")
+    process.close_output()
+    process.type_text("install ann north 0\n")
+    expect process.wait_for_exit(1s) == 3
+    expect run_command("report db").stdout.starts_with("transactions: 1\n")
+  })
+}
