@@ -55,6 +55,7 @@ pub fn Engine.new(depth_limit: DepthLimit) -> Engine {
 }
 
 pub fn Engine.commit(edit self, transaction: Transaction) {
+  // A transaction has the effect that running it at once would have, or is refused and has none.
   claim succeeds == (old self).may_commit(transaction)
   claim if fails { identical(self, old self) }
   claim if succeeds {
@@ -173,6 +174,7 @@ fn write_now(edit graph: Graph, edit record: Id, value: Amount) {
 }
 
 pub fn Engine.read(edit self, record: Record) -> Amount {
+  // A read gives the value that the record stands for, and changes no record's value.
   claim if succeeds {
     result == match record {
       :usage(name) => @usage(name)

@@ -26,6 +26,7 @@ pub data Work {
   unnecessary: Size = 0,  // dropped without being evaluated
 }
 
+// A number of any size, for proofs.
 pub spec data Exact { value: Int }
 
 pub type Graph {
@@ -36,8 +37,10 @@ pub type Graph {
   // For each id so far, the value that the cell would have had if it had been evaluated at once.
   pub readonly values: ProofOnly<List<Exact>> = proof_only([]),
 }
+  // Evaluating a cell, now or later, gives that value.
   claim @values.size == @next_id
   claim every id, cell in @cells { value_at(@values, id) == meaning_of(@values, cell.content) }
+  // Bounds rise along every chain, and never pass the limit.
   claim every id, cell in @cells { id < @next_id and cell.depth_bound <= @depth_limit }
   claim every _, cell in @cells { cell.content is :placeholder(_) or cell.depth_bound == 0 }
   claim every id, cell in @cells {

@@ -87,8 +87,7 @@ spec fn Engine.stands_for_the_same_as(self, before: Engine) -> Bool {
     and @graph.values == before.graph.values
 }
 
-// The rules above could be wrong, so these two lemmas say what must never happen to a customer.
-
+// The rules above could be wrong, so the next two lemmas say what a customer would expect of them.
 pub proof fn no_usage_turns_negative(
   before: Engine,
   transaction: Transaction,
