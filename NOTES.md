@@ -18,3 +18,20 @@
 5. A refused transaction changes nothing, and deciding to commit never needs a postponed value.
 6. A neighborhood's total is the sum of its meters' usage, and no usage is negative.
 7. The report counts each placeholder once: as done, postponed or unnecessary.
+
+## Other rules that a user would notice
+- A chain's length is its number of placeholders. When a commit would add to a chain that's at the
+  limit, that whole chain is evaluated, and the new placeholder starts another.
+- The depth limit is at least 1, and is fixed when the database is created.
+- An overwrite with a plain number makes no placeholder. An overwritten placeholder that another one
+  still needs counts as postponed.
+- The report's counts cover the database's whole life. Refusals aren't counted or numbered.
+- An update that repeats the last reading commits, and adds nothing.
+- A name is any word without control characters, and its case matters. A neighborhood stays when its
+  last meter leaves.
+- A transaction on a last line with no newline is malformed, since it may have been cut short.
+- After a kill or exit code 3, lines that weren't answered may have been committed, always in order.
+- Commands on one database take turns, so a `run` that's waiting for input keeps the others waiting.
+- Every command needs to be able to write to the folder, since reads and recovery save their work.
+- A damaged journal is refused and left as it is. But damage to the last batch of an interrupted run
+  looks like a torn write, so that batch is dropped.

@@ -1,8 +1,12 @@
 #!/bin/sh
-# Runs a short script through the built program, $PROGRAM, in an empty folder.
+# Runs the example in README.md with the built program, $PROGRAM, and compares what it prints.
 set -eu
 
-"$PROGRAM" init db
-printf 'install ann north 10\nupdate ann 15\n' | "$PROGRAM" run db > out
-"$PROGRAM" read db total north >> out
-printf 'committed 1\ncommitted 2\ntotal north 5 (evaluated 1)\n' | diff - out
+project=$(cd "$(dirname "$0")/.." && pwd)
+ln -s "$PROGRAM" later
+cp -R "$project/examples" .
+
+sed -n '/^```console$/,/^```$/p' "$project/README.md" | grep -v '^```' > session
+sed -n 's/^\$ //p' session > commands
+PATH="$PWD:$PATH" sh -e commands > out
+grep -v '^\$ ' session | diff - out
