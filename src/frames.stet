@@ -8,6 +8,7 @@ import crc
 
 const header_size = 16
 const checksum_size = 4
+const sector_size = 512  // A power cut keeps or loses each of a write's sectors whole.
 
 pub data Frames {
   salt: u64,
@@ -25,7 +26,8 @@ pub fn encode(salt: u64, payload: [u8]) -> List<u8> {
 }
 
 // The first frame is saved whole, and each other is synced before the next is begun. So a crash can
-// only tear the last, and a bad frame anywhere else is damage.
+// only tear the last, and a bad frame anywhere else is damage. But damage that leaves no sign of a
+// later frame passes for a torn end, however many frames it took.
 pub fn decode(file: [u8]) -> Frames {
   salt = file.le64(0) else fail Damaged { at: 0 }
   first = first_payload(file, salt) else fail Damaged { at: 0 }
@@ -36,16 +38,32 @@ pub fn decode(file: [u8]) -> Frames {
   }
 
   has_torn_end = at < file.size
-  if has_torn_end and file[at + 1..].contains(salt.le_bytes()) { fail Damaged { at } }
+  if has_torn_end and was_followed(file, at, salt) { fail Damaged { at } }
   Frames { salt, first, rest, has_torn_end }
+}
+
+// Whether the file shows that another frame was begun after the bad one at `at`.
+fn was_followed(file: [u8], at: Size, salt: u64) -> Bool {
+  if file[at + 1..].contains(salt.le_bytes()) { return true }
+
+  // A torn header that spans two sectors can have the right salt and the wrong size.
+  is_in_one_sector = at % sector_size + header_size <= sector_size
+  is_in_one_sector
+    and payload_size(file[at..], salt) is some(size)
+    and at + header_size + size + checksum_size < file.size
+}
+
+// Returns none unless the bytes begin with a header that has this salt.
+fn payload_size(bytes: [u8], salt: u64) -> Size? {
+  if bytes.le64(0) != salt { return none }
+  Size.of(try bytes.le64(8))
 }
 
 fn frame_size(payload: [u8]) -> Size { header_size + payload.size + checksum_size }
 
 // Returns none unless the bytes begin with a whole frame that has this salt.
 fn first_payload(bytes: [u8], salt: u64) -> [u8]? {
-  if bytes.le64(0) != salt { return none }
-  size = try Size.of(try bytes.le64(8))
+  size = try payload_size(bytes, salt)
   end = header_size + size
   checksum = try bytes.le32(end)
   if checksum != crc.crc32c(0, bytes[..end]) { return none }

@@ -19,9 +19,31 @@ test "a last frame that's cut short is left out" {
 
 test "a last frame with a hole in it is left out" {
   var file = three_frames()
-  file[each(48..71)] ^= 1
+  at = each(48..71)
+  file[at] ^= 1
+  if at == 56 {
+    // Its size now says that it ends before the file does, which no torn write could make it say.
+    expect decode(file) fails Damaged { at: 48 }
+  } else {
+    frames = decode(file)
+    expect frames.rest == ["two".bytes] and frames.has_torn_end
+  }
+}
+
+test "a last frame is left out whichever sectors it loses, and wherever its header lies" {
+  first = encode(salt, List.filled(each(470..494), u8(1)))
+  var file = first + encode(salt, List.filled(600, u8(7)))
+  filler: u8 = each(0, 1)
+  for sector in 0..3 {
+    if each(false, true) { continue }
+    for at in max(sector * 512, first.size)..min(sector * 512 + 512, file.size) {
+      file[at] = filler
+    }
+  }
+
   frames = decode(file)
-  expect frames.rest == ["two".bytes] and frames.has_torn_end
+  is_whole = file[first.size..] == encode(salt, List.filled(600, u8(7)))
+  expect frames.has_torn_end == not is_whole and frames.rest.size == if is_whole { 1 } else { 0 }
 }
 
 test "a frame from an earlier file is left out" {
