@@ -38,3 +38,5 @@
   damaged batch and all after it are dropped, even if they were answered. It happens if the last batch
   is damaged, if the file is cut short, or if damage takes a batch's 16-byte header and every later
   one. A header that spans two 512-byte sectors counts as taken.
+- The command that drops a torn end says so on standard error, with the last transaction that it
+  kept. A journal that's cut exactly between two batches looks whole, so nothing is said.

@@ -19,6 +19,7 @@ pub unique type Database {
   path: Path,
   min_record_bytes: Size,
   lock: io.Lock,
+  pub readonly dropped_torn_end: Bool,  // whether opening it left out the end of the journal
 }
 
 pub type Unusable = missing | exists | damaged(at: Size) | unreadable
@@ -49,7 +50,14 @@ pub fn open(folder: Path, min_record_bytes: Size = default_min_record_bytes) -> 
     journal.reopen(path, found.salt)
   }
 
-  Database { engine, journal: opened, path, min_record_bytes, lock }
+  Database {
+    engine,
+    journal: opened,
+    path,
+    min_record_bytes,
+    lock,
+    dropped_torn_end: found.has_torn_end,
+  }
 }
 
 fn encode(engine: Engine) -> List<u8> { bytes.encode(engine.snapshot()) }
@@ -83,6 +91,8 @@ pub fn Database.run(edit self, batch: [Request]) -> List<Answer> {
   if not changes.is_empty() { @journal.append(bytes.encode(changes)) }
   answers
 }
+
+pub fn Database.committed(self) -> Size { @engine.committed }
 
 pub fn Database.close(take self) {
   if @journal.has_records() { @save_snapshot() }

@@ -1,5 +1,7 @@
 // These tests run the real main on a simulated machine.
-import server/scenarios { CommandResult, becomes_true, run_command, start_command, write_file }
+import server/scenarios {
+  CommandResult, becomes_true, kill, read_file_bytes, run_command, start_command, write_file,
+}
 import ./model { SmallLimit, Step }
 
 with scenarios
@@ -90,5 +92,25 @@ test "a commit stands even if its answer can't be printed" {
     process.type_text("install ann north 0\n")
     expect process.wait_for_exit(1s) == 3
     expect run_command("report db").stdout.starts_with("transactions: 1\n")
+  })
+}
+
+test "the command that drops a torn end says so" {
+  with_database(100, () => {
+    process = start_command("run db")
+    for number in 1..=2 {
+      process.type_text("install m{number} north 0\n")
+      expect becomes_true(1s, () => process.stdout().ends_with("committed {number}\n"))
+    }
+
+    kill()
+    journal = read_file_bytes("db/journal") else panic("the database has a journal")
+    write_file("db/journal", journal[..journal.size - 1])
+
+    command = each("report db", "run db", "read db usage m1")
+    first = run_command(command)
+    expect first.stderr == "later: dropped the journal's unfinished end, after transaction 1\n"
+    expect first.exit_code == 0
+    expect run_command(command) == CommandResult { stdout: first.stdout }
   })
 }
