@@ -3,8 +3,10 @@ import sim
 import tasks
 import server/scenarios {
   CommandResult, becomes_true, check_all_or_nothing, check_concurrent, kill, power_loss,
-  run_command, start_command, wait,
+  read_file_bytes, run_command, start_command, wait,
 }
+import ./database { default_min_record_bytes }
+import ./frames
 import ./main
 import ./model { Exchange, Step }
 
@@ -27,8 +29,8 @@ fn story() -> List<Exchange> {
 fn lines(exchanges: [Exchange]) -> Text { exchanges.map(each => each.line).join("") }
 fn answers(exchanges: [Exchange]) -> Text { exchanges.map(each => each.answer).join("") }
 
-fn with_database(scene: fn()) {
-  scenarios.run(main.main, autostart: false, () => {
+fn with_database(min_record_bytes: Size = default_min_record_bytes, scene: fn()) {
+  scenarios.run(() => main.run(min_record_bytes), autostart: false, () => {
     expect run_command("init db --depth-limit {depth_limit}") == CommandResult {}
     scene()
   })
@@ -43,11 +45,8 @@ fn saved_line_count() -> Int {
   if report.stdout.contains("done for reads: 0\n") { committed } else { committed + 1 }
 }
 
-// Where the story is cut into batches. The lines after the last cut are left for a later run.
-const cuts = [0, 4, 9, 12]
-
-// Sends the batches, and returns what was answered.
-fn tell(story: [Exchange]) -> Text {
+// Sends the story in batches, from each cut to the next, and returns what was answered.
+fn tell(story: [Exchange], cuts: [Int]) -> Text {
   process = start_command("run db")
   for at in 1..cuts.size {
     process.type_text(lines(story[cuts[at - 1]..cuts[at]]))
@@ -59,20 +58,46 @@ fn tell(story: [Exchange]) -> Text {
   process.stdout()
 }
 
+// The lines after the last cut are left for the run that follows the faults.
+fn check_story_survives_faults(cuts: [Int]) {
+  exchanges = story()
+  answered = simulate(() => tell(exchanges, cuts))
+  expect answers(exchanges).starts_with(answered)
+
+  // A line may be saved and not answered. Once a report has shown it, it has to stay too.
+  saved = saved_line_count()
+  expect saved >= answered.count("\n")
+  power_loss()
+
+  rest = exchanges[saved..]
+  expect run_command("run db", input: lines(rest)) == CommandResult { stdout: answers(rest) }
+}
+
 test "whatever fails, no answer is taken back, and the script can go on from where it stopped" {
   set_time_limit(120s)
-  exchanges = story()
-  with_database(() => {
-    answered = simulate(() => tell(exchanges))
-    expect answers(exchanges).starts_with(answered)
+  with_database(() => check_story_survives_faults([0, 4, 9, 12]))
+}
 
-    // A line may be saved and not answered. Once a report has shown it, it has to stay too.
-    saved = saved_line_count()
-    expect saved >= answered.count("\n")
-    power_loss()
+// With no minimum size, the second and the fourth of these batches begin with a snapshot.
+const snapshot_cuts = [0, 3, 8, 11, 12]
 
-    rest = exchanges[saved..]
-    expect run_command("run db", input: lines(rest)) == CommandResult { stdout: answers(rest) }
+test "no answer is taken back by a fault in a snapshot that's taken during a run" {
+  set_time_limit(120s)
+  with_database(min_record_bytes: 1, () => check_story_survives_faults(snapshot_cuts))
+}
+
+test "the story does take snapshots during its run, when nothing fails" {
+  with_database(min_record_bytes: 1, () => {
+    process = start_command("run db")
+    var record_counts = List<Int>()
+    for at in 1..snapshot_cuts.size {
+      process.type_text(lines(story()[snapshot_cuts[at - 1]..snapshot_cuts[at]]))
+      wait(1s)
+      journal = read_file_bytes("db/journal") else panic("the database has a journal")
+      record_counts.push(frames.decode(journal).rest.size)
+    }
+
+    expect record_counts == [1, 1, 2, 1]
   })
 }
 

@@ -11,7 +11,7 @@ import ./graph { DepthLimit }
 import ./journal { Journal }
 import ./requests { Answer, Request }
 
-const default_min_record_bytes = 4 << 20
+pub const default_min_record_bytes = 4 << 20
 
 pub unique type Database {
   engine: Engine,

@@ -2,7 +2,7 @@
 import cli
 import io
 import system
-import ./database { Database }
+import ./database { Database, default_min_record_bytes }
 import ./engine { Record }
 import ./graph { DepthLimit }
 import ./requests
@@ -25,8 +25,8 @@ type Kind = usage | total
 Command is cli.Cli
 
 // Damage can pass for a torn write, and only the user knows which commits were answered.
-fn open(folder: Path) -> Database {
-  opened = database.open(folder)
+fn open(folder: Path, min_record_bytes: Size = default_min_record_bytes) -> Database {
+  opened = database.open(folder, min_record_bytes)
   if opened.dropped_torn_end {
     Log.line("later: dropped the journal's unfinished end, after transaction {opened.committed()}")
   }
@@ -34,8 +34,8 @@ fn open(folder: Path) -> Database {
   opened
 }
 
-fn run_script(folder: Path, script: Path?) -> u8 {
-  var input = io.reader_or_stdin(script), opened = open(folder)
+fn run_script(folder: Path, script: Path?, min_record_bytes: Size) -> u8 {
+  var input = io.reader_or_stdin(script), opened = open(folder, min_record_bytes)
   bad_line = session.run_script(edit opened, edit input)
   opened.close()
   bad = bad_line else return 0
@@ -54,10 +54,10 @@ fn read(folder: Path, record: Record) -> u8 {
   0
 }
 
-fn perform(command: Command) -> u8 {
+fn perform(command: Command, min_record_bytes: Size) -> u8 {
   match command {
     :init(folder, options) => database.create(folder.path(), options.depth_limit)
-    :run(folder, script) => return run_script(folder.path(), script?.path())
+    :run(folder, script) => return run_script(folder.path(), script?.path(), min_record_bytes)
     :read(folder, :usage, name) => return read(folder.path(), :usage(name))
     :read(folder, :total, name) => return read(folder.path(), :total(name))
     :report(folder) => {
@@ -78,12 +78,15 @@ fn explain(problem: database.Unusable) -> LogLine {
   }
 }
 
-fn main() -> u8 {
+// Tests lower the size, so that a short script takes snapshots as it runs.
+pub fn run(min_record_bytes: Size) -> u8 {
   command = cli.read<Command>("later") catch e { return cli.report(e) }
-  perform(command) catch e {
+  perform(command, min_record_bytes) catch e {
     match e {
       database.Unusable(problem) => io.report(3, "later: {explain(problem)}")
       io.Error(reason) => io.report(3, "later: {reason}")
     }
   }
 }
+
+fn main() -> u8 { run(default_min_record_bytes) }

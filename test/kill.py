@@ -61,22 +61,36 @@ def later(*arguments, script=""):
     return subprocess.check_output([PROGRAM, *arguments], input=script, text=True).splitlines()
 
 
-def run_until_killed(transactions, answer_count):
+def some_answers(output):
+    return b"".join(output.readline() for _ in range(rng.randrange(1000, 20_000)))
+
+
+def answers_until_a_snapshot(output):
+    """Returns once the run has begun to write a new journal, or has replaced the old one."""
+    answers, journal = [output.readline()], os.stat("db/journal").st_ino
+    while os.listdir("db") == ["journal"] and os.stat("db/journal").st_ino == journal:
+        answers.append(output.read1())
+        assert answers[-1], "the script ended before a snapshot"
+    return b"".join(answers)
+
+
+def run_until_killed(transactions, wait_for):
     """Returns the number of the last commit that the program announced."""
     with open("script", "w") as file:
         file.writelines(" ".join(map(str, words)) + "\n" for words in transactions)
     with subprocess.Popen([PROGRAM, "run", "db", "script"], stdout=subprocess.PIPE) as process:
-        answers = b"".join(process.stdout.readline() for _ in range(answer_count))
+        answers = wait_for(process.stdout)
         process.kill()
         answers += process.stdout.read()
     assert process.returncode == -9, "the script ended before the kill"
     return int(answers.split(b"\n")[-2].split()[1])
 
 
-script, immediate, done = make_script(500_000), Immediate(), 0
+script, immediate, done = make_script(1_100_000), Immediate(), 0
 later("init", "db", "--depth-limit", str(DEPTH_LIMIT))
-for _ in range(10):
-    announced = run_until_killed(script[done : done + 100_000], rng.randrange(1000, 20_000))
+for length, wait_for in [(100_000, some_answers)] * 10 + [(700_000, answers_until_a_snapshot)]:
+    announced = run_until_killed(script[done : done + length], wait_for)
+    assert announced < done + length, "the script ended before the kill"
     report = {name.strip(): int(n) for name, n in (line.split(":") for line in later("report", "db"))}
     assert report["transactions"] >= announced, (report, announced)
     assert 0 < report["longest chain"] <= DEPTH_LIMIT, report
