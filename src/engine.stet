@@ -220,6 +220,13 @@ pub fn Engine.work(self) -> Work { @graph.work }
 pub fn Engine.report(edit self) -> Report {
   claim @stands_for_the_same_as(old self)
 
+  // The report counts each placeholder once.
+  claim result.work.created
+    == result.work.done_for_reads
+      + result.work.done_for_limit
+      + result.postponed
+      + result.work.unnecessary
+
   Report {
     committed: @committed,
     work: @graph.work,
@@ -247,7 +254,8 @@ pub fn Engine.snapshot(self) -> Snapshot {
   Snapshot { committed: @committed, meters, totals, graph }
 }
 
-// Returns none if the snapshot refers to a cell or a neighborhood that it doesn't have.
+// Returns none if the snapshot refers to a cell or a neighborhood that it doesn't have, or if its
+// counts don't add up.
 pub fn Engine.restore(take snapshot: Snapshot) -> Engine? {
   Snapshot { committed, meters, totals, graph } = take snapshot
   var neighborhoods = Map<Text, Neighborhood>()

@@ -81,3 +81,9 @@ test "a snapshot that refers to what it doesn't have isn't restored" {
 
   expect Engine.restore(snapshot) is none
 }
+
+test "a snapshot whose counts don't add up isn't restored" {
+  var snapshot = two_neighbors().snapshot()
+  snapshot.graph.work.created = each(5, 7)
+  expect Engine.restore(snapshot) is none
+}

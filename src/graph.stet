@@ -26,6 +26,9 @@ pub data Work {
   unnecessary: Size = 0,  // dropped without being evaluated
 }
 
+// Why a placeholder is evaluated.
+type Cause = read | limit
+
 // A number of any size, for proofs.
 pub spec data Exact { value: Int }
 
@@ -40,6 +43,8 @@ pub type Graph {
   // Evaluating a cell, now or later, gives that value.
   claim @values.size == @next_id
   claim every id, cell in @cells { value_at(@values, id) == meaning_of(@values, cell.content) }
+  // Each placeholder is counted once: as done, as unnecessary, or as still waiting.
+  claim @work.unsettled() == waiting_in(@cells)
   // Bounds rise along every chain, and never pass the limit.
   claim every id, cell in @cells { id < @next_id and cell.depth_bound <= @depth_limit }
   claim every _, cell in @cells { cell.content is :placeholder(_) or cell.depth_bound == 0 }
@@ -59,6 +64,12 @@ pub spec fn meaning_of(values: [Exact], content: Content) -> Int {
     :placeholder(formula) =>
       formula.meaning(value_at(values, formula.first()), value_at(values, formula.last()))
   }
+}
+
+spec fn Work.unsettled(self) -> Int { @created - @done_for_reads - @done_for_limit - @unnecessary }
+
+spec fn waiting_in(cells: Map<Id, Cell>) -> Int {
+  cells.values().count(cell => cell.content is :placeholder(_))
 }
 
 spec fn bound_at(cells: Map<Id, Cell>, id: Id) -> Int { cells.get(id)?.depth_bound else 0 }
@@ -120,7 +131,6 @@ pub fn Graph.defer(edit self, formula: Formula) -> Id {
     @cell(input).holders += 1
   }
 
-  @work.created += 1
   @add(Cell { content: :placeholder(formula), depth_bound: @depth_bound_of(formula) })
 }
 
@@ -135,8 +145,7 @@ fn Graph.make_room_after(edit self, id: Id) {
   @tighten_bounds(behind)
   if @cell(id).depth_bound < @depth_limit { return }
 
-  for each in behind { @evaluate(each) }
-  @work.done_for_limit += behind.size
+  for each in behind { @evaluate(each, :limit) }
 }
 
 fn Graph.depth_bound_of(self, formula: Formula) -> Size {
@@ -179,6 +188,7 @@ fn Graph.add(edit self, take cell: Cell) -> Id {
   id = @next_id
   @next_id += 1
   @values = proof_only(@values + [Exact { value: meaning_of(@values, cell.content) }])
+  if cell.content is :placeholder(_) { @work.created += 1 }
   @cells[id] = cell
   id
 }
@@ -190,10 +200,7 @@ pub fn Graph.release(edit self, id: Id) {
 
   var released: List<Id> = [id]
   while released.pop() is some(next) {
-    if @drop_hold(next) is some(:placeholder(formula)) {
-      @work.unnecessary += 1
-      released.extend(formula.inputs())
-    }
+    if @drop_hold(next) is some(:placeholder(formula)) { released.extend(formula.inputs()) }
   }
 }
 
@@ -201,20 +208,24 @@ pub fn Graph.release(edit self, id: Id) {
 fn Graph.drop_hold(edit self, id: Id) -> Content? {
   @cell(id).holders -= 1
   if @cell(id).holders > 0 { return none }
-  @cells.swap_remove(id)?.content
+  content = @cells.swap_remove(id)?.content
+  if content is some(:placeholder(_)) { @work.unnecessary += 1 }
+  content
 }
 
 // The number of placeholders that are still waiting.
-pub fn Graph.postponed(self) -> Size { @cells.count((_, cell) => cell.content is :placeholder(_)) }
+pub fn Graph.postponed(self) -> Size {
+  claim result == waiting_in(@cells)
+
+  @cells.count((_, cell) => cell.content is :placeholder(_))
+}
 
 // Returns a cell's value, after evaluating the placeholders that it depends on.
 pub fn Graph.read(edit self, id: Id) -> Amount {
   claim result == value_at(@values, id) and @values == old @values
   claim @evaluated_only_for(id, old self)
 
-  needed = @placeholders_behind(id)
-  for each in needed { @evaluate(each) }
-  @work.done_for_reads += needed.size
+  for each in @placeholders_behind(id) { @evaluate(each, :read) }
   @known_value(id)
 }
 
@@ -243,7 +254,7 @@ fn Graph.placeholders_behind(self, root: Id) -> List<Id> {
 fn is_newer(a: Id, b: Id) -> Bool { a > b }
 
 // Replaces a placeholder, whose inputs have to be known, with its value.
-fn Graph.evaluate(edit self, id: Id) {
+fn Graph.evaluate(edit self, id: Id, cause: Cause) {
   claim every other: Id {
     other == id or formula_at(@cells, other) == formula_at(old @cells, other)
   }
@@ -255,6 +266,11 @@ fn Graph.evaluate(edit self, id: Id) {
   value = formula.calculate(input => @known_value(input))
   @cell(id).content = :known(value)
   @cell(id).depth_bound = 0
+  match cause {
+    :read => @work.done_for_reads += 1
+    :limit => @work.done_for_limit += 1
+  }
+
   for input in formula.inputs() { _ = @drop_hold(input) }
 }
 
@@ -284,8 +300,9 @@ pub fn Graph.save(self) -> (SavedGraph, Map<Id, Id>) {
   (SavedGraph { depth_limit: @depth_limit, work: @work, cells }, saved_ids)
 }
 
-// Rebuilds a graph, with one hold for each of `roots`. Returns none if an id names no earlier cell.
-// Placeholders go in by `defer`, so the depth limit doesn't depend on what the file says.
+// Rebuilds a graph, with one hold for each of `roots`. Returns none if an id names no earlier cell,
+// or the counts don't add up. Placeholders go in by `defer`, so the depth limit doesn't depend on
+// what the file says.
 pub fn Graph.restore(saved: SavedGraph, roots: [Id]) -> Graph? {
   claim if result is some(graph) {
     every root in roots { root < graph.values.size }
@@ -305,6 +322,10 @@ pub fn Graph.restore(saved: SavedGraph, roots: [Id]) -> Graph? {
   if roots.any(root => root >= saved.cells.size) { return none }
   for root in roots { graph.cell(root).holders += 1 }
   for id in 0..saved.cells.size { graph.release(id) }
-  graph.work = saved.work
+
+  work = saved.work
+  settled = work.done_for_reads + work.done_for_limit + work.unnecessary
+  if work.created != settled + graph.work.done_for_limit + graph.postponed() { return none }
+  graph.work = Work { ..work, done_for_limit: work.done_for_limit + graph.work.done_for_limit }
   graph
 }

@@ -100,5 +100,6 @@ test "a saved chain that's over the limit is evaluated as it's restored" {
   (saved, saved_ids) = graph.save()
   var restored = Graph.restore(SavedGraph { ..saved, depth_limit: 4 }, [saved_ids[top]])
     else panic("its ids are sound")
+  expect restored.work == Work { created: 10, done_for_limit: 8 }
   expect restored.longest_chain() == 2 and restored.read(saved_ids[top]) == 10
 }
