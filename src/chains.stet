@@ -25,6 +25,85 @@ pub spec fn Graph.evaluated_only_for(self, root: Id, before: Graph) -> Bool {
   }
 }
 
+// The number of placeholders in the longest chain that ends at a cell.
+spec fn depth_at(cells: Map<Id, Cell>, id: Id) -> Int {
+  decreases id
+  claim result >= 0
+
+  formula = formula_at(cells, id) else return 0
+  if formula.first() >= id or formula.last() >= id { return 0 }  // No graph has such a cell.
+  1 + max(depth_at(cells, formula.first()), depth_at(cells, formula.last()))
+}
+
+// Whether the ids are oldest first, and include every placeholder that one of them waits on.
+spec fn is_in_working_order(cells: Map<Id, Cell>, ids: [Id]) -> Bool {
+  (every j in 0..ids.size {
+    every i in 0..j { ids[i] < ids[j] }
+  })
+    and every id in ids {
+      if formula_at(cells, id) is some(formula) {
+        (formula_at(cells, formula.first()) is none or ids.has(formula.first()))
+          and (formula_at(cells, formula.last()) is none or ids.has(formula.last()))
+      }
+    }
+}
+
+// The formula of a placeholder that's still waiting.
+pub spec fn Graph.formula(self, id: Id) -> Formula? { formula_at(@cells, id) }
+
+// Whether one more placeholder on top of this cell would pass the limit.
+pub spec fn Graph.is_full(self, id: Id) -> Bool { depth_at(@cells, id) >= @depth_limit }
+
+// Whether the limit calls for `id` to be evaluated before a placeholder is put on top of `input`.
+pub spec fn Graph.is_due(self, id: Id, input: Id) -> Bool {
+  @is_full(input) and is_behind(@cells, input, id)
+}
+
+// Whether each cell of `before` has the formula that it had then, or no longer has one.
+pub spec fn Graph.keeps_formulas_of(self, before: Graph) -> Bool {
+  @next_id >= before.next_id and @depth_limit == before.depth_limit and every id: Id {
+    id >= before.next_id or @formula(id) is none or @formula(id) == before.formula(id)
+  }
+}
+
+proof fn chains_only_shorten(before: Graph, after: Graph, id: Id) {
+  require after.keeps_formulas_of(before), id < before.next_id
+  decreases id
+  claim depth_at(after.cells, id) <= depth_at(before.cells, id)
+
+  if after.formula(id) is some(formula) {
+    chains_only_shorten(before, after, formula.first())
+    chains_only_shorten(before, after, formula.last())
+  }
+}
+
+proof fn no_dependency_is_added(before: Graph, after: Graph, root: Id, id: Id) {
+  require after.keeps_formulas_of(before), root < before.next_id
+  decreases max(root - id, 0)
+  claim if is_behind(after.cells, root, id) { is_behind(before.cells, root, id) }
+
+  prove every user in id + 1..root + 1 {
+    if is_behind(after.cells, root, user) { is_behind(before.cells, root, user) }
+  } by {
+    no_dependency_is_added(before, after, root, user)
+  }
+}
+
+pub proof fn nothing_falls_due(before: Graph, after: Graph, input: Id) {
+  require after.keeps_formulas_of(before)
+  claim if input < before.values.size {
+    (before.is_full(input) or not after.is_full(input))
+      and every id: Id { before.is_due(id, input) or not after.is_due(id, input) }
+  }
+
+  if input < before.next_id {
+    chains_only_shorten(before, after, input)
+    prove every id: Id { before.is_due(id, input) or not after.is_due(id, input) } by {
+      no_dependency_is_added(before, after, input, id)
+    }
+  }
+}
+
 // No chain of unevaluated placeholders is longer than the limit. This is about any graph at all, so
 // it covers one that's restored or replayed.
 pub proof fn no_chain_exceeds_the_limit(graph: Graph, chain: [Id]) {

@@ -93,8 +93,37 @@ pub fn Graph.store(edit self, value: Amount) -> Id {
 pub fn Graph.defer(edit self, formula: Formula) -> Id {
   claim result == old @values.size
   claim @values == old @values + [Exact { value: meaning_of(old @values, :placeholder(formula)) }]
+  claim @formula(result) == formula and @keeps_formulas_of(old self)
+  claim @work.done_for_reads == old @work.done_for_reads
+  claim (old self).is_full(formula.first())
+    or (old self).is_full(formula.last())
+    or @work.done_for_limit == old @work.done_for_limit
 
-  for input in formula.inputs() {
+  // Any placeholder that it evaluates is behind an input that was at the limit.
+  claim every id: Id {
+    id == result
+      or @formula(id) == (old self).formula(id)
+      or (old self).is_due(id, formula.first())
+      or (old self).is_due(id, formula.last())
+  }
+
+  inputs = formula.inputs()
+  for at, input in inputs {
+    invariant every i in 0..at {
+      inputs[i] < @next_id and bound_at(@cells, inputs[i]) < @depth_limit
+    }
+
+    invariant @keeps_formulas_of(old self)
+    invariant (old self).is_full(formula.first())
+      or (old self).is_full(formula.last())
+      or @work.done_for_limit == old @work.done_for_limit
+    invariant every id: Id {
+      @formula(id) == (old self).formula(id)
+        or (old self).is_due(id, formula.first())
+        or (old self).is_due(id, formula.last())
+    }
+
+    proof nothing_falls_due(old self, self, input)
     @make_room_after(input)
     @cell(input).holders += 1
   }
@@ -105,6 +134,11 @@ pub fn Graph.defer(edit self, formula: Formula) -> Id {
 fn Graph.make_room_after(edit self, id: Id) {
   claim id < @next_id and bound_at(@cells, id) < @depth_limit
   claim every other: Id { bound_at(@cells, other) <= bound_at(old @cells, other) }
+  claim @evaluated_only_for(id, old self) and @keeps_formulas_of(old self)
+  claim @work.done_for_reads == old @work.done_for_reads
+  claim if not (old self).is_full(id) {
+    @work == old @work and every other: Id { @formula(other) == (old self).formula(other) }
+  }
 
   if @cell(id).depth_bound < @depth_limit { return }
 
@@ -128,8 +162,15 @@ fn Graph.depth_bound_of(self, formula: Formula) -> Size {
 fn Graph.tighten_bounds(edit self, ids: [Id]) {
   claim every id: Id { bound_at(@cells, id) <= bound_at(old @cells, id) }
   claim every id: Id { formula_at(@cells, id) == formula_at(old @cells, id) }
+  claim if is_in_working_order(old @cells, ids) {
+    every id in ids { bound_at(@cells, id) == depth_at(old @cells, id) }
+  }
 
-  for id in ids {
+  for at, id in ids {
+    invariant if is_in_working_order(old @cells, ids) {
+      every i in 0..at { bound_at(@cells, ids[i]) == depth_at(old @cells, ids[i]) }
+    }
+
     if @cell(id).content is :placeholder(formula) {
       bound = @depth_bound_of(formula)
       @cell(id).depth_bound = bound
@@ -202,11 +243,28 @@ pub fn Graph.read(edit self, id: Id) -> Amount {
 fn Graph.placeholders_behind(self, root: Id) -> List<Id> {
   claim if formula_at(@cells, root) is not none { result.has(root) }
   claim every id in result { is_behind(@cells, root, id) }
+  claim is_in_working_order(@cells, result)
 
   var found = List<Id>(), to_visit = Heap<Id>()
   to_visit.push(root, is_newer)
   while to_visit.pop(is_newer) is some(id) {
     invariant every each in to_visit.items() { each <= root and is_behind(@cells, root, each) }
+    invariant is_heap(to_visit.items(), is_newer)
+    invariant every each in to_visit.items() {
+      every done in found { each <= done }
+    }
+
+    invariant every j in 0..found.size {
+      every i in 0..j { found[i] > found[j] }
+    }
+
+    invariant every done in found {
+      every input: Id {
+        if uses_input(@cells, done, input) {
+          @formula(input) is none or found.has(input) or to_visit.items().has(input)
+        }
+      }
+    }
 
     // The newest comes out first, so a cell that's reached by several paths comes out in a run.
     if found.last() == id { continue }
@@ -228,6 +286,7 @@ fn Graph.evaluate(edit self, id: Id, cause: Cause) {
   }
 
   claim bound_at(@cells, id) == 0
+  claim @work.done_for_reads == old @work.done_for_reads + if cause is :read { 1 } else { 0 }
   claim every other: Id { bound_at(@cells, other) <= bound_at(old @cells, other) }
 
   :placeholder(formula) = @cell(id).content else panic("a placeholder is evaluated once")
