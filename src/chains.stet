@@ -59,11 +59,33 @@ pub spec fn Graph.is_due(self, id: Id, input: Id) -> Bool {
   @is_full(input) and is_behind(@cells, input, id)
 }
 
-// Whether each cell of `before` has the formula that it had then, or no longer has one.
+// Whether a placeholder of `before` has been replaced by its value.
+pub spec fn Graph.has_evaluated(self, id: Id, before: Graph) -> Bool {
+  before.formula(id) is not none and @cells.has(id) and @formula(id) is none
+}
+
+// Whether each cell of `before` is gone, is known, or has the formula that it had then.
 pub spec fn Graph.keeps_formulas_of(self, before: Graph) -> Bool {
   @next_id >= before.next_id and @depth_limit == before.depth_limit and every id: Id {
-    id >= before.next_id or @formula(id) is none or @formula(id) == before.formula(id)
+    if id < before.next_id and @cells.has(id) {
+      before.cells.has(id) and (@formula(id) is none or @formula(id) == before.formula(id))
+    }
   }
+}
+
+// Whether the only work since `before` was on the chains of those inputs that were at the limit.
+pub spec fn Graph.is_lazy_since(self, before: Graph, inputs: [Id]) -> Bool {
+  opaque
+
+  @keeps_formulas_of(before)
+    and @work.done_for_reads == before.work.done_for_reads
+    and (@work.done_for_limit == before.work.done_for_limit
+      or any input in inputs { before.is_full(input) })
+    and every id: Id {
+      if @has_evaluated(id, before) {
+        any input in inputs { before.is_due(id, input) }
+      }
+    }
 }
 
 proof fn chains_only_shorten(before: Graph, after: Graph, id: Id) {
@@ -89,7 +111,7 @@ proof fn no_dependency_is_added(before: Graph, after: Graph, root: Id, id: Id) {
   }
 }
 
-pub proof fn nothing_falls_due(before: Graph, after: Graph, input: Id) {
+proof fn nothing_falls_due(before: Graph, after: Graph, input: Id) {
   require after.keeps_formulas_of(before)
   claim if input < before.values.size {
     (before.is_full(input) or not after.is_full(input))
@@ -100,6 +122,34 @@ pub proof fn nothing_falls_due(before: Graph, after: Graph, input: Id) {
     chains_only_shorten(before, after, input)
     prove every id: Id { before.is_due(id, input) or not after.is_due(id, input) } by {
       no_dependency_is_added(before, after, input, id)
+    }
+  }
+}
+
+// Whether a placeholder on top of this cell can only force the chains of these inputs of `start`.
+pub spec fn Graph.may_build_on(self, id: Id, start: Graph, inputs: [Id]) -> Bool {
+  @formula(id) is none or (inputs.has(id) and id < start.values.size)
+}
+
+// Two lazy steps make one.
+pub proof fn stays_lazy(middle: Graph, end: Graph, step_inputs: [Id]) {
+  require end.is_lazy_since(middle, step_inputs)
+  claim every start: Graph {
+    every inputs: List<Id> {
+      if middle.is_lazy_since(start, inputs)
+          and every id in step_inputs { middle.may_build_on(id, start, inputs) } {
+        end.is_lazy_since(start, inputs)
+      }
+    }
+  } by {
+    prove every input in step_inputs {
+      if middle.is_full(input) {
+        start.is_full(input)
+          and inputs.has(input)
+          and every id: Id { start.is_due(id, input) or not middle.is_due(id, input) }
+      }
+    } by {
+      nothing_falls_due(start, middle, input)
     }
   }
 }

@@ -2,11 +2,11 @@
 //
 // A transaction's quick part uses only what's always up to date: which meters there are, where each
 // is, and its last reading. Its deferred part is the placeholders that it leaves in the records.
-part immediate
+part immediate, lazy
 
 import bytes { Bytes }
 import ./formula { Amount, Figure, Formula, Id }
-import ./graph { DepthLimit, Graph, SavedGraph, Work, value_at }
+import ./graph { DepthLimit, Exact, Graph, SavedGraph, Work, meaning_of, stays_lazy, value_at }
 
 pub type Transaction =
   | install(meter: Text, neighborhood: Text, reading: Figure)
@@ -62,6 +62,9 @@ pub fn Engine.commit(edit self, transaction: Transaction) {
     @follows(old self, transaction) and @committed == old @committed + 1
   }
 
+  // A commit evaluates nothing, except for a chain that it would take past the depth limit.
+  claim @was_lazy(old self, transaction)
+
   if @refusal(transaction) is some(reason) { fail reason }
   @committed += 1
   match transaction {
@@ -95,6 +98,7 @@ fn Engine.refusal(self, transaction: Transaction) -> Refusal? {
 fn Engine.install(edit self, name: Text, neighborhood: Text, reading: Figure) {
   proved require not @meters.has(name)
   claim @follows(old self, :install(name, neighborhood, reading))
+  claim @was_lazy(old self, :install(name, neighborhood, reading))
 
   @open_neighborhood(neighborhood)
   @meters[name] = Meter { neighborhood, reading, usage: @graph.store(0) }
@@ -103,6 +107,7 @@ fn Engine.install(edit self, name: Text, neighborhood: Text, reading: Figure) {
 
 fn Engine.update(edit self, name: Text, reading: Figure) {
   claim @follows(old self, :update(name, reading))
+  claim @was_lazy(old self, :update(name, reading))
 
   edit meter = @meters[name]
   edit total = @neighborhoods[meter.neighborhood].total
@@ -113,6 +118,7 @@ fn Engine.update(edit self, name: Text, reading: Figure) {
 
 fn Engine.correct(edit self, name: Text, usage: Figure) {
   claim @follows(old self, :correct(name, usage))
+  claim @was_lazy(old self, :correct(name, usage))
 
   edit meter = @meters[name]
   edit total = @neighborhoods[meter.neighborhood].total
@@ -123,14 +129,22 @@ fn Engine.correct(edit self, name: Text, usage: Figure) {
 fn Engine.move(edit self, name: Text, neighborhood: Text) {
   proved require not @is_in(name, neighborhood)
   claim @follows(old self, :move(name, neighborhood))
+  claim @was_lazy(old self, :move(name, neighborhood))
 
+  spec inputs = @inputs_of(:move(name, neighborhood))
   @open_neighborhood(neighborhood)
+  prove @graph.is_lazy_since(old @graph, inputs)
+  prove @graph.may_build_on(@neighborhoods[neighborhood].total, old @graph, inputs)
+
   edit meter = @meters[name]
   edit from = @neighborhoods[meter.neighborhood]
+  prove inputs.has(meter.usage) and inputs.has(from.total)
   write_later(edit @graph, edit from.total, :subtract(from.total, meter.usage))
   _ = from.meters.swap_remove(name)
 
   edit to = @neighborhoods[neighborhood]
+  prove @graph.is_lazy_since(old @graph, inputs)
+  prove @graph.may_build_on(to.total, old @graph, inputs)
   write_later(edit @graph, edit to.total, :add(to.total, meter.usage))
   to.meters.add(name)
   meter.neighborhood = neighborhood
@@ -138,6 +152,7 @@ fn Engine.move(edit self, name: Text, neighborhood: Text) {
 
 fn Engine.reset(edit self, name: Text) {
   claim @follows(old self, :reset(name))
+  claim @was_lazy(old self, :reset(name))
 
   edit neighborhood = @neighborhoods[name]
   write_now(edit @graph, edit neighborhood.total, 0)
@@ -163,14 +178,35 @@ fn Engine.open_neighborhood(edit self, name: Text) {
 
 // Points a record at a new placeholder. The old cell is released last, since it may be an input.
 fn write_later(edit graph: Graph, edit record: Id, formula: Formula) {
+  claim record == old graph.values.size and graph.keeps_formulas_of(old graph)
+  claim graph.values
+    == old graph.values + [Exact { value: meaning_of(old graph.values, :placeholder(formula)) }]
+  claim every start: Graph {
+    every inputs: List<Id> {
+      if (old graph).is_lazy_since(start, inputs)
+          and (old graph).may_build_on(formula.first(), start, inputs)
+          and (old graph).may_build_on(formula.last(), start, inputs) {
+        graph.is_lazy_since(start, inputs)
+      }
+    }
+  }
+
   placeholder = graph.defer(formula)
   graph.release(replace(edit record, placeholder))
+  proof stays_lazy(old graph, graph, [formula.first(), formula.last()])
 }
 
 // Overwrites a record with a value that depends on nothing.
 fn write_now(edit graph: Graph, edit record: Id, value: Amount) {
+  claim every start: Graph {
+    every inputs: List<Id> {
+      if (old graph).is_lazy_since(start, inputs) { graph.is_lazy_since(start, inputs) }
+    }
+  }
+
   cell = graph.store(value)
   graph.release(replace(edit record, cell))
+  proof stays_lazy(old graph, graph, [])
 }
 
 pub fn Engine.read(edit self, record: Record) -> Amount {

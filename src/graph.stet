@@ -85,6 +85,7 @@ pub fn Graph.new(depth_limit: DepthLimit) -> Graph { Graph { depth_limit } }
 // Adds a cell whose value is known.
 pub fn Graph.store(edit self, value: Amount) -> Id {
   claim result == old @values.size and @values == old @values + [Exact { value }]
+  claim @formula(result) is none and @is_lazy_since(old self, [])
 
   @add(Cell { content: :known(value) })
 }
@@ -147,7 +148,11 @@ fn Graph.make_room_after(edit self, id: Id) {
   @tighten_bounds(behind)
   if @cell(id).depth_bound < @depth_limit { return }
 
-  for each in behind { @evaluate(each, :limit) }
+  for each in behind {
+    invariant @keeps_formulas_of(old self)
+
+    @evaluate(each, :limit)
+  }
 }
 
 fn Graph.depth_bound_of(self, formula: Formula) -> Size {
@@ -162,6 +167,7 @@ fn Graph.depth_bound_of(self, formula: Formula) -> Size {
 fn Graph.tighten_bounds(edit self, ids: [Id]) {
   claim every id: Id { bound_at(@cells, id) <= bound_at(old @cells, id) }
   claim every id: Id { formula_at(@cells, id) == formula_at(old @cells, id) }
+  claim @keeps_formulas_of(old self)
   claim if is_in_working_order(old @cells, ids) {
     every id in ids { bound_at(@cells, id) == depth_at(old @cells, id) }
   }
@@ -205,7 +211,9 @@ fn Graph.add(edit self, take cell: Cell) -> Id {
 // Gives up a hold on a cell, because its record has been overwritten. A placeholder that loses its
 // last holder can never be read, so it's dropped, and gives up its own holds.
 pub fn Graph.release(edit self, id: Id) {
-  claim @values == old @values
+  claim @values == old @values and @keeps_formulas_of(old self)
+  claim every other: Id { not @has_evaluated(other, old self) }
+  claim @work == Work { ..old @work, unnecessary: @work.unnecessary }
 
   var released: List<Id> = [id]
   while released.pop() is some(next) {
@@ -285,7 +293,7 @@ fn Graph.evaluate(edit self, id: Id, cause: Cause) {
     other == id or formula_at(@cells, other) == formula_at(old @cells, other)
   }
 
-  claim bound_at(@cells, id) == 0
+  claim bound_at(@cells, id) == 0 and @keeps_formulas_of(old self)
   claim @work.done_for_reads == old @work.done_for_reads + if cause is :read { 1 } else { 0 }
   claim every other: Id { bound_at(@cells, other) <= bound_at(old @cells, other) }
 
