@@ -51,6 +51,11 @@ spec fn is_in_working_order(cells: Map<Id, Cell>, ids: [Id]) -> Bool {
 // The formula of a placeholder that's still waiting.
 pub spec fn Graph.formula(self, id: Id) -> Formula? { formula_at(@cells, id) }
 
+// Whether `id` is a placeholder that the value of `top` depends on.
+pub spec fn Graph.waits_on(self, top: Id, id: Id) -> Bool {
+  @formula(id) is not none and is_behind(@cells, top, id)
+}
+
 // Whether one more placeholder on top of this cell would pass the limit.
 pub spec fn Graph.is_full(self, id: Id) -> Bool { depth_at(@cells, id) >= @depth_limit }
 
@@ -152,6 +157,49 @@ pub proof fn stays_lazy(middle: Graph, end: Graph, step_inputs: [Id]) {
       nothing_falls_due(start, middle, input)
     }
   }
+}
+
+proof fn is_behind_an_input(graph: Graph, top: Id, id: Id) {
+  decreases max(top - id, 0)
+  claim if id != top and is_behind(graph.cells, top, id) {
+    graph.formula(top) is some(formula)
+      and (is_behind(graph.cells, formula.first(), id)
+        or is_behind(graph.cells, formula.last(), id))
+  }
+
+  prove every user in id + 1..top + 1 {
+    if uses_input(graph.cells, user, id) and is_behind(graph.cells, top, user) {
+      graph.formula(top) is some(formula)
+        and (is_behind(graph.cells, formula.first(), id)
+          or is_behind(graph.cells, formula.last(), id))
+    }
+  } by {
+    is_behind_an_input(graph, top, user)
+  }
+}
+
+// Whether `top` is a placeholder, and if `before` had it, already waited on `id` there.
+pub spec fn Graph.passes_on_wait(self, before: Graph, top: Id, id: Id) -> Bool {
+  @formula(top) is not none and (top >= before.values.size or before.waits_on(top, id))
+}
+
+// A placeholder waits on itself, and on what its inputs wait on.
+pub proof fn trace_wait(before: Graph, after: Graph, top: Id, id: Id) {
+  require after.keeps_formulas_of(before), after.waits_on(top, id)
+  claim after.passes_on_wait(before, top, id)
+  claim id == top
+    or (after.formula(top) is some(formula)
+      and (after.passes_on_wait(before, formula.first(), id)
+        or after.passes_on_wait(before, formula.last(), id)))
+
+  prove every root: Id {
+    if is_behind(after.cells, root, id) { after.passes_on_wait(before, root, id) }
+  } by {
+    is_behind_an_input(after, root, id)
+    if root < before.next_id { no_dependency_is_added(before, after, root, id) }
+  }
+
+  is_behind_an_input(after, top, id)
 }
 
 // No chain of unevaluated placeholders is longer than the limit. This is about any graph at all, so

@@ -6,7 +6,9 @@ part immediate, lazy
 
 import bytes { Bytes }
 import ./formula { Amount, Figure, Formula, Id }
-import ./graph { DepthLimit, Exact, Graph, SavedGraph, Work, meaning_of, stays_lazy, value_at }
+import ./graph {
+  DepthLimit, Exact, Graph, SavedGraph, Work, meaning_of, stays_lazy, trace_wait, value_at,
+}
 
 pub type Transaction =
   | install(meter: Text, neighborhood: Text, reading: Figure)
@@ -65,6 +67,9 @@ pub fn Engine.commit(edit self, transaction: Transaction) {
   // A commit evaluates nothing, except for a chain that it would take past the depth limit.
   claim @was_lazy(old self, transaction)
 
+  // It leaves placeholders, which wait only on the records that `write_to` gives.
+  claim if succeeds { @has_writes_of(old self, transaction) }
+
   if @refusal(transaction) is some(reason) { fail reason }
   @committed += 1
   match transaction {
@@ -99,6 +104,7 @@ fn Engine.install(edit self, name: Text, neighborhood: Text, reading: Figure) {
   proved require not @meters.has(name)
   claim @follows(old self, :install(name, neighborhood, reading))
   claim @was_lazy(old self, :install(name, neighborhood, reading))
+  claim @has_writes_of(old self, :install(name, neighborhood, reading))
 
   @open_neighborhood(neighborhood)
   @meters[name] = Meter { neighborhood, reading, usage: @graph.store(0) }
@@ -108,6 +114,7 @@ fn Engine.install(edit self, name: Text, neighborhood: Text, reading: Figure) {
 fn Engine.update(edit self, name: Text, reading: Figure) {
   claim @follows(old self, :update(name, reading))
   claim @was_lazy(old self, :update(name, reading))
+  claim @has_writes_of(old self, :update(name, reading))
 
   edit meter = @meters[name]
   edit total = @neighborhoods[meter.neighborhood].total
@@ -119,6 +126,7 @@ fn Engine.update(edit self, name: Text, reading: Figure) {
 fn Engine.correct(edit self, name: Text, usage: Figure) {
   claim @follows(old self, :correct(name, usage))
   claim @was_lazy(old self, :correct(name, usage))
+  claim @has_writes_of(old self, :correct(name, usage))
 
   edit meter = @meters[name]
   edit total = @neighborhoods[meter.neighborhood].total
@@ -130,6 +138,7 @@ fn Engine.move(edit self, name: Text, neighborhood: Text) {
   proved require not @is_in(name, neighborhood)
   claim @follows(old self, :move(name, neighborhood))
   claim @was_lazy(old self, :move(name, neighborhood))
+  claim @has_writes_of(old self, :move(name, neighborhood))
 
   spec inputs = @inputs_of(:move(name, neighborhood))
   @open_neighborhood(neighborhood)
@@ -153,6 +162,7 @@ fn Engine.move(edit self, name: Text, neighborhood: Text) {
 fn Engine.reset(edit self, name: Text) {
   claim @follows(old self, :reset(name))
   claim @was_lazy(old self, :reset(name))
+  claim @has_writes_of(old self, :reset(name))
 
   edit neighborhood = @neighborhoods[name]
   write_now(edit @graph, edit neighborhood.total, 0)
@@ -164,6 +174,15 @@ fn Engine.reset(edit self, name: Text) {
         } else {
           (old self).usage(each)
         }
+    }
+
+    invariant @graph.keeps_formulas_of(old @graph) and @graph.formula(neighborhood.total) is none
+    invariant every each: Text {
+      if (old self).is_in(each, name) and not _rest.has(each) {
+        @cell(:usage(each)) is some(id) and @graph.formula(id) is none
+      } else {
+        @cell(:usage(each)) == (old self).cell(:usage(each))
+      }
     }
 
     write_now(edit @graph, edit @meters[meter].usage, 0)
@@ -178,7 +197,13 @@ fn Engine.open_neighborhood(edit self, name: Text) {
 
 // Points a record at a new placeholder. The old cell is released last, since it may be an input.
 fn write_later(edit graph: Graph, edit record: Id, formula: Formula) {
-  claim record == old graph.values.size and graph.keeps_formulas_of(old graph)
+  proved require record < graph.values.size
+  claim record == old graph.values.size and graph.formula(record) == formula
+  claim graph.keeps_formulas_of(old graph)
+  claim every id in max(old record, max(formula.first(), formula.last())) + 1..record {
+    graph.formula(id) == (old graph).formula(id)
+  }
+
   claim graph.values
     == old graph.values + [Exact { value: meaning_of(old graph.values, :placeholder(formula)) }]
   claim every start: Graph {
@@ -198,6 +223,8 @@ fn write_later(edit graph: Graph, edit record: Id, formula: Formula) {
 
 // Overwrites a record with a value that depends on nothing.
 fn write_now(edit graph: Graph, edit record: Id, value: Amount) {
+  claim record == old graph.values.size and graph.formula(record) is none
+  claim graph.keeps_formulas_of(old graph) and graph.values == old graph.values + [Exact { value }]
   claim every start: Graph {
     every inputs: List<Id> {
       if (old graph).is_lazy_since(start, inputs) { graph.is_lazy_since(start, inputs) }

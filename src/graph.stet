@@ -213,10 +213,13 @@ fn Graph.add(edit self, take cell: Cell) -> Id {
 pub fn Graph.release(edit self, id: Id) {
   claim @values == old @values and @keeps_formulas_of(old self)
   claim every other: Id { not @has_evaluated(other, old self) }
+  claim every other: Id { other <= id or @formula(other) == (old self).formula(other) }
   claim @work == Work { ..old @work, unnecessary: @work.unnecessary }
 
   var released: List<Id> = [id]
   while released.pop() is some(next) {
+    invariant every each in released { each <= id }
+
     if @drop_hold(next) is some(:placeholder(formula)) { released.extend(formula.inputs()) }
   }
 }

@@ -24,3 +24,100 @@ spec fn Engine.total_of(self, name: Text) -> [Id] {
 spec fn Engine.was_lazy(self, before: Engine, transaction: Transaction) -> Bool {
   @graph.is_lazy_since(before.graph, before.inputs_of(transaction))
 }
+
+// What a transaction puts in a record. A placeholder waits on what its record held before, and on
+// one more record, which may be the same one.
+spec type Write = nothing | value | placeholder(also: Record)
+
+spec fn Engine.write_to(self, transaction: Transaction, record: Record) -> Write {
+  match record {
+    :usage(name) => match transaction {
+      :update(meter, _) if meter == name => :placeholder(record)
+      :install(meter, _, _) | :correct(meter, _) if meter == name => :value
+      :reset(place) if @is_in(name, place) => :value
+      else => :nothing
+    }
+    :total(name) => match transaction {
+      :update(meter, _) if @is_in(meter, name) => :placeholder(record)
+      :correct(meter, _) | :move(meter, _) if @is_in(meter, name) => :placeholder(:usage(meter))
+      :move(meter, place) if place == name => :placeholder(:usage(meter))
+      :install(_, place, _) if place == name and not @neighborhoods.has(name) => :value
+      :reset(place) if place == name => :value
+      else => :nothing
+    }
+  }
+}
+
+spec fn Engine.has_written(self, before: Engine, transaction: Transaction, record: Record) -> Bool {
+  match before.write_to(transaction, record) {
+    :nothing => @cell(record) == before.cell(record)
+    :value => @cell(record) is some(id) and @graph.formula(id) is none
+    :placeholder(also) => {
+      id = @cell(record) else return false
+      formula = @graph.formula(id) else return false
+      id >= before.graph.values.size
+        and before.cell(also) == formula.last()
+        and match before.cell(record) {
+          some(previous) => formula.first() == previous
+          none => @graph.formula(formula.first()) is none
+        }
+    }
+  }
+}
+
+// Whether committing the transaction on `before` left just the placeholders that it should.
+spec fn Engine.has_writes_of(self, before: Engine, transaction: Transaction) -> Bool {
+  (every name: Text { @has_written(before, transaction, :usage(name)) })
+    and (every name: Text { @has_written(before, transaction, :total(name)) })
+    and @graph.keeps_formulas_of(before.graph)
+}
+
+spec fn Engine.cell(self, record: Record) -> Id? {
+  match record {
+    :usage(name) => @meters.get(name)?.usage
+    :total(name) => @neighborhoods.get(name)?.total
+  }
+}
+
+// Whether reading the record may evaluate this placeholder.
+spec fn Engine.waits_on(self, record: Record, id: Id) -> Bool {
+  @cell(record) is some(top) and @graph.waits_on(top, id)
+}
+
+// The table above could be wrong, so these two lemmas say what a reader would expect of it. First,
+// nothing but a meter's own update gives its usage more to wait on, and then only one placeholder.
+pub proof fn usage_waits_only_on_its_own_updates(
+  before: Engine,
+  transaction: Transaction,
+  after: Engine,
+  name: Text,
+  id: Id,
+) {
+  require after.has_writes_of(before, transaction)
+  require after.waits_on(:usage(name), id), not before.waits_on(:usage(name), id)
+  claim transaction is :update(meter, _) and meter == name
+  claim after.cell(:usage(name)) == id and id >= before.graph.values.size
+
+  prove after.has_written(before, transaction, :usage(name))
+
+  if after.cell(:usage(name)) is some(top) { trace_wait(before.graph, after.graph, top, id) }
+}
+
+// A total never comes to wait on a transaction whose meter is neither in it nor joining it.
+pub proof fn total_waits_only_on_its_own_meters(
+  before: Engine,
+  transaction: Transaction,
+  after: Engine,
+  place: Text,
+  id: Id,
+) {
+  require after.has_writes_of(before, transaction), after.follows(before, transaction)
+  require after.waits_on(:total(place), id), not before.waits_on(:total(place), id)
+  claim transaction is :update(meter, _) | :correct(meter, _) | :move(meter, _)
+    and (before.is_in(meter, place) or after.is_in(meter, place))
+    and (after.cell(:total(place)) == id or before.waits_on(:usage(meter), id))
+
+  prove after.has_written(before, transaction, :total(place))
+
+  if after.cell(:total(place)) is some(top) { trace_wait(before.graph, after.graph, top, id) }
+}
