@@ -7,7 +7,8 @@ part immediate, lazy
 import bytes { Bytes }
 import ./formula { Amount, Figure, Formula, Id }
 import ./graph {
-  DepthLimit, Exact, Graph, SavedGraph, Work, meaning_of, stays_lazy, trace_wait, value_at,
+  DepthLimit, Exact, Graph, SavedGraph, Work, every_placeholder_is_needed, held_cells_are_kept,
+  meaning_of, one_if, stays_lazy, trace_wait, value_at,
 }
 
 pub type Transaction =
@@ -39,6 +40,10 @@ pub type Engine {
   claim every _, meter in @meters { meter.usage < @graph.values.size }
   claim every _, neighborhood in @neighborhoods { neighborhood.total < @graph.values.size }
   claim every method { @graph.depth_limit == old @graph.depth_limit }
+  // Each record holds its cell, and nothing else does but placeholders.
+  claim every id: Id {
+    @graph.record_holds(id) == records_at(@meters, @neighborhoods, id)
+  }
   // A neighborhood lists exactly the meters that are in it.
   claim every name, meter in @meters {
     @neighborhoods.get(meter.neighborhood) is some(neighborhood) and neighborhood.meters.has(name)
@@ -199,6 +204,11 @@ fn Engine.open_neighborhood(edit self, name: Text) {
 fn write_later(edit graph: Graph, edit record: Id, formula: Formula) {
   proved require record < graph.values.size
   claim record == old graph.values.size and graph.formula(record) == formula
+  claim every id: Id {
+    graph.record_holds(id)
+      == (old graph).record_holds(id) + one_if(id == record) - one_if(id == old record)
+  }
+
   claim graph.keeps_formulas_of(old graph)
   claim every id in max(old record, max(formula.first(), formula.last())) + 1..record {
     graph.formula(id) == (old graph).formula(id)
@@ -224,6 +234,11 @@ fn write_later(edit graph: Graph, edit record: Id, formula: Formula) {
 // Overwrites a record with a value that depends on nothing.
 fn write_now(edit graph: Graph, edit record: Id, value: Amount) {
   claim record == old graph.values.size and graph.formula(record) is none
+  claim every id: Id {
+    graph.record_holds(id)
+      == (old graph).record_holds(id) + one_if(id == record) - one_if(id == old record)
+  }
+
   claim graph.keeps_formulas_of(old graph) and graph.values == old graph.values + [Exact { value }]
   claim every start: Graph {
     every inputs: List<Id> {
@@ -328,6 +343,26 @@ pub fn Engine.restore(take snapshot: Snapshot) -> Engine? {
     neighborhood.meters.add(name)
   }
 
-  roots = totals.values() + meters.map((_, meter) => meter.usage)
+  roots = cells_of(meters, neighborhoods)
   Engine { committed, meters, neighborhoods, graph: try Graph.restore(graph, roots) }
+}
+
+fn cells_of(meters: Map<Text, Meter>, neighborhoods: Map<Text, Neighborhood>) -> List<Id> {
+  claim every id: Id { result.count_of(id) == records_at(meters, neighborhoods, id) }
+  claim every _, meter in meters { result.has(meter.usage) }
+  claim every _, place in neighborhoods { result.has(place.total) }
+
+  totals = neighborhoods.map((_, place) => place.total)
+  usages = meters.map((_, meter) => meter.usage)
+  prove totals == neighborhoods.values().map(place => place.total)
+  prove usages == meters.values().map(meter => meter.usage)
+  prove every id: Id {
+    totals.count_of(id) == neighborhoods.values().count(place => place.total == id)
+  }
+
+  prove every id: Id {
+    usages.count_of(id) == meters.values().count(meter => meter.usage == id)
+  }
+
+  totals + usages
 }

@@ -39,7 +39,14 @@ pub spec fn Formula.meaning(self, first: Int, last: Int) -> Int {
   }
 }
 
+// How many of a formula's inputs are this cell.
+pub spec fn Formula.mentions(self, id: Id) -> Int {
+  (if @first() == id { 1 } else { 0 })
+    + if @last() == id and self is not :advance(_, _, _) { 1 } else { 0 }
+}
+
 pub fn Formula.inputs(self) -> List<Id> {
+  claim every id: Id { result.count_of(id) == @mentions(id) }
   claim 1 <= result.size <= 2
   claim result[0] == @first() and result[result.size - 1] == @last()
 

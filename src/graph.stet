@@ -3,7 +3,7 @@
 // placeholder gives the same value however late it's evaluated.
 //
 // Nothing here recurses, since a chain can be longer than the stack is deep.
-part chains
+part chains, holds
 
 import ./formula { Amount, Formula, Id }
 
@@ -47,6 +47,7 @@ pub type Graph {
   claim every id, cell in @cells { value_at(@values, id) == meaning_of(@values, cell.content) }
   // Each placeholder is counted once: as done, as unnecessary, or as still waiting.
   claim @work.unsettled() == waiting_in(@cells)
+  claim every _, cell in @cells { cell.holders > 0 }
   // Bounds rise along every chain, and never pass the limit.
   claim every id, cell in @cells { id < @next_id and cell.depth_bound <= @depth_limit }
   claim every _, cell in @cells { cell.content is :placeholder(_) or cell.depth_bound == 0 }
@@ -84,6 +85,10 @@ pub fn Graph.new(depth_limit: DepthLimit) -> Graph { Graph { depth_limit } }
 
 // Adds a cell whose value is known.
 pub fn Graph.store(edit self, value: Amount) -> Id {
+  claim every id: Id {
+    @record_holds(id) == (old self).record_holds(id) + one_if(id == result)
+  }
+
   claim result == old @values.size and @values == old @values + [Exact { value }]
   claim @formula(result) is none and @is_lazy_since(old self, [])
 
@@ -92,6 +97,10 @@ pub fn Graph.store(edit self, value: Amount) -> Id {
 
 // Adds a placeholder. An input whose chain is already as long as the limit is evaluated first.
 pub fn Graph.defer(edit self, formula: Formula) -> Id {
+  claim every id: Id {
+    @record_holds(id) == (old self).record_holds(id) + one_if(id == result)
+  }
+
   claim result == old @values.size
   claim @values == old @values + [Exact { value: meaning_of(old @values, :placeholder(formula)) }]
   claim @formula(result) == formula and @keeps_formulas_of(old self)
@@ -110,6 +119,10 @@ pub fn Graph.defer(edit self, formula: Formula) -> Id {
 
   inputs = formula.inputs()
   for at, input in inputs {
+    invariant every id: Id {
+      @record_holds(id) == (old self).record_holds(id) + inputs[..at].count_of(id)
+    }
+
     invariant every i in 0..at {
       inputs[i] < @next_id and bound_at(@cells, inputs[i]) < @depth_limit
     }
@@ -126,13 +139,14 @@ pub fn Graph.defer(edit self, formula: Formula) -> Id {
 
     proof nothing_falls_due(old self, self, input)
     @make_room_after(input)
-    @cell(input).holders += 1
+    @hold(input)
   }
 
   @add(Cell { content: :placeholder(formula), depth_bound: @depth_bound_of(formula) })
 }
 
 fn Graph.make_room_after(edit self, id: Id) {
+  claim every other: Id { @record_holds(other) == (old self).record_holds(other) }
   claim id < @next_id and bound_at(@cells, id) < @depth_limit
   claim every other: Id { bound_at(@cells, other) <= bound_at(old @cells, other) }
   claim @evaluated_only_for(id, old self) and @keeps_formulas_of(old self)
@@ -165,6 +179,7 @@ fn Graph.depth_bound_of(self, formula: Formula) -> Size {
 
 // Makes these placeholders' bounds exact, if each comes after the placeholders that it depends on.
 fn Graph.tighten_bounds(edit self, ids: [Id]) {
+  claim every other: Id { @record_holds(other) == (old self).record_holds(other) }
   claim every id: Id { bound_at(@cells, id) <= bound_at(old @cells, id) }
   claim every id: Id { formula_at(@cells, id) == formula_at(old @cells, id) }
   claim @keeps_formulas_of(old self)
@@ -186,18 +201,27 @@ fn Graph.tighten_bounds(edit self, ids: [Id]) {
 
 // The number of placeholders in the longest chain.
 pub fn Graph.longest_chain(edit self) -> Size {
+  claim every other: Id { @record_holds(other) == (old self).record_holds(other) }
+
   ids = @cells.keys().sorted()
   @tighten_bounds(ids)
   ids.map(id => @cell(id).depth_bound).max() else 0
 }
 
 fn Graph.add(edit self, take cell: Cell) -> Id {
-  proved require cell.depth_bound <= @depth_limit
+  proved require cell.depth_bound <= @depth_limit and cell.holders == 1
   proved require cell.content is :placeholder(_) or cell.depth_bound == 0
   proved require if cell.content is :placeholder(formula) {
     formula.first() < @next_id
       and formula.last() < @next_id
       and cell.depth_bound > inputs_bound(@cells, formula)
+  }
+
+  claim every other: Id {
+    @record_holds(other)
+      == (old self).record_holds(other)
+        + one_if(other == result)
+        - holds_on((old cell).content, other)
   }
 
   id = @next_id
@@ -208,9 +232,21 @@ fn Graph.add(edit self, take cell: Cell) -> Id {
   id
 }
 
+fn Graph.hold(edit self, id: Id) {
+  claim every other: Id {
+    @record_holds(other) == (old self).record_holds(other) + one_if(other == id)
+  }
+
+  @cell(id).holders += 1
+}
+
 // Gives up a hold on a cell, because its record has been overwritten. A placeholder that loses its
 // last holder can never be read, so it's dropped, and gives up its own holds.
 pub fn Graph.release(edit self, id: Id) {
+  claim every other: Id {
+    @record_holds(other) == (old self).record_holds(other) - one_if(other == id)
+  }
+
   claim @values == old @values and @keeps_formulas_of(old self)
   claim every other: Id { not @has_evaluated(other, old self) }
   claim every other: Id { other <= id or @formula(other) == (old self).formula(other) }
@@ -219,6 +255,10 @@ pub fn Graph.release(edit self, id: Id) {
   var released: List<Id> = [id]
   while released.pop() is some(next) {
     invariant every each in released { each <= id }
+    invariant every other: Id {
+      @record_holds(other) - released.count_of(other)
+        == (old self).record_holds(other) - one_if(other == id)
+    }
 
     if @drop_hold(next) is some(:placeholder(formula)) { released.extend(formula.inputs()) }
   }
@@ -226,6 +266,13 @@ pub fn Graph.release(edit self, id: Id) {
 
 // If that was the cell's last holder, removes the cell and returns what was in it.
 fn Graph.drop_hold(edit self, id: Id) -> Content? {
+  claim every other: Id {
+    @record_holds(other)
+      == (old self).record_holds(other)
+        - one_if(other == id)
+        + if result is some(content) { holds_on(content, other) } else { 0 }
+  }
+
   @cell(id).holders -= 1
   if @cell(id).holders > 0 { return none }
   content = @cells.swap_remove(id)?.content
@@ -242,6 +289,7 @@ pub fn Graph.postponed(self) -> Size {
 
 // Returns a cell's value, after evaluating the placeholders that it depends on.
 pub fn Graph.read(edit self, id: Id) -> Amount {
+  claim every other: Id { @record_holds(other) == (old self).record_holds(other) }
   claim result == value_at(@values, id) and @values == old @values
   claim @evaluated_only_for(id, old self)
 
@@ -292,6 +340,7 @@ fn is_newer(a: Id, b: Id) -> Bool { a > b }
 
 // Replaces a placeholder, whose inputs have to be known, with its value.
 fn Graph.evaluate(edit self, id: Id, cause: Cause) {
+  claim every other: Id { @record_holds(other) == (old self).record_holds(other) }
   claim every other: Id {
     other == id or formula_at(@cells, other) == formula_at(old @cells, other)
   }
@@ -309,7 +358,16 @@ fn Graph.evaluate(edit self, id: Id, cause: Cause) {
     :limit => @work.done_for_limit += 1
   }
 
-  for input in formula.inputs() { _ = @drop_hold(input) }
+  inputs = formula.inputs()
+  for at, input in inputs {
+    invariant @formula(formula.first()) is none and @formula(formula.last()) is none
+    invariant every other: Id {
+      @record_holds(other)
+        == (old self).record_holds(other) + formula.mentions(other) - inputs[..at].count_of(other)
+    }
+
+    _ = @drop_hold(input)
+  }
 }
 
 fn Graph.known_value(self, id: Id) -> Amount {
@@ -346,8 +404,15 @@ pub fn Graph.restore(saved: SavedGraph, roots: [Id]) -> Graph? {
     every root in roots { root < graph.values.size }
   }
 
+  claim if result is some(graph) {
+    every id: Id { graph.record_holds(id) == roots.count_of(id) }
+  }
+
   var graph = Graph(saved.depth_limit)
   for id, content in saved.cells {
+    invariant graph.next_id == id
+    invariant every other: Id { graph.record_holds(other) == one_if(other < id) }
+
     _ = match content {
       :known(value) => graph.store(value)
       :placeholder(formula) => {
@@ -358,8 +423,21 @@ pub fn Graph.restore(saved: SavedGraph, roots: [Id]) -> Graph? {
   }
 
   if roots.any(root => root >= saved.cells.size) { return none }
-  for root in roots { graph.cell(root).holders += 1 }
-  for id in 0..saved.cells.size { graph.release(id) }
+  for at, root in roots {
+    invariant every id: Id {
+      graph.record_holds(id) == one_if(id < saved.cells.size) + roots[..at].count_of(id)
+    }
+
+    graph.hold(root)
+  }
+
+  for id in 0..saved.cells.size {
+    invariant every other: Id {
+      graph.record_holds(other) == one_if(id <= other < saved.cells.size) + roots.count_of(other)
+    }
+
+    graph.release(id)
+  }
 
   work = saved.work
   settled = work.done_for_reads + work.done_for_limit + work.unnecessary

@@ -121,3 +121,49 @@ pub proof fn total_waits_only_on_its_own_meters(
 
   if after.cell(:total(place)) is some(top) { trace_wait(before.graph, after.graph, top, id) }
 }
+
+// The number of records that point to a cell.
+spec fn records_at(meters: Map<Text, Meter>, places: Map<Text, Neighborhood>, id: Id) -> Int {
+  meters.values().count(meter => meter.usage == id)
+    + places.values().count(place => place.total == id)
+}
+
+proof fn find_record(meters: Map<Text, Meter>, places: Map<Text, Neighborhood>, id: Id) {
+  claim if records_at(meters, places, id) > 0 {
+    (any _, meter in meters { meter.usage == id }) or any _, place in places { place.total == id }
+  }
+}
+
+// Whatever the report counts as postponed, some record waits on.
+pub proof fn postponed_work_is_needed(engine: Engine, id: Id) {
+  require engine.graph.formula(id) is not none
+  claim any name: Text {
+    engine.waits_on(:usage(name), id) or engine.waits_on(:total(name), id)
+  }
+
+  every_placeholder_is_needed(engine.graph, id)
+  prove every top: Id {
+    if engine.graph.record_holds(top) > 0 and engine.graph.waits_on(top, id) {
+      any name: Text {
+        engine.waits_on(:usage(name), id) or engine.waits_on(:total(name), id)
+      }
+    }
+  } by {
+    find_record(engine.meters, engine.neighborhoods, top)
+    prove every name, meter in engine.meters {
+      meter.usage != top or engine.waits_on(:usage(name), id)
+    }
+
+    prove every name, place in engine.neighborhoods {
+      place.total != top or engine.waits_on(:total(name), id)
+    }
+  }
+}
+
+// Nothing is dropped as unnecessary while a record or a placeholder refers to it.
+pub proof fn needed_work_is_kept(engine: Engine, record: Record, id: Id) {
+  require engine.cell(record) == id or engine.graph.is_an_input(id)
+  claim engine.graph.has(id)
+
+  held_cells_are_kept(engine.graph, id)
+}
