@@ -39,6 +39,8 @@ pub spec fn Formula.meaning(self, first: Int, last: Int) -> Int {
   }
 }
 
+pub spec fn Formula.is_before(self, id: Int) -> Bool { @first() < id and @last() < id }
+
 // How many of a formula's inputs are this cell.
 pub spec fn Formula.mentions(self, id: Id) -> Int {
   (if @first() == id { 1 } else { 0 })

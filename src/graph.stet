@@ -3,7 +3,7 @@
 // placeholder gives the same value however late it's evaluated.
 //
 // Nothing here recurses, since a chain can be longer than the stack is deep.
-part chains, holds
+part chains, holds, saved_graph
 
 import ./formula { Amount, Formula, Id }
 
@@ -90,7 +90,8 @@ pub fn Graph.store(edit self, value: Amount) -> Id {
   }
 
   claim result == old @values.size and @values == old @values + [Exact { value }]
-  claim @formula(result) is none and @is_lazy_since(old self, [])
+  claim content_at(@cells, result) == :known(value) and @is_lazy_since(old self, [])
+  claim @has_cells_of(old self) and @work == old @work
 
   @add(Cell { content: :known(value) })
 }
@@ -108,6 +109,14 @@ pub fn Graph.defer(edit self, formula: Formula) -> Id {
   claim (old self).is_full(formula.first())
     or (old self).is_full(formula.last())
     or @work.done_for_limit == old @work.done_for_limit
+
+  claim if inputs_bound(old @cells, formula) < @depth_limit {
+    @has_cells_of(old self)
+      and bound_at(@cells, result) == inputs_bound(old @cells, formula) + 1
+      and @work == Work { ..old @work, created: @work.created }
+  }
+
+  claim @work.created == old @work.created + 1
 
   // Any placeholder that it evaluates is behind an input that was at the limit.
   claim every id: Id {
@@ -128,6 +137,11 @@ pub fn Graph.defer(edit self, formula: Formula) -> Id {
     }
 
     invariant @keeps_formulas_of(old self)
+    invariant @work.created == old @work.created
+    invariant if inputs_bound(old @cells, formula) < @depth_limit {
+      @has_cells_of(old self) and @work == old @work
+    }
+
     invariant (old self).is_full(formula.first())
       or (old self).is_full(formula.last())
       or @work.done_for_limit == old @work.done_for_limit
@@ -151,6 +165,7 @@ fn Graph.make_room_after(edit self, id: Id) {
   claim every other: Id { bound_at(@cells, other) <= bound_at(old @cells, other) }
   claim @evaluated_only_for(id, old self) and @keeps_formulas_of(old self)
   claim @work.done_for_reads == old @work.done_for_reads
+  claim if bound_at(old @cells, id) < @depth_limit { identical(self, old self) }
   claim if not (old self).is_full(id) {
     @work == old @work and every other: Id { @formula(other) == (old self).formula(other) }
   }
@@ -237,6 +252,8 @@ fn Graph.hold(edit self, id: Id) {
     @record_holds(other) == (old self).record_holds(other) + one_if(other == id)
   }
 
+  claim @has_cells_of(old self)
+
   @cell(id).holders += 1
 }
 
@@ -251,10 +268,17 @@ pub fn Graph.release(edit self, id: Id) {
   claim every other: Id { not @has_evaluated(other, old self) }
   claim every other: Id { other <= id or @formula(other) == (old self).formula(other) }
   claim @work == Work { ..old @work, unnecessary: @work.unnecessary }
+  claim if holders_at(old @cells, id) > 1 { @has_cells_of(old self) and @work == old @work }
 
   var released: List<Id> = [id]
   while released.pop() is some(next) {
     invariant every each in released { each <= id }
+    invariant if holders_at(old @cells, id) > 1 {
+      @has_cells_of(old self)
+        and @work == old @work
+        and (released.is_empty() or (released == [id] and holders_at(@cells, id) > 1))
+    }
+
     invariant every other: Id {
       @record_holds(other) - released.count_of(other)
         == (old self).record_holds(other) - one_if(other == id)
@@ -271,6 +295,10 @@ fn Graph.drop_hold(edit self, id: Id) -> Content? {
       == (old self).record_holds(other)
         - one_if(other == id)
         + if result is some(content) { holds_on(content, other) } else { 0 }
+  }
+
+  claim if holders_at(old @cells, id) > 1 {
+    result is none and @has_cells_of(old self) and @work == old @work
   }
 
   @cell(id).holders -= 1
@@ -384,8 +412,25 @@ pub data SavedGraph { depth_limit: DepthLimit, work: Work, cells: List<Content> 
 
 // Also returns the id that each cell has in the saved graph.
 pub fn Graph.save(self) -> (SavedGraph, Map<Id, Id>) {
+  claim result.0.is_copy_of(self, result.1)
+
+  ids = @cells.keys().sorted()
+  prove every j in 0..ids.size {
+    every i in 0..j { ids[i] < ids[j] }
+  }
+
+  prove every id: Id { ids.has(id) == @cells.has(id) }
+  prove @cells.keys().count(id => @formula(id) is not none) == waiting_in(@cells)
+  prove ids.count(id => @formula(id) is not none) == waiting_in(@cells)
+
   var cells = List<Content>(), saved_ids = Map<Id, Id>()
-  for id in @cells.keys().sorted() {
+  for at, id in ids {
+    invariant cells.size == at
+    invariant every i in 0..at { saved_ids.get(ids[i]) == i }
+    invariant every i in 0..at { cells[i] == renumbered(@cells[ids[i]].content, saved_ids) }
+    invariant cells.count(content => content is :placeholder(_))
+      == ids[..at].count(each => @formula(each) is not none)
+
     saved_ids[id] = cells.size
     cells.push(match @cell(id).content {
       :known(value) => :known(value)
@@ -408,35 +453,21 @@ pub fn Graph.restore(saved: SavedGraph, roots: [Id]) -> Graph? {
     every id: Id { graph.record_holds(id) == roots.count_of(id) }
   }
 
-  var graph = Graph(saved.depth_limit)
-  for id, content in saved.cells {
-    invariant graph.next_id == id
-    invariant every other: Id { graph.record_holds(other) == one_if(other < id) }
+  claim if result is some(graph) {
+    graph.depth_limit == saved.depth_limit
+      and every id: Id { value_at(graph.values, id) == saved.value(id) }
+  }
 
-    _ = match content {
-      :known(value) => graph.store(value)
-      :placeholder(formula) => {
-        if formula.inputs().any(input => input >= id) { return none }
-        graph.defer(formula)
-      }
-    }
+  claim if saved.is_sound() and saved.hangs_from(roots) {
+    result is some(graph) and graph.is_loaded_from(saved) and graph.work == saved.work
   }
 
   if roots.any(root => root >= saved.cells.size) { return none }
-  for at, root in roots {
-    invariant every id: Id {
-      graph.record_holds(id) == one_if(id < saved.cells.size) + roots[..at].count_of(id)
-    }
-
-    graph.hold(root)
-  }
-
-  for id in 0..saved.cells.size {
-    invariant every other: Id {
-      graph.record_holds(other) == one_if(id <= other < saved.cells.size) + roots.count_of(other)
-    }
-
-    graph.release(id)
+  var graph = try load_cells(saved)
+  spec loaded = graph
+  graph.hand_holds_to(roots)
+  prove if loaded.is_loaded_from(saved) {
+    every id: Id { loaded.is_an_input(id) or not saved.is_an_input(id) }
   }
 
   work = saved.work
@@ -444,4 +475,92 @@ pub fn Graph.restore(saved: SavedGraph, roots: [Id]) -> Graph? {
   if work.created != settled + graph.work.done_for_limit + graph.postponed() { return none }
   graph.work = Work { ..work, done_for_limit: work.done_for_limit + graph.work.done_for_limit }
   graph
+}
+
+// Returns a graph with one hold on each cell.
+fn load_cells(saved: SavedGraph) -> Graph? {
+  claim if result is some(graph) {
+    graph.depth_limit == saved.depth_limit
+      and graph.next_id == saved.cells.size
+      and (every id: Id { value_at(graph.values, id) == saved.value(id) })
+      and every id: Id { graph.record_holds(id) == one_if(id < graph.next_id) }
+  }
+
+  claim if saved.is_sound() {
+    result is some(graph)
+      and graph.is_loaded_from(saved)
+      and graph.work.done_for_limit == 0
+      and graph.work.unsettled() == saved.work.unsettled()
+  }
+
+  var graph = Graph(saved.depth_limit)
+  for id, content in saved.cells {
+    invariant graph.next_id == id
+    invariant every other: Id {
+      other >= id or value_at(graph.values, other) == saved.value(other)
+    }
+
+    invariant every other: Id { graph.record_holds(other) == one_if(other < id) }
+    invariant if saved.is_sound() {
+      graph.work.done_for_limit == 0
+        and graph.work.unsettled() == saved.cells[..id].count(each => each is :placeholder(_))
+        and every other: Id {
+          other >= id
+            or (content_at(graph.cells, other) == saved.cells.get(other)
+              and bound_at(graph.cells, other) == saved.depth(other))
+        }
+    }
+
+    _ = match content {
+      :known(value) => graph.store(value)
+      :placeholder(formula) => {
+        prove saved.formula(id) == formula
+        if formula.inputs().any(input => input >= id) { return none }
+        prove formula.is_before(id)
+        prove if saved.is_sound() {
+          inputs_bound(graph.cells, formula) + 1 == saved.depth(id) <= saved.depth_limit
+        }
+
+        graph.defer(formula)
+      }
+    }
+  }
+
+  graph
+}
+
+// Takes a hold for each of `roots`, and gives up the one that each cell was added with.
+fn Graph.hand_holds_to(edit self, roots: [Id]) {
+  proved require every id: Id { @record_holds(id) == one_if(id < @next_id) }
+  claim every id: Id { @record_holds(id) == roots.count_of(id) }
+  claim @values == old @values
+  claim if (old self).hangs_from(roots) { @has_cells_of(old self) and @work == old @work }
+
+  for at, root in roots {
+    invariant @has_cells_of(old self)
+    invariant every id: Id {
+      @record_holds(id) == one_if(id < @next_id) + roots[..at].count_of(id)
+    }
+
+    @hold(root)
+  }
+
+  count = @next_id
+  for id in 0..count {
+    invariant @values == old @values
+    invariant if (old self).hangs_from(roots) { @has_cells_of(old self) and @work == old @work }
+    invariant every other: Id {
+      @record_holds(other) == one_if(id <= other < count) + roots.count_of(other)
+    }
+
+    prove if (old self).hangs_from(roots) { holders_at(@cells, id) > 1 } by {
+      prove every user: Id {
+        uses_input(@cells, user, id) == uses_input(old @cells, user, id)
+      }
+
+      inputs_are_held(self, id)
+    }
+
+    @release(id)
+  }
 }

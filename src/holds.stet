@@ -29,6 +29,13 @@ pub proof fn held_cells_are_kept(graph: Graph, id: Id) {
   require graph.record_holds(id) >= 0
   claim graph.has(id) == (graph.record_holds(id) > 0 or graph.is_an_input(id))
 
+  inputs_are_held(graph, id)
+}
+
+proof fn inputs_are_held(graph: Graph, id: Id) {
+  claim holders_at(graph.cells, id) >= graph.record_holds(id)
+  claim graph.is_an_input(id) == (holders_at(graph.cells, id) > graph.record_holds(id))
+
   prove every cell in graph.cells.values() { holds_on(cell.content, id) >= 0 }
   prove graph.cells.values().sum(cell => holds_on(cell.content, id)) >= 0
   prove every user, cell in graph.cells {
