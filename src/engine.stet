@@ -2,13 +2,14 @@
 //
 // A transaction's quick part uses only what's always up to date: which meters there are, where each
 // is, and its last reading. Its deferred part is the placeholders that it leaves in the records.
-part immediate, lazy
+part immediate, lazy, saved_engine
 
 import bytes { Bytes }
 import ./formula { Amount, Figure, Formula, Id }
 import ./graph {
-  DepthLimit, Exact, Graph, SavedGraph, Work, every_placeholder_is_needed, held_cells_are_kept,
-  meaning_of, one_if, stays_lazy, trace_wait, value_at,
+  DepthLimit, Exact, Graph, SavedGraph, Work, copy_hangs_from, copy_has_same_values, copy_is_sound,
+  every_placeholder_is_needed, held_cells_are_kept, meaning_of, new_id, one_if, stays_lazy,
+  trace_wait, value_at,
 }
 
 pub type Transaction =
@@ -136,6 +137,7 @@ fn Engine.correct(edit self, name: Text, usage: Figure) {
   edit meter = @meters[name]
   edit total = @neighborhoods[meter.neighborhood].total
   write_later(edit @graph, edit total, :revise(total, meter.usage, usage))
+  prove @graph.is_lazy_since(old @graph, (old self).inputs_of(:correct(name, usage)))
   write_now(edit @graph, edit meter.usage, usage)
 }
 
@@ -325,25 +327,33 @@ pub data Snapshot {
 pub Snapshot is Bytes { is_saved = true }
 
 pub fn Engine.snapshot(self) -> Snapshot {
+  claim result.has_records_of(self) and result.has_work_of(self) and result.is_sound()
+
   (graph, saved_ids) = @graph.save()
   var meters = copy @meters, totals = Map<Text, Id>()
   for _, edit meter in meters { meter.usage = saved_ids[meter.usage] }
   for name, neighborhood in @neighborhoods { totals[name] = saved_ids[neighborhood.total] }
-  Snapshot { committed: @committed, meters, totals, graph }
+  snapshot = Snapshot { committed: @committed, meters, totals, graph }
+  proof renumbering_loses_nothing(snapshot, self, saved_ids)
+  snapshot
 }
 
 // Returns none if the snapshot refers to a cell or a neighborhood that it doesn't have, or if its
 // counts don't add up.
 pub fn Engine.restore(take snapshot: Snapshot) -> Engine? {
-  Snapshot { committed, meters, totals, graph } = take snapshot
-  var neighborhoods = Map<Text, Neighborhood>()
-  for name, total in totals { neighborhoods[name] = Neighborhood { total } }
-  for name, meter in meters {
-    edit neighborhood = neighborhoods.get(meter.neighborhood) else return none
-    neighborhood.meters.add(name)
+  claim if result is some(engine) { (old snapshot).has_records_of(engine) }
+  claim if (old snapshot).is_sound() {
+    result is some(engine) and engine.is_loaded_from(old snapshot)
   }
 
+  Snapshot { committed, meters, totals, graph } = take snapshot
+  neighborhoods = try gather_neighborhoods(meters, totals)
   roots = cells_of(meters, neighborhoods)
+  prove every name: Text { neighborhoods.get(name)?.total == totals.get(name) }
+  prove every id: Id { roots.has(id) == (old snapshot).is_root(id) } by {
+    find_record(meters, neighborhoods, id)
+  }
+
   Engine { committed, meters, neighborhoods, graph: try Graph.restore(graph, roots) }
 }
 
@@ -365,4 +375,32 @@ fn cells_of(meters: Map<Text, Meter>, neighborhoods: Map<Text, Neighborhood>) ->
   }
 
   totals + usages
+}
+
+// Returns none if a meter's neighborhood has no total.
+fn gather_neighborhoods(
+  meters: Map<Text, Meter>,
+  totals: Map<Text, Id>,
+) -> Map<Text, Neighborhood>? {
+  claim if every _, meter in meters { totals.has(meter.neighborhood) } { result is not none }
+  claim if result is some(places) {
+    (every name: Text { places.get(name)?.total == totals.get(name) })
+      and (every name, meter in meters {
+        places.get(meter.neighborhood) is some(place) and place.meters.has(name)
+      })
+      and every name, place in places {
+        every meter in place.meters { meters.get(meter)?.neighborhood == name }
+      }
+  }
+
+  var neighborhoods = Map<Text, Neighborhood>()
+  for name, total in totals { neighborhoods[name] = Neighborhood { total } }
+  for name, meter in meters {
+    invariant every place: Text { neighborhoods.get(place)?.total == totals.get(place) }
+
+    edit neighborhood = neighborhoods.get(meter.neighborhood) else return none
+    neighborhood.meters.add(name)
+  }
+
+  neighborhoods
 }

@@ -87,6 +87,19 @@ spec fn Engine.stands_for_the_same_as(self, before: Engine) -> Bool {
     and @graph.values == before.graph.values
 }
 
+// Whether they stand for the same things, whatever their cells are and whichever are evaluated.
+pub spec fn Engine.has_records_of(self, other: Engine) -> Bool {
+  @committed == other.committed
+    and @graph.depth_limit == other.graph.depth_limit
+    and (every name: Text { @usage(name) == other.usage(name) })
+    and (every name: Text { @total(name) == other.total(name) })
+    and (every name: Text { @reading(name) == other.reading(name) })
+    and (every name: Text { @neighborhoods.has(name) == other.neighborhoods.has(name) })
+    and every name: Text {
+      @meters.get(name)?.neighborhood == other.meters.get(name)?.neighborhood
+    }
+}
+
 // The rules above could be wrong, so the next two lemmas say what a customer would expect of them.
 pub proof fn no_usage_turns_negative(
   before: Engine,

@@ -110,11 +110,9 @@ pub proof fn copy_has_same_values(saved: SavedGraph, graph: Graph, ids: Map<Id, 
   }
 }
 
-pub proof fn copy_is_sound(saved: SavedGraph, graph: Graph, ids: Map<Id, Id>, roots: [Id]) {
+pub proof fn copy_is_sound(saved: SavedGraph, graph: Graph, ids: Map<Id, Id>) {
   require saved.is_copy_of(graph, ids), graph.counts_its_users()
-  require every id: Id { graph.record_holds(id) == 0 or roots.has(new_id(ids, id)) }
-  require every root in roots { root < saved.cells.size }
-  claim saved.is_sound() and saved.hangs_from(roots)
+  claim saved.is_sound()
 
   prove every id, _ in graph.cells {
     saved.depth(new_id(ids, id)) <= saved.depth_limit
@@ -122,6 +120,13 @@ pub proof fn copy_is_sound(saved: SavedGraph, graph: Graph, ids: Map<Id, Id>, ro
   } by {
     copy_has_same_values(saved, graph, ids, id)
   }
+}
+
+pub proof fn copy_hangs_from(saved: SavedGraph, graph: Graph, ids: Map<Id, Id>, roots: [Id]) {
+  require saved.is_copy_of(graph, ids), graph.counts_its_users()
+  require every id: Id { graph.record_holds(id) == 0 or roots.has(new_id(ids, id)) }
+  require every root in roots { root < saved.cells.size }
+  claim saved.hangs_from(roots)
 
   prove every id, _ in graph.cells {
     roots.has(new_id(ids, id)) or saved.is_an_input(new_id(ids, id))
