@@ -2,7 +2,7 @@
 //
 // A transaction's quick part uses only what's always up to date: which meters there are, where each
 // is, and its last reading. Its deferred part is the placeholders that it leaves in the records.
-part immediate, lazy, saved_engine
+part history, immediate, lazy, saved_engine
 
 import bytes { Bytes }
 import ./formula { Amount, Figure, Formula, Id }
@@ -56,8 +56,7 @@ pub type Engine {
   }
 
 pub fn Engine.new(depth_limit: DepthLimit) -> Engine {
-  claim result.meters.is_empty() and result.neighborhoods.is_empty()
-  claim result.graph.depth_limit == depth_limit
+  claim result.is_new(depth_limit)
 
   Engine { graph: Graph(depth_limit) }
 }
