@@ -78,6 +78,18 @@ pub spec fn Graph.keeps_formulas_of(self, before: Graph) -> Bool {
   }
 }
 
+// Whether nothing has been added, evaluated or dropped since `before`.
+pub spec fn Graph.is_idle_since(self, before: Graph) -> Bool {
+  @work == before.work and every id: Id { @formula(id) == before.formula(id) }
+}
+
+pub spec fn Graph.waiting(self) -> Int { waiting_in(@cells) }
+
+pub spec fn Graph.has_longest_chain(self, length: Int) -> Bool {
+  (every id: Id { depth_at(@cells, id) <= length })
+    and (length == 0 or any id: Id { depth_at(@cells, id) == length })
+}
+
 // Whether the only work since `before` was on the chains of those inputs that were at the limit.
 pub spec fn Graph.is_lazy_since(self, before: Graph, inputs: [Id]) -> Bool {
   opaque

@@ -254,23 +254,13 @@ fn write_now(edit graph: Graph, edit record: Id, value: Amount) {
 
 pub fn Engine.read(edit self, record: Record) -> Amount {
   // A read gives the value that the record stands for, and changes no record's value.
-  claim if succeeds {
-    result == match record {
-      :usage(name) => @usage(name)
-      :total(name) => @total(name)
-    }
-  }
-
-  claim succeeds == match record {
-    :usage(name) => @meters.has(name)
-    :total(name) => @neighborhoods.has(name)
-  }
-
+  claim succeeds == @has(record)
+  claim if succeeds { result == @value(record) }
   claim @stands_for_the_same_as(old self)
 
   // A read evaluates only what the record's value depends on, and a refused one changes nothing.
   claim if succeeds {
-    @graph.evaluated_only_for((old self).cell_of(record), old @graph)
+    @worked_only_for(old self, record, @graph.work.done_for_reads - old @graph.work.done_for_reads)
   }
 
   claim if fails { identical(self, old self) }
@@ -297,7 +287,8 @@ pub fn Engine.work(self) -> Work { @graph.work }
 
 // This evaluates nothing, but visits every cell.
 pub fn Engine.report(edit self) -> Report {
-  claim @stands_for_the_same_as(old self)
+  claim @stands_for_the_same_as(old self) and @is_idle_since(old self)
+  claim result.describes(old self) and result.longest_chain <= result.depth_limit
 
   // The report counts each placeholder once.
   claim result.work.created

@@ -166,9 +166,7 @@ fn Graph.make_room_after(edit self, id: Id) {
   claim @evaluated_only_for(id, old self) and @keeps_formulas_of(old self)
   claim @work.done_for_reads == old @work.done_for_reads
   claim if bound_at(old @cells, id) < @depth_limit { identical(self, old self) }
-  claim if not (old self).is_full(id) {
-    @work == old @work and every other: Id { @formula(other) == (old self).formula(other) }
-  }
+  claim if not (old self).is_full(id) { @is_idle_since(old self) }
 
   if @cell(id).depth_bound < @depth_limit { return }
 
@@ -217,10 +215,23 @@ fn Graph.tighten_bounds(edit self, ids: [Id]) {
 // The number of placeholders in the longest chain.
 pub fn Graph.longest_chain(edit self) -> Size {
   claim every other: Id { @record_holds(other) == (old self).record_holds(other) }
+  claim (old self).has_longest_chain(result) and result <= @depth_limit
+  claim @is_idle_since(old self)
 
-  ids = @cells.keys().sorted()
+  ids = @ids_oldest_first()
+  prove is_in_working_order(@cells, ids)
   @tighten_bounds(ids)
   ids.map(id => @cell(id).depth_bound).max() else 0
+}
+
+fn Graph.ids_oldest_first(self) -> List<Id> {
+  claim every j in 0..result.size {
+    every i in 0..j { result[i] < result[j] }
+  }
+
+  claim every id: Id { result.has(id) == @cells.has(id) }
+
+  @cells.keys().sorted()
 }
 
 fn Graph.add(edit self, take cell: Cell) -> Id {
@@ -319,9 +330,17 @@ pub fn Graph.postponed(self) -> Size {
 pub fn Graph.read(edit self, id: Id) -> Amount {
   claim every other: Id { @record_holds(other) == (old self).record_holds(other) }
   claim result == value_at(@values, id) and @values == old @values
-  claim @evaluated_only_for(id, old self)
+  claim @evaluated_only_for(id, old self) and @keeps_formulas_of(old self)
+  claim @work == Work { ..old @work, done_for_reads: @work.done_for_reads }
+  claim @work.done_for_reads > old @work.done_for_reads or @is_idle_since(old self)
 
-  for each in @placeholders_behind(id) { @evaluate(each, :read) }
+  for each in @placeholders_behind(id) {
+    invariant @keeps_formulas_of(old self)
+    invariant @work.done_for_reads > old @work.done_for_reads or @is_idle_since(old self)
+
+    @evaluate(each, :read)
+  }
+
   @known_value(id)
 }
 
@@ -374,7 +393,9 @@ fn Graph.evaluate(edit self, id: Id, cause: Cause) {
   }
 
   claim bound_at(@cells, id) == 0 and @keeps_formulas_of(old self)
-  claim @work.done_for_reads == old @work.done_for_reads + if cause is :read { 1 } else { 0 }
+  claim @work.done_for_reads == old @work.done_for_reads + one_if(cause is :read)
+  claim @work.done_for_limit == old @work.done_for_limit + one_if(cause is :limit)
+  claim @work.unnecessary == old @work.unnecessary
   claim every other: Id { bound_at(@cells, other) <= bound_at(old @cells, other) }
 
   :placeholder(formula) = @cell(id).content else panic("a placeholder is evaluated once")
@@ -414,12 +435,7 @@ pub data SavedGraph { depth_limit: DepthLimit, work: Work, cells: List<Content> 
 pub fn Graph.save(self) -> (SavedGraph, Map<Id, Id>) {
   claim result.0.is_copy_of(self, result.1)
 
-  ids = @cells.keys().sorted()
-  prove every j in 0..ids.size {
-    every i in 0..j { ids[i] < ids[j] }
-  }
-
-  prove every id: Id { ids.has(id) == @cells.has(id) }
+  ids = @ids_oldest_first()
   prove @cells.keys().count(id => @formula(id) is not none) == waiting_in(@cells)
   prove ids.count(id => @formula(id) is not none) == waiting_in(@cells)
 

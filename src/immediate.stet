@@ -17,7 +17,21 @@ spec fn Engine.is_in(self, name: Text, place: Text) -> Bool {
   @meters.get(name) is some(meter) and meter.neighborhood == place
 }
 
-spec fn Engine.may_commit(self, transaction: Transaction) -> Bool {
+pub spec fn Engine.has(self, record: Record) -> Bool {
+  match record {
+    :usage(name) => @meters.has(name)
+    :total(name) => @neighborhoods.has(name)
+  }
+}
+
+pub spec fn Engine.value(self, record: Record) -> Int {
+  match record {
+    :usage(name) => @usage(name)
+    :total(name) => @total(name)
+  }
+}
+
+pub spec fn Engine.may_commit(self, transaction: Transaction) -> Bool {
   match transaction {
     :install(meter, _, _) => not @meters.has(meter)
     :update(meter, reading) => @meters.has(meter) and reading >= @reading(meter)
@@ -81,7 +95,7 @@ spec fn Engine.follows(self, before: Engine, transaction: Transaction) -> Bool {
     }
 }
 
-spec fn Engine.stands_for_the_same_as(self, before: Engine) -> Bool {
+pub spec fn Engine.stands_for_the_same_as(self, before: Engine) -> Bool {
   identical(@meters, before.meters)
     and identical(@neighborhoods, before.neighborhoods)
     and @graph.values == before.graph.values

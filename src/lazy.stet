@@ -21,8 +21,30 @@ spec fn Engine.total_of(self, name: Text) -> [Id] {
 }
 
 // Whether committing the transaction on `before` evaluated nothing but what the limit forced.
-spec fn Engine.was_lazy(self, before: Engine, transaction: Transaction) -> Bool {
+pub spec fn Engine.was_lazy(self, before: Engine, transaction: Transaction) -> Bool {
   @graph.is_lazy_since(before.graph, before.inputs_of(transaction))
+}
+
+// Whether just `count` placeholders were evaluated, and the record depended on each of them.
+pub spec fn Engine.worked_only_for(self, before: Engine, record: Record, count: Int) -> Bool {
+  before.cell(record) is some(top)
+    and @graph.evaluated_only_for(top, before.graph)
+    and @graph.keeps_formulas_of(before.graph)
+    and @graph.work == Work { ..before.graph.work, done_for_reads: @graph.work.done_for_reads }
+    and @graph.waiting() == before.graph.waiting() - count
+    and (count > 0 or @is_idle_since(before))
+}
+
+pub spec fn Engine.is_idle_since(self, before: Engine) -> Bool {
+  @graph.is_idle_since(before.graph)
+}
+
+pub spec fn Report.describes(self, engine: Engine) -> Bool {
+  @committed == engine.committed
+    and @work == engine.graph.work
+    and @postponed == engine.graph.waiting()
+    and engine.graph.has_longest_chain(@longest_chain)
+    and @depth_limit == engine.graph.depth_limit
 }
 
 // What a transaction puts in a record. A placeholder waits on what its record held before, and on
@@ -66,7 +88,7 @@ spec fn Engine.has_written(self, before: Engine, transaction: Transaction, recor
 }
 
 // Whether committing the transaction on `before` left just the placeholders that it should.
-spec fn Engine.has_writes_of(self, before: Engine, transaction: Transaction) -> Bool {
+pub spec fn Engine.has_writes_of(self, before: Engine, transaction: Transaction) -> Bool {
   (every name: Text { @has_written(before, transaction, :usage(name)) })
     and (every name: Text { @has_written(before, transaction, :total(name)) })
     and @graph.keeps_formulas_of(before.graph)

@@ -13,7 +13,36 @@ pub type Answer =
   | report(Report)
   | refused(Refusal)
 
+// Whether this is what `engine` should answer. It leaves out the reason for a refusal.
+pub spec fn Answer.is_right_for(self, request: Request, engine: Engine) -> Bool {
+  match request {
+    :commit(transaction) if engine.may_commit(transaction) =>
+      self is :committed(number) and number == engine.committed + 1
+    :read(record) if engine.has(record) =>
+      self is :value(named, value, _) and named == record and value == engine.value(record)
+    :commit(_) | :read(_) => self is :refused(_)
+    :report => self is :report(report) and report.describes(engine)
+  }
+}
+
 pub fn answer(edit engine: Engine, request: Request) -> Answer {
+  claim result.is_right_for(request, old engine)
+
+  // The engine did what the answer says, and nothing else.
+  claim if request is :commit(transaction) and result is :committed(_) {
+    engine.is_next_after(old engine, transaction)
+      and engine.was_lazy(old engine, transaction)
+      and engine.has_writes_of(old engine, transaction)
+  } else {
+    engine.stands_for_the_same_as(old engine) and engine.has_records_of(old engine)
+  }
+
+  claim if result is :value(record, _, evaluated) {
+    engine.worked_only_for(old engine, record, evaluated)
+  }
+
+  claim if result is :report(_) | :refused(_) { engine.is_idle_since(old engine) }
+
   match request {
     :commit(transaction) => {
       engine.commit(transaction) catch reason { return :refused(reason) }
