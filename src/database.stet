@@ -3,9 +3,13 @@
 // The journal records requests, not their results. The engine is deterministic, so replaying them
 // after a kill rebuilds the same placeholders, under the same depth limit. A run that ends normally
 // leaves only a snapshot, so the next one evaluates nothing in order to start.
+part batches
+
 import bytes
 import io
-import ./engine { Engine, Snapshot }
+import ./engine {
+  Engine, Snapshot, Transaction, history_begins, history_grows, same_records_same_history,
+}
 import ./frames
 import ./graph { DepthLimit }
 import ./journal { Journal }
@@ -77,19 +81,52 @@ fn replay(snapshot: [u8], records: [[u8]]) -> Engine? {
 // Answers the requests in order. What they changed is on the disk, by one sync, when this returns.
 // After a failure the engine may be ahead of its journal, so drop the database without closing it.
 pub fn Database.run(edit self, batch: [Request]) -> List<Answer> {
-  claim if succeeds and result.any(answer => answer.is_change()) { Journal.append returned _ }
+  // Every request is answered as if the commits before it had run at once.
+  claim if succeeds {
+    result.size == batch.size
+      and are_right(result, batch, old @engine)
+      and @engine.follows_all(old @engine, transactions_in(changes_in(batch, result)))
+  }
+
+  // One record is added and synced, and it holds just the batch's changes, in order.
+  claim Journal.append.calls.size <= 1
+  claim if succeeds and changes_in(batch, result).size > 0 {
+    any Journal.append(_, record) returned _ {
+      any changes: List<Request> {
+        bytes.spells(record, changes) and changes == changes_in(batch, result)
+      }
+    }
+  }
 
   if @journal.is_due_for_snapshot(@min_record_bytes) { @save_snapshot() }
 
+  (answers, changes) = answer_all(edit @engine, batch)
+  if not changes.is_empty() { @journal.append(bytes.encode(changes)) }
+  answers
+}
+
+// Also returns the requests that changed the engine.
+fn answer_all(edit engine: Engine, batch: [Request]) -> (List<Answer>, List<Request>) {
+  claim result.0.size == batch.size and are_right(result.0, batch, old engine)
+  claim result.1 == changes_in(batch, result.0)
+  claim engine.follows_all(old engine, transactions_in(result.1))
+
   var answers = List<Answer>(), changes = List<Request>()
-  for request in batch {
-    answer = requests.answer(edit @engine, request)
+  proof history_begins(engine, engine)
+  for at, request in batch {
+    invariant answers.size == at and changes == changes_in(batch, answers)
+    invariant engine.follows_all(old engine, transactions_in(changes))
+    invariant are_right(answers, batch, old engine)
+
+    spec before = engine
+    answer = requests.answer(edit engine, request)
+    proof history_goes_on(before, engine, old engine, changes, request)
+    prove is_right_after(answer, request, old engine, transactions_in(changes))
     if answer.is_change() { changes.push(request) }
     answers.push(answer)
   }
 
-  if not changes.is_empty() { @journal.append(bytes.encode(changes)) }
-  answers
+  (answers, changes)
 }
 
 pub fn Database.committed(self) -> Size { @engine.committed }

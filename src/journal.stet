@@ -32,7 +32,9 @@ fn new_salt() -> u64 { Random.bytes(8).load_le64(0) }
 // The record is on the disk when this returns.
 pub fn Journal.append(edit self, record: [u8]) {
   claim if succeeds {
-    @file.synced_size == @file.size and io.Appender.add returned _
+    @file.synced_size == @file.size
+      and io.Appender.add returned _
+      and @file.added == old @file.added + frames.encode(@salt, record)
   }
 
   @file.add(frames.encode(@salt, record))

@@ -32,7 +32,7 @@ pub spec fn Engine.worked_only_for(self, before: Engine, record: Record, count: 
     and @graph.keeps_formulas_of(before.graph)
     and @graph.work == Work { ..before.graph.work, done_for_reads: @graph.work.done_for_reads }
     and @graph.waiting() == before.graph.waiting() - count
-    and (count > 0 or @is_idle_since(before))
+    and (count > 0 or (count == 0 and @is_idle_since(before)))
 }
 
 pub spec fn Engine.is_idle_since(self, before: Engine) -> Bool {

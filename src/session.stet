@@ -37,6 +37,8 @@ fn parse_line(line: [u8], has_newline: Bool) -> Request? {
 }
 
 pub fn run_batch(edit database: Database, batch: [Request]) {
+  claim before io.write_stdout(_) { Database.run returned _ }
+
   answers = database.run(batch)
   io.write_stdout(answers.map(answer => answer.text()).join(""))
 }
