@@ -3,12 +3,13 @@
 // The journal records requests, not their results. The engine is deterministic, so replaying them
 // after a kill rebuilds the same placeholders, under the same depth limit. A run that ends normally
 // leaves only a snapshot, so the next one evaluates nothing in order to start.
-part batches
+part batches, recovery
 
 import bytes
 import io
 import ./engine {
-  Engine, Snapshot, Transaction, history_begins, history_grows, same_records_same_history,
+  Engine, Snapshot, Transaction, a_copy_is_as_good, history_begins, history_grows,
+  same_history_same_records, same_records_same_history, same_records_same_start,
 }
 import ./frames
 import ./graph { DepthLimit }
@@ -29,6 +30,14 @@ pub unique type Database {
 pub type Unusable = missing | exists | damaged(at: Size) | unreadable
 
 pub fn create(folder: Path, depth_limit: DepthLimit) {
+  // What's saved is an empty engine with this limit.
+  claim if succeeds { journal.create returned _ }
+  claim before journal.create(_, snapshot) {
+    any engine: Engine {
+      engine.is_new(depth_limit) and stands_for(snapshot, [], engine)
+    }
+  }
+
   io.make_folders(folder)
   _lock = io.lock("{folder}/")
   journal.create(
@@ -41,17 +50,33 @@ pub fn create(folder: Path, depth_limit: DepthLimit) {
 
 // Waits for any other run to close the database, and recovers it if the last one didn't.
 pub fn open(folder: Path, min_record_bytes: Size = default_min_record_bytes) -> Database {
+  // If the frames that it reads stand for an engine, it has that engine's records and limit.
+  claim if succeeds {
+    any frames.decode(_) returned found {
+      every original: Engine {
+        if stands_for(found.first, found.rest, original) {
+          result.engine.has_records_of(original) and result.is_saved()
+        }
+      }
+    }
+  }
+
   path: Path = "{folder}/journal"
   lock = io.lock("{folder}/") catch io.Error { reason: :missing, .. } { fail Unusable.missing }
   file = io.read(path) catch io.Error { reason: :missing, .. } { fail Unusable.missing }
   found = frames.decode(file) catch damage { fail Unusable.damaged(damage.at) }
   engine = replay(found.first, found.rest) else fail Unusable.unreadable
+  prove every original: Engine {
+    if stands_for(found.first, found.rest, original) { stands_for(found.first, found.rest, engine) }
+  } by {
+    journal_stays(found.first, found.rest, original, engine)
+  }
 
   // What an interrupted run wrote may read back without being on the disk, so don't build on it.
   opened = if found.has_torn_end or not found.rest.is_empty() {
     journal.replace_with(path, encode(engine))
   } else {
-    journal.reopen(path, found.salt)
+    journal.reopen(path, found.salt, proof_only(found.first))
   }
 
   Database {
@@ -64,18 +89,88 @@ pub fn open(folder: Path, min_record_bytes: Size = default_min_record_bytes) -> 
   }
 }
 
-fn encode(engine: Engine) -> List<u8> { bytes.encode(engine.snapshot()) }
+fn encode(engine: Engine) -> List<u8> {
+  claim stands_for(result, [], engine)
 
-// Returns none if this isn't something that `run` could have written.
-fn replay(snapshot: [u8], records: [[u8]]) -> Engine? {
-  var engine = try Engine.restore(try bytes.try_decode<Snapshot>(snapshot))
-  for record in records {
-    for request in try bytes.try_decode<List<Request>>(record) {
-      if not requests.answer(edit engine, request).is_change() { return none }
+  snapshot = bytes.encode(engine.snapshot())
+  proof journal_begins(snapshot, engine)
+  snapshot
+}
+
+fn decode(snapshot: [u8]) -> Engine? {
+  claim every original: Engine {
+    if is_snapshot_of(snapshot, original) and result is some(engine) {
+      engine.has_records_of(original)
     }
   }
 
+  decoded = try bytes.try_decode<Snapshot>(snapshot)
+  prove every original: Engine {
+    every saved: Snapshot {
+      if bytes.spells(snapshot, saved) and saved.has_records_of(original) {
+        decoded.has_records_of(original)
+      }
+    }
+  } by {
+    a_copy_is_as_good(decoded, saved, original)
+  }
+
+  Engine.restore(decoded)
+}
+
+// Returns none if this isn't something that `run` could have written.
+fn replay(snapshot: [u8], records: [[u8]]) -> Engine? {
+  claim every original: Engine {
+    if stands_for(snapshot, records, original) and result is some(engine) {
+      engine.has_records_of(original)
+    }
+  }
+
+  var engine = try decode(snapshot)
+  for at, record in records {
+    invariant every original: Engine {
+      every stages: Stages {
+        if stages.explain(snapshot, records, original) { engine.has_records_of(stages.engines[at]) }
+      }
+    }
+
+    if not replay_record(edit engine, record) { return none }
+  }
+
   engine
+}
+
+fn replay_record(edit engine: Engine, record: [u8]) -> Bool {
+  claim every before: Engine {
+    every after: Engine {
+      if result and is_record_of(record, before, after) and (old engine).has_records_of(before) {
+        engine.has_records_of(after)
+      }
+    }
+  }
+
+  changes = bytes.try_decode<List<Request>>(record) else return false
+  proof history_begins(engine, engine)
+  for at, request in changes {
+    invariant engine.follows_all(old engine, transactions_in(changes[..at]))
+
+    spec previous = engine
+    if not requests.answer(edit engine, request).is_change() { return false }
+    proof history_goes_on(previous, engine, old engine, changes[..at], request)
+    prove changes[..at] + [request] == changes[..at + 1]
+  }
+
+  prove every before: Engine {
+    every after: Engine {
+      if is_record_of(record, before, after) and (old engine).has_records_of(before) {
+        engine.has_records_of(after)
+      }
+    }
+  } by {
+    same_history_same_records(engine, old engine, after, before, transactions_in(changes))
+  }
+
+  true
 }
 
 // Answers the requests in order. What they changed is on the disk, by one sync, when this returns.
@@ -98,10 +193,20 @@ pub fn Database.run(edit self, batch: [Request]) -> List<Answer> {
     }
   }
 
+  // So the journal still stands for the engine.
+  claim if succeeds and (old self).is_saved() { @is_saved() }
+
   if @journal.is_due_for_snapshot(@min_record_bytes) { @save_snapshot() }
 
   (answers, changes) = answer_all(edit @engine, batch)
-  if not changes.is_empty() { @journal.append(bytes.encode(changes)) }
+  proof history_begins(@engine, old @engine)
+  proof journal_stays(@journal.snapshot, @journal.records, old @engine, @engine)
+  if not changes.is_empty() {
+    record = bytes.encode(changes)
+    proof journal_grows(@journal.snapshot, @journal.records, record, old @engine, @engine)
+    @journal.append(record)
+  }
+
   answers
 }
 
@@ -135,4 +240,10 @@ pub fn Database.close(take self) {
   if @journal.has_records() { @save_snapshot() }
 }
 
-fn Database.save_snapshot(edit self) { @journal = journal.replace_with(@path, encode(@engine)) }
+fn Database.save_snapshot(edit self) {
+  claim before journal.replace_with(_, snapshot) { stands_for(snapshot, [], old @engine) }
+  claim identical(@engine, old @engine)
+  claim if succeeds { @is_saved() }
+
+  @journal = journal.replace_with(@path, encode(@engine))
+}

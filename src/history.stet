@@ -102,6 +102,46 @@ pub proof fn same_records_same_history(
   }
 }
 
+pub proof fn same_records_same_start(
+  engine: Engine,
+  start: Engine,
+  other: Engine,
+  history: [Transaction],
+) {
+  require engine.follows_all(start, history), start.has_records_of(other)
+  claim engine.follows_all(other, history)
+
+  prove every path: Trace {
+    if engine.follows_by(path.states, start, history) {
+      engine.follows_by(path.states, other, history)
+    }
+  } by {
+    trace_fits_either_start(engine, path.states, start, other, history)
+  }
+}
+
+proof fn trace_fits_either_start(
+  engine: Engine,
+  states: [Engine],
+  start: Engine,
+  other: Engine,
+  history: [Transaction],
+) {
+  require engine.follows_by(states, start, history), start.has_records_of(other)
+  decreases history.size
+  claim engine.follows_by(states, other, history)
+
+  if history.size > 0 and states.last() is some(before) {
+    trace_fits_either_start(
+      before,
+      states[..states.size - 1],
+      start,
+      other,
+      history[..history.size - 1],
+    )
+  }
+}
+
 // A history leaves no choice of what a record holds.
 pub proof fn same_history_same_records(
   one: Engine,

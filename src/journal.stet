@@ -2,29 +2,51 @@
 import io
 import ./frames
 
-pub unique type Journal { file: io.Appender, salt: u64, snapshot_end: Size }
+pub unique type Journal {
+  file: io.Appender,
+  salt: u64,
+  snapshot_end: Size,
+  // What its frames hold.
+  pub readonly snapshot: ProofOnly<List<u8>>,
+  pub readonly records: ProofOnly<List<List<u8>>> = proof_only([]),
+}
 
 // Saves a new journal, and fails if there's one already.
-pub fn create(path: Path, snapshot: [u8]) { io.save_new(path, frames.encode(new_salt(), snapshot)) }
+pub fn create(path: Path, snapshot: [u8]) {
+  claim if succeeds {
+    any io.save_new(to, data) returned _ {
+      to == path and any salt: u64 { data == frames.encode(salt, snapshot) }
+    }
+  }
+
+  io.save_new(path, frames.encode(new_salt(), snapshot))
+}
 
 // Replaces the journal with one that has only this snapshot. A crash leaves one or the other.
 pub fn replace_with(path: Path, snapshot: [u8]) -> Journal {
+  claim if succeeds { result.snapshot == snapshot and result.records.size == 0 }
+  claim if succeeds {
+    any io.save(to, data, durable) returned _ {
+      to == path and durable and data == frames.encode(result.salt, snapshot)
+    }
+  }
+
   salt = new_salt()
   io.save(path, frames.encode(salt, snapshot))
-  open_at_snapshot(path, salt)
+  open_at_snapshot(path, salt, proof_only(snapshot))
 }
 
 // Opens a journal that has nothing after its snapshot.
-pub fn reopen(path: Path, salt: u64) -> Journal {
+pub fn reopen(path: Path, salt: u64, snapshot: ProofOnly<List<u8>>) -> Journal {
   // The run that saved it may have been killed before the name was on the disk.
   io.sync_parent(path)
-  open_at_snapshot(path, salt)
+  open_at_snapshot(path, salt, snapshot)
 }
 
-fn open_at_snapshot(path: Path, salt: u64) -> Journal {
+fn open_at_snapshot(path: Path, salt: u64, snapshot: ProofOnly<List<u8>>) -> Journal {
   file = io.open_appender(path)
   snapshot_end = file.size
-  Journal { file, salt, snapshot_end }
+  Journal { file, salt, snapshot_end, snapshot }
 }
 
 fn new_salt() -> u64 { Random.bytes(8).load_le64(0) }
@@ -37,8 +59,13 @@ pub fn Journal.append(edit self, record: [u8]) {
       and @file.added == old @file.added + frames.encode(@salt, record)
   }
 
+  claim if succeeds {
+    @snapshot == old @snapshot and @records == old @records + [record]
+  }
+
   @file.add(frames.encode(@salt, record))
   @file.sync()
+  @records = proof_only(@records + [record])
 }
 
 pub fn Journal.has_records(self) -> Bool { @file.size > @snapshot_end }
