@@ -3,7 +3,7 @@
 // The journal records requests, not their results. The engine is deterministic, so replaying them
 // after a kill rebuilds the same placeholders, under the same depth limit. A run that ends normally
 // leaves only a snapshot, so the next one evaluates nothing in order to start.
-part batches, recovery
+part batches, recovery, saved_journal
 
 import bytes
 import io
@@ -87,90 +87,6 @@ pub fn open(folder: Path, min_record_bytes: Size = default_min_record_bytes) -> 
     lock,
     dropped_torn_end: found.has_torn_end,
   }
-}
-
-fn encode(engine: Engine) -> List<u8> {
-  claim stands_for(result, [], engine)
-
-  snapshot = bytes.encode(engine.snapshot())
-  proof journal_begins(snapshot, engine)
-  snapshot
-}
-
-fn decode(snapshot: [u8]) -> Engine? {
-  claim every original: Engine {
-    if is_snapshot_of(snapshot, original) and result is some(engine) {
-      engine.has_records_of(original)
-    }
-  }
-
-  decoded = try bytes.try_decode<Snapshot>(snapshot)
-  prove every original: Engine {
-    every saved: Snapshot {
-      if bytes.spells(snapshot, saved) and saved.has_records_of(original) {
-        decoded.has_records_of(original)
-      }
-    }
-  } by {
-    a_copy_is_as_good(decoded, saved, original)
-  }
-
-  Engine.restore(decoded)
-}
-
-// Returns none if this isn't something that `run` could have written.
-fn replay(snapshot: [u8], records: [[u8]]) -> Engine? {
-  claim every original: Engine {
-    if stands_for(snapshot, records, original) and result is some(engine) {
-      engine.has_records_of(original)
-    }
-  }
-
-  var engine = try decode(snapshot)
-  for at, record in records {
-    invariant every original: Engine {
-      every stages: Stages {
-        if stages.explain(snapshot, records, original) { engine.has_records_of(stages.engines[at]) }
-      }
-    }
-
-    if not replay_record(edit engine, record) { return none }
-  }
-
-  engine
-}
-
-fn replay_record(edit engine: Engine, record: [u8]) -> Bool {
-  claim every before: Engine {
-    every after: Engine {
-      if result and is_record_of(record, before, after) and (old engine).has_records_of(before) {
-        engine.has_records_of(after)
-      }
-    }
-  }
-
-  changes = bytes.try_decode<List<Request>>(record) else return false
-  proof history_begins(engine, engine)
-  for at, request in changes {
-    invariant engine.follows_all(old engine, transactions_in(changes[..at]))
-
-    spec previous = engine
-    if not requests.answer(edit engine, request).is_change() { return false }
-    proof history_goes_on(previous, engine, old engine, changes[..at], request)
-    prove changes[..at] + [request] == changes[..at + 1]
-  }
-
-  prove every before: Engine {
-    every after: Engine {
-      if is_record_of(record, before, after) and (old engine).has_records_of(before) {
-        engine.has_records_of(after)
-      }
-    }
-  } by {
-    same_history_same_records(engine, old engine, after, before, transactions_in(changes))
-  }
-
-  true
 }
 
 // Answers the requests in order. What they changed is on the disk, by one sync, when this returns.

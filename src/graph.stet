@@ -3,7 +3,7 @@
 // placeholder gives the same value however late it's evaluated.
 //
 // Nothing here recurses, since a chain can be longer than the stack is deep.
-part chains, holds, saved_graph
+part chains, holds, saved_graph, saving
 
 import ./formula { Amount, Formula, Id }
 
@@ -85,10 +85,7 @@ pub fn Graph.new(depth_limit: DepthLimit) -> Graph { Graph { depth_limit } }
 
 // Adds a cell whose value is known.
 pub fn Graph.store(edit self, value: Amount) -> Id {
-  claim every id: Id {
-    @record_holds(id) == (old self).record_holds(id) + one_if(id == result)
-  }
-
+  claim @gained_hold_on(result, old self)
   claim result == old @values.size and @values == old @values + [Exact { value }]
   claim content_at(@cells, result) == :known(value) and @is_lazy_since(old self, [])
   claim @has_cells_of(old self) and @work == old @work
@@ -98,10 +95,7 @@ pub fn Graph.store(edit self, value: Amount) -> Id {
 
 // Adds a placeholder. An input whose chain is already as long as the limit is evaluated first.
 pub fn Graph.defer(edit self, formula: Formula) -> Id {
-  claim every id: Id {
-    @record_holds(id) == (old self).record_holds(id) + one_if(id == result)
-  }
-
+  claim @gained_hold_on(result, old self)
   claim result == old @values.size
   claim @values == old @values + [Exact { value: meaning_of(old @values, :placeholder(formula)) }]
   claim @formula(result) == formula and @keeps_formulas_of(old self)
@@ -160,7 +154,7 @@ pub fn Graph.defer(edit self, formula: Formula) -> Id {
 }
 
 fn Graph.make_room_after(edit self, id: Id) {
-  claim every other: Id { @record_holds(other) == (old self).record_holds(other) }
+  claim @keeps_holds_of(old self)
   claim id < @next_id and bound_at(@cells, id) < @depth_limit
   claim every other: Id { bound_at(@cells, other) <= bound_at(old @cells, other) }
   claim @evaluated_only_for(id, old self) and @keeps_formulas_of(old self)
@@ -192,7 +186,7 @@ fn Graph.depth_bound_of(self, formula: Formula) -> Size {
 
 // Makes these placeholders' bounds exact, if each comes after the placeholders that it depends on.
 fn Graph.tighten_bounds(edit self, ids: [Id]) {
-  claim every other: Id { @record_holds(other) == (old self).record_holds(other) }
+  claim @keeps_holds_of(old self)
   claim every id: Id { bound_at(@cells, id) <= bound_at(old @cells, id) }
   claim every id: Id { formula_at(@cells, id) == formula_at(old @cells, id) }
   claim @keeps_formulas_of(old self)
@@ -214,7 +208,7 @@ fn Graph.tighten_bounds(edit self, ids: [Id]) {
 
 // The number of placeholders in the longest chain.
 pub fn Graph.longest_chain(edit self) -> Size {
-  claim every other: Id { @record_holds(other) == (old self).record_holds(other) }
+  claim @keeps_holds_of(old self)
   claim (old self).has_longest_chain(result) and result <= @depth_limit
   claim @is_idle_since(old self)
 
@@ -259,10 +253,7 @@ fn Graph.add(edit self, take cell: Cell) -> Id {
 }
 
 fn Graph.hold(edit self, id: Id) {
-  claim every other: Id {
-    @record_holds(other) == (old self).record_holds(other) + one_if(other == id)
-  }
-
+  claim @gained_hold_on(id, old self)
   claim @has_cells_of(old self)
 
   @cell(id).holders += 1
@@ -271,10 +262,7 @@ fn Graph.hold(edit self, id: Id) {
 // Gives up a hold on a cell, because its record has been overwritten. A placeholder that loses its
 // last holder can never be read, so it's dropped, and gives up its own holds.
 pub fn Graph.release(edit self, id: Id) {
-  claim every other: Id {
-    @record_holds(other) == (old self).record_holds(other) - one_if(other == id)
-  }
-
+  claim @lost_hold_on(id, old self)
   claim @values == old @values and @keeps_formulas_of(old self)
   claim every other: Id { not @has_evaluated(other, old self) }
   claim every other: Id { other <= id or @formula(other) == (old self).formula(other) }
@@ -328,7 +316,7 @@ pub fn Graph.postponed(self) -> Size {
 
 // Returns a cell's value, after evaluating the placeholders that it depends on.
 pub fn Graph.read(edit self, id: Id) -> Amount {
-  claim every other: Id { @record_holds(other) == (old self).record_holds(other) }
+  claim @keeps_holds_of(old self)
   claim result == value_at(@values, id) and @values == old @values
   claim @evaluated_only_for(id, old self) and @keeps_formulas_of(old self)
   claim @work == Work { ..old @work, done_for_reads: @work.done_for_reads }
@@ -387,7 +375,7 @@ fn is_newer(a: Id, b: Id) -> Bool { a > b }
 
 // Replaces a placeholder, whose inputs have to be known, with its value.
 fn Graph.evaluate(edit self, id: Id, cause: Cause) {
-  claim every other: Id { @record_holds(other) == (old self).record_holds(other) }
+  claim @keeps_holds_of(old self)
   claim every other: Id {
     other == id or formula_at(@cells, other) == formula_at(old @cells, other)
   }
@@ -430,153 +418,3 @@ fn Graph.cell(self, id: Id) -> edit Cell {
 
 // A graph as plain data. A cell's id is its position, and what can be worked out is left out.
 pub data SavedGraph { depth_limit: DepthLimit, work: Work, cells: List<Content> }
-
-// Also returns the id that each cell has in the saved graph.
-pub fn Graph.save(self) -> (SavedGraph, Map<Id, Id>) {
-  claim result.0.is_copy_of(self, result.1)
-
-  ids = @ids_oldest_first()
-  prove @cells.keys().count(id => @formula(id) is not none) == waiting_in(@cells)
-  prove ids.count(id => @formula(id) is not none) == waiting_in(@cells)
-
-  var cells = List<Content>(), saved_ids = Map<Id, Id>()
-  for at, id in ids {
-    invariant cells.size == at
-    invariant every i in 0..at { saved_ids.get(ids[i]) == i }
-    invariant every i in 0..at { cells[i] == renumbered(@cells[ids[i]].content, saved_ids) }
-    invariant cells.count(content => content is :placeholder(_))
-      == ids[..at].count(each => @formula(each) is not none)
-
-    saved_ids[id] = cells.size
-    cells.push(match @cell(id).content {
-      :known(value) => :known(value)
-      :placeholder(formula) => :placeholder(formula.with_inputs(input => saved_ids[input]))
-    })
-  }
-
-  (SavedGraph { depth_limit: @depth_limit, work: @work, cells }, saved_ids)
-}
-
-// Rebuilds a graph, with one hold for each of `roots`. Returns none if an id names no earlier cell,
-// or the counts don't add up. Placeholders go in by `defer`, so the depth limit doesn't depend on
-// what the file says.
-pub fn Graph.restore(saved: SavedGraph, roots: [Id]) -> Graph? {
-  claim if result is some(graph) {
-    every root in roots { root < graph.values.size }
-  }
-
-  claim if result is some(graph) {
-    every id: Id { graph.record_holds(id) == roots.count_of(id) }
-  }
-
-  claim if result is some(graph) {
-    graph.depth_limit == saved.depth_limit
-      and every id: Id { value_at(graph.values, id) == saved.value(id) }
-  }
-
-  claim if saved.is_sound() and saved.hangs_from(roots) {
-    result is some(graph) and graph.is_loaded_from(saved) and graph.work == saved.work
-  }
-
-  if roots.any(root => root >= saved.cells.size) { return none }
-  var graph = try load_cells(saved)
-  spec loaded = graph
-  graph.hand_holds_to(roots)
-  prove if loaded.is_loaded_from(saved) {
-    every id: Id { loaded.is_an_input(id) or not saved.is_an_input(id) }
-  }
-
-  work = saved.work
-  settled = work.done_for_reads + work.done_for_limit + work.unnecessary
-  if work.created != settled + graph.work.done_for_limit + graph.postponed() { return none }
-  graph.work = Work { ..work, done_for_limit: work.done_for_limit + graph.work.done_for_limit }
-  graph
-}
-
-// Returns a graph with one hold on each cell.
-fn load_cells(saved: SavedGraph) -> Graph? {
-  claim if result is some(graph) {
-    graph.depth_limit == saved.depth_limit
-      and graph.next_id == saved.cells.size
-      and (every id: Id { value_at(graph.values, id) == saved.value(id) })
-      and every id: Id { graph.record_holds(id) == one_if(id < graph.next_id) }
-  }
-
-  claim if saved.is_sound() {
-    result is some(graph)
-      and graph.is_loaded_from(saved)
-      and graph.work.done_for_limit == 0
-      and graph.work.unsettled() == saved.work.unsettled()
-  }
-
-  var graph = Graph(saved.depth_limit)
-  for id, content in saved.cells {
-    invariant graph.next_id == id
-    invariant every other: Id {
-      other >= id or value_at(graph.values, other) == saved.value(other)
-    }
-
-    invariant every other: Id { graph.record_holds(other) == one_if(other < id) }
-    invariant if saved.is_sound() {
-      graph.work.done_for_limit == 0
-        and graph.work.unsettled() == saved.cells[..id].count(each => each is :placeholder(_))
-        and every other: Id {
-          other >= id
-            or (content_at(graph.cells, other) == saved.cells.get(other)
-              and bound_at(graph.cells, other) == saved.depth(other))
-        }
-    }
-
-    _ = match content {
-      :known(value) => graph.store(value)
-      :placeholder(formula) => {
-        prove saved.formula(id) == formula
-        if formula.inputs().any(input => input >= id) { return none }
-        prove formula.is_before(id)
-        prove if saved.is_sound() {
-          inputs_bound(graph.cells, formula) + 1 == saved.depth(id) <= saved.depth_limit
-        }
-
-        graph.defer(formula)
-      }
-    }
-  }
-
-  graph
-}
-
-// Takes a hold for each of `roots`, and gives up the one that each cell was added with.
-fn Graph.hand_holds_to(edit self, roots: [Id]) {
-  proved require every id: Id { @record_holds(id) == one_if(id < @next_id) }
-  claim every id: Id { @record_holds(id) == roots.count_of(id) }
-  claim @values == old @values
-  claim if (old self).hangs_from(roots) { @has_cells_of(old self) and @work == old @work }
-
-  for at, root in roots {
-    invariant @has_cells_of(old self)
-    invariant every id: Id {
-      @record_holds(id) == one_if(id < @next_id) + roots[..at].count_of(id)
-    }
-
-    @hold(root)
-  }
-
-  count = @next_id
-  for id in 0..count {
-    invariant @values == old @values
-    invariant if (old self).hangs_from(roots) { @has_cells_of(old self) and @work == old @work }
-    invariant every other: Id {
-      @record_holds(other) == one_if(id <= other < count) + roots.count_of(other)
-    }
-
-    prove if (old self).hangs_from(roots) { holders_at(@cells, id) > 1 } by {
-      prove every user: Id {
-        uses_input(@cells, user, id) == uses_input(old @cells, user, id)
-      }
-
-      inputs_are_held(self, id)
-    }
-
-    @release(id)
-  }
-}

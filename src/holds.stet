@@ -17,6 +17,20 @@ pub spec fn one_if(condition: Bool) -> Int {
   if condition { 1 } else { 0 }
 }
 
+spec fn Graph.keeps_holds_of(self, before: Graph) -> Bool {
+  every id: Id { @record_holds(id) == before.record_holds(id) }
+}
+
+spec fn Graph.gained_hold_on(self, held: Id, before: Graph) -> Bool {
+  every id: Id {
+    @record_holds(id) == before.record_holds(id) + one_if(id == held)
+  }
+}
+
+spec fn Graph.lost_hold_on(self, held: Id, before: Graph) -> Bool {
+  before.gained_hold_on(held, self)
+}
+
 pub spec fn Graph.has(self, id: Id) -> Bool { @cells.has(id) }
 
 // Whether no cell has fewer holders than there are placeholders that use it.

@@ -1,89 +1,86 @@
-// What a journal stands for. Only claims use this.
+// Turns an engine into a snapshot's bytes, and a journal's frames back into an engine.
 part of database
 
-// Whether a journal with this snapshot and these records stands for the engine.
-spec fn stands_for(snapshot: [u8], records: [[u8]], engine: Engine) -> Bool {
-  opaque
+fn encode(engine: Engine) -> List<u8> {
+  claim stands_for(result, [], engine)
 
-  any stages: Stages { stages.explain(snapshot, records, engine) }
+  snapshot = bytes.encode(engine.snapshot())
+  proof journal_begins(snapshot, engine)
+  snapshot
 }
 
-// The engine as it was at the snapshot, and after each record.
-spec data Stages { engines: List<Engine> }
-
-spec fn Stages.explain(self, snapshot: [u8], records: [[u8]], engine: Engine) -> Bool {
-  @engines.size == records.size + 1
-    and is_snapshot_of(snapshot, @engines[0])
-    and (every at in 0..records.size { is_record_of(records[at], @engines[at], @engines[at + 1]) })
-    and engine.has_records_of(@engines[records.size])
-}
-
-spec fn is_snapshot_of(snapshot: [u8], engine: Engine) -> Bool {
-  opaque
-
-  any saved: Snapshot {
-    bytes.spells(snapshot, saved) and saved.has_records_of(engine)
+fn decode(snapshot: [u8]) -> Engine? {
+  claim every original: Engine {
+    if is_snapshot_of(snapshot, original) and result is some(engine) {
+      engine.has_records_of(original)
+    }
   }
-}
 
-spec fn is_record_of(record: [u8], before: Engine, after: Engine) -> Bool {
-  opaque
-
-  any changes: List<Request> {
-    bytes.spells(record, changes) and after.follows_all(before, transactions_in(changes))
-  }
-}
-
-// Whether what has been written to the journal stands for the engine as it is now.
-spec fn Database.is_saved(self) -> Bool { stands_for(@journal.snapshot, @journal.records, @engine) }
-
-proof fn journal_begins(snapshot: [u8], engine: Engine) {
-  require is_snapshot_of(snapshot, engine)
-  claim stands_for(snapshot, [], engine)
-
-  name_stages(Stages { engines: [engine] }, snapshot, [], engine)
-}
-
-proof fn journal_grows(
-  snapshot: [u8],
-  records: [[u8]],
-  record: [u8],
-  before: Engine,
-  after: Engine,
-) {
-  require is_record_of(record, before, after)
-  claim if stands_for(snapshot, records, before) { stands_for(snapshot, records + [record], after) }
-
-  prove every stages: Stages {
-    if stages.explain(snapshot, records, before) { stands_for(snapshot, records + [record], after) }
-  } by {
-    last = stages.engines[records.size]
-    prove every changes: List<Request> {
-      if after.follows_all(before, transactions_in(changes)) {
-        after.follows_all(last, transactions_in(changes))
+  decoded = try bytes.try_decode<Snapshot>(snapshot)
+  prove every original: Engine {
+    every saved: Snapshot {
+      if bytes.spells(snapshot, saved) and saved.has_records_of(original) {
+        decoded.has_records_of(original)
       }
-    } by {
-      same_records_same_start(after, before, last, transactions_in(changes))
     }
-
-    prove is_record_of(record, last, after)
-    name_stages(Stages { engines: stages.engines + [after] }, snapshot, records + [record], after)
+  } by {
+    a_copy_is_as_good(decoded, saved, original)
   }
+
+  Engine.restore(decoded)
 }
 
-proof fn journal_stays(snapshot: [u8], records: [[u8]], before: Engine, after: Engine) {
-  claim if stands_for(snapshot, records, before) and after.has_records_of(before) {
-    stands_for(snapshot, records, after)
-  }
-
-  prove every stages: Stages {
-    if stages.explain(snapshot, records, before) and after.has_records_of(before) {
-      stages.explain(snapshot, records, after)
+// Returns none if this isn't something that `run` could have written.
+fn replay(snapshot: [u8], records: [[u8]]) -> Engine? {
+  claim every original: Engine {
+    if stands_for(snapshot, records, original) and result is some(engine) {
+      engine.has_records_of(original)
     }
   }
+
+  var engine = try decode(snapshot)
+  for at, record in records {
+    invariant every original: Engine {
+      every stages: Stages {
+        if stages.explain(snapshot, records, original) { engine.has_records_of(stages.engines[at]) }
+      }
+    }
+
+    if not replay_record(edit engine, record) { return none }
+  }
+
+  engine
 }
 
-proof fn name_stages(stages: Stages, snapshot: [u8], records: [[u8]], engine: Engine) {
-  require stages.explain(snapshot, records, engine)
-  claim stands_for(snapshot, records, engine)
+fn replay_record(edit engine: Engine, record: [u8]) -> Bool {
+  claim every before: Engine {
+    every after: Engine {
+      if result and is_record_of(record, before, after) and (old engine).has_records_of(before) {
+        engine.has_records_of(after)
+      }
+    }
+  }
+
+  changes = bytes.try_decode<List<Request>>(record) else return false
+  proof history_begins(engine, engine)
+  for at, request in changes {
+    invariant engine.follows_all(old engine, transactions_in(changes[..at]))
+
+    spec previous = engine
+    if not requests.answer(edit engine, request).is_change() { return false }
+    proof history_goes_on(previous, engine, old engine, changes[..at], request)
+    prove changes[..at] + [request] == changes[..at + 1]
+  }
+
+  prove every before: Engine {
+    every after: Engine {
+      if is_record_of(record, before, after) and (old engine).has_records_of(before) {
+        engine.has_records_of(after)
+      }
+    }
+  } by {
+    same_history_same_records(engine, old engine, after, before, transactions_in(changes))
+  }
+
+  true
 }
