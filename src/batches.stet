@@ -67,7 +67,6 @@ proof fn history_goes_on(
   history = transactions_in(changes)
   if after.has_records_of(before) { same_records_same_history(before, after, start, history) }
   if request is :commit(transaction) and after.is_next_after(before, transaction) {
-    prove transactions_in(changes + [request]) == history + [transaction]
     history_grows(before, after, start, history, transaction)
   }
 }

@@ -68,8 +68,6 @@ pub fn open(folder: Path, min_record_bytes: Size = default_min_record_bytes) -> 
   engine = replay(found.first, found.rest) else fail Unusable.unreadable
   prove every original: Engine {
     if stands_for(found.first, found.rest, original) { stands_for(found.first, found.rest, engine) }
-  } by {
-    journal_stays(found.first, found.rest, original, engine)
   }
 
   // What an interrupted run wrote may read back without being on the disk, so don't build on it.
@@ -115,7 +113,6 @@ pub fn Database.run(edit self, batch: [Request]) -> List<Answer> {
   if @journal.is_due_for_snapshot(@min_record_bytes) { @save_snapshot() }
 
   (answers, changes) = answer_all(edit @engine, batch)
-  proof history_begins(@engine, old @engine)
   proof journal_stays(@journal.snapshot, @journal.records, old @engine, @engine)
   if not changes.is_empty() {
     record = bytes.encode(changes)
@@ -137,12 +134,10 @@ fn answer_all(edit engine: Engine, batch: [Request]) -> (List<Answer>, List<Requ
   for at, request in batch {
     invariant answers.size == at and changes == changes_in(batch, answers)
     invariant engine.follows_all(old engine, transactions_in(changes))
-    invariant are_right(answers, batch, old engine)
 
     spec before = engine
     answer = requests.answer(edit engine, request)
     proof history_goes_on(before, engine, old engine, changes, request)
-    prove is_right_after(answer, request, old engine, transactions_in(changes))
     if answer.is_change() { changes.push(request) }
     answers.push(answer)
   }

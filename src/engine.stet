@@ -249,7 +249,6 @@ fn write_now(edit graph: Graph, edit record: Id, value: Amount) {
 
   cell = graph.store(value)
   graph.release(replace(edit record, cell))
-  proof stays_lazy(old graph, graph, [])
 }
 
 pub fn Engine.read(edit self, record: Record) -> Amount {
@@ -339,10 +338,7 @@ pub fn Engine.restore(take snapshot: Snapshot) -> Engine? {
   Snapshot { committed, meters, totals, graph } = take snapshot
   neighborhoods = try gather_neighborhoods(meters, totals)
   roots = cells_of(meters, neighborhoods)
-  prove every name: Text { neighborhoods.get(name)?.total == totals.get(name) }
-  prove every id: Id { roots.has(id) == (old snapshot).is_root(id) } by {
-    find_record(meters, neighborhoods, id)
-  }
+  prove every id: Id { roots.has(id) == (old snapshot).is_root(id) }
 
   Engine { committed, meters, neighborhoods, graph: try Graph.restore(graph, roots) }
 }
@@ -356,13 +352,6 @@ fn cells_of(meters: Map<Text, Meter>, neighborhoods: Map<Text, Neighborhood>) ->
   usages = meters.map((_, meter) => meter.usage)
   prove totals == neighborhoods.values().map(place => place.total)
   prove usages == meters.values().map(meter => meter.usage)
-  prove every id: Id {
-    totals.count_of(id) == neighborhoods.values().count(place => place.total == id)
-  }
-
-  prove every id: Id {
-    usages.count_of(id) == meters.values().count(meter => meter.usage == id)
-  }
 
   totals + usages
 }

@@ -131,7 +131,6 @@ pub fn Graph.defer(edit self, formula: Formula) -> Id {
     }
 
     invariant @keeps_formulas_of(old self)
-    invariant @work.created == old @work.created
     invariant if inputs_bound(old @cells, formula) < @depth_limit {
       @has_cells_of(old self) and @work == old @work
     }
@@ -169,11 +168,7 @@ fn Graph.make_room_after(edit self, id: Id) {
   @tighten_bounds(behind)
   if @cell(id).depth_bound < @depth_limit { return }
 
-  for each in behind {
-    invariant @keeps_formulas_of(old self)
-
-    @evaluate(each, :limit)
-  }
+  for each in behind { @evaluate(each, :limit) }
 }
 
 fn Graph.depth_bound_of(self, formula: Formula) -> Size {
@@ -322,12 +317,7 @@ pub fn Graph.read(edit self, id: Id) -> Amount {
   claim @work == Work { ..old @work, done_for_reads: @work.done_for_reads }
   claim @work.done_for_reads > old @work.done_for_reads or @is_idle_since(old self)
 
-  for each in @placeholders_behind(id) {
-    invariant @keeps_formulas_of(old self)
-    invariant @work.done_for_reads > old @work.done_for_reads or @is_idle_since(old self)
-
-    @evaluate(each, :read)
-  }
+  for each in @placeholders_behind(id) { @evaluate(each, :read) }
 
   @known_value(id)
 }

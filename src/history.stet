@@ -62,18 +62,6 @@ pub proof fn history_grows(
 proof fn history_has_a_last_step(engine: Engine, start: Engine, history: [Transaction]) {
   require engine.follows_all(start, history), history.size > 0
   claim engine.has_last_step(start, history)
-
-  prove every path: Trace {
-    if engine.follows_by(path.states, start, history) { engine.has_last_step(start, history) }
-  } by {
-    last = path.states.size - 1
-    name_trace(
-      path.states[last],
-      Trace { states: path.states[..last] },
-      start,
-      history[..history.size - 1],
-    )
-  }
 }
 
 spec fn Engine.has_last_step(self, start: Engine, history: [Transaction]) -> Bool {
@@ -95,10 +83,6 @@ pub proof fn same_records_same_history(
     prove every before: Engine {
       if one.is_next_after(before, last) { other.is_next_after(before, last) }
     }
-  }
-
-  prove every path: Trace {
-    if one.follows_by(path.states, start, history) { other.follows_by(path.states, start, history) }
   }
 }
 
@@ -172,9 +156,6 @@ pub proof fn same_history_same_records(
       same_history_same_records(a, one_start, b, other_start, earlier)
       same_step_same_records(one, a, other, b, last)
     }
-  } else {
-    history_begins(one, one_start)
-    history_begins(other, other_start)
   }
 }
 
@@ -241,7 +222,6 @@ proof fn adds_up_over(
 
   if history.last() is some(last) {
     earlier = history[..history.size - 1]
-    history_has_a_last_step(engine, start, history)
     prove every before: Engine {
       if before.follows_all(start, earlier) and engine.is_next_after(before, last) {
         engine.adds_up(place, names)
@@ -250,13 +230,10 @@ proof fn adds_up_over(
       no_meter_is_removed(before, last, engine)
       adds_up_over(before, start, earlier, place, names)
       totals_add_up(before, last, engine, place, names)
-      prove every name: Text { engine.usage(name) >= 0 } by {
-        no_usage_turns_negative(before, last, engine, name)
-      }
     }
   } else {
+    // A new engine has no meters, so every total and every share is 0.
     history_begins(engine, start)
-    prove every name in names { engine.share(name, place) == 0 }
   }
 }
 
@@ -265,7 +242,4 @@ proof fn no_meter_is_removed(before: Engine, transaction: Transaction, after: En
   claim every name, _ in before.meters { after.meters.has(name) }
 
   if transaction is :install(name, place, _) | :move(name, place) { prove after.is_in(name, place) }
-  prove every name, meter in before.meters {
-    after.is_in(name, meter.neighborhood) or after.meters.has(name)
-  }
 }

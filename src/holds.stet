@@ -49,12 +49,6 @@ pub proof fn held_cells_are_kept(graph: Graph, id: Id) {
 proof fn inputs_are_held(graph: Graph, id: Id) {
   claim holders_at(graph.cells, id) >= graph.record_holds(id)
   claim graph.is_an_input(id) == (holders_at(graph.cells, id) > graph.record_holds(id))
-
-  prove every cell in graph.cells.values() { holds_on(cell.content, id) >= 0 }
-  prove graph.cells.values().sum(cell => holds_on(cell.content, id)) >= 0
-  prove every user, cell in graph.cells {
-    (holds_on(cell.content, id) > 0) == uses_input(graph.cells, user, id)
-  }
 }
 
 pub spec fn Graph.is_an_input(self, id: Id) -> Bool {
@@ -67,7 +61,6 @@ pub proof fn every_placeholder_is_needed(graph: Graph, id: Id) {
   claim any top: Id { graph.record_holds(top) > 0 and graph.waits_on(top, id) }
 
   held_cells_are_kept(graph, id)
-  prove graph.waits_on(id, id)
   prove every user: Id {
     if uses_input(graph.cells, user, id) {
       any top: Id { graph.record_holds(top) > 0 and graph.waits_on(top, id) }

@@ -120,8 +120,6 @@ pub proof fn usage_waits_only_on_its_own_updates(
   claim transaction is :update(meter, _) and meter == name
   claim after.cell(:usage(name)) == id and id >= before.graph.values.size
 
-  prove after.has_written(before, transaction, :usage(name))
-
   if after.cell(:usage(name)) is some(top) { trace_wait(before.graph, after.graph, top, id) }
 }
 

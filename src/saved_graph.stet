@@ -103,6 +103,8 @@ pub proof fn copy_has_same_values(saved: SavedGraph, graph: Graph, ids: Map<Id, 
   if graph.formula(id) is some(formula) {
     prove uses_input(graph.cells, id, formula.first())
       and uses_input(graph.cells, id, formula.last())
+
+    // Both inputs are still in the graph, so they were saved too.
     held_cells_are_kept(graph, formula.first())
     held_cells_are_kept(graph, formula.last())
     copy_has_same_values(saved, graph, ids, formula.first())

@@ -66,7 +66,6 @@ proof fn journal_grows(
       same_records_same_start(after, before, last, transactions_in(changes))
     }
 
-    prove is_record_of(record, last, after)
     name_stages(Stages { engines: stages.engines + [after] }, snapshot, records + [record], after)
   }
 }
@@ -74,12 +73,6 @@ proof fn journal_grows(
 proof fn journal_stays(snapshot: [u8], records: [[u8]], before: Engine, after: Engine) {
   claim if stands_for(snapshot, records, before) and after.has_records_of(before) {
     stands_for(snapshot, records, after)
-  }
-
-  prove every stages: Stages {
-    if stages.explain(snapshot, records, before) and after.has_records_of(before) {
-      stages.explain(snapshot, records, after)
-    }
   }
 }
 

@@ -100,9 +100,7 @@ fn load_cells(saved: SavedGraph) -> Graph? {
     _ = match content {
       :known(value) => graph.store(value)
       :placeholder(formula) => {
-        prove saved.formula(id) == formula
         if formula.inputs().any(input => input >= id) { return none }
-        prove formula.is_before(id)
         prove if saved.is_sound() {
           inputs_bound(graph.cells, formula) + 1 == saved.depth(id) <= saved.depth_limit
         }
@@ -123,7 +121,6 @@ fn Graph.hand_holds_to(edit self, roots: [Id]) {
   claim if (old self).hangs_from(roots) { @has_cells_of(old self) and @work == old @work }
 
   for at, root in roots {
-    invariant @has_cells_of(old self)
     invariant every id: Id {
       @record_holds(id) == one_if(id < @next_id) + roots[..at].count_of(id)
     }
@@ -133,7 +130,6 @@ fn Graph.hand_holds_to(edit self, roots: [Id]) {
 
   count = @next_id
   for id in 0..count {
-    invariant @values == old @values
     invariant if (old self).hangs_from(roots) { @has_cells_of(old self) and @work == old @work }
     invariant every other: Id {
       @record_holds(other) == one_if(id <= other < count) + roots.count_of(other)
