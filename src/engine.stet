@@ -124,6 +124,9 @@ fn Engine.update(edit self, name: Text, reading: Figure) {
   edit meter = @meters[name]
   edit total = @neighborhoods[meter.neighborhood].total
   write_later(edit @graph, edit meter.usage, :advance(meter.usage, meter.reading, reading))
+
+  // Without this, the proof takes a long search.
+  prove @graph.is_lazy_since(old @graph, (old self).inputs_of(:update(name, reading)))
   write_later(edit @graph, edit total, :advance(total, meter.reading, reading))
   meter.reading = reading
 }
@@ -241,6 +244,7 @@ fn write_now(edit graph: Graph, edit record: Id, value: Amount) {
   }
 
   claim graph.keeps_formulas_of(old graph) and graph.values == old graph.values + [Exact { value }]
+  claim every id in old record + 1..record { graph.formula(id) == (old graph).formula(id) }
   claim every start: Graph {
     every inputs: List<Id> {
       if (old graph).is_lazy_since(start, inputs) { graph.is_lazy_since(start, inputs) }

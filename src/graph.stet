@@ -333,6 +333,7 @@ fn Graph.placeholders_behind(self, root: Id) -> List<Id> {
   to_visit.push(root, is_newer)
   while to_visit.pop(is_newer) is some(id) {
     invariant every each in to_visit.items() { each <= root and is_behind(@cells, root, each) }
+    invariant @formula(root) is none or found.has(root) or to_visit.items().has(root)
     invariant is_heap(to_visit.items(), is_newer)
     invariant every each in to_visit.items() {
       every done in found { each <= done }
@@ -354,11 +355,20 @@ fn Graph.placeholders_behind(self, root: Id) -> List<Id> {
     if found.last() == id { continue }
     :placeholder(formula) = @cell(id).content else continue
     found.push(id)
-    for input in formula.inputs() { to_visit.push(input, is_newer) }
+    push_inputs(edit to_visit, formula)
   }
 
   found.reverse()
   found
+}
+
+fn push_inputs(edit heap: Heap<Id>, formula: Formula) {
+  claim if is_heap((old heap).items(), is_newer) { is_heap(heap.items(), is_newer) }
+  claim every id: Id {
+    heap.items().has(id) == ((old heap).items().has(id) or formula.mentions(id) > 0)
+  }
+
+  for input in formula.inputs() { heap.push(input, is_newer) }
 }
 
 fn is_newer(a: Id, b: Id) -> Bool { a > b }
