@@ -33,10 +33,10 @@
 - After a kill or exit code 3, lines that weren't answered may have been committed, always in order.
 - Commands on one database take turns, so a `run` that's waiting for input keeps the others waiting.
 - Every command needs to be able to write to the folder, since reads and recovery save their work.
-- A damaged journal is refused and left as it is, unless a torn write could have left the same bytes.
-  That's only so for the batches that an interrupted run wrote after its last snapshot, and then the
-  damaged batch and all after it are dropped, even if they were answered. It happens if the last batch
-  is damaged, if the file is cut short, or if damage takes a batch's 16-byte header and every later
-  one. A header that spans two 512-byte sectors counts as taken.
+- A damaged journal is refused and left as it is, unless a torn write could have left those bytes.
+  Then the damaged batch and all after it are dropped, even if they were answered. That can happen
+  if the last batch is damaged, if the file is cut short, or if damage takes a batch's 16-byte header
+  and every later one. A header that spans two 512-byte sectors can't vouch for its own batch. Only
+  the batches that an interrupted run wrote after its last snapshot are at risk.
 - The command that drops a torn end says so on standard error, with the last transaction that it
   kept. A journal that's cut exactly between two batches looks whole, so nothing is said.

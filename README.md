@@ -59,30 +59,50 @@ the database, the input or the output.
 ## How it's stored
 The folder has one file, `journal`: a snapshot, with its placeholders unevaluated, and then the
 changes since. Nothing is printed until it's on the disk. After a kill, the next command replays
-those changes, and `transactions` in the report says how many commits there have been.
+those changes, and `transactions` in the report says how many commits there have been. It drops a
+write that was torn, with a warning. [NOTES.md](NOTES.md) says which damage can pass for one.
 
 Each command loads the whole database into memory, so give many reads to one `run`. With a million
 meters and 4 million waiting placeholders, loading took 5 s and 1 GB, and a script committed about
 200,000 transactions a second.
 
 ## What's proved
-These are about the engine in memory.
+The proofs cover the calls that return. They don't rule out a panic or running out of memory.
+
+Of the engine in memory:
 - A read gives the value that running each transaction at once, in commit order, would have left.
-  src/immediate.stet defines that.
-- A read evaluates only the placeholders that its record depends on.
+  src/immediate.stet and src/history.stet define that.
+- A transaction or a read is refused in just the cases above, and then changes nothing.
+- After any row of commits on a new engine, each total is the sum of its meters' usage, and no usage
+  is negative. Reads, snapshots and replays in between make no difference.
+- A commit leaves the placeholders that src/lazy.stet lists. It evaluates nothing, except for a
+  chain that it builds on and that's at the depth limit.
+- A read evaluates only the placeholders that its record waits on. Only a meter's own update gives
+  its usage more to wait on. A total only gets more from a transaction on a meter that's in it or
+  joins it, and then just one new placeholder and what that meter's usage waits on.
 - No chain of unevaluated placeholders is longer than the depth limit, in a new engine or in one
   that's recovered from any file.
-- A transaction is refused in just the cases above, and then changes nothing.
-- If a total is the sum of its meters' usage, a commit keeps it so. No commit turns a usage negative.
+- The report counts each placeholder once, and gives the true longest chain. Some record waits on
+  each postponed placeholder, and none is dropped while anything refers to it.
 
-It's also proved that a batch of lines that changed something gets its answers only after a record
-has been added to the journal and synced.
+From one command to the next:
+- Creating a database saves an empty engine with the limit that it was given.
+- An engine's snapshot is never refused when its bytes are read back. It gives the same values,
+  readings, neighborhoods, waiting placeholders, counts and depth limit.
+- A batch's answers are right for the commits before them. If it committed or evaluated anything,
+  they're only given after one record, with just those requests in order, has been added and synced.
+- The snapshot and the records that have been written stand for the engine after each batch. If
+  opening the database finds those frames and succeeds, it has the same values, readings,
+  neighborhoods, number of commits and depth limit.
 
 ## What's only tested
-- That the journal brings back the same values, placeholders and limit. Tests kill the program, cut
-  its power and fail its disk, during recovery too, and run two commands at once.
-- The report's counts, and that the limit evaluates a chain only when it has to. Every answer is
-  compared with a plain model's, on generated scripts.
-- Reading scripts, and printing answers.
+- That the file gives back the frames that were written, and that a torn end is told from damage.
+  Tests kill the program, cut its power and fail its disk, during recovery and a long run's
+  snapshots too, and run two commands at once.
+- That replaying the records after a kill succeeds, and rebuilds the same placeholders and counts.
+- Reading the command line and scripts, the reason that a refusal gives, and printing answers. Every
+  answer is compared with a plain model's, on generated scripts.
 
-That a placeholder's inputs are still there, and are evaluated before it, is checked at run time.
+## What's checked at run time
+- That a placeholder's inputs are evaluated before it, and that it's evaluated only once.
+- Each frame's checksum, and that a snapshot's ids and counts make sense, when a database is opened.
