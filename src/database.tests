@@ -129,6 +129,32 @@ test "a power cut that tears a large batch is never taken for damage" {
   expect report.starts_with("transactions: 1\n") or report.starts_with("transactions: 201\n")
 }
 
+test "a full disk, and then a power cut in the next run, leave a database that opens" {
+  create("db", 10)
+  Fs.free_bytes = 5000
+  expect open("db").ask("install ann {"n".repeat(20_000)} 0") fails io.Error { reason: :full, .. }
+  Fs.free_bytes = 1_000_000
+
+  var database = open("db")
+  Fs.power_loss_after = 1
+  expect database.ask("install bo {"n".repeat(1000)} 0") fails _
+  _ = take database
+  Disk.restart(each(0..30))
+  expect open("db").ask("install ann north 0").starts_with("committed")
+}
+
+test "a batch that a report has shown to be lost doesn't come back after a power cut" {
+  create("db", 10)
+  var database = open("db")
+  Fs.failing_changes = [0]
+  expect database.ask("install ann north 0") fails _
+  _ = take database
+
+  expect open("db").ask("report").starts_with("transactions: 0\n")
+  Disk.restart(each(0..30))
+  expect open("db").ask("report").starts_with("transactions: 0\n")
+}
+
 test "a whole record that makes no sense is refused" {
   abandon_database()
   refused: List<Request> = [:commit(:reset("south"))]
