@@ -61,6 +61,11 @@ pub fn open(folder: Path, min_record_bytes: Size = default_min_record_bytes) -> 
     }
   }
 
+  // What it found is on the disk before anything is answered from it, or added to it.
+  claim if succeeds {
+    journal.replace_with returned _ or io.Appender.sync returned _
+  }
+
   path: Path = "{folder}/journal"
   lock = io.lock("{folder}/") catch io.Error { reason: :missing, .. } { fail Unusable.missing }
   file = io.read(path) catch io.Error { reason: :missing, .. } { fail Unusable.missing }

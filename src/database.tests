@@ -155,6 +155,39 @@ test "a batch that a report has shown to be lost doesn't come back after a power
   expect open("db").ask("report").starts_with("transactions: 0\n")
 }
 
+// How many commits there may be, going by what the runs so far have seen and been told.
+type Known { fewest: Int = 0, most: Int = 0 }
+
+fn Known.check(edit self, database: Database) {
+  expect @fewest <= database.committed() <= @most
+  self = Known { fewest: database.committed(), most: database.committed() }
+}
+
+fn Known.commit_one(edit self, place: Str) {
+  var database = open("db")
+  @check(database)
+  @most += 1
+  answer = database.ask("install m{@most} {place} 0")
+  expect answer == "committed {@most}\n"
+  @fewest = @most
+  database.close()
+}
+
+test "what a run has seen stands, wherever one run's disk fails and the next one's power is cut" {
+  set_time_limit(120s)
+  create("db", 10)
+  var known = Known {}
+  Fs.failing_changes = [each(0..10)]
+  known.commit_one("n".repeat(each(1, 5000))) catch io.Error(_) {}
+
+  Fs.failing_changes = []
+  Fs.power_loss_after = each(0..10)
+  known.commit_one("n".repeat(each(1, 1000))) catch io.Error(_) {}
+
+  Disk.restart(each(0..12))
+  known.check(open("db"))
+}
+
 test "a whole record that makes no sense is refused" {
   abandon_database()
   refused: List<Request> = [:commit(:reset("south"))]
