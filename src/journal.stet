@@ -38,9 +38,11 @@ pub fn replace_with(path: Path, snapshot: [u8]) -> Journal {
 
 // Opens a journal that has nothing after its snapshot.
 pub fn reopen(path: Path, salt: u64, snapshot: ProofOnly<List<u8>>) -> Journal {
-  // The run that saved it may have been killed before the name was on the disk.
-  io.sync_parent(path)
-  open_at_snapshot(path, salt, snapshot)
+  var journal = open_at_snapshot(path, salt, snapshot)
+
+  // The last run may have ended before it synced the file's name, or the removal of a failed write.
+  journal.file.sync()
+  journal
 }
 
 fn open_at_snapshot(path: Path, salt: u64, snapshot: ProofOnly<List<u8>>) -> Journal {
