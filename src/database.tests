@@ -197,6 +197,18 @@ test "a whole record that makes no sense is refused" {
   expect open("db") fails Unusable.unreadable
 }
 
+test "a run that closes doesn't overwrite a new database in its folder's place" {
+  create("db", 10)
+  var earlier = open("db")
+  expect earlier.ask("install cy south 0") == "committed 1\n"
+  io.rename("db", "archive")
+  abandon_database()
+
+  earlier.close()
+  expect open("db").ask("read usage ann") == "usage ann 7 (evaluated 1)\n"
+  expect open("archive").ask("read usage cy") == "usage cy 0 (evaluated 0)\n"
+}
+
 test "a database is created once, and only on request" {
   expect open("db") fails Unusable.missing
   io.make_folders("db")
