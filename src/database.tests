@@ -209,6 +209,48 @@ test "a run that closes doesn't overwrite a new database in its folder's place" 
   expect open("archive").ask("read usage cy") == "usage cy 0 (evaluated 0)\n"
 }
 
+type Swap = move_folder | remove_folder | rename_over_journal | copy_into_journal
+
+fn put_other_in_place(swap: Swap) {
+  match swap {
+    :move_folder => io.rename("db", "archive")
+    :remove_folder => io.remove_tree("db")
+    :rename_over_journal => io.rename("other/journal", "db/journal")
+    :copy_into_journal => {
+      file = io.open_to_write("db/journal")
+      file.resize(0)
+      file.add(io.read("other/journal"))
+    }
+  }
+
+  if not io.exists("db") { io.rename("other", "db") }
+}
+
+test "a run writes only to its own journal, however another takes its place" {
+  create("db", 10)
+  create("other", 20)
+
+  // With no minimum size, this long name makes the next batch begin with a snapshot.
+  var database = open("db", min_record_bytes: each(1, default_min_record_bytes))
+  _ = database.ask("install ann {"n".repeat(100)} 0")
+  other = io.read("other/journal")
+  swap = each(Swap.all)
+  put_other_in_place(swap)
+
+  updates = each(0..3)
+  went_on = {
+    for _ in 0..updates { _ = database.ask("update ann 7") }
+    database.close()
+    true
+  } catch io.Error(_) {
+    false
+  }
+
+  expect io.read("db/journal") == other
+  expect went_on == (swap == :move_folder)
+  if went_on { expect open("archive").committed() == 1 + updates }
+}
+
 test "a database is created once, and only on request" {
   expect open("db") fails Unusable.missing
   io.make_folders("db")
