@@ -32,6 +32,8 @@
 - A transaction on a last line with no newline is malformed, since it may have been cut short.
 - After a kill or exit code 3, lines that weren't answered may have been committed, always in order.
 - Commands on one database take turns, so a `run` that's waiting for input keeps the others waiting.
+- A command stays with the folder that it opened, even if that's moved. If its journal is removed or
+  replaced, it exits with 3 at its next write. The folder may be a link, but the journal may not.
 - Every command needs to be able to write to the folder, since reads and recovery save their work.
 - A damaged journal is refused and left as it is, unless a torn write could have left those bytes.
   Then the damaged batch and all after it are dropped, even if they were answered. That can happen

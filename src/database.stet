@@ -21,7 +21,7 @@ pub const default_min_record_bytes = 4 << 20
 pub unique type Database {
   engine: Engine,
   journal: Journal,
-  path: Path,
+  folder: io.Folder,  // It's kept open, since its path may come to lead to another database.
   min_record_bytes: Size,
   lock: io.Lock,
   pub readonly dropped_torn_end: Bool,  // whether opening it left out the end of the journal
@@ -29,7 +29,7 @@ pub unique type Database {
 
 pub type Unusable = missing | exists | damaged(at: Size) | unreadable
 
-pub fn create(folder: Path, depth_limit: DepthLimit) {
+pub fn create(path: Path, depth_limit: DepthLimit) {
   // What's saved is an empty engine with this limit.
   claim if succeeds { journal.create returned _ }
   claim before journal.create(_, snapshot) {
@@ -38,18 +38,15 @@ pub fn create(folder: Path, depth_limit: DepthLimit) {
     }
   }
 
-  io.make_folders(folder)
-  _lock = io.lock("{folder}/")
-  journal.create(
-    "{folder}/journal",
-    encode(Engine(depth_limit)),
-  ) catch io.Error { reason: :exists, .. } {
+  folder = io.Folder.open_or_create(path)
+  _lock = folder.lock()
+  journal.create(folder, encode(Engine(depth_limit))) catch io.Error { reason: :exists, .. } {
     fail Unusable.exists
   }
 }
 
 // Waits for any other run to close the database, and recovers it if the last one didn't.
-pub fn open(folder: Path, min_record_bytes: Size = default_min_record_bytes) -> Database {
+pub fn open(path: Path, min_record_bytes: Size = default_min_record_bytes) -> Database {
   // If the frames that it reads stand for an engine, it has that engine's records and limit.
   claim if succeeds {
     any frames.decode(_) returned found {
@@ -66,9 +63,15 @@ pub fn open(folder: Path, min_record_bytes: Size = default_min_record_bytes) -> 
     journal.replace_with returned _ or io.Appender.sync returned _
   }
 
-  path: Path = "{folder}/journal"
-  lock = io.lock("{folder}/") catch io.Error { reason: :missing, .. } { fail Unusable.missing }
-  file = io.read(path) catch io.Error { reason: :missing, .. } { fail Unusable.missing }
+  folder = io.Folder.open_to_edit(path) catch io.Error { reason: :missing, .. } {
+    fail Unusable.missing
+  }
+
+  lock = folder.lock()
+  file = folder.read(journal.file_name) catch io.Error { reason: :missing, .. } {
+    fail Unusable.missing
+  }
+
   found = frames.decode(file) catch damage { fail Unusable.damaged(damage.at) }
   engine = replay(found.first, found.rest) else fail Unusable.unreadable
   prove every original: Engine {
@@ -77,15 +80,15 @@ pub fn open(folder: Path, min_record_bytes: Size = default_min_record_bytes) -> 
 
   // What an interrupted run wrote may read back without being on the disk, so don't build on it.
   opened = if found.has_torn_end or not found.rest.is_empty() {
-    journal.replace_with(path, encode(engine))
+    journal.replace_with(folder, encode(engine))
   } else {
-    journal.reopen(path, found.salt, proof_only(found.first))
+    journal.reopen(folder, found.salt, proof_only(found.first))
   }
 
   Database {
     engine,
     journal: opened,
-    path,
+    folder,
     min_record_bytes,
     lock,
     dropped_torn_end: found.has_torn_end,
@@ -161,5 +164,7 @@ fn Database.save_snapshot(edit self) {
   claim identical(@engine, old @engine)
   claim if succeeds { @is_saved() }
 
-  @journal = journal.replace_with(@path, encode(@engine))
+  encoded = encode(@engine)
+  @journal.fail_if_changed()
+  @journal = journal.replace_with(@folder, encoded)
 }

@@ -2,6 +2,8 @@
 import io
 import ./frames
 
+pub const file_name = "journal"
+
 pub unique type Journal {
   file: io.Appender,
   salt: u64,
@@ -12,41 +14,47 @@ pub unique type Journal {
 }
 
 // Saves a new journal, and fails if there's one already.
-pub fn create(path: Path, snapshot: [u8]) {
+pub fn create(folder: io.Folder, snapshot: [u8]) {
   claim if succeeds {
-    any io.save_new(to, data) returned _ {
-      to == path and any salt: u64 { data == frames.encode(salt, snapshot) }
+    any io.Folder.save_new(parent, to, data, _, durable) returned _ {
+      parent.name == folder.name
+        and to == file_name
+        and durable
+        and any salt: u64 { data == frames.encode(salt, snapshot) }
     }
   }
 
-  io.save_new(path, frames.encode(new_salt(), snapshot))
+  folder.save_new(file_name, frames.encode(new_salt(), snapshot))
 }
 
 // Replaces the journal with one that has only this snapshot. A crash leaves one or the other.
-pub fn replace_with(path: Path, snapshot: [u8]) -> Journal {
+pub fn replace_with(folder: io.Folder, snapshot: [u8]) -> Journal {
   claim if succeeds { result.snapshot == snapshot and result.records.size == 0 }
   claim if succeeds {
-    any io.save(to, data, durable) returned _ {
-      to == path and durable and data == frames.encode(result.salt, snapshot)
+    any io.Folder.save(parent, to, data, _, durable) returned _ {
+      parent.name == folder.name
+        and to == file_name
+        and durable
+        and data == frames.encode(result.salt, snapshot)
     }
   }
 
   salt = new_salt()
-  io.save(path, frames.encode(salt, snapshot))
-  open_at_snapshot(path, salt, proof_only(snapshot))
+  folder.save(file_name, frames.encode(salt, snapshot))
+  open_at_snapshot(folder, salt, proof_only(snapshot))
 }
 
 // Opens a journal that has nothing after its snapshot.
-pub fn reopen(path: Path, salt: u64, snapshot: ProofOnly<List<u8>>) -> Journal {
-  var journal = open_at_snapshot(path, salt, snapshot)
+pub fn reopen(folder: io.Folder, salt: u64, snapshot: ProofOnly<List<u8>>) -> Journal {
+  var journal = open_at_snapshot(folder, salt, snapshot)
 
   // The last run may have ended before it synced the file's name, or the removal of a failed write.
   journal.file.sync()
   journal
 }
 
-fn open_at_snapshot(path: Path, salt: u64, snapshot: ProofOnly<List<u8>>) -> Journal {
-  file = io.open_appender(path)
+fn open_at_snapshot(folder: io.Folder, salt: u64, snapshot: ProofOnly<List<u8>>) -> Journal {
+  file = folder.open_appender(file_name)
   snapshot_end = file.size
   Journal { file, salt, snapshot_end, snapshot }
 }
@@ -69,6 +77,10 @@ pub fn Journal.append(edit self, record: [u8]) {
   @file.sync()
   @records = proof_only(@records + [record])
 }
+
+// Fails if another program has replaced the file, or changed its size. Any call of an Appender
+// checks that, and this one has nothing to write.
+pub fn Journal.fail_if_changed(edit self) { @file.sync() }
 
 pub fn Journal.has_records(self) -> Bool { @file.size > @snapshot_end }
 
