@@ -1,6 +1,7 @@
 // These tests run the real main on a simulated machine.
 import server/scenarios {
-  CommandResult, becomes_true, kill, read_file_bytes, run_command, start_command, write_file,
+  CommandResult, becomes_true, kill, main_host, read_file_bytes, run_command, start_command,
+  write_file,
 }
 import ./model { SmallLimit, Step }
 
@@ -95,22 +96,38 @@ test "a commit stands even if its answer can't be printed" {
   })
 }
 
+fn tear_second_commit() {
+  process = start_command("run db")
+  for number in 1..=2 {
+    process.type_text("install m{number} north 0\n")
+    expect becomes_true(1s, () => process.stdout().ends_with("committed {number}\n"))
+  }
+
+  kill()
+  journal = read_file_bytes("db/journal") else panic("the database has a journal")
+  write_file("db/journal", journal[..journal.size - 1])
+}
+
+const torn_warning = "later: dropped the journal's unfinished end, after transaction 1\n"
+
 test "the command that drops a torn end says so" {
   with_database(100, () => {
-    process = start_command("run db")
-    for number in 1..=2 {
-      process.type_text("install m{number} north 0\n")
-      expect becomes_true(1s, () => process.stdout().ends_with("committed {number}\n"))
-    }
-
-    kill()
-    journal = read_file_bytes("db/journal") else panic("the database has a journal")
-    write_file("db/journal", journal[..journal.size - 1])
-
+    tear_second_commit()
     command = each("report db", "run db", "read db usage m1")
     first = run_command(command)
-    expect first.stderr == "later: dropped the journal's unfinished end, after transaction 1\n"
+    expect first.stderr == torn_warning
     expect first.exit_code == 0
     expect run_command(command) == CommandResult { stdout: first.stdout }
+  })
+}
+
+test "a command that drops a torn end and then fails still says so" {
+  with_database(100, () => {
+    tear_second_commit()
+    change = each(0..9)
+    main_host().edit_disk(disk => { disk.failing_changes = [change] })
+    first = run_command("report db")
+    second = run_command("report db")
+    expect "{first.stderr}{second.stderr}".contains(torn_warning)
   })
 }
