@@ -63,6 +63,11 @@ pub fn open(path: Path, min_record_bytes: Size = default_min_record_bytes) -> Da
     journal.replace_with returned _ or io.Appender.sync returned _
   }
 
+  // The user is told of a torn end while it's still there, so no failure can drop it in silence.
+  claim before journal.replace_with(_, _) {
+    any frames.decode(_) returned found { not found.has_torn_end or Log.line called }
+  }
+
   folder = io.Folder.open_to_edit(path) catch io.Error { reason: :missing, .. } {
     fail Unusable.missing
   }
