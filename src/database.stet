@@ -24,7 +24,6 @@ pub unique type Database {
   folder: io.Folder,  // It's kept open, since its path may come to lead to another database.
   min_record_bytes: Size,
   lock: io.Lock,
-  pub readonly dropped_torn_end: Bool,  // whether opening it left out the end of the journal
 }
 
 pub type Unusable = missing | exists | damaged(at: Size) | unreadable
@@ -83,6 +82,11 @@ pub fn open(path: Path, min_record_bytes: Size = default_min_record_bytes) -> Da
     if stands_for(found.first, found.rest, original) { stands_for(found.first, found.rest, engine) }
   }
 
+  // Damage can pass for a torn write, and only the user knows which commits were answered.
+  if found.has_torn_end {
+    Log.line("later: dropped the journal's unfinished end, after transaction {engine.committed}")
+  }
+
   // What an interrupted run wrote may read back without being on the disk, so don't build on it.
   opened = if found.has_torn_end or not found.rest.is_empty() {
     journal.replace_with(folder, encode(engine))
@@ -90,14 +94,7 @@ pub fn open(path: Path, min_record_bytes: Size = default_min_record_bytes) -> Da
     journal.reopen(folder, found.salt, proof_only(found.first))
   }
 
-  Database {
-    engine,
-    journal: opened,
-    folder,
-    min_record_bytes,
-    lock,
-    dropped_torn_end: found.has_torn_end,
-  }
+  Database { engine, journal: opened, folder, min_record_bytes, lock }
 }
 
 // Answers the requests in order. What they changed is on the disk, by one sync, when this returns.
@@ -157,8 +154,6 @@ fn answer_all(edit engine: Engine, batch: [Request]) -> (List<Answer>, List<Requ
 
   (answers, changes)
 }
-
-pub fn Database.committed(self) -> Size { @engine.committed }
 
 pub fn Database.close(take self) {
   if @journal.has_records() { @save_snapshot() }

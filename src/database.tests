@@ -159,8 +159,8 @@ test "a batch that a report has shown to be lost doesn't come back after a power
 type Known { fewest: Int = 0, most: Int = 0 }
 
 fn Known.check(edit self, database: Database) {
-  expect @fewest <= database.committed() <= @most
-  self = Known { fewest: database.committed(), most: database.committed() }
+  expect @fewest <= database.engine.committed <= @most
+  self = Known { fewest: database.engine.committed, most: database.engine.committed }
 }
 
 fn Known.commit_one(edit self, place: Str) {
@@ -248,7 +248,7 @@ test "a run writes only to its own journal, however another takes its place" {
 
   expect io.read("db/journal") == other
   expect went_on == (swap == :move_folder)
-  if went_on { expect open("archive").committed() == 1 + updates }
+  if went_on { expect open("archive").engine.committed == 1 + updates }
 }
 
 test "a database is created once, and only on request" {

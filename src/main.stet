@@ -2,7 +2,7 @@
 import cli
 import io
 import system
-import ./database { Database, default_min_record_bytes }
+import ./database { default_min_record_bytes }
 import ./engine { Record }
 import ./graph { DepthLimit }
 import ./requests
@@ -24,18 +24,8 @@ type Kind = usage | total
 
 Command is cli.Cli
 
-// Damage can pass for a torn write, and only the user knows which commits were answered.
-fn open(folder: Path, min_record_bytes: Size = default_min_record_bytes) -> Database {
-  opened = database.open(folder, min_record_bytes)
-  if opened.dropped_torn_end {
-    Log.line("later: dropped the journal's unfinished end, after transaction {opened.committed()}")
-  }
-
-  opened
-}
-
 fn run_script(folder: Path, script: Path?, min_record_bytes: Size) -> u8 {
-  var input = io.reader_or_stdin(script), opened = open(folder, min_record_bytes)
+  var input = io.reader_or_stdin(script), opened = database.open(folder, min_record_bytes)
   bad_line = session.run_script(edit opened, edit input)
   opened.close()
   bad = bad_line else return 0
@@ -43,7 +33,7 @@ fn run_script(folder: Path, script: Path?, min_record_bytes: Size) -> u8 {
 }
 
 fn read(folder: Path, record: Record) -> u8 {
-  var opened = open(folder)
+  var opened = database.open(folder)
   answer = opened.run([:read(record)])[0]
   if answer is :refused(reason) {
     return io.report(1, "later: {system.unquoted_line(requests.refusal_text(reason))}")
@@ -61,7 +51,7 @@ fn perform(command: Command, min_record_bytes: Size) -> u8 {
     :read(folder, :usage, name) => return read(folder.path(), :usage(name))
     :read(folder, :total, name) => return read(folder.path(), :total(name))
     :report(folder) => {
-      var opened = open(folder.path())
+      var opened = database.open(folder.path())
       session.run_batch(edit opened, [:report])
     }
   }
