@@ -1,6 +1,6 @@
 // These tests run the real main on a simulated machine.
 import server/scenarios {
-  CommandResult, becomes_true, kill, main_host, read_file_bytes, run_command, start_command,
+  CommandResult, becomes_true, kill, main_host, read_file_bytes, run_command, start_command, wait,
   write_file,
 }
 import ./model { SmallLimit, Step }
@@ -69,6 +69,22 @@ test "each line is answered as it arrives" {
     expect becomes_true(1s, () => process.stdout().ends_with("usage ann 12 (evaluated 1)\n"))
     process.close_input()
     expect process.wait_for_exit(1s) == 0
+  })
+}
+
+test "a read can be piped into a run that starts before it" {
+  with_database(100, () => {
+    expect run_command("run db", input: "install ann north 0\nupdate ann 5\n").exit_code == 0
+    consumer = start_command("run db")
+    wait(1s)
+
+    producer = start_command("read db usage ann")
+    expect producer.wait_for_exit(1m) == 0
+    expect producer.stdout() == "usage ann 5 (evaluated 1)\n"
+
+    consumer.type_text("correct ann 6\n")
+    consumer.close_input()
+    expect consumer.wait_for_exit(1s) == 0 and consumer.stdout() == "committed 3\n"
   })
 }
 
