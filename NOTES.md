@@ -9,6 +9,10 @@
   itself, and work and depth are counted in placeholders.
 - **What if a meter's reading goes down?** The update is refused. The spec doesn't say that a
   register rolls over, or where.
+- **Should a `run` let other commands in while it waits for more input?** It doesn't, so nothing
+  comes between a script's lines. But a live feed keeps every reader waiting, and a pipeline hangs
+  if its source still needs the database after the script has begun, as a loop of `later read` does.
+  The alternative is a turn for each batch, with a reload whenever another command has written.
 
 ## Rules that must always hold
 1. A read gives what it would have given if every transaction had run at once, in commit order.
@@ -31,7 +35,8 @@
   last meter leaves.
 - A transaction on a last line with no newline is malformed, since it may have been cut short.
 - After a kill or exit code 3, lines that weren't answered may have been committed, always in order.
-- Commands on one database take turns, so a `run` that's waiting for input keeps the others waiting.
+- Commands on one database take turns. A `run` opens the database once its script begins to arrive,
+  and keeps the others waiting until it ends.
 - A command stays with the folder that it opened, even if that's moved. If its journal is removed or
   replaced, it exits with 3 at its next write. The folder may be a link, but the journal may not.
 - Every command needs to be able to write to the folder, since reads and recovery save their work.

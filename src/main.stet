@@ -28,7 +28,9 @@ fn run_script(folder: Path, script: Path?, min_record_bytes: Size) -> u8 {
   // Another command on this database may be the script's source, so it has to get its turn first.
   claim before database.open(_, _) { io.Reader.fill returned _ }
 
-  var input = io.reader_or_stdin(script), opened = database.open(folder, min_record_bytes)
+  var input = io.reader_or_stdin(script)
+  _ = input.fill(1)
+  var opened = database.open(folder, min_record_bytes)
   bad_line = session.run_script(edit opened, edit input)
   opened.close()
   bad = bad_line else return 0
