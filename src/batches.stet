@@ -20,6 +20,8 @@ spec fn transaction_of(request: Request) -> [Transaction] {
   if request is :commit(transaction) { [transaction] } else { [] }
 }
 
+spec fn evaluated_in(answers: [Answer]) -> Int { answers.sum(answer => answer.evaluated()) }
+
 // Whether each answer is right for what the commits before it have made of `start`.
 spec fn are_right(answers: [Answer], batch: [Request], start: Engine) -> Bool {
   every at in 0..answers.size {

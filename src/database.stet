@@ -8,7 +8,7 @@ part batches, recovery, saved_journal
 import bytes
 import io
 import ./engine {
-  Engine, Snapshot, Transaction, a_copy_is_as_good, history_begins, history_grows,
+  Engine, Snapshot, Transaction, a_copy_is_as_good, a_copy_is_sound, history_begins, history_grows,
   same_history_same_records, same_records_same_history, same_records_same_start,
 }
 import ./frames
@@ -107,6 +107,11 @@ pub fn Database.run(edit self, batch: [Request]) -> List<Answer> {
       and @engine.follows_all(old @engine, transactions_in(changes_in(batch, result)))
   }
 
+  // The only work that's done for reads is what the answers say.
+  claim if succeeds {
+    @engine.work().done_for_reads == old @engine.work().done_for_reads + evaluated_in(result)
+  }
+
   // One record is added and synced, and it holds just the batch's changes, in order.
   claim Journal.append.calls.size <= 1
   claim if succeeds and changes_in(batch, result).size > 0 {
@@ -138,12 +143,15 @@ fn answer_all(edit engine: Engine, batch: [Request]) -> (List<Answer>, List<Requ
   claim result.0.size == batch.size and are_right(result.0, batch, old engine)
   claim result.1 == changes_in(batch, result.0)
   claim engine.follows_all(old engine, transactions_in(result.1))
+  claim engine.work().done_for_reads == old engine.work().done_for_reads + evaluated_in(result.0)
 
   var answers = List<Answer>(), changes = List<Request>()
   proof history_begins(engine, engine)
   for at, request in batch {
     invariant answers.size == at and changes == changes_in(batch, answers)
     invariant engine.follows_all(old engine, transactions_in(changes))
+    invariant engine.work().done_for_reads
+      == old engine.work().done_for_reads + evaluated_in(answers)
 
     spec before = engine
     answer = requests.answer(edit engine, request)
@@ -156,6 +164,8 @@ fn answer_all(edit engine: Engine, batch: [Request]) -> (List<Answer>, List<Requ
 }
 
 pub fn Database.close(take self) {
+  claim before journal.replace_with(_, snapshot) { stands_for(snapshot, [], old @engine) }
+
   if @journal.has_records() { @save_snapshot() }
 }
 

@@ -25,6 +25,10 @@ pub spec fn Answer.is_right_for(self, request: Request, engine: Engine) -> Bool 
   }
 }
 
+pub spec fn Answer.evaluated(self) -> Int {
+  if self is :value(_, _, evaluated) { evaluated } else { 0 }
+}
+
 pub fn answer(edit engine: Engine, request: Request) -> Answer {
   claim result.is_right_for(request, old engine)
 
@@ -42,6 +46,7 @@ pub fn answer(edit engine: Engine, request: Request) -> Answer {
   }
 
   claim if result is :report(_) | :refused(_) { engine.is_idle_since(old engine) }
+  claim engine.work().done_for_reads == old engine.work().done_for_reads + result.evaluated()
 
   match request {
     :commit(transaction) => {

@@ -26,6 +26,12 @@ spec fn is_snapshot_of(snapshot: [u8], engine: Engine) -> Bool {
   }
 }
 
+spec fn is_sound_snapshot(snapshot: [u8]) -> Bool {
+  opaque
+
+  any saved: Snapshot { bytes.spells(snapshot, saved) and saved.is_sound() }
+}
+
 spec fn is_record_of(record: [u8], before: Engine, after: Engine) -> Bool {
   opaque
 
