@@ -8,7 +8,7 @@ part batches, recovery, saved_journal
 import bytes
 import io
 import ./engine {
-  Engine, Snapshot, Transaction, a_copy_is_as_good, a_copy_is_sound, history_begins, history_grows,
+  Engine, Snapshot, Transaction, a_copy_is_as_good, history_begins, history_grows,
   same_history_same_records, same_records_same_history, same_records_same_start,
 }
 import ./frames
@@ -150,8 +150,6 @@ fn answer_all(edit engine: Engine, batch: [Request]) -> (List<Answer>, List<Requ
   for at, request in batch {
     invariant answers.size == at and changes == changes_in(batch, answers)
     invariant engine.follows_all(old engine, transactions_in(changes))
-    invariant engine.work().done_for_reads
-      == old engine.work().done_for_reads + evaluated_in(answers)
 
     spec before = engine
     answer = requests.answer(edit engine, request)

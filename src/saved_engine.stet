@@ -36,21 +36,10 @@ pub proof fn a_copy_is_as_good(copied: Snapshot, saved: Snapshot, engine: Engine
   prove identical(copied.graph, saved.graph)
   prove every name: Text { copied.meters.get(name) == saved.meters.get(name) }
   prove every name: Text { copied.totals.get(name) == saved.totals.get(name) }
-
-  a_copy_is_sound(copied, saved)
+  prove every id: Id { copied.is_root(id) == saved.is_root(id) }
   prove every ids: Map<Id, Id> {
     if saved.is_renumbering_of(engine, ids) { copied.is_renumbering_of(engine, ids) }
   }
-}
-
-pub proof fn a_copy_is_sound(copied: Snapshot, saved: Snapshot) {
-  require bytes.is_copy(copied, saved)
-  claim if saved.is_sound() { copied.is_sound() }
-
-  prove identical(copied.graph, saved.graph)
-  prove every name: Text { copied.meters.get(name) == saved.meters.get(name) }
-  prove every name: Text { copied.totals.get(name) == saved.totals.get(name) }
-  prove every id: Id { copied.is_root(id) == saved.is_root(id) }
 }
 
 pub proof fn one_set_of_records(snapshot: Snapshot, one: Engine, other: Engine) {
