@@ -1,6 +1,18 @@
 # Notes
 
 ## Open questions about the spec
+- **Does a total depend on updates that a correction has overwritten?** Here it does, since a
+  correction adjusts the total by the difference. After five updates and a correction of its only
+  meter, reading a total evaluates 11 placeholders, and none is made unnecessary. It waits on the
+  updates of a meter that has moved away, too. The alternative is to sum the meters' current usage,
+  which skips that work but visits every meter in the neighborhood.
+- **Must damage to the journal always be noticed?** The spec names only kills. After an interrupted
+  run, damage that looks like a torn write loses answered commits, as the last two rules below say.
+  The alternative is to keep the synced length in a second place, at one more sync for each batch,
+  and refuse such a journal. Only a second copy could bring the commits back.
+- **Must a database be readable on a full disk?** After an interrupted run it isn't: every command
+  exits with 3 until there's room for a new snapshot. The alternative is to answer without saving,
+  which could show a commit that a power cut then takes back.
 - **Which transactions are there?** The spec names only meter updates. A script can also install,
   correct and move a meter, and reset a neighborhood, so that there are overwrites, and chains that
   cross between records.
@@ -33,6 +45,7 @@
 - An update that repeats the last reading commits, and adds nothing.
 - A name is any word without control characters, and its case matters. A neighborhood stays when its
   last meter leaves.
+- A line ends with LF or CR LF, so a comment runs past a lone CR. A byte-order mark is malformed.
 - A transaction on a last line with no newline is malformed, since it may have been cut short.
 - After a kill or exit code 3, lines that weren't answered may have been committed, always in order.
 - Commands on one database take turns. A `run` opens the database once its script begins to arrive,

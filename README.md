@@ -3,7 +3,9 @@
 A lazy transaction engine for meter updates. A transaction's quick part decides whether it may
 commit. The engine then logs it, and leaves placeholders in the records that it writes: a meter's
 usage and its neighborhood's total. A placeholder is evaluated when a read needs it, or when its
-chain would pass the depth limit. If it's overwritten first, it's never evaluated.
+chain would pass the depth limit. If it's overwritten first, and no other placeholder needs it, it's
+never evaluated. A `reset` saves work in that way. A `correct` doesn't, since adjusting the total
+needs the old usage.
 
 ## Running it
 Build it with `stet build`, which writes tmp/main, and put that on your PATH as `later`. This runs
@@ -89,8 +91,10 @@ From one command to the next:
 - Creating a database saves an empty engine with the limit that it was given.
 - An engine's snapshot is never refused when its bytes are read back. It gives the same values,
   readings, neighborhoods, waiting placeholders, counts and depth limit.
-- A batch's answers are right for the commits before them. If it committed or evaluated anything,
-  they're only given after one record, with just those requests in order, has been added and synced.
+- A batch's values, refusals and commit numbers are right for the commits before them, and it does
+  just as much work for reads as its answers say. If it committed or evaluated anything, they're only
+  given after one record, with just those requests in order, has been added and synced.
+- Opening syncs or replaces the journal before it returns, and logs a line before it drops a torn end.
 - The snapshot and the records that have been written stand for the engine after each batch. If
   opening the database finds those frames and succeeds, it has the same values, readings,
   neighborhoods, number of commits and depth limit.
@@ -98,8 +102,10 @@ From one command to the next:
 ## What's only tested
 - That the file gives back the frames that were written, and that a torn end is told from damage.
   Tests kill the program, cut its power and fail its disk, during recovery and a long run's
-  snapshots too, and run two commands at once.
-- That replaying the records after a kill succeeds, and rebuilds the same placeholders and counts.
+  snapshots too, and in one run after another.
+- That commands take turns, and that a run leaves alone a database that's put in its own one's place.
+- That replaying the records after a kill succeeds, and that the placeholders and counts come through
+  opening and closing unchanged. The proof of that covers only the engine's snapshot and its restore.
 - Reading the command line and scripts, the reason that a refusal gives, and printing answers. Every
   answer is compared with a plain model's, on generated scripts.
 
