@@ -1,26 +1,6 @@
 # Notes
 
 ## Open questions about the spec
-- **Does a total depend on updates that a correction has overwritten?** Here it does, since a
-  correction adjusts the total by the difference. After five updates and a correction of its only
-  meter, reading a total evaluates 11 placeholders, and none is made unnecessary. It waits on the
-  updates of a meter that has moved away, too. The alternative is to sum the meters' current usage,
-  which skips that work but visits every meter in the neighborhood.
-- **Must damage to the journal always be noticed?** The spec names only kills. After an interrupted
-  run, damage that looks like a torn write loses answered commits, as the last two rules below say.
-  The alternative is to keep the synced length in a second place, at one more sync for each batch,
-  and refuse such a journal. Only a second copy could bring the commits back.
-- **Must a database be readable on a full disk?** After an interrupted run it isn't: every command
-  exits with 3 until there's room for a new snapshot. The alternative is to answer without saving,
-  which could show a commit that a power cut then takes back.
-- **Which transactions are there?** The spec names only meter updates. A script can also install,
-  correct and move a meter, and reset a neighborhood, so that there are overwrites, and chains that
-  cross between records.
-- **Is a transaction evaluated whole?** No. An update writes a usage and a total, and the total
-  depends on the neighbors' updates while the usage doesn't. So each placeholder is evaluated by
-  itself, and work and depth are counted in placeholders.
-- **What if a meter's reading goes down?** The update is refused. The spec doesn't say that a
-  register rolls over, or where.
 - **Should a `run` let other commands in while it waits for more input?** It doesn't, so nothing
   comes between a script's lines. But a live feed keeps every reader waiting, and a pipeline hangs
   if its source still needs the database after the script has begun, as a loop of `later read` does.
@@ -28,7 +8,9 @@
 
 ## Rules that must always hold
 1. A read gives what it would have given if every transaction had run at once, in commit order.
-2. A read evaluates only the work that its value depends on.
+2. A read evaluates only the work that its value depends on. A transaction depends on the records
+   that it reads. A correction or a move reads the old usage, so a total depends on the updates
+   behind that.
 3. No chain of unevaluated work is longer than the depth limit, even after a kill.
 4. A transaction that I was told is committed is never lost, and none is ever half applied.
 5. A refused transaction changes nothing, and deciding to commit never needs a postponed value.
@@ -36,6 +18,10 @@
 7. The report counts each placeholder once: as done, postponed or unnecessary.
 
 ## Other rules that a user would notice
+- The transactions are install, update, correct, move and reset. A reading that goes down is refused,
+  and never taken for a register that rolled over.
+- Each placeholder is evaluated by itself, not with the rest of its transaction, and work and depth
+  are counted in placeholders.
 - A chain's length is its number of placeholders. When a commit would add to a chain that's at the
   limit, that whole chain is evaluated, and the new placeholder starts another.
 - The depth limit is at least 1, and is fixed when the database is created.
@@ -53,6 +39,7 @@
 - A command stays with the folder that it opened, even if that's moved. If its journal is removed or
   replaced, it exits with 3 at its next write. The folder may be a link, but the journal may not.
 - Every command needs to be able to write to the folder, since reads and recovery save their work.
+  Recovery needs room on the disk for a new snapshot, and exits with 3 until there is some.
 - A damaged journal is refused and left as it is, unless a torn write could have left those bytes.
   Then the damaged batch and all after it are dropped, even if they were answered. That can happen
   if the last batch is damaged, if the file is cut short, or if damage takes a batch's 16-byte header
