@@ -147,3 +147,20 @@ test "a command that drops a torn end and then fails still says so" {
     expect "{first.stderr}{second.stderr}".contains(torn_warning)
   })
 }
+
+const stray_cr = "a CR may only be the last character of its line"
+
+test "a transaction doesn't vanish behind a comment that ends with a CR" {
+  with_database(100, () => {
+    expect run_command("run db", input: "install ann north 0\ninstall bo north 0\n").exit_code == 0
+    expect run_command("run db", input: "# January\rupdate ann 160\r")
+      == failure(1, "line 1: {stray_cr}")
+    expect run_command("run db", input: "update ann\r170\n") == failure(1, "line 1: {stray_cr}")
+
+    script = "update bo 507\nupdate ann 160 # first\rupdate bo 600\nupdate bo 700\n"
+    expect run_command("run db", input: script)
+      == CommandResult { ..failure(1, "line 2: {stray_cr}"), stdout: "committed 3\n" }
+    expect run_command("run db", input: "read total north\r")
+      == CommandResult { stdout: "total north 507 (evaluated 1)\n" }
+  })
+}
