@@ -164,3 +164,31 @@ test "a transaction doesn't vanish behind a comment that ends with a CR" {
       == CommandResult { stdout: "total north 507 (evaluated 1)\n" }
   })
 }
+
+table Ending | text: Str {
+  lf         | "\n"
+  cr_lf      | "\r\n"
+  cr         | "\r"
+}
+
+// What an editor that takes any ending shows as a line.
+data ShownLine { has_transaction: Bool, has_comment: Bool, ending: Ending }
+
+test "however its lines end, a script commits all that it shows, or says where it stopped" (
+  lines: List<ShownLine>,
+) {
+  var script = ""
+  for at, line in lines {
+    if line.has_transaction { script.add("install m{at} north 0") }
+    script.add(if line.has_comment { " # by hand" } else { " " })
+    script.add(line.ending.text)
+  }
+
+  first_bad = lines.find_where(line => line.ending == :cr)
+  commits = lines[..(first_bad else lines.size)].count(line => line.has_transaction)
+  stdout = List.filled_by(commits, at => "committed {at + 1}\n").join("")
+  outcome = first_bad.map(at => failure(1, "line {at + 1}: {stray_cr}")) else CommandResult {}
+  with_database(100, () => {
+    expect run_command("run db", input: "{script}# The end.") == CommandResult { ..outcome, stdout }
+  })
+}
