@@ -31,7 +31,9 @@
 - An update that repeats the last reading commits, and adds nothing.
 - A name is any word without control characters, and its case matters. A neighborhood stays when its
   last meter leaves.
-- A line ends with LF or CR LF, so a comment runs past a lone CR. A byte-order mark is malformed.
+- A line ends with LF. A CR may only be its last character. Anywhere else, even in a comment, it
+  makes the line malformed.
+- A byte-order mark is malformed.
 - A transaction on a last line with no newline is malformed, since it may have been cut short.
 - After a kill or exit code 3, lines that weren't answered may have been committed, always in order.
 - Commands on one database take turns. A `run` opens the database once its script begins to arrive,

@@ -5,6 +5,7 @@ import ./requests { Request }
 pub table Mistake | message: LogLine {
   not_utf8        | "the line isn't UTF-8"
   unprintable     | "the line has a control character"
+  stray_cr        | "a CR may only be the last character of its line"
   unknown_command | "expected install, update, correct, move, reset, read or report"
   bad_figure      | "expected a whole number from 0 to 9223372036854775807"
   bad_install     | "expected install METER NEIGHBORHOOD READING"
@@ -19,6 +20,9 @@ pub table Mistake | message: LogLine {
 
 // Returns none for a line that's blank, or only a comment.
 pub fn parse(line: [u8]) -> Request? {
+  // An editor may show what follows a CR as another line, which a comment here would swallow.
+  if line.find('\r') is some(at) and at < line.size - 1 { fail Mistake.stray_cr }
+
   match words_of(line) {
     [] => none
     ["install", meter, neighborhood, reading] =>

@@ -28,6 +28,7 @@ test "a mistake says what was expected" {
   expect parse("read ann") fails :bad_read
   expect parse("report north") fails :bad_report
   expect parse("Update ann 1") fails :unknown_command
+  expect parse(each("\rreport", "report\r ", "report\r\r", "# a\rb\r")) fails :stray_cr
   expect parse([0xff]) fails :not_utf8
   expect parse("reset \u{1b}[2J") fails :unprintable
 }
