@@ -192,3 +192,25 @@ test "however its lines end, a script commits all that it shows, or says where i
     expect run_command("run db", input: "{script}# The end.") == CommandResult { ..outcome, stdout }
   })
 }
+
+const byte_order_mark = "\u{feff}"
+const unknown_command = "expected install, update, correct, move, reset, read or report"
+
+test "a byte-order mark is skipped at the start of a script, and nowhere else" {
+  with_database(100, () => {
+    lines = "install ann north 100\r\ninstall bo north 500\r\nupdate ann 130 # by hand\r\n"
+    write_file("january.txt", "{byte_order_mark}{lines}")
+    expect run_command("run db january.txt")
+      == CommandResult { stdout: "committed 1\ncommitted 2\ncommitted 3\n" }
+    expect run_command("run db", input: byte_order_mark) == CommandResult {}
+
+    script = "{byte_order_mark}# checks\nread usage ann\n{byte_order_mark}update ann 180\n"
+    expect run_command("run db", input: script) == CommandResult {
+      ..failure(1, "line 3: {unknown_command}"),
+      stdout: "usage ann 30 (evaluated 1)\n",
+    }
+
+    expect run_command("run db", input: "{byte_order_mark}{byte_order_mark}report\n")
+      == failure(1, "line 1: {unknown_command}")
+  })
+}
