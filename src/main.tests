@@ -214,3 +214,35 @@ test "a byte-order mark is skipped at the start of a script, and nowhere else" {
       == failure(1, "line 1: {unknown_command}")
   })
 }
+
+type PieceSize = Int where 1 <= it <= 40
+
+test "a script means the same however it was saved, and however its bytes arrive" (
+  steps: List<Step>,
+  has_mark: Bool,
+  has_crs: Bool,
+  pieces: List<PieceSize>,
+) {
+  exchanges = model.exchanges(3, steps)
+  lines = exchanges.map(each => each.line).join("")
+  script = concat([
+    if has_mark { byte_order_mark } else { "" },
+    lines.replace("\n", if has_crs { "\r\n" } else { "\n" }),
+  ])
+
+  with_database(3, () => {
+    process = start_command("run db")
+    var sent = 0
+    for size in pieces {
+      piece = script[sent..].first_items(size)
+      process.type_bytes(piece)
+      sent += piece.size
+      wait(1s)
+    }
+
+    process.type_bytes(script[sent..])
+    process.close_input()
+    expect process.wait_for_exit(1m) == 0
+    expect process.stdout() == exchanges.map(each => each.answer).join("")
+  })
+}
