@@ -33,7 +33,7 @@
   last meter leaves.
 - A line ends with LF. A CR may only be its last character. Anywhere else, even in a comment, it
   makes the line malformed.
-- A byte-order mark is malformed.
+- One byte-order mark is skipped at the very start of a script. Any other is part of its word.
 - A transaction on a last line with no newline is malformed, since it may have been cut short.
 - After a kill or exit code 3, lines that weren't answered may have been committed, always in order.
 - Commands on one database take turns. A `run` opens the database once its script begins to arrive,

@@ -4,6 +4,8 @@ import ./database { Database }
 import ./requests { Request }
 import ./script { Mistake }
 
+const byte_order_mark = "\u{feff}"
+
 pub data BadLine { number: Int, mistake: Mistake }
 
 // Stops at the first bad line and returns it, after answering the lines before it.
@@ -14,7 +16,8 @@ pub fn run_script(edit database: Database, edit input: io.Reader) -> BadLine? {
     line = input.read_until('\n') else return none
     number += 1
     has_newline = input.position() > start + line.size
-    request = parse_line(line, has_newline) catch mistake {
+    unmarked = if number == 1 { line.strip_prefix(byte_order_mark) else line } else { line[..] }
+    request = parse_line(unmarked, has_newline) catch mistake {
       run_batch(edit database, batch)
       return BadLine { number, mistake }
     }
