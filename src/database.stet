@@ -18,12 +18,21 @@ import ./requests { Answer, Request }
 
 pub const default_min_record_bytes = 4 << 20
 
+// One command's turn. The others wait until it's paused, closed or dropped.
 pub unique type Database {
   engine: Engine,
   journal: Journal,
   folder: io.Folder,  // It's kept open, since its path may come to lead to another database.
   min_record_bytes: Size,
   lock: io.Lock,
+}
+
+// A database between two turns, which holds no lock.
+pub unique type Paused {
+  engine: Engine,
+  journal: journal.Paused,
+  folder: io.Folder,
+  min_record_bytes: Size,
 }
 
 pub type Unusable = missing | exists | damaged(at: Size) | unreadable
@@ -44,8 +53,42 @@ pub fn create(path: Path, depth_limit: DepthLimit) {
   }
 }
 
-// Waits for any other run to close the database, and recovers it if the last one didn't.
+// Waits for a turn.
 pub fn open(path: Path, min_record_bytes: Size = default_min_record_bytes) -> Database {
+  claim if succeeds {
+    any load returned loaded { identical(result, loaded) }
+  }
+
+  folder = io.Folder.open_to_edit(path) catch io.Error { reason: :missing, .. } {
+    fail Unusable.missing
+  }
+
+  lock = folder.lock()
+  load(folder, lock, min_record_bytes)
+}
+
+// Ends the turn. It takes no snapshot, since that would cost time that grows with the database.
+pub fn Database.pause(take self) -> Paused {
+  Database { engine, journal: opened, folder, min_record_bytes, lock } = take self
+  paused = Paused { engine, journal: opened.pause(), folder, min_record_bytes }
+  _ = take lock
+  paused
+}
+
+// Waits for another turn, and loads the database again if its journal has changed.
+pub fn Paused.resume(take self) -> Database {
+  Paused { engine, journal: paused, folder, min_record_bytes } = take self
+  lock = folder.lock()
+  opened = paused.resume(folder) else {
+    _ = take engine  // This frees its memory for the new one.
+    return load(folder, lock, min_record_bytes)
+  }
+
+  Database { engine, journal: opened, folder, min_record_bytes, lock }
+}
+
+// Reads the journal, and recovers it if the last turn didn't close it.
+fn load(take folder: io.Folder, take lock: io.Lock, min_record_bytes: Size) -> Database {
   // If the frames that it reads stand for an engine, it has that engine's records and limit.
   claim if succeeds {
     any frames.decode(_) returned found {
@@ -67,11 +110,6 @@ pub fn open(path: Path, min_record_bytes: Size = default_min_record_bytes) -> Da
     any frames.decode(_) returned found { not found.has_torn_end or Log.line called }
   }
 
-  folder = io.Folder.open_to_edit(path) catch io.Error { reason: :missing, .. } {
-    fail Unusable.missing
-  }
-
-  lock = folder.lock()
   file = folder.read(journal.file_name) catch io.Error { reason: :missing, .. } {
     fail Unusable.missing
   }

@@ -251,6 +251,71 @@ test "a run writes only to its own journal, however another takes its place" {
   if went_on { expect open("archive").engine.committed == 1 + updates }
 }
 
+test "answers match the model's, whichever of two runs takes each turn" (
+  limit: SmallLimit,
+  steps: List<Step>,
+  switches: List<Bool>,
+) {
+  create("db", limit)
+  var next = open("db", min_record_bytes: 1).pause(), other = open("db").pause()
+  for at, exchange in model.exchanges(limit, steps) {
+    if switches.get(at) == true { swap(edit next, edit other) }
+    var database = next.resume()
+    expect database.ask(exchange.line) == exchange.answer
+    next = database.pause()
+  }
+}
+
+test "a run that's alone neither loads nor takes a snapshot for a pause" {
+  create("db", 10)
+  var database = open("db")
+  for number in 1..=5 {
+    expect database.ask("install m{number} north 0") == "committed {number}\n"
+    database = database.pause().resume()
+    expect record_count() == number  // Either would have folded the records away.
+  }
+}
+
+test "a paused run goes on from whichever journal is in the folder that it opened" {
+  create("db", 10)
+  create("other", 20)
+  paused = open("db").pause()
+  swap = each(Swap.all)
+  put_other_in_place(swap)
+  match swap {
+    :remove_folder => expect paused.resume() fails Unusable.missing
+    :move_folder => expect paused.resume().ask("report").ends_with("depth limit: 10\n")
+    :rename_over_journal | :copy_into_journal =>
+      expect paused.resume().ask("report").ends_with("depth limit: 20\n")
+  }
+}
+
+test "a paused run whose journal is gone doesn't make another" {
+  abandon_database()
+  paused = open("db").pause()
+  io.remove("db/journal")
+  expect paused.resume() fails Unusable.missing
+  expect io.list_names("db").is_empty()
+}
+
+test "what a paused run goes on to see stands, wherever another run's disk failed meanwhile" {
+  create("db", 10)
+  var known = Known {}, database = open("db")
+  if each(false, true) {
+    expect database.ask("install m1 north 0") == "committed 1\n"
+    known = Known { fewest: 1, most: 1 }
+  }
+
+  paused = database.pause()
+  Fs.failing_changes = [each(0..20)]
+  known.commit_one("n".repeat(each(1, 5000))) catch io.Error(_) {}
+
+  Fs.failing_changes = []
+  known.check(paused.resume())
+  Disk.restart(each(0..12))
+  known.check(open("db"))
+}
+
 test "a database is created once, and only on request" {
   expect open("db") fails Unusable.missing
   io.make_folders("db")

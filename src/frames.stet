@@ -6,7 +6,7 @@
 // earlier one, which a power cut can expose, and lets us find a frame that follows a damaged one.
 import crc
 
-const header_size = 16
+pub const header_size = 16
 const checksum_size = 4
 const sector_size = 512  // A power cut keeps or loses each of a write's sectors whole.
 
@@ -29,7 +29,7 @@ pub fn encode(salt: u64, payload: [u8]) -> List<u8> {
 // only tear the last, and a bad frame anywhere else is damage. But damage that leaves no sign of a
 // later frame passes for a torn end, however many frames it took.
 pub fn decode(file: [u8]) -> Frames {
-  salt = file.le64(0) else fail Damaged { at: 0 }
+  salt = salt_of(file) else fail Damaged { at: 0 }
   first = first_payload(file, salt) else fail Damaged { at: 0 }
   var rest = List<[u8]>(), at = frame_size(first)
   while first_payload(file[at..], salt) is some(payload) {
@@ -53,9 +53,11 @@ fn was_followed(file: [u8], at: Size, salt: u64) -> Bool {
     and at + header_size + size + checksum_size < file.size
 }
 
+pub fn salt_of(frame: [u8]) -> u64? { frame.le64(0) }
+
 // Returns none unless the bytes begin with a header that has this salt.
 fn payload_size(bytes: [u8], salt: u64) -> Size? {
-  if bytes.le64(0) != salt { return none }
+  if salt_of(bytes) != salt { return none }
   Size.of(try bytes.le64(8))
 }
 

@@ -88,3 +88,31 @@ pub fn Journal.has_records(self) -> Bool { @file.size > @snapshot_end }
 pub fn Journal.is_due_for_snapshot(self, min_record_bytes: Size) -> Bool {
   @file.size - @snapshot_end >= max(@snapshot_end, min_record_bytes)
 }
+
+// What a run remembers of a journal while others may use the file.
+pub unique type Paused {
+  bookmark: io.Bookmark?,
+  salt: u64,
+  snapshot_end: Size,
+  pub readonly snapshot: ProofOnly<List<u8>>,
+  pub readonly records: ProofOnly<List<List<u8>>>,
+}
+
+pub fn Journal.pause(take self) -> Paused {
+  Journal { file, salt, snapshot_end, snapshot, records } = take self
+  Paused { bookmark: file.into_bookmark(), salt, snapshot_end, snapshot, records }
+}
+
+// Returns none unless the file is still as this run left it.
+pub fn Paused.resume(take self, folder: io.Folder) -> Journal? {
+  // Opening an Appender would create it.
+  if not folder.exists(file_name) { return none }
+
+  Paused { bookmark, salt, snapshot_end, snapshot, records } = take self
+  file = folder.open_appender(file_name, bookmark)
+  if file.change is not :same { return none }
+
+  // Another journal can have the same inode, size and time, but it has its own salt.
+  if frames.salt_of(try file.file.read_exact(0, frames.header_size)) != salt { return none }
+  Journal { file, salt, snapshot_end, snapshot, records }
+}
