@@ -4,6 +4,7 @@ import server/scenarios {
   start_command,
 }
 import ./main
+import ./model { Exchange, Step }
 
 with scenarios
 
@@ -66,5 +67,66 @@ test "a feed exits with 3 if its journal went while it waited" {
     feed.close_input()
     expect feed.wait_for_exit(5s) == 3 and feed.stdout() == "committed 1\ncommitted 2\n"
     expect read_file_bytes("db/journal") is none
+  })
+}
+
+type FeedId = Int where 0 <= it <= 1
+type Sender = feed(FeedId, Fate) | own_command
+
+// What a feed does once its line is answered. It may be sent some bytes of its next line.
+type Fate = waits(early_bytes: u8) | ends | is_killed
+
+// `later read` fails where a script would print a refusal.
+fn output_of_own_command(exchange: Exchange) -> Text {
+  is_refused = exchange.answer.starts_with("refused")
+  match exchange.line.words().list() {
+    ["read", kind, name] if not is_refused => output_of("read db {kind} {name}")
+    ["report"] => output_of("report db")
+    else => output_of("run db", exchange.line)
+  }
+}
+
+test "whoever sends each line of a script, nobody is kept waiting, and the answers are the same" (
+  steps: List<Step>,
+  senders: List<Sender>,
+) {
+  set_time_limit(120s)
+  exchanges = model.exchanges(depth_limit, steps)
+  with_database(() => {
+    var feeds = [start_command("run db"), start_command("run db")], sent_early = [0, 0]
+    for at, exchange in exchanges {
+      some(:feed(id, fate)) = senders.get(at) else {
+        expect output_of_own_command(exchange) == exchange.answer
+        continue
+      }
+
+      expect_answer(feeds[id], exchange.line[sent_early[id]..], exchange.answer)
+      sent_early[id] = 0
+      match fate {
+        :waits(early_bytes) => {
+          gap = senders[at + 1..].find_where(next => next is :feed(other, _) and other == id)
+          upcoming = exchanges.get(at + 1 + (gap else continue)) else continue
+          sent_early[id] = Int(early_bytes) % upcoming.line.size
+          feeds[id].type_text(upcoming.line[..sent_early[id]])
+        }
+        :ends => {
+          feeds[id].close_input()
+          expect feeds[id].wait_for_exit(5s) == 0
+          feeds[id] = start_command("run db")
+        }
+        :is_killed => {
+          feeds[id].signal(:kill)
+          feeds[id] = start_command("run db")
+        }
+      }
+    }
+
+    // A feed that ends mustn't save what it knew before the others' turns.
+    for feed in feeds {
+      feed.close_input()
+      expect feed.wait_for_exit(5s) == 0 and feed.stderr() == ""
+    }
+
+    expect output_of("report db") == exchanges.last()?.answer
   })
 }
