@@ -1,10 +1,7 @@
 # Notes
 
 ## Open questions about the spec
-- **Should a `run` let other commands in while it waits for more input?** It doesn't, so nothing
-  comes between a script's lines. But a live feed keeps every reader waiting, and a pipeline hangs
-  if its source still needs the database after the script has begun, as a loop of `later read` does.
-  The alternative is a turn for each batch, with a reload whenever another command has written.
+None.
 
 ## Rules that must always hold
 1. A read gives what it would have given if every transaction had run at once, in commit order.
@@ -16,6 +13,9 @@
 5. A refused transaction changes nothing, and deciding to commit never needs a postponed value.
 6. A neighborhood's total is the sum of its meters' usage, and no usage is negative.
 7. The report counts each placeholder once: as done, postponed or unnecessary.
+8. However commands overlap, end or are killed, no answered commit is lost, no two answered commits
+   share a number, and every answer is what running them one after another would give.
+9. A run that's only waiting for input never keeps another command waiting.
 
 ## Other rules that a user would notice
 - The transactions are install, update, correct, move and reset. A reading that goes down is refused,
@@ -36,10 +36,17 @@
 - One byte-order mark is skipped at the very start of a script. Any other is part of its word.
 - A transaction on a last line with no newline is malformed, since it may have been cut short.
 - After a kill or exit code 3, lines that weren't answered may have been committed, always in order.
-- Commands on one database take turns. A `run` opens the database once its script begins to arrive,
-  and keeps the others waiting until it ends.
-- A command stays with the folder that it opened, even if that's moved. If its journal is removed or
-  replaced, it exits with 3 at its next write. The folder may be a link, but the journal may not.
+- Commands on one database take turns, in no set order. A `run` opens the database once its script
+  begins to arrive.
+- A script that's an ordinary file, named or on standard input, keeps its turn to its end, even while
+  nobody is reading its answers.
+- Any other script is a feed. It takes a turn for the whole lines that it reads at one time, and
+  gives it up before it prints their answers. It takes a last turn when its input ends.
+- A command stays with the folder that it opened, even if that's moved. The folder may be a link, but
+  the journal may not.
+- If a feed's journal is replaced between its turns, it goes on from the new one. If it's gone at its
+  next turn, it exits with 3. A command whose journal is removed or replaced during a turn exits with
+  3 if it writes again in that turn.
 - Every command needs to be able to write to the folder, since reads and recovery save their work.
   Recovery needs room on the disk for a new snapshot, and exits with 3 until there is some.
 - A damaged journal is refused and left as it is, unless a torn write could have left those bytes.

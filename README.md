@@ -58,6 +58,10 @@ A script goes on after a refusal. The exit code is 1 for a malformed line, which
 or for a `later read` of something unknown. It's 2 for a wrong command line, and 3 for trouble with
 the database, the input or the output.
 
+Commands on one database take turns. A script that's an ordinary file, named or on standard input,
+runs in one turn, so use a file when nothing may come between its lines, as in billing. A script
+from a pipe or a terminal is a feed, and other commands go ahead while it waits for input.
+
 ## How it's stored
 The folder has one file, `journal`: a snapshot, with its placeholders unevaluated, and then the
 changes since. Nothing is printed until it's on the disk. After a kill, the next command replays
@@ -66,7 +70,8 @@ write that was torn, with a warning. [NOTES.md](NOTES.md) says which damage can 
 
 Each command loads the whole database into memory, so give many reads to one `run`. With a million
 meters and 4 million waiting placeholders, loading took 5 s and 1 GB, and a script committed about
-200,000 transactions a second.
+200,000 transactions a second. A feed loads again only if the journal has changed since its last
+turn. Even a read changes it, since each command folds the feed's changes into a new snapshot.
 
 ## What's proved
 The proofs cover the calls that return. They don't rule out a panic or running out of memory.

@@ -24,17 +24,24 @@ type Kind = usage | total
 
 Command is cli.Cli
 
-fn run_script(folder: Path, script: Path?, min_record_bytes: Size) -> u8 {
+fn run_script(folder: Path, path: Path?, min_record_bytes: Size) -> u8 {
   // Another command on this database may be the script's source, so it has to get its turn first.
   claim before database.open(_, _) { io.Reader.fill returned _ }
 
-  var input = io.reader_or_stdin(script)
+  var input = io.reader_or_stdin(path)
+  is_file = is_ordinary_file(input, path)
   _ = input.fill(1)
-  var opened = database.open(folder, min_record_bytes)
-  bad_line = session.run_script(edit opened, edit input)
-  opened.close()
-  bad = bad_line else return 0
+  opened = database.open(folder, min_record_bytes)
+  var script = session.Script(input)
+  if is_file { script.run_in_one_turn(opened) } else { script.run_as_feed(opened) }
+  bad = script.bad_line else return 0
   io.report(1, "later: line {bad.number}: {bad.mistake.message}")
+}
+
+// A Reader takes standard input for a stream if it's a file that's partly read, or open for
+// writing.
+fn is_ordinary_file(input: io.Reader, path: Path?) -> Bool {
+  input.size() is not none or io.stat(path else "/dev/stdin")?.kind == :file
 }
 
 fn read(folder: Path, record: Record) -> u8 {

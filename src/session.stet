@@ -1,34 +1,46 @@
 // Runs a script against a database, a batch at a time.
 import io
-import ./database { Database }
-import ./requests { Request }
+import ./database { Database, Paused }
+import ./requests { Answer, Request }
 import ./script { Mistake }
 
 const byte_order_mark = "\u{feff}"
 
 pub data BadLine { number: Int, mistake: Mistake }
 
-// Stops at the first bad line and returns it, after answering the lines before it.
-pub fn run_script(edit database: Database, edit input: io.Reader) -> BadLine? {
-  var batch = List<Request>(), number = 0
+// A script that's being read. It stops at the first bad line.
+pub unique type Script {
+  input: io.Reader,
+  lines_read: Int = 0,
+  pub readonly bad_line: BadLine? = none,
+}
+
+pub fn Script.new(take input: io.Reader) -> Script { Script { input } }
+
+// Waits for a line, and takes those that arrived with it too. So they share a sync, and no answer
+// waits for more input. Returns none once the script has ended or stopped.
+fn Script.next_batch(edit self) -> List<Request>? {
+  if @bad_line is not none { return none }
+
+  var batch = List<Request>()
   loop {
-    start = input.position()
-    line = input.read_until('\n') else return none
-    number += 1
-    has_newline = input.position() > start + line.size
-    unmarked = if number == 1 { line.strip_prefix(byte_order_mark) else line } else { line[..] }
+    start = @input.position()
+    line = try @input.read_until('\n')
+    @lines_read += 1
+    has_newline = @input.position() > start + line.size
+    unmarked = if @lines_read == 1 {
+      line.strip_prefix(byte_order_mark) else line
+    } else {
+      line[..]
+    }
+
     request = parse_line(unmarked, has_newline) catch mistake {
-      run_batch(edit database, batch)
-      return BadLine { number, mistake }
+      @bad_line = BadLine { number: @lines_read, mistake }
+      return batch
     }
 
     if request is some(next) { batch.push(next) }
-
-    // Lines that arrive together share a sync, and no answer waits for more input.
-    if not input.buffered().has('\n') {
-      run_batch(edit database, batch)
-      batch.clear()
-    }
+    if not @input.buffered().has('\n') { return batch }
   }
 }
 
@@ -39,9 +51,39 @@ fn parse_line(line: [u8], has_newline: Bool) -> Request? {
   request
 }
 
+// Lets nothing come between the script's lines.
+pub fn Script.run_in_one_turn(edit self, take database: Database) {
+  claim Database.pause never called
+
+  while @next_batch() is some(batch) { run_batch(edit database, batch) }
+  database.close()
+}
+
+// Takes a turn for each batch.
+pub fn Script.run_as_feed(edit self, take database: Database) {
+  // Whoever writes the input, or reads the answers, may be waiting for the database.
+  claim before io.Reader.read_until { has_given_up_turn() }
+  claim before io.write_stdout(_) { has_given_up_turn() and Database.run returned _ }
+
+  var paused = database.pause()
+  while @next_batch() is some(batch) {
+    var resumed = paused.resume()
+    answers = resumed.run(batch)
+    paused = resumed.pause()
+    print_answers(answers)
+  }
+
+  paused.resume().close()
+}
+
+spec fn has_given_up_turn() -> Bool { Database.pause.calls.size == Paused.resume.calls.size + 1 }
+
 pub fn run_batch(edit database: Database, batch: [Request]) {
   claim before io.write_stdout(_) { Database.run returned _ }
 
-  answers = database.run(batch)
+  print_answers(database.run(batch))
+}
+
+fn print_answers(answers: [Answer]) {
   io.write_stdout(answers.map(answer => answer.text()).join(""))
 }

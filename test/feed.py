@@ -1,0 +1,90 @@
+#!/usr/bin/env python3
+# Runs the built program, $PROGRAM, on real pipes and files, beside other copies of itself.
+import os
+import socket
+import subprocess
+from contextlib import contextmanager
+from subprocess import PIPE
+
+PROGRAM = os.environ["PROGRAM"]
+
+
+def later(*arguments, script=""):
+    return subprocess.check_output([PROGRAM, *arguments], input=script, text=True, timeout=60)
+
+
+@contextmanager
+def started(*arguments, stdin=PIPE):
+    with subprocess.Popen([PROGRAM, *arguments], stdin=stdin, stdout=PIPE, text=True) as process:
+        try:
+            yield process
+        finally:
+            process.kill()
+
+
+def check_loop_of_reads():
+    loop = """
+      for m in ann bo; do "$PROGRAM" read db usage $m | awk '{print "correct", $2, $3 + 1}'; done |
+        "$PROGRAM" run db
+    """
+    output = subprocess.check_output(["timeout", "60", "sh", "-c", loop], text=True)
+    assert output == "committed 3\ncommitted 4\n", output
+
+
+def check_lets_others_in(feed, writer):
+    os.write(writer, b"correct ann 7\nread us")
+    assert feed.stdout.readline().startswith("committed")
+    assert later("read", "db", "usage", "ann") == "usage ann 7 (evaluated 0)\n"
+    later("run", "db", script="correct ann 8\n")
+    os.write(writer, b"age ann\n")
+    assert feed.stdout.readline() == "usage ann 8 (evaluated 0)\n"
+
+
+def check_each_kind_of_feed():
+    for name in [], ["/dev/stdin"]:
+        with started("run", "db", *name) as feed:
+            check_lets_others_in(feed, feed.stdin.fileno())
+
+    os.mkfifo("fifo")
+    with started("run", "db", "fifo") as feed, open("fifo", "w") as fifo:
+        check_lets_others_in(feed, fifo.fileno())
+
+    sockets = [end.detach() for end in socket.socketpair()]
+    for writer, reader in os.openpty(), sockets, [os.open("fifo", os.O_RDWR)] * 2:
+        with started("run", "db", stdin=reader) as feed:
+            check_lets_others_in(feed, writer)
+
+
+def check_keeps_turn(*name, stdin=PIPE):
+    """The billing run stalls on its unread answers, which is the other run's chance to slip in."""
+    with started("run", "db", *name, stdin=stdin) as billing:
+        billing.stdout.readline()
+        with started("run", "db", "correction") as other:
+            try:
+                other.wait(0.3)
+            except subprocess.TimeoutExpired:
+                pass
+            reset = int(billing.stdout.read().split()[-1])
+            assert other.stdout.read() == f"committed {reset + 1}\n"
+
+
+def check_each_kind_of_file():
+    heading = "# Billing\n"
+    with open("billing", "w") as file:
+        file.write(heading + "read usage ann\n" * 100_000 + "reset north\n")
+    with open("correction", "w") as file:
+        file.write("correct ann 9\n")
+
+    check_keeps_turn("billing")
+    for name in [], ["/dev/stdin"]:
+        for mode, offset in ("rb", 0), ("r+b", 0), ("rb", len(heading)):
+            with open("billing", mode, buffering=0) as file:
+                file.seek(offset)
+                check_keeps_turn(*name, stdin=file)
+
+
+later("init", "db")
+later("run", "db", script="install ann north 0\ninstall bo north 0\n")
+check_loop_of_reads()
+check_each_kind_of_feed()
+check_each_kind_of_file()
