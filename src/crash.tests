@@ -145,3 +145,29 @@ test "two commands at once act as if one ran after the other" (
     )
   })
 }
+
+test "whatever fails while two feeds run, each answered commit is kept, and has its own number" {
+  set_time_limit(120s)
+  with_database(() => {
+    outputs = simulate(() => {
+      feeds = [start_command("run db"), start_command("run db")]
+      for line in 0..2 {
+        for id, feed in feeds { feed.type_text("install m{id}-{line} north 0\n") }
+        wait(1s)
+      }
+
+      for feed in feeds { feed.close_input() }
+      for feed in feeds { expect feed.wait_for_exit(1h) is not none }
+      feeds.map(feed => feed.stdout())
+    })
+
+    power_loss()
+    var unclaimed = Set.of(List.filled_by(saved_line_count(), at => "committed {at + 1}"))
+    for id, output in outputs {
+      for line, answer in output.lines() {
+        expect unclaimed.swap_remove(answer)
+        expect run_command("read db usage m{id}-{line}").exit_code == 0
+      }
+    }
+  })
+}

@@ -1,8 +1,11 @@
 #!/usr/bin/env python3
 # Runs the built program, $PROGRAM, on real pipes and files, beside other copies of itself.
 import os
+import random
 import socket
 import subprocess
+import time
+from concurrent.futures import ThreadPoolExecutor
 from contextlib import contextmanager
 from subprocess import PIPE
 
@@ -29,6 +32,16 @@ def check_loop_of_reads():
     """
     output = subprocess.check_output(["timeout", "60", "sh", "-c", loop], text=True)
     assert output == "committed 3\ncommitted 4\n", output
+
+
+def check_feed_into_feed():
+    """There are more answers than the pipes can hold."""
+    pipeline = """
+      yes 'read usage ann' | head -n 50000 | "$PROGRAM" run db | awk '{print "correct bo", $3}' |
+        "$PROGRAM" run db
+    """
+    output = subprocess.check_output(["timeout", "60", "sh", "-c", pipeline], text=True)
+    assert output.count("committed") == 50_000
 
 
 def check_lets_others_in(feed, writer):
@@ -83,8 +96,36 @@ def check_each_kind_of_file():
                 check_keeps_turn(*name, stdin=file)
 
 
+def feed_and_kill(meter):
+    """Updates the meter by one feed after another, and returns the answers."""
+    rng, reading = random.Random(meter), 0
+    answers = [later("run", "db", script=f"install {meter} south 0\n")]
+    for _ in range(10):
+        with started("run", "db") as feed:
+            for _ in range(rng.randrange(1, 20)):
+                reading += 1
+                print("update", meter, reading, file=feed.stdin, flush=True)
+                answers.append(feed.stdout.readline())
+                time.sleep(rng.random() / 500)
+
+            # The kill races with this line, which leaves the usage as it is.
+            print("update", meter, reading, file=feed.stdin, flush=True)
+            time.sleep(rng.random() / 5000)
+        assert later("read", "db", "usage", meter).startswith(f"usage {meter} {reading} ")
+    return answers
+
+
+def check_feeds_at_once():
+    with ThreadPoolExecutor(4) as pool:
+        answers = sum(pool.map(feed_and_kill, "abcd"), [])
+    assert all(answer.startswith("committed") for answer in answers), answers
+    assert len(set(answers)) == len(answers), answers
+
+
 later("init", "db")
 later("run", "db", script="install ann north 0\ninstall bo north 0\n")
 check_loop_of_reads()
+check_feed_into_feed()
 check_each_kind_of_feed()
 check_each_kind_of_file()
+check_feeds_at_once()
