@@ -69,6 +69,9 @@ pub fn open(path: Path, min_record_bytes: Size = default_min_record_bytes) -> Da
 
 // Ends the turn. It takes no snapshot, since that would cost time that grows with the database.
 pub fn Database.pause(take self) -> Paused {
+  claim identical(result.engine, old @engine)
+  claim if (old self).is_saved() { result.is_saved() }
+
   Database { engine, journal: opened, folder, min_record_bytes, lock } = take self
   paused = Paused { engine, journal: opened.pause(), folder, min_record_bytes }
   _ = take lock
@@ -77,6 +80,11 @@ pub fn Database.pause(take self) -> Paused {
 
 // Waits for another turn, and loads the database again if its journal has changed.
 pub fn Paused.resume(take self) -> Database {
+  claim if succeeds {
+    (any load returned loaded { identical(result, loaded) })
+      or (identical(result.engine, old @engine) and result.is_saved() == (old self).is_saved())
+  }
+
   Paused { engine, journal: paused, folder, min_record_bytes } = take self
   lock = folder.lock()
   opened = paused.resume(folder) else {

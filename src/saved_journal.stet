@@ -43,6 +43,8 @@ spec fn is_record_of(record: [u8], before: Engine, after: Engine) -> Bool {
 // Whether what has been written to the journal stands for the engine as it is now.
 spec fn Database.is_saved(self) -> Bool { stands_for(@journal.snapshot, @journal.records, @engine) }
 
+spec fn Paused.is_saved(self) -> Bool { stands_for(@journal.snapshot, @journal.records, @engine) }
+
 proof fn journal_begins(snapshot: [u8], engine: Engine) {
   require is_snapshot_of(snapshot, engine)
   claim stands_for(snapshot, [], engine)
