@@ -103,12 +103,17 @@ From one command to the next:
 - The snapshot and the records that have been written stand for the engine after each batch. If
   opening the database finds those frames and succeeds, it has the same values, readings,
   neighborhoods, number of commits and depth limit.
+- A feed pauses the database before it reads a line or prints an answer, and a script that's run in
+  one turn never pauses it. Resuming either keeps the engine as it was, or loads as opening does.
 
 ## What's only tested
 - That the file gives back the frames that were written, and that a torn end is told from damage.
   Tests kill the program, cut its power and fail its disk, during recovery and a long run's
   snapshots too, and in one run after another.
-- That commands take turns, and that a run leaves alone a database that's put in its own one's place.
+- That commands take turns, that a pause lets others in, and that resuming notices what they did.
+  Tests deal a script out to feeds and commands, kill them, and compare each answer with a model's.
+- That an ordinary file is told from a feed, and that a run doesn't overwrite a database that's put
+  in its own one's place.
 - That replaying the records after a kill succeeds, and that the placeholders and counts come through
   opening and closing unchanged. The proof of that covers only the engine's snapshot and its restore.
 - Reading the command line and scripts, the reason that a refusal gives, and printing answers. Every
