@@ -1,3 +1,4 @@
+import file_details
 import sim
 import system { FakeDisk }
 import ./model { SmallLimit, Step }
@@ -288,6 +289,17 @@ test "a paused run goes on from whichever journal is in the folder that it opene
     :rename_over_journal | :copy_into_journal =>
       expect paused.resume().ask("report").ends_with("depth limit: 20\n")
   }
+}
+
+test "a paused run notices another journal that has the same inode, size and time" {
+  create("db", 10)
+  create("other", 20)
+  paused = open("db").pause()
+  before = io.open("db/journal").stat()
+  put_other_in_place(:copy_into_journal)
+  file_details.set_times("db/journal", before.modified, before.modified)
+  expect io.stat("db/journal") == before
+  expect paused.resume().ask("report").ends_with("depth limit: 20\n")
 }
 
 test "a paused run whose journal is gone doesn't make another" {

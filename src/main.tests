@@ -152,16 +152,32 @@ const stray_cr = "a CR may only be the last character of its line"
 
 test "a transaction doesn't vanish behind a comment that ends with a CR" {
   with_database(100, () => {
-    expect run_command("run db", input: "install ann north 0\ninstall bo north 0\n").exit_code == 0
+    setup = "install ann north 100\ninstall bo north 500\nupdate ann 130\n"
+    expect run_command("run db", input: setup).exit_code == 0
     expect run_command("run db", input: "# January\rupdate ann 160\r")
       == failure(1, "line 1: {stray_cr}")
     expect run_command("run db", input: "update ann\r170\n") == failure(1, "line 1: {stray_cr}")
 
     script = "update bo 507\nupdate ann 160 # first\rupdate bo 600\nupdate bo 700\n"
     expect run_command("run db", input: script)
-      == CommandResult { ..failure(1, "line 2: {stray_cr}"), stdout: "committed 3\n" }
-    expect run_command("run db", input: "read total north\r")
-      == CommandResult { stdout: "total north 507 (evaluated 1)\n" }
+      == CommandResult { ..failure(1, "line 2: {stray_cr}"), stdout: "committed 4\n" }
+
+    stdout = """
+      committed 5
+      total north 35 (evaluated 4)
+      transactions: 5
+      placeholders: 5
+        done for reads: 5
+        done for the depth limit: 0
+        postponed: 0
+        made unnecessary: 0
+      longest chain: 0
+      depth limit: 100
+
+      """
+    expect run_command("read db usage ann").stdout == "usage ann 30 (evaluated 1)\n"
+    expect run_command("run db", input: "correct bo 5\nread total north\nreport\r")
+      == CommandResult { stdout }
   })
 }
 
