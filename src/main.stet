@@ -25,7 +25,7 @@ type Kind = usage | total
 Command is cli.Cli
 
 fn run_script(folder: Path, path: Path?, min_record_bytes: Size) -> u8 {
-  // Another command on this database may be the script's source, so it has to get its turn first.
+  // The script's source may have to create the database first.
   claim before database.open(_, _) { io.Reader.fill returned _ }
 
   var input = io.reader_or_stdin(path)
