@@ -16,10 +16,29 @@ None.
 8. However commands overlap, end or are killed, no answered commit is lost, no two answered commits
    share a number, and every answer is what running them one after another would give.
 9. A run that's only waiting for input never keeps another command waiting.
+10. Until it's forgotten, a closed period gives exactly the figures that reading just before its
+    close would have given, whatever is committed, read or killed afterwards. Its bills add up to its
+    total.
+11. Closing and forgetting calculate nothing, and reading a closed figure evaluates only what that
+    figure depends on.
+12. A close loses no usage and counts none twice, even beside a live feed or across a kill.
 
 ## Other rules that a user would notice
-- The transactions are install, update, correct, move and reset. A reading that goes down is refused,
-  and never taken for a register that rolled over.
+- The transactions are install, update, correct, move, reset, close and forget. A reading that goes
+  down is refused, and never taken for a register that rolled over.
+- A period's name belongs to its neighborhood, and is free again once the period is forgotten. An
+  empty neighborhood may close. `reset`, `correct` and `move` touch only current figures.
+- An unknown meter or neighborhood is refused as that, before any refusal about a period.
+- A close makes no placeholder. What a closed period waits on counts as postponed, and toward the
+  longest chain. A placeholder that several figures need is evaluated once and counted once.
+- Forgetting a period frees its room, and makes unnecessary the placeholders that nothing else needs.
+- `read bills` has a line for each meter that was in the neighborhood at the close, even with no
+  usage, in the order of the names' UTF-8 bytes. The lines are evaluated in that order, with the total
+  last, and each counts what it evaluated itself. `read periods` evaluates nothing.
+- Keeping two years of monthly periods mustn't slow an update or a current read, apart from loading
+  and saving the database.
+- A database from before there were closed periods opens with none, and with its placeholders
+  unevaluated, even if a killed run left it.
 - Each placeholder is evaluated by itself, not with the rest of its transaction, and work and depth
   are counted in placeholders.
 - A chain's length is its number of placeholders. When a commit would add to a chain that's at the
