@@ -1,3 +1,4 @@
+import codec
 import file_details
 import sim
 import system { FakeDisk }
@@ -335,4 +336,37 @@ test "a database is created once, and only on request" {
   abandon_database()
   expect create("db", 10) fails Unusable.exists
   expect open("db").ask("read usage ann") == "usage ann 7 (evaluated 1)\n"
+}
+
+// A killed run of the first version left this. It has a snapshot with four placeholders, and then a
+// record with each kind of change that there was.
+const first_version_journal = """
+  f2e543809e4e3e3d8d0000000000000084b66ddc973fbfa7f90462456e6f7274680683f812864ef88967c1c43e00c1c4
+  3e00c1c43e00c1915ac3b154011864186ec1915ac3b154001864186ec1915ac3b1540219f40119fb01c1915ac3b15404
+  19f40119fb01038456450462e7c9a1dd040000006443616e6e83fb601167c57903456e6f727468186e42626f83fb6011
+  67c57905456e6f72746819fb01cedb080df2e543809e4e3e3d560000000000000067c1b7e3c3c36542637945736f7574
+  6800c1b7e3c27bbc42637904c11a6dc12d9645736f757468c1b7e3c1cd5645736f757468c11a6dc1fb6042626fc1b7e3
+  c2128f42626f02c1b7e3c25f1843616e6e45736f757468a0200d4b
+  """
+
+test "a journal of the first version opens, with its placeholders unevaluated" {
+  create("db", 10)
+  Fs.files["db/journal"] =
+    codec.from_hex(first_version_journal.replace("\n", "")) else panic("it's hex")
+
+  var database = open("db")
+  expect database.ask("report") == """
+    transactions: 9
+    placeholders: 9
+      done for reads: 2
+      done for the depth limit: 3
+      postponed: 3
+      made unnecessary: 1
+    longest chain: 2
+    depth limit: 3
+
+    """
+  expect database.ask("read usage ann") == "usage ann 10 (evaluated 1)\n"
+  expect database.ask("read total north") == "total north 2 (evaluated 1)\n"
+  expect database.ask("read total south") == "total south 10 (evaluated 1)\n"
 }
