@@ -5,6 +5,7 @@
 part history, immediate, lazy, saved_engine
 
 import bytes { Bytes }
+import ./archive { Archive, Period, Periods }
 import ./formula { Amount, Figure, Formula, Id }
 import ./graph {
   DepthLimit, Exact, Graph, SavedGraph, Work, copy_hangs_from, copy_has_same_values, copy_is_sound,
@@ -18,9 +19,13 @@ pub type Transaction =
   | correct(meter: Text, usage: Figure)
   | move(meter: Text, neighborhood: Text)
   | reset(neighborhood: Text)
+  | close(neighborhood: Text, period: Text)
 
 // Something that can be read.
-pub type Record = usage(meter: Text) | total(neighborhood: Text)
+pub type Record =
+  | usage(meter: Text)
+  | total(neighborhood: Text)
+  | closed_total(neighborhood: Text, period: Text)
 
 pub type Refusal =
   | unknown_meter(Text)
@@ -28,6 +33,8 @@ pub type Refusal =
   | already_installed(meter: Text)
   | already_there(meter: Text, neighborhood: Text)
   | reading_went_down(meter: Text, last_reading: Figure)
+  | already_closed(neighborhood: Text, period: Text)
+  | no_period(owner: Text, period: Text)
 
 pub data Meter { neighborhood: Text, reading: Figure, usage: Id }
 type Neighborhood { meters: Set<Text> = Set(), total: Id }
@@ -36,6 +43,7 @@ pub type Engine {
   pub readonly committed: Size = 0,
   meters: Map<Text, Meter> = Map(),
   neighborhoods: Map<Text, Neighborhood> = Map(),
+  archive: Archive = Archive(Map()),
   graph: Graph,
 }
   claim every _, meter in @meters { meter.usage < @graph.values.size }
@@ -83,6 +91,7 @@ pub fn Engine.commit(edit self, transaction: Transaction) {
     :correct(meter, usage) => @correct(meter, usage)
     :move(meter, neighborhood) => @move(meter, neighborhood)
     :reset(neighborhood) => @reset(neighborhood)
+    :close(neighborhood, period) => @close(neighborhood, period)
   }
 }
 
@@ -100,6 +109,10 @@ fn Engine.refusal(self, transaction: Transaction) -> Refusal? {
       if meter.neighborhood == neighborhood { return :already_there(name, neighborhood) }
     }
     :reset(name) => if not @neighborhoods.has(name) { return :unknown_neighborhood(name) }
+    :close(name, period) => {
+      if not @neighborhoods.has(name) { return :unknown_neighborhood(name) }
+      if @archive.get(name, period) is not none { return :already_closed(name, period) }
+    }
   }
 
   none
@@ -198,6 +211,20 @@ fn Engine.reset(edit self, name: Text) {
   }
 }
 
+fn Engine.close(edit self, name: Text, period: Text) {
+  closed = @current_period(name)
+  for id in closed.cells() { @graph.hold(id) }
+  @archive.keep(name, period, closed)
+  @reset(name)
+}
+
+fn Engine.current_period(self, name: Text) -> Period {
+  neighborhood = @neighborhoods[name]
+  var bills = Map<Text, Id>()
+  for meter in neighborhood.meters { bills[meter] = @meters[meter].usage }
+  Period { closed_at: @committed, total: neighborhood.total, bills }
+}
+
 fn Engine.open_neighborhood(edit self, name: Text) {
   if not @neighborhoods.has(name) {
     @neighborhoods[name] = Neighborhood { total: @graph.store(0) }
@@ -275,7 +302,14 @@ fn Engine.cell_of(self, record: Record) -> Id {
   match record {
     :usage(name) => @meters.get(name)?.usage else fail Refusal.unknown_meter(name)
     :total(name) => @neighborhoods.get(name)?.total else fail Refusal.unknown_neighborhood(name)
+    :closed_total(name, period) =>
+      @archive.get(name, period)?.total else fail @missing_period(name, period)
   }
+}
+
+// The refusal for a period that isn't kept.
+fn Engine.missing_period(self, name: Text, period: Text) -> Refusal {
+  if @neighborhoods.has(name) { :no_period(name, period) } else { :unknown_neighborhood(name) }
 }
 
 pub data Report {
@@ -315,6 +349,7 @@ pub data Snapshot {
   meters: Map<Text, Meter>,
   totals: Map<Text, Id>,
   graph: SavedGraph,
+  periods: Periods = Map(),
 }
 
 pub Snapshot is Bytes { is_saved = true }
@@ -326,7 +361,8 @@ pub fn Engine.snapshot(self) -> Snapshot {
   var meters = copy @meters, totals = Map<Text, Id>()
   for _, edit meter in meters { meter.usage = saved_ids[meter.usage] }
   for name, neighborhood in @neighborhoods { totals[name] = saved_ids[neighborhood.total] }
-  snapshot = Snapshot { committed: @committed, meters, totals, graph }
+  periods = @archive.save(saved_ids)
+  snapshot = Snapshot { committed: @committed, meters, totals, graph, periods }
   proof renumbering_loses_nothing(snapshot, self, saved_ids)
   snapshot
 }
@@ -339,12 +375,14 @@ pub fn Engine.restore(take snapshot: Snapshot) -> Engine? {
     result is some(engine) and engine.is_loaded_from(old snapshot)
   }
 
-  Snapshot { committed, meters, totals, graph } = take snapshot
+  Snapshot { committed, meters, totals, graph, periods } = take snapshot
   neighborhoods = try gather_neighborhoods(meters, totals)
-  roots = cells_of(meters, neighborhoods)
+  if periods.any((name, _) => not totals.has(name)) { return none }
+  kept = Archive(periods)
+  roots = cells_of(meters, neighborhoods) + kept.cells()
   prove every id: Id { roots.has(id) == (old snapshot).is_root(id) }
 
-  Engine { committed, meters, neighborhoods, graph: try Graph.restore(graph, roots) }
+  Engine { committed, meters, neighborhoods, archive: kept, graph: try Graph.restore(graph, roots) }
 }
 
 fn cells_of(meters: Map<Text, Meter>, neighborhoods: Map<Text, Neighborhood>) -> List<Id> {

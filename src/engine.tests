@@ -44,6 +44,18 @@ test "a reset makes unread work unnecessary, and keeps the readings" {
   expect engine.read(:usage("ann")) == 4
 }
 
+test "a close zeroes the figures, and keeps the old ones without evaluating them" {
+  var engine = two_neighbors()
+  engine.commit(:close("north", "jan"))
+  expect engine.read(:total("north")) == 0 and engine.read(:usage("ann")) == 0
+  expect engine.graph.work == Work { created: 6 }
+
+  engine.commit(:correct("ann", 7))
+  engine.commit(:reset("north"))
+  expect engine.read(:closed_total("north", "jan")) == 35
+  expect engine.graph.work == Work { created: 7, done_for_reads: 3, unnecessary: 1 }
+}
+
 test "the quick part refuses what can't commit" {
   var engine = two_neighbors()
   expect engine.commit(:install("ann", "south", 0)) fails :already_installed("ann")
@@ -69,13 +81,21 @@ test "usage and totals can pass the largest reading" {
   expect engine.read(:total("north")) == i128(Int.max_value()) * 4
 }
 
+fn Snapshot.add_period(edit self, place: Text, total: Id, bill: Id) {
+  period = Period { closed_at: 5, total, bills: Map.of_pairs([("bo", bill)]) }
+  @periods[place] = Map.of_pairs([("jan", period)])
+}
+
 test "a snapshot that refers to what it doesn't have isn't restored" {
   var snapshot = two_neighbors().snapshot()
   cell_count = snapshot.graph.cells.size
-  match each(0..4) {
+  match each(0..7) {
     0 => snapshot.meters["bo"].neighborhood = "south"
     1 => snapshot.meters["bo"].usage = cell_count
     2 => snapshot.totals["north"] = cell_count
+    3 => snapshot.add_period("south", total: 0, bill: 0)
+    4 => snapshot.add_period("north", total: cell_count, bill: 0)
+    5 => snapshot.add_period("north", total: 0, bill: cell_count)
     else => snapshot.graph.cells[1] = :placeholder(:add(0, 1))
   }
 

@@ -247,7 +247,7 @@ fn Graph.add(edit self, take cell: Cell) -> Id {
   id
 }
 
-fn Graph.hold(edit self, id: Id) {
+pub fn Graph.hold(edit self, id: Id) {
   claim @gained_hold_on(id, old self)
   claim @has_cells_of(old self)
 

@@ -21,6 +21,7 @@ pub spec fn Engine.has(self, record: Record) -> Bool {
   match record {
     :usage(name) => @meters.has(name)
     :total(name) => @neighborhoods.has(name)
+    :closed_total(_, _) => @cell(record) is not none
   }
 }
 
@@ -28,6 +29,7 @@ pub spec fn Engine.value(self, record: Record) -> Int {
   match record {
     :usage(name) => @usage(name)
     :total(name) => @total(name)
+    :closed_total(_, _) => if @cell(record) is some(id) { value_at(@graph.values, id) } else { 0 }
   }
 }
 
@@ -38,6 +40,7 @@ pub spec fn Engine.may_commit(self, transaction: Transaction) -> Bool {
     :correct(meter, _) => @meters.has(meter)
     :move(meter, place) => @meters.has(meter) and not @is_in(meter, place)
     :reset(place) => @neighborhoods.has(place)
+    :close(place, period) => @neighborhoods.has(place) and not @has(:closed_total(place, period))
   }
 }
 
@@ -45,7 +48,7 @@ spec fn Engine.usage_after(self, transaction: Transaction, name: Text) -> Int {
   match transaction {
     :update(meter, reading) if meter == name => @usage(name) + reading - @reading(name)
     :correct(meter, usage) if meter == name => usage
-    :reset(place) if @is_in(name, place) => 0
+    :reset(place) | :close(place, _) if @is_in(name, place) => 0
     else => @usage(name)
   }
 }
@@ -56,7 +59,7 @@ spec fn Engine.total_after(self, transaction: Transaction, name: Text) -> Int {
     :correct(meter, usage) if @is_in(meter, name) => @total(name) + usage - @usage(meter)
     :move(meter, _) if @is_in(meter, name) => @total(name) - @usage(meter)
     :move(meter, place) if place == name => @total(name) + @usage(meter)
-    :reset(place) if place == name => 0
+    :reset(place) | :close(place, _) if place == name => 0
     else => @total(name)
   }
 }
@@ -143,7 +146,7 @@ pub proof fn totals_add_up(
   match transaction {
     :install(meter, _, _) | :update(meter, _) | :correct(meter, _) | :move(meter, _) =>
       one_share_changes(before, after, place, names, meter)
-    :reset(_) => {}
+    :reset(_) | :close(_, _) => {}
   }
 }
 

@@ -8,7 +8,7 @@ spec fn Engine.inputs_of(self, transaction: Transaction) -> [Id] {
   match transaction {
     :update(meter, _) | :correct(meter, _) => @usage_and_total_of(meter)
     :move(meter, place) => @usage_and_total_of(meter) + @total_of(place)
-    :install(_, _, _) | :reset(_) => []
+    :install(_, _, _) | :reset(_) | :close(_, _) => []
   }
 }
 
@@ -49,14 +49,14 @@ pub spec fn Report.describes(self, engine: Engine) -> Bool {
 
 // What a transaction puts in a record. A placeholder waits on what its record held before, and on
 // one more record, which may be the same one.
-spec type Write = nothing | value | placeholder(also: Record)
+spec type Write = nothing | value | placeholder(also: Record) | cell_of(Record)
 
 spec fn Engine.write_to(self, transaction: Transaction, record: Record) -> Write {
   match record {
     :usage(name) => match transaction {
       :update(meter, _) if meter == name => :placeholder(record)
       :install(meter, _, _) | :correct(meter, _) if meter == name => :value
-      :reset(place) if @is_in(name, place) => :value
+      :reset(place) | :close(place, _) if @is_in(name, place) => :value
       else => :nothing
     }
     :total(name) => match transaction {
@@ -64,9 +64,11 @@ spec fn Engine.write_to(self, transaction: Transaction, record: Record) -> Write
       :correct(meter, _) | :move(meter, _) if @is_in(meter, name) => :placeholder(:usage(meter))
       :move(meter, place) if place == name => :placeholder(:usage(meter))
       :install(_, place, _) if place == name and not @neighborhoods.has(name) => :value
-      :reset(place) if place == name => :value
+      :reset(place) | :close(place, _) if place == name => :value
       else => :nothing
     }
+    :closed_total(place, period) if transaction == :close(place, period) => :cell_of(:total(place))
+    :closed_total(_, _) => :nothing
   }
 }
 
@@ -74,6 +76,7 @@ spec fn Engine.has_written(self, before: Engine, transaction: Transaction, recor
   match before.write_to(transaction, record) {
     :nothing => @cell(record) == before.cell(record)
     :value => @cell(record) is some(id) and @graph.formula(id) is none
+    :cell_of(current) => @cell(record) == before.cell(current)
     :placeholder(also) => {
       id = @cell(record) else return false
       formula = @graph.formula(id) else return false
@@ -98,6 +101,7 @@ spec fn Engine.cell(self, record: Record) -> Id? {
   match record {
     :usage(name) => @meters.get(name)?.usage
     :total(name) => @neighborhoods.get(name)?.total
+    :closed_total(place, period) => @archive.get(place, period)?.total
   }
 }
 

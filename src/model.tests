@@ -6,6 +6,7 @@
 // There are few names, so that steps often meet.
 pub type MeterName = ann | bo | cy
 pub type Place = north | south
+pub type Month = jan | feb
 
 pub type Step =
   | install(MeterName, Place, reading: u8)
@@ -14,8 +15,10 @@ pub type Step =
   | correct(MeterName, usage: u8)
   | move(MeterName, Place)
   | reset(Place)
+  | close(Place, Month)
   | read_usage(MeterName)
   | read_total(Place)
+  | read_closed_total(Place, Month)
   | report
 
 pub type SmallLimit = Int where 1 <= it <= 6
@@ -24,6 +27,7 @@ pub type SmallLimit = Int where 1 <= it <= 6
 pub data Exchange { line: Text, answer: Text }
 
 type Meter { place: Place, reading: Int, usage: Int = 0 }
+type Closed { place: Place, month: Month, usages: Map<MeterName, Int> }
 type Status = waiting | done_for_read | done_for_limit
 type Placeholder { inputs: List<Int>, status: Status = :waiting }
 
@@ -32,8 +36,10 @@ type Model {
   committed: Int = 0,
   meters: Map<MeterName, Meter> = Map(),
   places: Set<Place> = Set(),
+  closed: List<Closed> = [],
   placeholders: List<Placeholder> = [],
   // The placeholder that was last written to a meter's or a place's record, if it's still there.
+  // A closed record has a name such as "north jan ann", or "north jan north" for the total.
   latest: Map<Text, Int> = Map(),
 }
 
@@ -56,8 +62,11 @@ fn Model.play(edit self, step: Step) -> List<Exchange> {
     :correct(name, usage) => ("correct {name} {usage}", @correct(name, usage))
     :move(name, place) => ("move {name} {place}", @move(name, place))
     :reset(place) => ("reset {place}", @reset(place))
+    :close(place, month) => ("close {place} {month}", @close(place, month))
     :read_usage(name) => ("read usage {name}", @read_usage(name))
     :read_total(place) => ("read total {place}", @read_total(place))
+    :read_closed_total(place, month) =>
+      ("read total {place} {month}", @read_closed_total(place, month))
     :report => ("report", @report())
   }
 
@@ -121,6 +130,26 @@ fn Model.reset(edit self, place: Place) -> Text {
   @commit()
 }
 
+fn Model.close(edit self, place: Place, month: Month) -> Text {
+  if not @places.has(place) { return "refused: there's no neighborhood {place}" }
+  if @find_closed(place, month) is not none { return "refused: {place} has already closed {month}" }
+  var usages = Map<MeterName, Int>()
+  for name, meter in @meters {
+    if meter.place == place { usages[name] = meter.usage }
+  }
+
+  for record in usages.map((name, _) => "{name}") + ["{place}"] {
+    if @latest.get(record) is some(top) { @latest["{place} {month} {record}"] = top }
+  }
+
+  @closed.push(Closed { place, month, usages })
+  @reset(place)
+}
+
+fn Model.find_closed(self, place: Place, month: Month) -> Int? {
+  @closed.find_where(each => each.place == place and each.month == month)
+}
+
 fn Model.commit(edit self) -> Text {
   @committed += 1
   "committed {@committed}"
@@ -135,6 +164,13 @@ fn Model.read_total(edit self, place: Place) -> Text {
   if not @places.has(place) { return "refused: there's no neighborhood {place}" }
   total = @meters.values().filter(meter => meter.place == place).sum(meter => meter.usage)
   "total {place} {total} (evaluated {@evaluate_record(place.name)})"
+}
+
+fn Model.read_closed_total(edit self, place: Place, month: Month) -> Text {
+  if not @places.has(place) { return "refused: there's no neighborhood {place}" }
+  at = @find_closed(place, month) else return "refused: {place} has no period {month}"
+  total = @closed[at].usages.values().sum()
+  "total {place} {month} {total} (evaluated {@evaluate_record("{place} {month} {place}")})"
 }
 
 fn Model.write(edit self, record: Str, input_records: [Str]) {

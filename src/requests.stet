@@ -75,10 +75,17 @@ pub fn Answer.is_change(self) -> Bool {
 pub fn Answer.text(self) -> Text {
   match self {
     :committed(number) => "committed {number}\n"
-    :value(:usage(name), value, evaluated) => "usage {name} {value} (evaluated {evaluated})\n"
-    :value(:total(name), value, evaluated) => "total {name} {value} (evaluated {evaluated})\n"
+    :value(record, value, evaluated) => "{label_of(record)} {value} (evaluated {evaluated})\n"
     :report(report) => report_text(report)
     :refused(reason) => "refused: {refusal_text(reason)}\n"
+  }
+}
+
+fn label_of(record: Record) -> Text {
+  match record {
+    :usage(meter) => "usage {meter}"
+    :total(neighborhood) => "total {neighborhood}"
+    :closed_total(neighborhood, period) => "total {neighborhood} {period}"
   }
 }
 
@@ -89,6 +96,8 @@ pub fn refusal_text(reason: Refusal) -> Text {
     :already_installed(meter) => "{meter} is already installed"
     :already_there(meter, neighborhood) => "{meter} is already in {neighborhood}"
     :reading_went_down(meter, last_reading) => "{meter} already reads {last_reading}"
+    :already_closed(neighborhood, period) => "{neighborhood} has already closed {period}"
+    :no_period(owner, period) => "{owner} has no period {period}"
   }
 }
 

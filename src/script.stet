@@ -6,14 +6,15 @@ pub table Mistake | message: LogLine {
   not_utf8        | "the line isn't UTF-8"
   unprintable     | "the line has a control character"
   stray_cr        | "a CR may only be the last character of its line"
-  unknown_command | "expected install, update, correct, move, reset, read or report"
+  unknown_command | "expected install, update, correct, move, reset, close, read or report"
   bad_figure      | "expected a whole number from 0 to 9223372036854775807"
   bad_install     | "expected install METER NEIGHBORHOOD READING"
   bad_update      | "expected update METER READING"
   bad_correct     | "expected correct METER USAGE"
   bad_move        | "expected move METER NEIGHBORHOOD"
   bad_reset       | "expected reset NEIGHBORHOOD"
-  bad_read        | "expected read usage METER, or read total NEIGHBORHOOD"
+  bad_close       | "expected close NEIGHBORHOOD PERIOD"
+  bad_read        | "expected read usage METER, or read total NEIGHBORHOOD [PERIOD]"
   bad_report      | "expected nothing after report"
   unfinished      | "a transaction has to end with a newline, or it may be cut short"
 }
@@ -31,8 +32,10 @@ pub fn parse(line: [u8]) -> Request? {
     ["correct", meter, usage] => :commit(:correct(meter, parse_figure(usage)))
     ["move", meter, neighborhood] => :commit(:move(meter, neighborhood))
     ["reset", neighborhood] => :commit(:reset(neighborhood))
+    ["close", neighborhood, period] => :commit(:close(neighborhood, period))
     ["read", "usage", meter] => :read(:usage(meter))
     ["read", "total", neighborhood] => :read(:total(neighborhood))
+    ["read", "total", neighborhood, period] => :read(:closed_total(neighborhood, period))
     ["report"] => :report
     [command, ..] => fail misuse_of(command)
   }
@@ -44,6 +47,7 @@ table misuse_of(command: Str) -> Mistake {
   "correct" => :bad_correct
   "move"    => :bad_move
   "reset"   => :bad_reset
+  "close"   => :bad_close
   "read"    => :bad_read
   "report"  => :bad_report
   else      => :unknown_command

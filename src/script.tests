@@ -4,8 +4,10 @@ test "each kind of line" {
   expect parse("correct ann 0") == :commit(:correct("ann", 0))
   expect parse("move ann südstadt") == :commit(:move("ann", "südstadt"))
   expect parse("reset north") == :commit(:reset("north"))
+  expect parse("close north jan") == :commit(:close("north", "jan"))
   expect parse("read usage ann") == :read(:usage("ann"))
   expect parse("read total north") == :read(:total("north"))
+  expect parse("read total north jan") == :read(:closed_total("north", "jan"))
   expect parse("report") == :report
 }
 
@@ -25,6 +27,7 @@ test "a mistake says what was expected" {
   expect parse("correct ann") fails :bad_correct
   expect parse("move ann") fails :bad_move
   expect parse("reset") fails :bad_reset
+  expect parse("close north") fails :bad_close
   expect parse("read ann") fails :bad_read
   expect parse("report north") fails :bad_report
   expect parse("Update ann 1") fails :unknown_command
