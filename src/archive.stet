@@ -24,6 +24,12 @@ pub fn Archive.keep(edit self, neighborhood: Text, name: Text, take period: Peri
   kept[name] = period
 }
 
+pub fn Archive.remove(edit self, neighborhood: Text, name: Text) -> Period {
+  period = @periods[neighborhood].swap_remove(name) else panic("only a kept period is removed")
+  if @periods[neighborhood].is_empty() { @periods.swap_remove(neighborhood) }
+  period
+}
+
 pub fn Period.cells(self) -> List<Id> { @bills.values() + [@total] }
 
 pub fn Archive.cells(self) -> List<Id> {

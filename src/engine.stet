@@ -20,6 +20,7 @@ pub type Transaction =
   | move(meter: Text, neighborhood: Text)
   | reset(neighborhood: Text)
   | close(neighborhood: Text, period: Text)
+  | forget(neighborhood: Text, period: Text)
 
 // Something that can be read.
 pub type Record =
@@ -92,6 +93,7 @@ pub fn Engine.commit(edit self, transaction: Transaction) {
     :move(meter, neighborhood) => @move(meter, neighborhood)
     :reset(neighborhood) => @reset(neighborhood)
     :close(neighborhood, period) => @close(neighborhood, period)
+    :forget(neighborhood, period) => @forget(neighborhood, period)
   }
 }
 
@@ -112,6 +114,9 @@ fn Engine.refusal(self, transaction: Transaction) -> Refusal? {
     :close(name, period) => {
       if not @neighborhoods.has(name) { return :unknown_neighborhood(name) }
       if @archive.get(name, period) is not none { return :already_closed(name, period) }
+    }
+    :forget(name, period) => if @archive.get(name, period) is none {
+      return @missing_period(name, period)
     }
   }
 
@@ -223,6 +228,10 @@ fn Engine.current_period(self, name: Text) -> Period {
   var bills = Map<Text, Id>()
   for meter in neighborhood.meters { bills[meter] = @meters[meter].usage }
   Period { closed_at: @committed, total: neighborhood.total, bills }
+}
+
+fn Engine.forget(edit self, name: Text, period: Text) {
+  for id in @archive.remove(name, period).cells() { @graph.release(id) }
 }
 
 fn Engine.open_neighborhood(edit self, name: Text) {

@@ -56,6 +56,24 @@ test "a close zeroes the figures, and keeps the old ones without evaluating them
   expect engine.graph.work == Work { created: 7, done_for_reads: 3, unnecessary: 1 }
 }
 
+test "forgetting a period makes unnecessary only the work that nothing else needs" {
+  var engine = two_neighbors()
+  engine.commit(:move("ann", "south"))
+  engine.commit(:close("south", "jan"))
+  engine.commit(:forget("south", "jan"))
+  expect engine.graph.work == Work { created: 8, unnecessary: 1 }
+  expect engine.read(:closed_total("south", "jan")) fails :no_period("south", "jan")
+  expect engine.read(:total("north")) == 5
+}
+
+test "a forgotten period takes no room" {
+  var engine = two_neighbors()
+  engine.commit(:close("north", "jan"))
+  engine.commit(:forget("north", "jan"))
+  expect engine.archive == Archive(Map())
+  expect engine.snapshot().graph.cells == [:known(0), :known(0), :known(0)]
+}
+
 test "the quick part refuses what can't commit" {
   var engine = two_neighbors()
   expect engine.commit(:install("ann", "south", 0)) fails :already_installed("ann")

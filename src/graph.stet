@@ -254,8 +254,8 @@ pub fn Graph.hold(edit self, id: Id) {
   @cell(id).holders += 1
 }
 
-// Gives up a hold on a cell, because its record has been overwritten. A placeholder that loses its
-// last holder can never be read, so it's dropped, and gives up its own holds.
+// Gives up a hold on a cell, because its record is overwritten or gone. A placeholder that loses
+// its last holder can never be read, so it's dropped, and gives up its own holds.
 pub fn Graph.release(edit self, id: Id) {
   claim @lost_hold_on(id, old self)
   claim @values == old @values and @keeps_formulas_of(old self)

@@ -8,7 +8,7 @@ spec fn Engine.inputs_of(self, transaction: Transaction) -> [Id] {
   match transaction {
     :update(meter, _) | :correct(meter, _) => @usage_and_total_of(meter)
     :move(meter, place) => @usage_and_total_of(meter) + @total_of(place)
-    :install(_, _, _) | :reset(_) | :close(_, _) => []
+    :install(_, _, _) | :reset(_) | :close(_, _) | :forget(_, _) => []
   }
 }
 
@@ -49,7 +49,7 @@ pub spec fn Report.describes(self, engine: Engine) -> Bool {
 
 // What a transaction puts in a record. A placeholder waits on what its record held before, and on
 // one more record, which may be the same one.
-spec type Write = nothing | value | placeholder(also: Record) | cell_of(Record)
+spec type Write = nothing | value | placeholder(also: Record) | cell_of(Record) | removal
 
 spec fn Engine.write_to(self, transaction: Transaction, record: Record) -> Write {
   match record {
@@ -68,6 +68,7 @@ spec fn Engine.write_to(self, transaction: Transaction, record: Record) -> Write
       else => :nothing
     }
     :closed_total(place, period) if transaction == :close(place, period) => :cell_of(:total(place))
+    :closed_total(place, period) if transaction == :forget(place, period) => :removal
     :closed_total(_, _) => :nothing
   }
 }
@@ -77,6 +78,7 @@ spec fn Engine.has_written(self, before: Engine, transaction: Transaction, recor
     :nothing => @cell(record) == before.cell(record)
     :value => @cell(record) is some(id) and @graph.formula(id) is none
     :cell_of(current) => @cell(record) == before.cell(current)
+    :removal => @cell(record) is none
     :placeholder(also) => {
       id = @cell(record) else return false
       formula = @graph.formula(id) else return false

@@ -16,6 +16,7 @@ pub type Step =
   | move(MeterName, Place)
   | reset(Place)
   | close(Place, Month)
+  | forget(Place, Month)
   | read_usage(MeterName)
   | read_total(Place)
   | read_closed_total(Place, Month)
@@ -63,6 +64,7 @@ fn Model.play(edit self, step: Step) -> List<Exchange> {
     :move(name, place) => ("move {name} {place}", @move(name, place))
     :reset(place) => ("reset {place}", @reset(place))
     :close(place, month) => ("close {place} {month}", @close(place, month))
+    :forget(place, month) => ("forget {place} {month}", @forget(place, month))
     :read_usage(name) => ("read usage {name}", @read_usage(name))
     :read_total(place) => ("read total {place}", @read_total(place))
     :read_closed_total(place, month) =>
@@ -144,6 +146,14 @@ fn Model.close(edit self, place: Place, month: Month) -> Text {
 
   @closed.push(Closed { place, month, usages })
   @reset(place)
+}
+
+fn Model.forget(edit self, place: Place, month: Month) -> Text {
+  if not @places.has(place) { return "refused: there's no neighborhood {place}" }
+  at = @find_closed(place, month) else return "refused: {place} has no period {month}"
+  _ = @closed.remove(at)
+  @latest.retain((record, _) => not record.starts_with("{place} {month} "))
+  @commit()
 }
 
 fn Model.find_closed(self, place: Place, month: Month) -> Int? {

@@ -6,7 +6,7 @@ pub table Mistake | message: LogLine {
   not_utf8        | "the line isn't UTF-8"
   unprintable     | "the line has a control character"
   stray_cr        | "a CR may only be the last character of its line"
-  unknown_command | "expected install, update, correct, move, reset, close, read or report"
+  unknown_command | "expected install, update, correct, move, reset, close, forget, read or report"
   bad_figure      | "expected a whole number from 0 to 9223372036854775807"
   bad_install     | "expected install METER NEIGHBORHOOD READING"
   bad_update      | "expected update METER READING"
@@ -14,6 +14,7 @@ pub table Mistake | message: LogLine {
   bad_move        | "expected move METER NEIGHBORHOOD"
   bad_reset       | "expected reset NEIGHBORHOOD"
   bad_close       | "expected close NEIGHBORHOOD PERIOD"
+  bad_forget      | "expected forget NEIGHBORHOOD PERIOD"
   bad_read        | "expected read usage METER, or read total NEIGHBORHOOD [PERIOD]"
   bad_report      | "expected nothing after report"
   unfinished      | "a transaction has to end with a newline, or it may be cut short"
@@ -33,6 +34,7 @@ pub fn parse(line: [u8]) -> Request? {
     ["move", meter, neighborhood] => :commit(:move(meter, neighborhood))
     ["reset", neighborhood] => :commit(:reset(neighborhood))
     ["close", neighborhood, period] => :commit(:close(neighborhood, period))
+    ["forget", neighborhood, period] => :commit(:forget(neighborhood, period))
     ["read", "usage", meter] => :read(:usage(meter))
     ["read", "total", neighborhood] => :read(:total(neighborhood))
     ["read", "total", neighborhood, period] => :read(:closed_total(neighborhood, period))
@@ -48,6 +50,7 @@ table misuse_of(command: Str) -> Mistake {
   "move"    => :bad_move
   "reset"   => :bad_reset
   "close"   => :bad_close
+  "forget"  => :bad_forget
   "read"    => :bad_read
   "report"  => :bad_report
   else      => :unknown_command

@@ -5,6 +5,7 @@ test "each kind of line" {
   expect parse("move ann südstadt") == :commit(:move("ann", "südstadt"))
   expect parse("reset north") == :commit(:reset("north"))
   expect parse("close north jan") == :commit(:close("north", "jan"))
+  expect parse("forget north jan") == :commit(:forget("north", "jan"))
   expect parse("read usage ann") == :read(:usage("ann"))
   expect parse("read total north") == :read(:total("north"))
   expect parse("read total north jan") == :read(:closed_total("north", "jan"))
@@ -28,6 +29,7 @@ test "a mistake says what was expected" {
   expect parse("move ann") fails :bad_move
   expect parse("reset") fails :bad_reset
   expect parse("close north") fails :bad_close
+  expect parse("forget north jan feb") fails :bad_forget
   expect parse("read ann") fails :bad_read
   expect parse("report north") fails :bad_report
   expect parse("Update ann 1") fails :unknown_command
