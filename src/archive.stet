@@ -19,6 +19,12 @@ pub fn Archive.get(self, neighborhood: Text, name: Text) -> read Period? {
   (try @periods.get(neighborhood)).get(name)
 }
 
+// In the order of their closing.
+pub fn Archive.names_of(self, neighborhood: Text) -> List<Text> {
+  kept = @periods.get(neighborhood) else return []
+  kept.keys().sorted_by(name => kept[name].closed_at)
+}
+
 pub fn Archive.keep(edit self, neighborhood: Text, name: Text, take period: Period) {
   edit kept = @periods.get_or_insert(neighborhood, Map())
   kept[name] = period

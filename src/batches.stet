@@ -9,7 +9,7 @@ spec fn changes_in(batch: [Request], answers: [Answer]) -> [Request] {
   last = answers.last() else return []
   earlier = changes_in(batch, answers[..answers.size - 1])
   request = batch.get(answers.size - 1) else return earlier
-  if last is :report(_) | :refused(_) | :value(_, _, 0) { earlier } else { earlier + [request] }
+  if last is not :committed(_) and last.evaluated() == 0 { earlier } else { earlier + [request] }
 }
 
 spec fn transactions_in(changes: [Request]) -> [Transaction] {

@@ -369,4 +369,5 @@ test "a journal of the first version opens, with its placeholders unevaluated" {
   expect database.ask("read usage ann") == "usage ann 10 (evaluated 1)\n"
   expect database.ask("read total north") == "total north 2 (evaluated 1)\n"
   expect database.ask("read total south") == "total south 10 (evaluated 1)\n"
+  expect database.ask("read periods north") == "periods north\n"
 }

@@ -316,6 +316,11 @@ fn Engine.cell_of(self, record: Record) -> Id {
   }
 }
 
+pub fn Engine.periods_of(self, name: Text) -> List<Text> {
+  if not @neighborhoods.has(name) { fail Refusal.unknown_neighborhood(name) }
+  @archive.names_of(name)
+}
+
 // The refusal for a period that isn't kept.
 fn Engine.missing_period(self, name: Text, period: Text) -> Refusal {
   if @neighborhoods.has(name) { :no_period(name, period) } else { :unknown_neighborhood(name) }

@@ -81,6 +81,7 @@ fn output_of_own_command(exchange: Exchange) -> Text {
   is_refused = exchange.answer.starts_with("refused")
   match exchange.line.words().list() {
     ["read", kind, name] if not is_refused => output_of("read db {kind} {name}")
+    ["read", kind, name, period] if not is_refused => output_of("read db {kind} {name} {period}")
     ["report"] => output_of("report db")
     else => output_of("run db", exchange.line)
   }

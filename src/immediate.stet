@@ -33,6 +33,21 @@ pub spec fn Engine.value(self, record: Record) -> Int {
   }
 }
 
+// The number of the transaction that closed a period, if it's still kept.
+spec fn Engine.closed_at(self, place: Text, period: Text) -> Int? {
+  @archive.get(place, period)?.closed_at
+}
+
+// Whether these are the neighborhood's periods, in the order of their closing.
+pub spec fn Engine.has_periods(self, place: Text, names: [Text]) -> Bool {
+  (every name: Text {
+    names.count_of(name) == one_if(@closed_at(place, name) is not none)
+  })
+    and every at in 1..names.size {
+      (@closed_at(place, names[at - 1]) else 0) <= (@closed_at(place, names[at]) else 0)
+    }
+}
+
 pub spec fn Engine.may_commit(self, transaction: Transaction) -> Bool {
   match transaction {
     :install(meter, _, _) => not @meters.has(meter)

@@ -3,24 +3,23 @@ import cli
 import io
 import system
 import ./database { default_min_record_bytes }
-import ./engine { Record }
 import ./graph { DepthLimit }
-import ./requests
+import ./requests { Request }
 import ./session
 
 // Commits meter updates first, and calculates usage and totals when they're read.
 type Command =
   | init(folder: cli.File, Init)              // create an empty database
   | run(folder: cli.File, script: cli.File?)  // run a script, or standard input
-  // print `usage METER` or `total NEIGHBORHOOD`
-  | read(folder: cli.File, kind: Kind, name: Text)
+  // print a meter's usage, or a neighborhood's total or periods
+  | read(folder: cli.File, kind: Kind, name: Text, period: Text?)
   | report(folder: cli.File)  // print the work done, postponed and made unnecessary
 
 data Init {
   depth_limit: DepthLimit = 100,  // the most placeholders that may wait in one chain
 }
 
-type Kind = usage | total
+type Kind = usage | total | periods
 
 Command is cli.Cli
 
@@ -44,9 +43,18 @@ fn is_ordinary_file(input: io.Reader, path: Path?) -> Bool {
   input.size() is not none or io.stat(path else "/dev/stdin")?.kind == :file
 }
 
-fn read(folder: Path, record: Record) -> u8 {
+fn read(folder: Path, kind: Kind, name: Text, closed: Text?) -> u8 {
+  request: Request = match (kind, closed) {
+    (:usage, none) => :read(:usage(name))
+    (:total, none) => :read(:total(name))
+    (:total, some(period)) => :read(:closed_total(name, period))
+    (:periods, none) => :periods(name)
+    (:usage | :periods, some(_)) =>
+      return cli.report(cli.invalid("later", "{kind} takes no PERIOD"))
+  }
+
   var opened = database.open(folder)
-  answer = opened.run([:read(record)])[0]
+  answer = opened.run([request])[0]
   if answer is :refused(reason) {
     return io.report(1, "later: {system.unquoted_line(requests.refusal_text(reason))}")
   }
@@ -60,8 +68,7 @@ fn perform(command: Command, min_record_bytes: Size) -> u8 {
   match command {
     :init(folder, options) => database.create(folder.path(), options.depth_limit)
     :run(folder, script) => return run_script(folder.path(), script?.path(), min_record_bytes)
-    :read(folder, :usage, name) => return read(folder.path(), :usage(name))
-    :read(folder, :total, name) => return read(folder.path(), :total(name))
+    :read(folder, kind, name, period) => return read(folder.path(), kind, name, period)
     :report(folder) => {
       var opened = database.open(folder.path())
       session.run_batch(edit opened, [:report])

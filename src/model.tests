@@ -6,7 +6,7 @@
 // There are few names, so that steps often meet.
 pub type MeterName = ann | bo | cy
 pub type Place = north | south
-pub type Month = jan | feb
+pub type Month = jan | feb | mar
 
 pub type Step =
   | install(MeterName, Place, reading: u8)
@@ -20,6 +20,7 @@ pub type Step =
   | read_usage(MeterName)
   | read_total(Place)
   | read_closed_total(Place, Month)
+  | read_periods(Place)
   | report
 
 pub type SmallLimit = Int where 1 <= it <= 6
@@ -69,6 +70,7 @@ fn Model.play(edit self, step: Step) -> List<Exchange> {
     :read_total(place) => ("read total {place}", @read_total(place))
     :read_closed_total(place, month) =>
       ("read total {place} {month}", @read_closed_total(place, month))
+    :read_periods(place) => ("read periods {place}", @read_periods(place))
     :report => ("report", @report())
   }
 
@@ -181,6 +183,16 @@ fn Model.read_closed_total(edit self, place: Place, month: Month) -> Text {
   at = @find_closed(place, month) else return "refused: {place} has no period {month}"
   total = @closed[at].usages.values().sum()
   "total {place} {month} {total} (evaluated {@evaluate_record("{place} {month} {place}")})"
+}
+
+fn Model.read_periods(self, place: Place) -> Text {
+  if not @places.has(place) { return "refused: there's no neighborhood {place}" }
+  var answer = "periods {place}"
+  for closed in @closed {
+    if closed.place == place { answer.add(" {closed.month}") }
+  }
+
+  answer
 }
 
 fn Model.write(edit self, record: Str, input_records: [Str]) {

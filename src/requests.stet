@@ -3,13 +3,14 @@ import bytes { Bytes }
 import ./engine { Engine, Record, Refusal, Report, Transaction }
 import ./formula { Amount }
 
-pub type Request = commit(Transaction) | read(Record) | report
+pub type Request = commit(Transaction) | read(Record) | report | periods(neighborhood: Text)
 
 pub Request is Bytes { is_saved = true }
 
 pub type Answer =
   | committed(number: Size)
   | value(Record, Amount, evaluated: Int)
+  | periods(neighborhood: Text, names: List<Text>)
   | report(Report)
   | refused(Refusal)
 
@@ -20,7 +21,9 @@ pub spec fn Answer.is_right_for(self, request: Request, engine: Engine) -> Bool 
       self is :committed(number) and number == engine.committed + 1
     :read(record) if engine.has(record) =>
       self is :value(named, value, _) and named == record and value == engine.value(record)
-    :commit(_) | :read(_) => self is :refused(_)
+    :periods(place) if engine.has(:total(place)) =>
+      self is :periods(named, names) and named == place and engine.has_periods(place, names)
+    :commit(_) | :read(_) | :periods(_) => self is :refused(_)
     :report => self is :report(report) and report.describes(engine)
   }
 }
@@ -45,7 +48,7 @@ pub fn answer(edit engine: Engine, request: Request) -> Answer {
     engine.worked_only_for(old engine, record, evaluated)
   }
 
-  claim if result is :report(_) | :refused(_) { engine.is_idle_since(old engine) }
+  claim if result is :periods(_, _) | :report(_) | :refused(_) { engine.is_idle_since(old engine) }
   claim engine.work().done_for_reads == old engine.work().done_for_reads + result.evaluated()
 
   match request {
@@ -58,6 +61,8 @@ pub fn answer(edit engine: Engine, request: Request) -> Answer {
       value = engine.read(record) catch reason { return :refused(reason) }
       :value(record, value, engine.work().done_for_reads - done_before)
     }
+    :periods(name) =>
+      :periods(name, engine.periods_of(name) catch reason { return :refused(reason) })
     :report => :report(engine.report())
   }
 }
@@ -67,7 +72,7 @@ pub fn Answer.is_change(self) -> Bool {
   match self {
     :committed(_) => true
     :value(_, _, evaluated) => evaluated > 0
-    :report(_) | :refused(_) => false
+    :periods(_, _) | :report(_) | :refused(_) => false
   }
 }
 
@@ -76,6 +81,8 @@ pub fn Answer.text(self) -> Text {
   match self {
     :committed(number) => "committed {number}\n"
     :value(record, value, evaluated) => "{label_of(record)} {value} (evaluated {evaluated})\n"
+    :periods(neighborhood, names) =>
+      "periods {neighborhood}{names.map(name => " {name}").join("")}\n"
     :report(report) => report_text(report)
     :refused(reason) => "refused: {refusal_text(reason)}\n"
   }

@@ -27,6 +27,19 @@ test "a refusal says why" {
   expect answers_to(["install ann north 10", line]) == "committed 1\nrefused: {reason}\n"
 }
 
+test "periods are listed in the order of their closing, whichever are forgotten" {
+  output = answers_to([
+    "install ann north 0",
+    "close north jan",
+    "close north mar",
+    "close north feb",
+    "forget north jan",
+    "close north jan",
+    "read periods north",
+  ])
+  expect output.ends_with("periods north mar feb jan\n")
+}
+
 test "the report accounts for every placeholder" {
   output = answers_to([
     "install ann north 0",

@@ -15,7 +15,10 @@ pub table Mistake | message: LogLine {
   bad_reset       | "expected reset NEIGHBORHOOD"
   bad_close       | "expected close NEIGHBORHOOD PERIOD"
   bad_forget      | "expected forget NEIGHBORHOOD PERIOD"
-  bad_read        | "expected read usage METER, or read total NEIGHBORHOOD [PERIOD]"
+  bad_read        | "expected usage, total or periods after read"
+  bad_usage       | "expected read usage METER"
+  bad_total       | "expected read total NEIGHBORHOOD [PERIOD]"
+  bad_periods     | "expected read periods NEIGHBORHOOD"
   bad_report      | "expected nothing after report"
   unfinished      | "a transaction has to end with a newline, or it may be cut short"
 }
@@ -38,7 +41,9 @@ pub fn parse(line: [u8]) -> Request? {
     ["read", "usage", meter] => :read(:usage(meter))
     ["read", "total", neighborhood] => :read(:total(neighborhood))
     ["read", "total", neighborhood, period] => :read(:closed_total(neighborhood, period))
+    ["read", "periods", neighborhood] => :periods(neighborhood)
     ["report"] => :report
+    ["read", kind, ..] => fail misuse_of_read(kind)
     [command, ..] => fail misuse_of(command)
   }
 }
@@ -54,6 +59,13 @@ table misuse_of(command: Str) -> Mistake {
   "read"    => :bad_read
   "report"  => :bad_report
   else      => :unknown_command
+}
+
+table misuse_of_read(kind: Str) -> Mistake {
+  "usage"   => :bad_usage
+  "total"   => :bad_total
+  "periods" => :bad_periods
+  else      => :bad_read
 }
 
 // A comment begins at a word that starts with #, so a name such as flat#2 is read whole.

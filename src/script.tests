@@ -9,6 +9,7 @@ test "each kind of line" {
   expect parse("read usage ann") == :read(:usage("ann"))
   expect parse("read total north") == :read(:total("north"))
   expect parse("read total north jan") == :read(:closed_total("north", "jan"))
+  expect parse("read periods north") == :periods("north")
   expect parse("report") == :report
 }
 
@@ -31,6 +32,9 @@ test "a mistake says what was expected" {
   expect parse("close north") fails :bad_close
   expect parse("forget north jan feb") fails :bad_forget
   expect parse("read ann") fails :bad_read
+  expect parse("read usage") fails :bad_usage
+  expect parse("read total north jan feb") fails :bad_total
+  expect parse("read periods north jan") fails :bad_periods
   expect parse("report north") fails :bad_report
   expect parse("Update ann 1") fails :unknown_command
   expect parse(each("\rreport", "report\r ", "report\r\r", "# a\rb\r")) fails :stray_cr
