@@ -27,6 +27,7 @@ pub type Record =
   | usage(meter: Text)
   | total(neighborhood: Text)
   | closed_total(neighborhood: Text, period: Text)
+  | bill(neighborhood: Text, period: Text, meter: Text)
 
 pub type Refusal =
   | unknown_meter(Text)
@@ -313,7 +314,19 @@ fn Engine.cell_of(self, record: Record) -> Id {
     :total(name) => @neighborhoods.get(name)?.total else fail Refusal.unknown_neighborhood(name)
     :closed_total(name, period) =>
       @archive.get(name, period)?.total else fail @missing_period(name, period)
+    :bill(name, period, meter) => {
+      closed = @archive.get(name, period) else fail @missing_period(name, period)
+      closed.bills.get(meter) else fail Refusal.no_period(meter, period)
+    }
   }
+}
+
+// A closed period's bills, in the order of their meters' names, and then its total.
+pub fn Engine.statement_of(self, name: Text, period: Text) -> List<Record> {
+  closed = @archive.get(name, period) else fail @missing_period(name, period)
+  var records = closed.bills.keys().sorted().map(meter => Record.bill(name, period, meter))
+  records.push(:closed_total(name, period))
+  records
 }
 
 pub fn Engine.periods_of(self, name: Text) -> List<Text> {

@@ -21,7 +21,7 @@ pub spec fn Engine.has(self, record: Record) -> Bool {
   match record {
     :usage(name) => @meters.has(name)
     :total(name) => @neighborhoods.has(name)
-    :closed_total(_, _) => @cell(record) is not none
+    :closed_total(_, _) | :bill(_, _, _) => @cell(record) is not none
   }
 }
 
@@ -29,7 +29,11 @@ pub spec fn Engine.value(self, record: Record) -> Int {
   match record {
     :usage(name) => @usage(name)
     :total(name) => @total(name)
-    :closed_total(_, _) => if @cell(record) is some(id) { value_at(@graph.values, id) } else { 0 }
+    :closed_total(_, _) | :bill(_, _, _) => if @cell(record) is some(id) {
+      value_at(@graph.values, id)
+    } else {
+      0
+    }
   }
 }
 
@@ -46,6 +50,19 @@ pub spec fn Engine.has_periods(self, place: Text, names: [Text]) -> Bool {
     and every at in 1..names.size {
       (@closed_at(place, names[at - 1]) else 0) <= (@closed_at(place, names[at]) else 0)
     }
+}
+
+// Whether these are a period's bills, in the order of their meters' names, and then its total.
+pub spec fn Engine.has_statement(self, place: Text, period: Text, records: [Record]) -> Bool {
+  any meters: List<Text> {
+    meters.is_sorted()
+      and (every meter: Text {
+        meters.count_of(meter) == one_if(@has(:bill(place, period, meter)))
+      })
+      and records
+        == meters.map(meter => Record.bill(place, period, meter))
+          + [Record.closed_total(place, period)]
+  }
 }
 
 pub spec fn Engine.may_commit(self, transaction: Transaction) -> Bool {

@@ -68,8 +68,14 @@ spec fn Engine.write_to(self, transaction: Transaction, record: Record) -> Write
       else => :nothing
     }
     :closed_total(place, period) if transaction == :close(place, period) => :cell_of(:total(place))
-    :closed_total(place, period) if transaction == :forget(place, period) => :removal
-    :closed_total(_, _) => :nothing
+    :bill(place, period, meter) if transaction == :close(place, period) and @is_in(meter, place) =>
+      :cell_of(:usage(meter))
+    :closed_total(place, period) | :bill(place, period, _) => if transaction
+        == :forget(place, period) {
+      :removal
+    } else {
+      :nothing
+    }
   }
 }
 
@@ -104,6 +110,7 @@ spec fn Engine.cell(self, record: Record) -> Id? {
     :usage(name) => @meters.get(name)?.usage
     :total(name) => @neighborhoods.get(name)?.total
     :closed_total(place, period) => @archive.get(place, period)?.total
+    :bill(place, period, meter) => (try @archive.get(place, period)).bills.get(meter)
   }
 }
 

@@ -11,7 +11,7 @@ import ./session
 type Command =
   | init(folder: cli.File, Init)              // create an empty database
   | run(folder: cli.File, script: cli.File?)  // run a script, or standard input
-  // print a meter's usage, or a neighborhood's total or periods
+  // print a meter's usage, or a neighborhood's total, bills or periods
   | read(folder: cli.File, kind: Kind, name: Text, period: Text?)
   | report(folder: cli.File)  // print the work done, postponed and made unnecessary
 
@@ -19,7 +19,7 @@ data Init {
   depth_limit: DepthLimit = 100,  // the most placeholders that may wait in one chain
 }
 
-type Kind = usage | total | periods
+type Kind = usage | total | bills | periods
 
 Command is cli.Cli
 
@@ -48,6 +48,8 @@ fn read(folder: Path, kind: Kind, name: Text, closed: Text?) -> u8 {
     (:usage, none) => :read(:usage(name))
     (:total, none) => :read(:total(name))
     (:total, some(period)) => :read(:closed_total(name, period))
+    (:bills, none) => return cli.report(cli.invalid("later", "bills needs a PERIOD"))
+    (:bills, some(period)) => :bills(name, period)
     (:periods, none) => :periods(name)
     (:usage | :periods, some(_)) =>
       return cli.report(cli.invalid("later", "{kind} takes no PERIOD"))

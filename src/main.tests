@@ -92,6 +92,7 @@ test "each failure has its message and its exit code" {
   with_database(100, () => {
     expect run_command("read db total north") == failure(1, "there's no neighborhood north")
     expect run_command("read db periods north jan").exit_code == 2
+    expect run_command("read db bills north").exit_code == 2
     expect run_command("init other --depth-limit 0").exit_code == 2
     expect run_command("init db") == failure(3, "there's already a database in that folder")
     expect run_command("report other")

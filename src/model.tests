@@ -20,6 +20,7 @@ pub type Step =
   | read_usage(MeterName)
   | read_total(Place)
   | read_closed_total(Place, Month)
+  | read_bills(Place, Month)
   | read_periods(Place)
   | report
 
@@ -70,6 +71,7 @@ fn Model.play(edit self, step: Step) -> List<Exchange> {
     :read_total(place) => ("read total {place}", @read_total(place))
     :read_closed_total(place, month) =>
       ("read total {place} {month}", @read_closed_total(place, month))
+    :read_bills(place, month) => ("read bills {place} {month}", @read_bills(place, month))
     :read_periods(place) => ("read periods {place}", @read_periods(place))
     :report => ("report", @report())
   }
@@ -183,6 +185,19 @@ fn Model.read_closed_total(edit self, place: Place, month: Month) -> Text {
   at = @find_closed(place, month) else return "refused: {place} has no period {month}"
   total = @closed[at].usages.values().sum()
   "total {place} {month} {total} (evaluated {@evaluate_record("{place} {month} {place}")})"
+}
+
+fn Model.read_bills(edit self, place: Place, month: Month) -> Text {
+  var bills = ""
+  if @find_closed(place, month) is some(at) {
+    for name in MeterName.all {
+      usage = @closed[at].usages.get(name) else continue
+      evaluated = @evaluate_record("{place} {month} {name}")
+      bills.add("bill {name} {month} {usage} (evaluated {evaluated})\n")
+    }
+  }
+
+  bills + @read_closed_total(place, month)
 }
 
 fn Model.read_periods(self, place: Place) -> Text {

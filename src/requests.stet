@@ -3,13 +3,22 @@ import bytes { Bytes }
 import ./engine { Engine, Record, Refusal, Report, Transaction }
 import ./formula { Amount }
 
-pub type Request = commit(Transaction) | read(Record) | report | periods(neighborhood: Text)
+pub type Request =
+  | commit(Transaction)
+  | read(Record)
+  | report
+  | periods(neighborhood: Text)
+  | bills(neighborhood: Text, period: Text)
 
 pub Request is Bytes { is_saved = true }
 
+// A record's value, and how many placeholders were evaluated to get it.
+pub data Readout { record: Record, value: Amount, evaluated: Size }
+
 pub type Answer =
   | committed(number: Size)
-  | value(Record, Amount, evaluated: Int)
+  | value(Readout)
+  | bills(List<Readout>)
   | periods(neighborhood: Text, names: List<Text>)
   | report(Report)
   | refused(Refusal)
@@ -20,16 +29,23 @@ pub spec fn Answer.is_right_for(self, request: Request, engine: Engine) -> Bool 
     :commit(transaction) if engine.may_commit(transaction) =>
       self is :committed(number) and number == engine.committed + 1
     :read(record) if engine.has(record) =>
-      self is :value(named, value, _) and named == record and value == engine.value(record)
+      self is :value(readout) and readout.record == record and readout.value == engine.value(record)
+    :bills(place, period) if engine.has(:closed_total(place, period)) => self is :bills(readouts)
+      and engine.has_statement(place, period, readouts.map(readout => readout.record))
+      and every readout in readouts { readout.value == engine.value(readout.record) }
     :periods(place) if engine.has(:total(place)) =>
       self is :periods(named, names) and named == place and engine.has_periods(place, names)
-    :commit(_) | :read(_) | :periods(_) => self is :refused(_)
+    :commit(_) | :read(_) | :bills(_, _) | :periods(_) => self is :refused(_)
     :report => self is :report(report) and report.describes(engine)
   }
 }
 
 pub spec fn Answer.evaluated(self) -> Int {
-  if self is :value(_, _, evaluated) { evaluated } else { 0 }
+  match self {
+    :value(readout) => readout.evaluated
+    :bills(readouts) => readouts.sum(readout => readout.evaluated)
+    :committed(_) | :periods(_, _) | :report(_) | :refused(_) => 0
+  }
 }
 
 pub fn answer(edit engine: Engine, request: Request) -> Answer {
@@ -44,34 +60,47 @@ pub fn answer(edit engine: Engine, request: Request) -> Answer {
     engine.stands_for_the_same_as(old engine) and engine.has_records_of(old engine)
   }
 
-  claim if result is :value(record, _, evaluated) {
-    engine.worked_only_for(old engine, record, evaluated)
+  claim if result is :value(readout) {
+    engine.worked_only_for(old engine, readout.record, readout.evaluated)
   }
 
   claim if result is :periods(_, _) | :report(_) | :refused(_) { engine.is_idle_since(old engine) }
   claim engine.work().done_for_reads == old engine.work().done_for_reads + result.evaluated()
 
+  carry_out(edit engine, request) catch reason { :refused(reason) }
+}
+
+fn carry_out(edit engine: Engine, request: Request) -> Answer {
   match request {
     :commit(transaction) => {
-      engine.commit(transaction) catch reason { return :refused(reason) }
+      engine.commit(transaction)
       :committed(engine.committed)
     }
-    :read(record) => {
-      done_before = engine.work().done_for_reads
-      value = engine.read(record) catch reason { return :refused(reason) }
-      :value(record, value, engine.work().done_for_reads - done_before)
-    }
-    :periods(name) =>
-      :periods(name, engine.periods_of(name) catch reason { return :refused(reason) })
+    :read(record) => :value(read_out(edit engine, record))
+    :bills(name, period) => :bills(read_each(edit engine, engine.statement_of(name, period)))
+    :periods(name) => :periods(name, engine.periods_of(name))
     :report => :report(engine.report())
   }
+}
+
+fn read_out(edit engine: Engine, record: Record) -> Readout {
+  done_before = engine.work().done_for_reads
+  value = engine.read(record)
+  Readout { record, value, evaluated: engine.work().done_for_reads - done_before }
+}
+
+fn read_each(edit engine: Engine, records: [Record]) -> List<Readout> {
+  var readouts = List<Readout>()
+  for record in records { readouts.push(read_out(edit engine, record)) }
+  readouts
 }
 
 // Whether the request changed the engine, and so has to be replayed after a kill.
 pub fn Answer.is_change(self) -> Bool {
   match self {
     :committed(_) => true
-    :value(_, _, evaluated) => evaluated > 0
+    :value(readout) => readout.evaluated > 0
+    :bills(readouts) => readouts.any(readout => readout.evaluated > 0)
     :periods(_, _) | :report(_) | :refused(_) => false
   }
 }
@@ -80,7 +109,8 @@ pub fn Answer.is_change(self) -> Bool {
 pub fn Answer.text(self) -> Text {
   match self {
     :committed(number) => "committed {number}\n"
-    :value(record, value, evaluated) => "{label_of(record)} {value} (evaluated {evaluated})\n"
+    :value(readout) => readout.text()
+    :bills(readouts) => readouts.map(readout => readout.text()).join("")
     :periods(neighborhood, names) =>
       "periods {neighborhood}{names.map(name => " {name}").join("")}\n"
     :report(report) => report_text(report)
@@ -88,11 +118,14 @@ pub fn Answer.text(self) -> Text {
   }
 }
 
+fn Readout.text(self) -> Text { "{label_of(@record)} {@value} (evaluated {@evaluated})\n" }
+
 fn label_of(record: Record) -> Text {
   match record {
     :usage(meter) => "usage {meter}"
     :total(neighborhood) => "total {neighborhood}"
     :closed_total(neighborhood, period) => "total {neighborhood} {period}"
+    :bill(_, period, meter) => "bill {meter} {period}"
   }
 }
 

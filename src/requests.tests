@@ -40,6 +40,16 @@ test "periods are listed in the order of their closing, whichever are forgotten"
   expect output.ends_with("periods north mar feb jan\n")
 }
 
+test "bills are in the order of their names' UTF-8 bytes" {
+  names = ["Zed", "ann", "anna", "m10", "m9", "é", "\u{ff5e}", "\u{1f600}"]
+  var engine = Engine(2)
+  for name in reverse names { engine.commit(:install(name, "north", 0)) }
+  engine.commit(:close("north", "jan"))
+  bills = names.map(name => "bill {name} jan 0 (evaluated 0)\n").join("")
+  expect answer(edit engine, :bills("north", "jan")).text()
+    == "{bills}total north jan 0 (evaluated 0)\n"
+}
+
 test "the report accounts for every placeholder" {
   output = answers_to([
     "install ann north 0",

@@ -15,9 +15,10 @@ pub table Mistake | message: LogLine {
   bad_reset       | "expected reset NEIGHBORHOOD"
   bad_close       | "expected close NEIGHBORHOOD PERIOD"
   bad_forget      | "expected forget NEIGHBORHOOD PERIOD"
-  bad_read        | "expected usage, total or periods after read"
+  bad_read        | "expected usage, total, bills or periods after read"
   bad_usage       | "expected read usage METER"
   bad_total       | "expected read total NEIGHBORHOOD [PERIOD]"
+  bad_bills       | "expected read bills NEIGHBORHOOD PERIOD"
   bad_periods     | "expected read periods NEIGHBORHOOD"
   bad_report      | "expected nothing after report"
   unfinished      | "a transaction has to end with a newline, or it may be cut short"
@@ -41,6 +42,7 @@ pub fn parse(line: [u8]) -> Request? {
     ["read", "usage", meter] => :read(:usage(meter))
     ["read", "total", neighborhood] => :read(:total(neighborhood))
     ["read", "total", neighborhood, period] => :read(:closed_total(neighborhood, period))
+    ["read", "bills", neighborhood, period] => :bills(neighborhood, period)
     ["read", "periods", neighborhood] => :periods(neighborhood)
     ["report"] => :report
     ["read", kind, ..] => fail misuse_of_read(kind)
@@ -64,6 +66,7 @@ table misuse_of(command: Str) -> Mistake {
 table misuse_of_read(kind: Str) -> Mistake {
   "usage"   => :bad_usage
   "total"   => :bad_total
+  "bills"   => :bad_bills
   "periods" => :bad_periods
   else      => :bad_read
 }

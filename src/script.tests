@@ -9,6 +9,7 @@ test "each kind of line" {
   expect parse("read usage ann") == :read(:usage("ann"))
   expect parse("read total north") == :read(:total("north"))
   expect parse("read total north jan") == :read(:closed_total("north", "jan"))
+  expect parse("read bills north jan") == :bills("north", "jan")
   expect parse("read periods north") == :periods("north")
   expect parse("report") == :report
 }
@@ -34,6 +35,7 @@ test "a mistake says what was expected" {
   expect parse("read ann") fails :bad_read
   expect parse("read usage") fails :bad_usage
   expect parse("read total north jan feb") fails :bad_total
+  expect parse("read bills north") fails :bad_bills
   expect parse("read periods north jan") fails :bad_periods
   expect parse("report north") fails :bad_report
   expect parse("Update ann 1") fails :unknown_command
