@@ -329,6 +329,14 @@ pub fn Engine.statement_of(self, name: Text, period: Text) -> List<Record> {
   records
 }
 
+// A meter that moved may have a bill from each of several neighborhoods.
+pub fn Engine.bills_for(self, meter: Text, period: Text) -> List<Record> {
+  if not @meters.has(meter) { fail Refusal.unknown_meter(meter) }
+  keepers = @archive.keepers_of(meter, period)
+  if keepers.is_empty() { fail Refusal.no_period(meter, period) }
+  keepers.map(name => Record.bill(name, period, meter))
+}
+
 pub fn Engine.periods_of(self, name: Text) -> List<Text> {
   if not @neighborhoods.has(name) { fail Refusal.unknown_neighborhood(name) }
   @archive.names_of(name)

@@ -65,6 +65,19 @@ pub spec fn Engine.has_statement(self, place: Text, period: Text, records: [Reco
   }
 }
 
+pub spec fn Engine.is_billed(self, meter: Text, period: Text) -> Bool {
+  @meters.has(meter) and any place: Text { @has(:bill(place, period, meter)) }
+}
+
+// Whether these are the meter's bills for periods of this name, each of them once.
+pub spec fn Engine.has_bills(self, meter: Text, period: Text, records: [Record]) -> Bool {
+  any places: List<Text> {
+    (every place: Text {
+      places.count_of(place) == one_if(@has(:bill(place, period, meter)))
+    }) and records == places.map(place => Record.bill(place, period, meter))
+  }
+}
+
 pub spec fn Engine.may_commit(self, transaction: Transaction) -> Bool {
   match transaction {
     :install(meter, _, _) => not @meters.has(meter)

@@ -46,13 +46,13 @@ fn is_ordinary_file(input: io.Reader, path: Path?) -> Bool {
 fn read(folder: Path, kind: Kind, name: Text, closed: Text?) -> u8 {
   request: Request = match (kind, closed) {
     (:usage, none) => :read(:usage(name))
+    (:usage, some(period)) => :closed_usage(name, period)
     (:total, none) => :read(:total(name))
     (:total, some(period)) => :read(:closed_total(name, period))
     (:bills, none) => return cli.report(cli.invalid("later", "bills needs a PERIOD"))
     (:bills, some(period)) => :bills(name, period)
     (:periods, none) => :periods(name)
-    (:usage | :periods, some(_)) =>
-      return cli.report(cli.invalid("later", "{kind} takes no PERIOD"))
+    (:periods, some(_)) => return cli.report(cli.invalid("later", "periods takes no PERIOD"))
   }
 
   var opened = database.open(folder)

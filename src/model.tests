@@ -19,6 +19,7 @@ pub type Step =
   | forget(Place, Month)
   | read_usage(MeterName)
   | read_total(Place)
+  | read_closed_usage(MeterName, Month)
   | read_closed_total(Place, Month)
   | read_bills(Place, Month)
   | read_periods(Place)
@@ -69,6 +70,8 @@ fn Model.play(edit self, step: Step) -> List<Exchange> {
     :forget(place, month) => ("forget {place} {month}", @forget(place, month))
     :read_usage(name) => ("read usage {name}", @read_usage(name))
     :read_total(place) => ("read total {place}", @read_total(place))
+    :read_closed_usage(name, month) =>
+      ("read usage {name} {month}", @read_closed_usage(name, month))
     :read_closed_total(place, month) =>
       ("read total {place} {month}", @read_closed_total(place, month))
     :read_bills(place, month) => ("read bills {place} {month}", @read_bills(place, month))
@@ -178,6 +181,15 @@ fn Model.read_total(edit self, place: Place) -> Text {
   if not @places.has(place) { return "refused: there's no neighborhood {place}" }
   total = @meters.values().filter(meter => meter.place == place).sum(meter => meter.usage)
   "total {place} {total} (evaluated {@evaluate_record(place.name)})"
+}
+
+fn Model.read_closed_usage(edit self, name: MeterName, month: Month) -> Text {
+  if not @meters.has(name) { return "refused: there's no meter {name}" }
+  parts = @closed.filter(each => each.month == month and each.usages.has(name))
+  if parts.is_empty() { return "refused: {name} has no period {month}" }
+  var evaluated = 0
+  for each in parts { evaluated += @evaluate_record("{each.place} {month} {name}") }
+  "usage {name} {month} {parts.sum(each => each.usages[name])} (evaluated {evaluated})"
 }
 
 fn Model.read_closed_total(edit self, place: Place, month: Month) -> Text {

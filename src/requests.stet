@@ -9,6 +9,7 @@ pub type Request =
   | report
   | periods(neighborhood: Text)
   | bills(neighborhood: Text, period: Text)
+  | closed_usage(meter: Text, period: Text)
 
 pub Request is Bytes { is_saved = true }
 
@@ -19,6 +20,7 @@ pub type Answer =
   | committed(number: Size)
   | value(Readout)
   | bills(List<Readout>)
+  | closed_usage(meter: Text, period: Text, bills: List<Readout>)
   | periods(neighborhood: Text, names: List<Text>)
   | report(Report)
   | refused(Refusal)
@@ -33,9 +35,15 @@ pub spec fn Answer.is_right_for(self, request: Request, engine: Engine) -> Bool 
     :bills(place, period) if engine.has(:closed_total(place, period)) => self is :bills(readouts)
       and engine.has_statement(place, period, readouts.map(readout => readout.record))
       and every readout in readouts { readout.value == engine.value(readout.record) }
+    :closed_usage(meter, period) if engine.is_billed(meter, period) => self
+        is :closed_usage(named_meter, named_period, readouts)
+      and named_meter == meter
+      and named_period == period
+      and engine.has_bills(meter, period, readouts.map(readout => readout.record))
+      and every readout in readouts { readout.value == engine.value(readout.record) }
     :periods(place) if engine.has(:total(place)) =>
       self is :periods(named, names) and named == place and engine.has_periods(place, names)
-    :commit(_) | :read(_) | :bills(_, _) | :periods(_) => self is :refused(_)
+    :commit(_) | :read(_) | :bills(_, _) | :closed_usage(_, _) | :periods(_) => self is :refused(_)
     :report => self is :report(report) and report.describes(engine)
   }
 }
@@ -43,7 +51,7 @@ pub spec fn Answer.is_right_for(self, request: Request, engine: Engine) -> Bool 
 pub spec fn Answer.evaluated(self) -> Int {
   match self {
     :value(readout) => readout.evaluated
-    :bills(readouts) => readouts.sum(readout => readout.evaluated)
+    :bills(readouts) | :closed_usage(_, _, readouts) => readouts.sum(readout => readout.evaluated)
     :committed(_) | :periods(_, _) | :report(_) | :refused(_) => 0
   }
 }
@@ -78,6 +86,8 @@ fn carry_out(edit engine: Engine, request: Request) -> Answer {
     }
     :read(record) => :value(read_out(edit engine, record))
     :bills(name, period) => :bills(read_each(edit engine, engine.statement_of(name, period)))
+    :closed_usage(meter, period) =>
+      :closed_usage(meter, period, read_each(edit engine, engine.bills_for(meter, period)))
     :periods(name) => :periods(name, engine.periods_of(name))
     :report => :report(engine.report())
   }
@@ -100,7 +110,8 @@ pub fn Answer.is_change(self) -> Bool {
   match self {
     :committed(_) => true
     :value(readout) => readout.evaluated > 0
-    :bills(readouts) => readouts.any(readout => readout.evaluated > 0)
+    :bills(readouts) | :closed_usage(_, _, readouts) =>
+      readouts.any(readout => readout.evaluated > 0)
     :periods(_, _) | :report(_) | :refused(_) => false
   }
 }
@@ -111,6 +122,11 @@ pub fn Answer.text(self) -> Text {
     :committed(number) => "committed {number}\n"
     :value(readout) => readout.text()
     :bills(readouts) => readouts.map(readout => readout.text()).join("")
+    :closed_usage(meter, period, bills) => figure_text(
+      "usage {meter} {period}",
+      bills.sum(bill => bill.value),
+      bills.sum(bill => bill.evaluated),
+    )
     :periods(neighborhood, names) =>
       "periods {neighborhood}{names.map(name => " {name}").join("")}\n"
     :report(report) => report_text(report)
@@ -118,7 +134,11 @@ pub fn Answer.text(self) -> Text {
   }
 }
 
-fn Readout.text(self) -> Text { "{label_of(@record)} {@value} (evaluated {@evaluated})\n" }
+fn Readout.text(self) -> Text { figure_text(label_of(@record), @value, @evaluated) }
+
+fn figure_text(label: Str, value: Amount, evaluated: Int) -> Text {
+  "{label} {value} (evaluated {evaluated})\n"
+}
 
 fn label_of(record: Record) -> Text {
   match record {

@@ -50,6 +50,31 @@ test "bills are in the order of their names' UTF-8 bytes" {
     == "{bills}total north jan 0 (evaluated 0)\n"
 }
 
+test "a meter that moved gets the sum of its bills that are still kept" {
+  output = answers_to([
+    "install ann north 0",
+    "update ann 30",
+    "close north jan",
+    "move ann south",
+    "update ann 39",
+    "close south jan",
+    "move ann west",
+    "read usage ann jan",
+    "forget north jan",
+    "read usage ann jan",
+    "forget south jan",
+    "read usage ann jan",
+  ])
+  expect output.ends_with("""
+    usage ann jan 39 (evaluated 2)
+    committed 8
+    usage ann jan 9 (evaluated 0)
+    committed 9
+    refused: ann has no period jan
+
+    """)
+}
+
 test "the report accounts for every placeholder" {
   output = answers_to([
     "install ann north 0",

@@ -16,7 +16,7 @@ pub table Mistake | message: LogLine {
   bad_close       | "expected close NEIGHBORHOOD PERIOD"
   bad_forget      | "expected forget NEIGHBORHOOD PERIOD"
   bad_read        | "expected usage, total, bills or periods after read"
-  bad_usage       | "expected read usage METER"
+  bad_usage       | "expected read usage METER [PERIOD]"
   bad_total       | "expected read total NEIGHBORHOOD [PERIOD]"
   bad_bills       | "expected read bills NEIGHBORHOOD PERIOD"
   bad_periods     | "expected read periods NEIGHBORHOOD"
@@ -40,6 +40,7 @@ pub fn parse(line: [u8]) -> Request? {
     ["close", neighborhood, period] => :commit(:close(neighborhood, period))
     ["forget", neighborhood, period] => :commit(:forget(neighborhood, period))
     ["read", "usage", meter] => :read(:usage(meter))
+    ["read", "usage", meter, period] => :closed_usage(meter, period)
     ["read", "total", neighborhood] => :read(:total(neighborhood))
     ["read", "total", neighborhood, period] => :read(:closed_total(neighborhood, period))
     ["read", "bills", neighborhood, period] => :bills(neighborhood, period)

@@ -8,6 +8,7 @@ test "each kind of line" {
   expect parse("forget north jan") == :commit(:forget("north", "jan"))
   expect parse("read usage ann") == :read(:usage("ann"))
   expect parse("read total north") == :read(:total("north"))
+  expect parse("read usage ann jan") == :closed_usage("ann", "jan")
   expect parse("read total north jan") == :read(:closed_total("north", "jan"))
   expect parse("read bills north jan") == :bills("north", "jan")
   expect parse("read periods north") == :periods("north")
