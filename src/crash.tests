@@ -26,6 +26,21 @@ fn story() -> List<Exchange> {
   ])
 }
 
+// Here the periods share placeholders with each other, and with the current figures.
+fn billing_story() -> List<Exchange> {
+  model.exchanges(depth_limit, [
+    :updates([(:ann, 1), (:bo, 2)]),
+    :close(:north, :jan),
+    :updates([(:ann, 3)]),
+    :move(:ann, :south),
+    :close(:south, :jan),
+    :read_closed_usage(:ann, :jan),
+    :updates([(:bo, 4)]),
+    :close(:north, :feb),
+    :forget(:south, :jan),
+  ])
+}
+
 fn lines(exchanges: [Exchange]) -> Text { exchanges.map(each => each.line).join("") }
 fn answers(exchanges: [Exchange]) -> Text { exchanges.map(each => each.answer).join("") }
 
@@ -59,8 +74,7 @@ fn tell(story: [Exchange], cuts: [Int]) -> Text {
 }
 
 // The lines after the last cut are left for the run that follows the faults.
-fn check_story_survives_faults(cuts: [Int]) {
-  exchanges = story()
+fn check_story_survives_faults(exchanges: [Exchange], cuts: [Int]) {
   answered = simulate(() => tell(exchanges, cuts))
   expect answers(exchanges).starts_with(answered)
 
@@ -75,7 +89,7 @@ fn check_story_survives_faults(cuts: [Int]) {
 
 test "whatever fails, no answer is taken back, and the script can go on from where it stopped" {
   set_time_limit(120s)
-  with_database(() => check_story_survives_faults([0, 4, 9, 12]))
+  with_database(() => check_story_survives_faults(story(), [0, 4, 9, 12]))
 }
 
 // With no minimum size, the second and the fourth of these batches begin with a snapshot.
@@ -83,7 +97,15 @@ const snapshot_cuts = [0, 3, 8, 11, 12]
 
 test "no answer is taken back by a fault in a snapshot that's taken during a run" {
   set_time_limit(120s)
-  with_database(min_record_bytes: 1, () => check_story_survives_faults(snapshot_cuts))
+  with_database(min_record_bytes: 1, () => check_story_survives_faults(story(), snapshot_cuts))
+}
+
+test "whatever fails, a close loses no usage and counts none twice" {
+  set_time_limit(120s)
+  with_database(
+    min_record_bytes: 1,
+    () => check_story_survives_faults(billing_story(), snapshot_cuts),
+  )
 }
 
 test "the story does take snapshots during its run, when nothing fails" {
@@ -142,6 +164,20 @@ test "two commands at once act as if one ran after the other" (
       reads: ["report db", "read db total north"],
       first_input: first.input,
       second_input: second.input,
+    )
+  })
+}
+
+test "a close beside a feed has each update either in its period or after it" {
+  set_time_limit(120s)
+  with_database(() => {
+    expect run_command("run db", input: lines(story()[..4])).exit_code == 0
+    check_concurrent(
+      "run db",
+      "run db",
+      reads: ["report db", "read db bills north jan", "read db total north"],
+      first_input: "close north jan\n",
+      second_input: each(Concurrent.update.input, "close north jan\n"),
     )
   })
 }

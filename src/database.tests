@@ -50,6 +50,16 @@ test "a refusal, a report and a read that evaluates nothing aren't written" {
   expect Fs.files["db/journal"] == before
 }
 
+test "the work of reading a closed period is written once, and outlasts a kill" {
+  abandon_database()
+  expect open("db").ask("close north jan") == "committed 3\n"
+  line = each("read total north jan", "read usage ann jan", "read bills north jan")
+  first = open("db").ask(line)
+  expect first.ends_with("jan 7 (evaluated 1)\n")
+  expect open("db").ask(line) == first.replace("evaluated 1", "evaluated 0")
+  expect record_count() == 0
+}
+
 test "a long run folds its records into a snapshot, and so does closing" {
   create("db", 10)
   var database = open("db", min_record_bytes: 500)

@@ -47,11 +47,20 @@ type Model {
   latest: Map<Text, Int> = Map(),
 }
 
-// Cy isn't installed at first, so that some steps are refused.
+// Cy isn't installed at first, so that some steps are refused. Each close is read in the end.
 pub fn exchanges(limit: Int, steps: [Step]) -> List<Exchange> {
   var model = Model { limit }
   start: List<Step> = [:install(:ann, :north, 0), :install(:bo, :north, 9)]
-  end: List<Step> = [:report, :read_total(:north), :read_total(:south), :read_usage(:ann), :report]
+  var end: List<Step> = [:report, :read_total(:north), :read_total(:south), :read_usage(:ann)]
+  for step in steps {
+    if step is :close(place, month) {
+      end.push_unique(:read_closed_usage(:ann, month))
+      end.push_unique(:read_bills(place, month))
+      end.push_unique(:read_periods(place))
+    }
+  }
+
+  end.push(:report)
   var all = List<Exchange>()
   for step in start + steps + end { all.append(model.play(step)) }
   all
