@@ -122,6 +122,46 @@ def check_feeds_at_once():
     assert len(set(answers)) == len(answers), answers
 
 
+def check_closes_beside_feeds():
+    """The feeds' meters rise by 1 at a time, so their bills add up to their last readings."""
+
+    def feed(meter):
+        reading = 0
+        for _ in range(10):
+            with started("run", "db") as process:
+                for _ in range(20):
+                    reading += 1
+                    print("update", meter, reading, file=process.stdin, flush=True)
+                    assert process.stdout.readline().startswith("committed")
+                    time.sleep(0.001)
+
+    later("run", "db", script="install x east 0\ninstall y east 0\n")
+    rng, answered = random.Random(1), []
+    with ThreadPoolExecutor(2) as pool:
+        feeds = pool.map(feed, "xy")
+        for n in range(40):
+            with started("run", "db") as closer:
+                print(f"close east a{n}", file=closer.stdin, flush=True)
+                assert closer.stdout.readline().startswith("committed")
+                answered.append(f"a{n}")
+                time.sleep(rng.random() / 200)
+
+                # The kill races with this line.
+                print(f"close east b{n}", file=closer.stdin, flush=True)
+                time.sleep(rng.random() / 2000)
+        list(feeds)
+
+    later("run", "db", script="close east last\n")
+    periods = later("read", "db", "periods", "east").split()[2:]
+    assert [period for period in periods if period in answered] == answered, periods
+    bills = [
+        [int(line.split()[3]) for line in later("read", "db", "bills", "east", period).splitlines()]
+        for period in periods
+    ]
+    assert all(x + y == total for x, y, total in bills), bills
+    assert [sum(column) for column in zip(*bills)] == [200, 200, 400], bills
+
+
 later("init", "db")
 later("run", "db", script="install ann north 0\ninstall bo north 0\n")
 check_loop_of_reads()
@@ -129,3 +169,4 @@ check_feed_into_feed()
 check_each_kind_of_feed()
 check_each_kind_of_file()
 check_feeds_at_once()
+check_closes_beside_feeds()

@@ -29,3 +29,31 @@ printf 'report\nread usage m7\nread total p7\n' | "$PROGRAM" run wide > out
 expect_line 'longest chain: 100'
 expect_line 'usage m7 15 (evaluated 5)'
 expect_line 'total p7 15000 (evaluated 100)'
+
+# Two years of monthly periods are closed for 20,000 meters, and then read and forgotten.
+"$PROGRAM" init years
+awk 'BEGIN { for (m = 0; m < 20000; m++) print "install m" m " p" m % 2000 " 0" }' |
+  "$PROGRAM" run years > out
+size_at_first=$(wc -c < years/journal)
+awk 'BEGIN {
+  for (n = 1; n <= 24; n++) {
+    for (m = 0; m < 20000; m++) print "update m" m " " n * n
+    for (p = 0; p < 2000; p++) print "close p" p " month" n
+  }
+  print "report"
+}' | "$PROGRAM" run years > out
+expect_line 'placeholders: 960000'
+expect_line '  postponed: 960000'
+awk 'BEGIN {
+  for (m = 0; m < 20000; m++) print "read usage m" m " month2"
+  for (p = 0; p < 2000; p++) print "read bills p" p " month24"
+  for (n = 1; n <= 24; n++) for (p = 0; p < 2000; p++) print "forget p" p " month" n
+  print "report"
+}' | "$PROGRAM" run years > out
+expect_line 'usage m7 month2 3 (evaluated 1)'
+expect_line 'bill m7 month24 47 (evaluated 1)'
+expect_line 'total p7 month24 470 (evaluated 10)'
+expect_line '  made unnecessary: 900000'
+
+# Only the readings and the counts have grown.
+[ "$(wc -c < years/journal)" -lt $((size_at_first * 11 / 10)) ] || { echo 'no room was freed'; exit 1; }
