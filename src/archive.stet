@@ -1,6 +1,9 @@
 // The closed periods that are kept. Each names the cells that its neighborhood's records pointed to
 // as it closed. What a cell stands for never changes, so nothing has to be evaluated or copied.
+part archived_cells
+
 import ./formula { Id }
+import ./graph { new_id, one_if }
 
 pub data Period {
   closed_at: Size,  // the number of the transaction
@@ -16,8 +19,19 @@ pub type Periods = Map<Text, Map<Text, Period>>
 type Keepers = Map<Text, Set<Text>>
 
 pub type Archive { pub readonly periods: Periods, keepers: Keepers }
+  claim every place, kept in @periods {
+    every _, period in kept {
+      every meter, _ in period.bills { is_keeper(@keepers, place, meter) }
+    }
+  }
+
+spec fn is_keeper(keepers: Keepers, place: Text, meter: Text) -> Bool {
+  keepers.get(meter) is some(places) and places.has(place)
+}
 
 pub fn Archive.new(take periods: Periods) -> Archive {
+  claim identical(result.periods, old periods)
+
   var keepers: Keepers = Map()
   for neighborhood, kept in periods {
     for _, period in kept { add_keeper(edit keepers, neighborhood, period) }
@@ -32,27 +46,68 @@ pub fn Archive.get(self, neighborhood: Text, name: Text) -> read Period? {
 
 // In the order of their closing.
 pub fn Archive.names_of(self, neighborhood: Text) -> List<Text> {
+  claim every name: Text {
+    result.count_of(name) == one_if(period_in(@periods, neighborhood, name) is not none)
+  }
+
+  claim every at in 1..result.size {
+    (period_in(@periods, neighborhood, result[at - 1])?.closed_at else 0)
+      <= (period_in(@periods, neighborhood, result[at])?.closed_at else 0)
+  }
+
   kept = @periods.get(neighborhood) else return []
   kept.keys().sorted_by(name => kept[name].closed_at)
 }
 
 // The neighborhoods whose period of this name has a bill for the meter.
 pub fn Archive.keepers_of(self, meter: Text, name: Text) -> List<Text> {
+  claim every place: Text {
+    result.count_of(place) == one_if(bill_in(@periods, place, name, meter) is not none)
+  }
+
   keepers = @keepers.get(meter) else return []
   keepers.keys().filter(keeper => @get(keeper, name) is some(period) and period.bills.has(meter))
 }
 
 pub fn Archive.keep(edit self, neighborhood: Text, name: Text, take period: Period) {
+  proved require period_in(@periods, neighborhood, name) is none
+  claim period_in(@periods, neighborhood, name) is some(added) and identical(added, old period)
+  claim @changed_only(old self, neighborhood, name)
+  claim every id: Id { @holds(id) == (old self).holds(id) + (old period).holds(id) }
+
   add_keeper(edit @keepers, neighborhood, period)
   edit kept = @periods.get_or_insert(neighborhood, Map())
   kept[name] = period
 }
 
 fn add_keeper(edit keepers: Keepers, neighborhood: Text, period: Period) {
-  for meter, _ in period.bills { keepers.get_or_insert(meter, Set()).add(neighborhood) }
+  claim every meter: Text {
+    every place: Text {
+      is_keeper(keepers, place, meter)
+        == (is_keeper(old keepers, place, meter)
+          or (place == neighborhood and period.bills.has(meter)))
+    }
+  }
+
+  for meter, _ in period.bills {
+    invariant every each: Text {
+      every place: Text {
+        is_keeper(keepers, place, each)
+          == (is_keeper(old keepers, place, each)
+            or (place == neighborhood and period.bills.has(each) and not _rest.has(each)))
+      }
+    }
+
+    keepers.get_or_insert(meter, Set()).add(neighborhood)
+  }
 }
 
 pub fn Archive.remove(edit self, neighborhood: Text, name: Text) -> Period {
+  claim period_in(old @periods, neighborhood, name) is some(removed) and identical(result, removed)
+  claim period_in(@periods, neighborhood, name) is none
+  claim @changed_only(old self, neighborhood, name)
+  claim every id: Id { @holds(id) == (old self).holds(id) - result.holds(id) }
+
   edit kept = @periods[neighborhood]
   period = kept.swap_remove(name) else panic("only a kept period is removed")
   for meter, _ in period.bills {
@@ -65,28 +120,46 @@ pub fn Archive.remove(edit self, neighborhood: Text, name: Text) -> Period {
   period
 }
 
-pub fn Period.cells(self) -> List<Id> { @bills.values() + [@total] }
+pub fn Period.cells(self) -> List<Id> {
+  claim every id: Id { result.count_of(id) == @holds(id) }
+
+  @bills.values() + [@total]
+}
 
 pub fn Archive.cells(self) -> List<Id> {
-  var cells = List<Id>()
-  for _, kept in @periods {
-    for _, period in kept { cells.append(period.cells()) }
-  }
+  claim every id: Id { result.count_of(id) == @holds(id) }
 
+  var cells = List<Id>()
+  for _, kept in @periods { cells.append(cells_of(kept)) }
+  cells
+}
+
+fn cells_of(kept: Map<Text, Period>) -> List<Id> {
+  claim every id: Id { result.count_of(id) == holds_of(kept, id) }
+
+  var cells = List<Id>()
+  for _, period in kept { cells.append(period.cells()) }
   cells
 }
 
 // Returns the periods with the ids that their cells have in a saved graph.
 pub fn Archive.save(self, saved_ids: Map<Id, Id>) -> Periods {
-  var periods = copy @periods
-  for _, edit kept in periods {
-    for _, edit period in kept { period.renumber(saved_ids) }
-  }
+  claim are_renumbered(result, @periods, saved_ids)
 
+  var periods = copy @periods
+  for _, edit kept in periods { renumber_each(edit kept, saved_ids) }
   periods
 }
 
+fn renumber_each(edit kept: Map<Text, Period>, saved_ids: Map<Id, Id>) {
+  claim each_is_renumbered(kept, old kept, saved_ids)
+
+  for _, edit period in kept { period.renumber(saved_ids) }
+}
+
 fn Period.renumber(edit self, saved_ids: Map<Id, Id>) {
+  claim @is_renumbering_of(old self, saved_ids)
+
   @total = saved_ids[@total]
   for _, edit bill in @bills { bill = saved_ids[bill] }
 }

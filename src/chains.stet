@@ -116,7 +116,7 @@ proof fn chains_only_shorten(before: Graph, after: Graph, id: Id) {
   }
 }
 
-proof fn no_dependency_is_added(before: Graph, after: Graph, root: Id, id: Id) {
+pub proof fn no_dependency_is_added(before: Graph, after: Graph, root: Id, id: Id) {
   require after.keeps_formulas_of(before), root < before.next_id
   decreases max(root - id, 0)
   claim if is_behind(after.cells, root, id) { is_behind(before.cells, root, id) }

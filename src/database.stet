@@ -8,8 +8,8 @@ part batches, recovery, saved_journal
 import bytes
 import io
 import ./engine {
-  Engine, Snapshot, Transaction, a_copy_is_as_good, history_begins, history_grows,
-  same_history_same_records, same_records_same_history, same_records_same_start,
+  Engine, Snapshot, Transaction, a_copy_is_as_good, a_copy_is_as_sound, history_begins,
+  history_grows, same_history_same_records, same_records_same_history, same_records_same_start,
 }
 import ./frames
 import ./graph { DepthLimit }

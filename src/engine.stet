@@ -2,15 +2,18 @@
 //
 // A transaction's quick part uses only what's always up to date: which meters there are, where each
 // is, and its last reading. Its deferred part is the placeholders that it leaves in the records.
-part history, immediate, lazy, saved_engine
+part closed, history, immediate, lazy, saved_engine
 
 import bytes { Bytes }
-import ./archive { Archive, Period, Periods }
+import ./archive {
+  Archive, Period, Periods, alike_periods_have_the_same_cells, are_alike, are_renumbered, bill_in,
+  figures_are_held, find_period, has_cell, period_in, renumbering_maps_cells,
+}
 import ./formula { Amount, Figure, Formula, Id }
 import ./graph {
   DepthLimit, Exact, Graph, SavedGraph, Work, copy_hangs_from, copy_has_same_values, copy_is_sound,
-  every_placeholder_is_needed, held_cells_are_kept, meaning_of, new_id, one_if, stays_lazy,
-  trace_wait, value_at,
+  every_placeholder_is_needed, held_cells_are_kept, meaning_of, new_id, no_dependency_is_added,
+  one_if, stays_lazy, trace_wait, value_at,
 }
 
 pub type Transaction =
@@ -50,10 +53,13 @@ pub type Engine {
 }
   claim every _, meter in @meters { meter.usage < @graph.values.size }
   claim every _, neighborhood in @neighborhoods { neighborhood.total < @graph.values.size }
+  claim every id: Id { @archive.holds(id) == 0 or id < @graph.values.size }
+  claim every name, _ in @archive.periods { @neighborhoods.has(name) }
   claim every method { @graph.depth_limit == old @graph.depth_limit }
+  claim every method { (old @graph.values).is_prefix_of(@graph.values) }
   // Each record holds its cell, and nothing else does but placeholders.
   claim every id: Id {
-    @graph.record_holds(id) == records_at(@meters, @neighborhoods, id)
+    @graph.record_holds(id) == records_at(@meters, @neighborhoods, id) + @archive.holds(id)
   }
   // A neighborhood lists exactly the meters that are in it.
   claim every name, meter in @meters {
@@ -76,14 +82,22 @@ pub fn Engine.commit(edit self, transaction: Transaction) {
   claim succeeds == (old self).may_commit(transaction)
   claim if fails { identical(self, old self) }
   claim if succeeds {
-    @follows(old self, transaction) and @committed == old @committed + 1
+    @follows(old self, transaction)
+      and @periods_follow(old self, transaction)
+      and @committed == old @committed + 1
   }
 
   // A commit evaluates nothing, except for a chain that it would take past the depth limit.
   claim @was_lazy(old self, transaction)
 
   // It leaves placeholders, which wait only on the records that `write_to` gives.
-  claim if succeeds { @has_writes_of(old self, transaction) }
+  claim if succeeds {
+    @has_writes_of(old self, transaction) and @has_closed_writes_of(old self, transaction)
+  }
+
+  claim if transaction is :close(_, _) | :forget(_, _) {
+    @graph.work.created == old @graph.work.created
+  }
 
   if @refusal(transaction) is some(reason) { fail reason }
   @committed += 1
@@ -96,6 +110,8 @@ pub fn Engine.commit(edit self, transaction: Transaction) {
     :close(neighborhood, period) => @close(neighborhood, period)
     :forget(neighborhood, period) => @forget(neighborhood, period)
   }
+
+  proof closed_figures_stay(old self, self)
 }
 
 // The quick part. It can't evaluate anything, since it can't edit the engine.
@@ -191,6 +207,7 @@ fn Engine.reset(edit self, name: Text) {
   claim @follows(old self, :reset(name))
   claim @was_lazy(old self, :reset(name))
   claim @has_writes_of(old self, :reset(name))
+  claim @graph.work.created == old @graph.work.created
 
   edit neighborhood = @neighborhoods[name]
   write_now(edit @graph, edit neighborhood.total, 0)
@@ -218,13 +235,29 @@ fn Engine.reset(edit self, name: Text) {
 }
 
 fn Engine.close(edit self, name: Text, period: Text) {
+  proved require @closed_at(name, period) is none
+  claim @follows(old self, :close(name, period))
+  claim @periods_follow(old self, :close(name, period))
+  claim @was_lazy(old self, :close(name, period))
+  claim @has_writes_of(old self, :close(name, period))
+  claim @has_closed_writes_of(old self, :close(name, period))
+  claim @graph.work.created == old @graph.work.created
+
   closed = @current_period(name)
-  for id in closed.cells() { @graph.hold(id) }
+  @graph.hold_each(closed.cells())
   @archive.keep(name, period, closed)
+  spec held = @graph
   @reset(name)
+  proof closed_figures_stay(old self, self)
+  proof stays_lazy(held, @graph, [])
 }
 
 fn Engine.current_period(self, name: Text) -> Period {
+  claim result.closed_at == @committed and @cell(:total(name)) == result.total
+  claim every meter: Text {
+    result.bills.get(meter) == if @is_in(meter, name) { @cell(:usage(meter)) } else { none }
+  }
+
   neighborhood = @neighborhoods[name]
   var bills = Map<Text, Id>()
   for meter in neighborhood.meters { bills[meter] = @meters[meter].usage }
@@ -232,7 +265,14 @@ fn Engine.current_period(self, name: Text) -> Period {
 }
 
 fn Engine.forget(edit self, name: Text, period: Text) {
-  for id in @archive.remove(name, period).cells() { @graph.release(id) }
+  claim @follows(old self, :forget(name, period))
+  claim @periods_follow(old self, :forget(name, period))
+  claim @was_lazy(old self, :forget(name, period))
+  claim @has_writes_of(old self, :forget(name, period))
+  claim @has_closed_writes_of(old self, :forget(name, period))
+  claim @graph.work.created == old @graph.work.created
+
+  @graph.release_each(@archive.remove(name, period).cells())
 }
 
 fn Engine.open_neighborhood(edit self, name: Text) {
@@ -275,6 +315,7 @@ fn write_later(edit graph: Graph, edit record: Id, formula: Formula) {
 // Overwrites a record with a value that depends on nothing.
 fn write_now(edit graph: Graph, edit record: Id, value: Amount) {
   claim record == old graph.values.size and graph.formula(record) is none
+  claim graph.work.created == old graph.work.created
   claim every id: Id {
     graph.record_holds(id)
       == (old graph).record_holds(id) + one_if(id == record) - one_if(id == old record)
@@ -323,14 +364,35 @@ fn Engine.cell_of(self, record: Record) -> Id {
 
 // A closed period's bills, in the order of their meters' names, and then its total.
 pub fn Engine.statement_of(self, name: Text, period: Text) -> List<Record> {
+  claim succeeds == @has(:closed_total(name, period))
+  claim if succeeds {
+    @has_statement(name, period, result) and every record in result { @has(record) }
+  }
+
   closed = @archive.get(name, period) else fail @missing_period(name, period)
-  var records = closed.bills.keys().sorted().map(meter => Record.bill(name, period, meter))
+  meters = closed.bills.keys().sorted()
+  prove meters.is_sorted()
+  prove every meter: Text {
+    closed.bills.keys().count_of(meter) == one_if(closed.bills.has(meter))
+  }
+
+  prove every meter: Text { meters.count_of(meter) == one_if(closed.bills.has(meter)) }
+  prove every meter: Text {
+    meters.count_of(meter) == one_if(@has(:bill(name, period, meter)))
+  }
+
+  var records = meters.map(meter => Record.bill(name, period, meter))
   records.push(:closed_total(name, period))
   records
 }
 
 // A meter that moved may have a bill from each of several neighborhoods.
 pub fn Engine.bills_for(self, meter: Text, period: Text) -> List<Record> {
+  claim succeeds == @is_billed(meter, period)
+  claim if succeeds {
+    @has_bills(meter, period, result) and every record in result { @has(record) }
+  }
+
   if not @meters.has(meter) { fail Refusal.unknown_meter(meter) }
   keepers = @archive.keepers_of(meter, period)
   if keepers.is_empty() { fail Refusal.no_period(meter, period) }
@@ -338,6 +400,9 @@ pub fn Engine.bills_for(self, meter: Text, period: Text) -> List<Record> {
 }
 
 pub fn Engine.periods_of(self, name: Text) -> List<Text> {
+  claim succeeds == @has(:total(name))
+  claim if succeeds { @has_periods(name, result) }
+
   if not @neighborhoods.has(name) { fail Refusal.unknown_neighborhood(name) }
   @archive.names_of(name)
 }
@@ -415,7 +480,7 @@ pub fn Engine.restore(take snapshot: Snapshot) -> Engine? {
   if periods.any((name, _) => not totals.has(name)) { return none }
   kept = Archive(periods)
   roots = cells_of(meters, neighborhoods) + kept.cells()
-  prove every id: Id { roots.has(id) == (old snapshot).is_root(id) }
+  prove every id: Id { roots.has(id) == (old snapshot).is_root(id) } by { find_period(kept, id) }
 
   Engine { committed, meters, neighborhoods, archive: kept, graph: try Graph.restore(graph, roots) }
 }

@@ -247,7 +247,23 @@ fn Graph.add(edit self, take cell: Cell) -> Id {
   id
 }
 
-pub fn Graph.hold(edit self, id: Id) {
+pub fn Graph.hold_each(edit self, ids: [Id]) {
+  claim every id: Id {
+    @record_holds(id) == (old self).record_holds(id) + ids.count_of(id)
+  }
+
+  claim @has_cells_of(old self) and @is_lazy_since(old self, [])
+
+  for at, id in ids {
+    invariant every other: Id {
+      @record_holds(other) == (old self).record_holds(other) + ids[..at].count_of(other)
+    }
+
+    @hold(id)
+  }
+}
+
+fn Graph.hold(edit self, id: Id) {
   claim @gained_hold_on(id, old self)
   claim @has_cells_of(old self)
 
@@ -279,6 +295,24 @@ pub fn Graph.release(edit self, id: Id) {
     }
 
     if @drop_hold(next) is some(:placeholder(formula)) { released.extend(formula.inputs()) }
+  }
+}
+
+pub fn Graph.release_each(edit self, ids: [Id]) {
+  claim every id: Id {
+    @record_holds(id) == (old self).record_holds(id) - ids.count_of(id)
+  }
+
+  claim @values == old @values and @is_lazy_since(old self, [])
+
+  for at, id in ids {
+    invariant every other: Id {
+      @record_holds(other) == (old self).record_holds(other) - ids[..at].count_of(other)
+    }
+
+    invariant @is_lazy_since(old self, [])
+
+    @release(id)
   }
 }
 

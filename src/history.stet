@@ -4,6 +4,7 @@ part of engine
 pub spec fn Engine.is_next_after(self, before: Engine, transaction: Transaction) -> Bool {
   before.may_commit(transaction)
     and @follows(before, transaction)
+    and @periods_follow(before, transaction)
     and @committed == before.committed + 1
     and @graph.depth_limit == before.graph.depth_limit
 }
@@ -188,6 +189,7 @@ pub spec fn Engine.is_new(self, depth_limit: DepthLimit) -> Bool {
   @committed == 0
     and @meters.is_empty()
     and @neighborhoods.is_empty()
+    and @archive.periods.is_empty()
     and @graph.depth_limit == depth_limit
 }
 

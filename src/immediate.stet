@@ -29,52 +29,8 @@ pub spec fn Engine.value(self, record: Record) -> Int {
   match record {
     :usage(name) => @usage(name)
     :total(name) => @total(name)
-    :closed_total(_, _) | :bill(_, _, _) => if @cell(record) is some(id) {
-      value_at(@graph.values, id)
-    } else {
-      0
-    }
-  }
-}
-
-// The number of the transaction that closed a period, if it's still kept.
-spec fn Engine.closed_at(self, place: Text, period: Text) -> Int? {
-  @archive.get(place, period)?.closed_at
-}
-
-// Whether these are the neighborhood's periods, in the order of their closing.
-pub spec fn Engine.has_periods(self, place: Text, names: [Text]) -> Bool {
-  (every name: Text {
-    names.count_of(name) == one_if(@closed_at(place, name) is not none)
-  })
-    and every at in 1..names.size {
-      (@closed_at(place, names[at - 1]) else 0) <= (@closed_at(place, names[at]) else 0)
-    }
-}
-
-// Whether these are a period's bills, in the order of their meters' names, and then its total.
-pub spec fn Engine.has_statement(self, place: Text, period: Text, records: [Record]) -> Bool {
-  any meters: List<Text> {
-    meters.is_sorted()
-      and (every meter: Text {
-        meters.count_of(meter) == one_if(@has(:bill(place, period, meter)))
-      })
-      and records
-        == meters.map(meter => Record.bill(place, period, meter))
-          + [Record.closed_total(place, period)]
-  }
-}
-
-pub spec fn Engine.is_billed(self, meter: Text, period: Text) -> Bool {
-  @meters.has(meter) and any place: Text { @has(:bill(place, period, meter)) }
-}
-
-// Whether these are the meter's bills for periods of this name, each of them once.
-pub spec fn Engine.has_bills(self, meter: Text, period: Text, records: [Record]) -> Bool {
-  any places: List<Text> {
-    (every place: Text {
-      places.count_of(place) == one_if(@has(:bill(place, period, meter)))
-    }) and records == places.map(place => Record.bill(place, period, meter))
+    :closed_total(place, period) => @closed_total(place, period) else 0
+    :bill(place, period, meter) => @bill(place, period, meter) else 0
   }
 }
 
@@ -129,7 +85,7 @@ spec fn Engine.has_place_after(self, transaction: Transaction, name: Text) -> Bo
     or (transaction is :install(_, place, _) | :move(_, place) and place == name)
 }
 
-// Whether this engine stands for what running the transaction on `before` would leave.
+// Whether its current figures are what running the transaction on `before` would leave.
 spec fn Engine.follows(self, before: Engine, transaction: Transaction) -> Bool {
   (every name: Text { @usage(name) == before.usage_after(transaction, name) })
     and (every name: Text { @total(name) == before.total_after(transaction, name) })
@@ -147,6 +103,7 @@ spec fn Engine.follows(self, before: Engine, transaction: Transaction) -> Bool {
 pub spec fn Engine.stands_for_the_same_as(self, before: Engine) -> Bool {
   identical(@meters, before.meters)
     and identical(@neighborhoods, before.neighborhoods)
+    and identical(@archive, before.archive)
     and @graph.values == before.graph.values
 }
 
@@ -154,6 +111,7 @@ pub spec fn Engine.stands_for_the_same_as(self, before: Engine) -> Bool {
 pub spec fn Engine.has_records_of(self, other: Engine) -> Bool {
   @committed == other.committed
     and @graph.depth_limit == other.graph.depth_limit
+    and @has_periods_of(other)
     and (every name: Text { @usage(name) == other.usage(name) })
     and (every name: Text { @total(name) == other.total(name) })
     and (every name: Text { @reading(name) == other.reading(name) })

@@ -29,10 +29,51 @@ pub spec fn Engine.was_lazy(self, before: Engine, transaction: Transaction) -> B
 pub spec fn Engine.worked_only_for(self, before: Engine, record: Record, count: Int) -> Bool {
   before.cell(record) is some(top)
     and @graph.evaluated_only_for(top, before.graph)
-    and @graph.keeps_formulas_of(before.graph)
+    and @did_for_reads(before, count)
+}
+
+// The same, for placeholders that any of several records depended on.
+pub spec fn Engine.worked_only_for_all(
+  self,
+  before: Engine,
+  records: [Record],
+  count: Int,
+) -> Bool {
+  @did_for_reads(before, count) and every id: Id {
+    @graph.formula(id) == before.graph.formula(id)
+      or any record in records { before.waits_on(record, id) }
+  }
+}
+
+spec fn Engine.did_for_reads(self, before: Engine, count: Int) -> Bool {
+  @graph.keeps_formulas_of(before.graph)
     and @graph.work == Work { ..before.graph.work, done_for_reads: @graph.work.done_for_reads }
     and @graph.waiting() == before.graph.waiting() - count
     and (count > 0 or (count == 0 and @is_idle_since(before)))
+}
+
+pub proof fn reads_add_up(
+  start: Engine,
+  middle: Engine,
+  end: Engine,
+  records: [Record],
+  record: Record,
+  count: Int,
+  more: Int,
+) {
+  require middle.stands_for_the_same_as(start), middle.worked_only_for_all(start, records, count)
+  require records.has(record), end.worked_only_for(middle, record, more)
+  claim end.worked_only_for_all(start, records, count + more)
+
+  if start.cell(record) is some(top) {
+    needed_work_is_kept(start, record, top)
+    prove middle.cell(record) == top
+    prove every id: Id {
+      if end.graph.formula(id) != middle.graph.formula(id) { start.waits_on(record, id) }
+    } by {
+      no_dependency_is_added(start.graph, middle.graph, top, id)
+    }
+  }
 }
 
 pub spec fn Engine.is_idle_since(self, before: Engine) -> Bool {
@@ -105,12 +146,23 @@ pub spec fn Engine.has_writes_of(self, before: Engine, transaction: Transaction)
     and @graph.keeps_formulas_of(before.graph)
 }
 
+// Whether a close kept the current records' own cells, and no other closed record has a new one.
+pub spec fn Engine.has_closed_writes_of(self, before: Engine, transaction: Transaction) -> Bool {
+  every place: Text {
+    every period: Text {
+      @has_written(before, transaction, :closed_total(place, period)) and every meter: Text {
+        @has_written(before, transaction, :bill(place, period, meter))
+      }
+    }
+  }
+}
+
 spec fn Engine.cell(self, record: Record) -> Id? {
   match record {
     :usage(name) => @meters.get(name)?.usage
     :total(name) => @neighborhoods.get(name)?.total
-    :closed_total(place, period) => @archive.get(place, period)?.total
-    :bill(place, period, meter) => (try @archive.get(place, period)).bills.get(meter)
+    :closed_total(place, period) => period_in(@archive.periods, place, period)?.total
+    :bill(place, period, meter) => bill_in(@archive.periods, place, period, meter)
   }
 }
 
@@ -155,7 +207,7 @@ pub proof fn total_waits_only_on_its_own_meters(
   if after.cell(:total(place)) is some(top) { trace_wait(before.graph, after.graph, top, id) }
 }
 
-// The number of records that point to a cell.
+// The number of current records that point to a cell.
 spec fn records_at(meters: Map<Text, Meter>, places: Map<Text, Neighborhood>, id: Id) -> Int {
   meters.values().count(meter => meter.usage == id)
     + places.values().count(place => place.total == id)
@@ -170,16 +222,12 @@ proof fn find_record(meters: Map<Text, Meter>, places: Map<Text, Neighborhood>, 
 // Whatever the report counts as postponed, some record waits on.
 pub proof fn postponed_work_is_needed(engine: Engine, id: Id) {
   require engine.graph.formula(id) is not none
-  claim any name: Text {
-    engine.waits_on(:usage(name), id) or engine.waits_on(:total(name), id)
-  }
+  claim any record: Record { engine.waits_on(record, id) }
 
   every_placeholder_is_needed(engine.graph, id)
   prove every top: Id {
     if engine.graph.record_holds(top) > 0 and engine.graph.waits_on(top, id) {
-      any name: Text {
-        engine.waits_on(:usage(name), id) or engine.waits_on(:total(name), id)
-      }
+      any record: Record { engine.waits_on(record, id) }
     }
   } by {
     find_record(engine.meters, engine.neighborhoods, top)
@@ -190,6 +238,16 @@ pub proof fn postponed_work_is_needed(engine: Engine, id: Id) {
     prove every name, place in engine.neighborhoods {
       place.total != top or engine.waits_on(:total(name), id)
     }
+
+    find_period(engine.archive, top)
+    prove every place, kept in engine.archive.periods {
+      every name, period in kept {
+        (period.total != top or engine.waits_on(:closed_total(place, name), id))
+          and every meter, bill in period.bills {
+            bill != top or engine.waits_on(:bill(place, name, meter), id)
+          }
+      }
+    }
   }
 }
 
@@ -197,6 +255,10 @@ pub proof fn postponed_work_is_needed(engine: Engine, id: Id) {
 pub proof fn needed_work_is_kept(engine: Engine, record: Record, id: Id) {
   require engine.cell(record) == id or engine.graph.is_an_input(id)
   claim engine.graph.has(id)
+
+  if record is :closed_total(place, name) | :bill(place, name, _) {
+    figures_are_held(engine.archive, place, name)
+  }
 
   held_cells_are_kept(engine.graph, id)
 }

@@ -30,6 +30,8 @@ fn decode(snapshot: [u8]) -> Engine? {
 
   prove every saved: Snapshot {
     if bytes.spells(snapshot, saved) and saved.is_sound() { decoded.is_sound() }
+  } by {
+    a_copy_is_as_sound(decoded, saved)
   }
 
   Engine.restore(decoded)

@@ -1,6 +1,6 @@
 // What a user can ask of the engine, and its answers.
 import bytes { Bytes }
-import ./engine { Engine, Record, Refusal, Report, Transaction }
+import ./engine { Engine, Record, Refusal, Report, Transaction, reads_add_up }
 import ./formula { Amount }
 
 pub type Request =
@@ -32,15 +32,17 @@ pub spec fn Answer.is_right_for(self, request: Request, engine: Engine) -> Bool 
       self is :committed(number) and number == engine.committed + 1
     :read(record) if engine.has(record) =>
       self is :value(readout) and readout.record == record and readout.value == engine.value(record)
-    :bills(place, period) if engine.has(:closed_total(place, period)) => self is :bills(readouts)
-      and engine.has_statement(place, period, readouts.map(readout => readout.record))
-      and every readout in readouts { readout.value == engine.value(readout.record) }
-    :closed_usage(meter, period) if engine.is_billed(meter, period) => self
-        is :closed_usage(named_meter, named_period, readouts)
-      and named_meter == meter
-      and named_period == period
-      and engine.has_bills(meter, period, readouts.map(readout => readout.record))
-      and every readout in readouts { readout.value == engine.value(readout.record) }
+    :bills(place, period) if engine.has(:closed_total(place, period)) => {
+      :bills(lines) = self else return false
+      engine.has_statement(place, period, records_of(lines)) and have_values_of(lines, engine)
+    }
+    :closed_usage(meter, period) if engine.is_billed(meter, period) => {
+      :closed_usage(named_meter, named_period, bills) = self else return false
+      named_meter == meter
+        and named_period == period
+        and engine.has_bills(meter, period, records_of(bills))
+        and have_values_of(bills, engine)
+    }
     :periods(place) if engine.has(:total(place)) =>
       self is :periods(named, names) and named == place and engine.has_periods(place, names)
     :commit(_) | :read(_) | :bills(_, _) | :closed_usage(_, _) | :periods(_) => self is :refused(_)
@@ -48,10 +50,18 @@ pub spec fn Answer.is_right_for(self, request: Request, engine: Engine) -> Bool 
   }
 }
 
+spec fn records_of(readouts: [Readout]) -> [Record] { readouts.map(readout => readout.record) }
+
+spec fn have_values_of(readouts: [Readout], engine: Engine) -> Bool {
+  every readout in readouts { readout.value == engine.value(readout.record) }
+}
+
+spec fn evaluated_for(readouts: [Readout]) -> Int { readouts.sum(readout => readout.evaluated) }
+
 pub spec fn Answer.evaluated(self) -> Int {
   match self {
     :value(readout) => readout.evaluated
-    :bills(readouts) | :closed_usage(_, _, readouts) => readouts.sum(readout => readout.evaluated)
+    :bills(readouts) | :closed_usage(_, _, readouts) => evaluated_for(readouts)
     :committed(_) | :periods(_, _) | :report(_) | :refused(_) => 0
   }
 }
@@ -64,12 +74,17 @@ pub fn answer(edit engine: Engine, request: Request) -> Answer {
     engine.is_next_after(old engine, transaction)
       and engine.was_lazy(old engine, transaction)
       and engine.has_writes_of(old engine, transaction)
+      and engine.has_closed_writes_of(old engine, transaction)
   } else {
     engine.stands_for_the_same_as(old engine) and engine.has_records_of(old engine)
   }
 
   claim if result is :value(readout) {
     engine.worked_only_for(old engine, readout.record, readout.evaluated)
+  }
+
+  claim if result is :bills(readouts) | :closed_usage(_, _, readouts) {
+    engine.worked_only_for_all(old engine, records_of(readouts), evaluated_for(readouts))
   }
 
   claim if result is :periods(_, _) | :report(_) | :refused(_) { engine.is_idle_since(old engine) }
@@ -94,14 +109,47 @@ fn carry_out(edit engine: Engine, request: Request) -> Answer {
 }
 
 fn read_out(edit engine: Engine, record: Record) -> Readout {
+  claim succeeds == (old engine).has(record) and engine.stands_for_the_same_as(old engine)
+  claim if fails { identical(engine, old engine) }
+  claim if succeeds {
+    result.record == record
+      and result.value == (old engine).value(record)
+      and engine.worked_only_for(old engine, record, result.evaluated)
+  }
+
   done_before = engine.work().done_for_reads
   value = engine.read(record)
   Readout { record, value, evaluated: engine.work().done_for_reads - done_before }
 }
 
 fn read_each(edit engine: Engine, records: [Record]) -> List<Readout> {
+  proved require every record in records { engine.has(record) }
+  claim succeeds and records_of(result) == records and have_values_of(result, old engine)
+  claim engine.stands_for_the_same_as(old engine)
+  claim if succeeds {
+    engine.worked_only_for_all(old engine, records, evaluated_for(result))
+  }
+
   var readouts = List<Readout>()
-  for record in records { readouts.push(read_out(edit engine, record)) }
+  for at, record in records {
+    invariant records_of(readouts) == records[..at] and have_values_of(readouts, old engine)
+    invariant engine.stands_for_the_same_as(old engine)
+    invariant engine.worked_only_for_all(old engine, records, evaluated_for(readouts))
+
+    spec before = engine
+    readout = read_out(edit engine, record)
+    proof reads_add_up(
+      old engine,
+      before,
+      engine,
+      records,
+      record,
+      evaluated_for(readouts),
+      readout.evaluated,
+    )
+    readouts.push(readout)
+  }
+
   readouts
 }
 

@@ -120,14 +120,7 @@ fn Graph.hand_holds_to(edit self, roots: [Id]) {
   claim @values == old @values
   claim if (old self).hangs_from(roots) { @has_cells_of(old self) and @work == old @work }
 
-  for at, root in roots {
-    invariant every id: Id {
-      @record_holds(id) == one_if(id < @next_id) + roots[..at].count_of(id)
-    }
-
-    @hold(root)
-  }
-
+  @hold_each(roots)
   count = @next_id
   for id in 0..count {
     invariant if (old self).hangs_from(roots) { @has_cells_of(old self) and @work == old @work }

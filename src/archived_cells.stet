@@ -1,0 +1,124 @@
+// Which cells the closed periods point to. Only claims use this.
+part of archive
+
+pub spec fn period_in(periods: Periods, place: Text, name: Text) -> Period? {
+  if periods.get(place) is some(kept) and kept.get(name) is some(period) { period } else { none }
+}
+
+pub spec fn bill_in(periods: Periods, place: Text, name: Text, meter: Text) -> Id? {
+  if period_in(periods, place, name) is some(period) { period.bills.get(meter) } else { none }
+}
+
+// How many of its figures point to a cell.
+pub spec fn Period.holds(self, id: Id) -> Int {
+  @bills.values().count_of(id) + one_if(@total == id)
+}
+
+spec fn holds_of(kept: Map<Text, Period>, id: Id) -> Int {
+  kept.values().sum(period => period.holds(id))
+}
+
+pub spec fn Archive.holds(self, id: Id) -> Int {
+  opaque
+
+  claim result >= 0
+
+  @periods.values().sum(kept => holds_of(kept, id))
+}
+
+pub spec fn Period.has_cell(self, id: Id) -> Bool {
+  @total == id or any _, bill in @bills { bill == id }
+}
+
+pub spec fn has_cell(periods: Periods, id: Id) -> Bool {
+  opaque
+
+  any _, kept in periods {
+    any _, period in kept { period.has_cell(id) }
+  }
+}
+
+pub proof fn find_period(archive: Archive, id: Id) {
+  claim (archive.holds(id) > 0) == has_cell(archive.periods, id)
+}
+
+pub proof fn figures_are_held(archive: Archive, place: Text, name: Text) {
+  claim if period_in(archive.periods, place, name) is some(period) {
+    archive.holds(period.total) > 0 and every _, bill in period.bills { archive.holds(bill) > 0 }
+  }
+
+  if period_in(archive.periods, place, name) is some(period) {
+    find_period(archive, period.total)
+    prove every _, bill in period.bills { archive.holds(bill) > 0 } by {
+      find_period(archive, bill)
+    }
+  }
+}
+
+// Whether any other period is as it was.
+spec fn Archive.changed_only(self, before: Archive, neighborhood: Text, period: Text) -> Bool {
+  (every place, _ in @periods { place == neighborhood or before.periods.has(place) })
+    and every place: Text {
+      every name: Text {
+        (place == neighborhood and name == period)
+          or identical(period_in(@periods, place, name), period_in(before.periods, place, name))
+      }
+    }
+}
+
+spec fn Period.is_renumbering_of(self, period: Period, ids: Map<Id, Id>) -> Bool {
+  @closed_at == period.closed_at and @total == new_id(ids, period.total) and every meter: Text {
+    match period.bills.get(meter) {
+      some(bill) => @bills.get(meter) == new_id(ids, bill)
+      none => not @bills.has(meter)
+    }
+  }
+}
+
+spec fn each_is_renumbered(
+  saved: Map<Text, Period>,
+  kept: Map<Text, Period>,
+  ids: Map<Id, Id>,
+) -> Bool {
+  every name: Text {
+    match kept.get(name) {
+      some(period) => saved.get(name) is some(copied) and copied.is_renumbering_of(period, ids)
+      none => not saved.has(name)
+    }
+  }
+}
+
+// Whether they're the same periods, but with the ids that `ids` gives their cells.
+pub spec fn are_renumbered(saved: Periods, periods: Periods, ids: Map<Id, Id>) -> Bool {
+  every place: Text {
+    match periods.get(place) {
+      some(kept) => saved.get(place) is some(copied) and each_is_renumbered(copied, kept, ids)
+      none => not saved.has(place)
+    }
+  }
+}
+
+pub proof fn renumbering_maps_cells(saved: Periods, periods: Periods, ids: Map<Id, Id>, id: Id) {
+  require are_renumbered(saved, periods, ids)
+  claim if has_cell(periods, id) { has_cell(saved, new_id(ids, id)) }
+  claim if has_cell(saved, id) {
+    any original: Id { has_cell(periods, original) and new_id(ids, original) == id }
+  }
+}
+
+pub spec fn are_alike(one: Periods, other: Periods) -> Bool {
+  every place: Text {
+    every name: Text {
+      period_in(one, place, name)?.closed_at == period_in(other, place, name)?.closed_at
+        and period_in(one, place, name)?.total == period_in(other, place, name)?.total
+        and every meter: Text {
+          bill_in(one, place, name, meter) == bill_in(other, place, name, meter)
+        }
+    }
+  }
+}
+
+pub proof fn alike_periods_have_the_same_cells(one: Periods, other: Periods, id: Id) {
+  require are_alike(one, other)
+  claim has_cell(one, id) == has_cell(other, id)
+}
