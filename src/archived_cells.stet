@@ -48,7 +48,6 @@ pub proof fn figures_are_held(archive: Archive, place: Text, name: Text) {
   }
 
   if period_in(archive.periods, place, name) is some(period) {
-    find_period(archive, period.total)
     prove every _, bill in period.bills { archive.holds(bill) > 0 } by {
       find_period(archive, bill)
     }

@@ -154,17 +154,13 @@ proof fn period_stays(
 
   if history.last() is some(last) {
     earlier = history[..history.size - 1]
-    history_has_a_last_step(engine, start, history)
     prove every before: Engine {
       if before.follows_all(start, earlier) and engine.is_next_after(before, last) {
         engine.has_period_of(start, place, period)
       }
     } by {
       period_stays(before, start, earlier, place, period)
-      prove engine.period_follows(before, last, place, period)
     }
-  } else {
-    history_begins(engine, start)
   }
 }
 
@@ -178,8 +174,6 @@ pub proof fn a_close_only_moves_usage(
 ) {
   require after.is_next_after(before, :close(place, period))
   claim after.value(:bill(place, period, meter)) + after.usage(meter) == before.usage(meter)
-
-  prove after.period_follows(before, :close(place, period), place, period)
 }
 
 // After any history, a period's bills add up to its total, and each is for a meter that exists.
@@ -199,7 +193,6 @@ pub proof fn bills_always_add_up(
 
   if history.last() is some(last) {
     earlier = history[..history.size - 1]
-    history_has_a_last_step(engine, start, history)
     prove every before: Engine {
       if before.follows_all(start, earlier) and engine.is_next_after(before, last) {
         engine.bills_add_up(place, period, names)
@@ -210,9 +203,6 @@ pub proof fn bills_always_add_up(
       bills_always_add_up(before, start, earlier, place, period, names)
       bills_still_add_up(before, last, engine, place, period, names)
     }
-  } else {
-    history_begins(engine, start)
-    prove engine.has_period_of(start, place, period)
   }
 }
 

@@ -254,13 +254,7 @@ pub fn Graph.hold_each(edit self, ids: [Id]) {
 
   claim @has_cells_of(old self) and @is_lazy_since(old self, [])
 
-  for at, id in ids {
-    invariant every other: Id {
-      @record_holds(other) == (old self).record_holds(other) + ids[..at].count_of(other)
-    }
-
-    @hold(id)
-  }
+  for id in ids { @hold(id) }
 }
 
 fn Graph.hold(edit self, id: Id) {
@@ -305,15 +299,7 @@ pub fn Graph.release_each(edit self, ids: [Id]) {
 
   claim @values == old @values and @is_lazy_since(old self, [])
 
-  for at, id in ids {
-    invariant every other: Id {
-      @record_holds(other) == (old self).record_holds(other) - ids[..at].count_of(other)
-    }
-
-    invariant @is_lazy_since(old self, [])
-
-    @release(id)
-  }
+  for id in ids { @release(id) }
 }
 
 // If that was the cell's last holder, removes the cell and returns what was in it.

@@ -131,11 +131,7 @@ fn read_each(edit engine: Engine, records: [Record]) -> List<Readout> {
   }
 
   var readouts = List<Readout>()
-  for at, record in records {
-    invariant records_of(readouts) == records[..at] and have_values_of(readouts, old engine)
-    invariant engine.stands_for_the_same_as(old engine)
-    invariant engine.worked_only_for_all(old engine, records, evaluated_for(readouts))
-
+  for record in records {
     spec before = engine
     readout = read_out(edit engine, record)
     proof reads_add_up(

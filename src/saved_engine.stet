@@ -183,7 +183,6 @@ proof fn renumbering_loses_nothing(snapshot: Snapshot, engine: Engine, ids: Map<
   require every name, _ in snapshot.totals { engine.neighborhoods.has(name) }
   claim snapshot.has_records_of(engine) and snapshot.has_work_of(engine) and snapshot.is_sound()
 
-  prove engine.graph.counts_its_users()
   prove every name, meter in engine.meters { engine.graph.has(meter.usage) } by {
     needed_work_is_kept(engine, :usage(name), meter.usage)
   }
@@ -196,7 +195,6 @@ proof fn renumbering_loses_nothing(snapshot: Snapshot, engine: Engine, ids: Map<
     if has_cell(engine.archive.periods, id) { engine.graph.has(id) }
   } by {
     find_period(engine.archive, id)
-    held_cells_are_kept(engine.graph, id)
   }
 
   prove every id: Id {
@@ -218,13 +216,10 @@ proof fn renumbering_loses_nothing(snapshot: Snapshot, engine: Engine, ids: Map<
   } by {
     find_record(engine.meters, engine.neighborhoods, id)
     renumbering_maps_cells(snapshot.periods, engine.archive.periods, ids, id)
-    find_period(engine.archive, id)
   }
 
   prove every id: Id {
     if snapshot.is_root(id) { id < snapshot.graph.cells.size }
-  } by {
-    renumbering_maps_cells(snapshot.periods, engine.archive.periods, ids, id)
   }
 
   copy_is_sound(snapshot.graph, engine.graph, ids)
