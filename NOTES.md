@@ -38,7 +38,7 @@ None.
 - Keeping two years of monthly periods mustn't slow an update or a current read, apart from loading
   and saving the database.
 - A database from before there were closed periods opens with none, and with its placeholders
-  unevaluated, even if a killed run left it.
+  unevaluated, even if a killed run left it. The earlier version can't open what this one has saved.
 - Each placeholder is evaluated by itself, not with the rest of its transaction, and work and depth
   are counted in placeholders.
 - A chain's length is its number of placeholders. When a commit would add to a chain that's at the

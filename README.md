@@ -4,8 +4,8 @@ A lazy transaction engine for meter updates. A transaction's quick part decides 
 commit. The engine then logs it, and leaves placeholders in the records that it writes: a meter's
 usage and its neighborhood's total. A placeholder is evaluated when a read needs it, or when its
 chain would pass the depth limit. If it's overwritten first, and no other placeholder needs it, it's
-never evaluated. A `reset` saves work in that way. A `correct` doesn't, since adjusting the total
-needs the old usage.
+never evaluated. A `reset` saves work in that way, and so does forgetting a closed period. A
+`correct` doesn't, since adjusting the total needs the old usage.
 
 ## Running it
 Build it with `stet build`, which writes tmp/main, and put that on your PATH as `later`. This runs
@@ -47,7 +47,13 @@ committed 9
 | `correct METER USAGE` | | Overwrites the usage. Later, adjusts the total by the difference |
 | `move METER NEIGHBORHOOD` | it's there already | Later, moves its usage from one total to the other |
 | `reset NEIGHBORHOOD` | | Starts a billing period: overwrites the total and each usage with 0 |
+| `close NEIGHBORHOOD PERIOD` | it still keeps that period | Keeps the total and each usage under that name, unevaluated, and then resets |
+| `forget NEIGHBORHOOD PERIOD` | it doesn't keep that period | Discards the period, and evaluates nothing |
 | `read usage METER`, `read total NEIGHBORHOOD` | | Prints the value, and how many placeholders that evaluated |
+| `read total NEIGHBORHOOD PERIOD` | it doesn't keep that period | Prints the total as it was at the close |
+| `read usage METER PERIOD` | no kept period of that name has the meter | Prints its usage then, added up over the neighborhoods that keep it under that name |
+| `read bills NEIGHBORHOOD PERIOD` | it doesn't keep that period | Prints the usage that it kept for each meter, and then the total |
+| `read periods NEIGHBORHOOD` | | Prints the periods that it keeps, in the order of their closing |
 | `report` | | Prints the work done, postponed and made unnecessary |
 
 A line is also refused if its meter or neighborhood doesn't exist, except that `install` and `move`
@@ -59,8 +65,43 @@ or for a `later read` of something unknown. It's 2 for a wrong command line, and
 the database, the input or the output.
 
 Commands on one database take turns. A script that's an ordinary file, named or on standard input,
-runs in one turn, so use a file when nothing may come between its lines, as in billing. A script
-from a pipe or a terminal is a feed, and other commands go ahead while it waits for input.
+runs in one turn, so use a file when nothing may come between its lines. A script from a pipe or a
+terminal is a feed, and other commands go ahead while it waits for input.
+
+## A month's end
+Close the month in each neighborhood. That's one transaction and calculates nothing, so a feed can
+go on running. Later updates count toward the next month. This goes on from the example above:
+
+```console
+$ echo 'close north jan' | later run street
+committed 10
+$ echo 'update ann 1050' | later run street
+committed 11
+$ later read street usage ann
+usage ann 8 (evaluated 1)
+```
+
+Read January when a customer asks, or when it's time for the bills:
+
+```console
+$ later read street periods north
+periods north jan
+$ later read street usage ann jan
+usage ann jan 12 (evaluated 1)
+$ later read street bills north jan
+bill ann jan 12 (evaluated 0)
+bill bo jan 3 (evaluated 1)
+total north jan 15 (evaluated 1)
+```
+
+Forget it once nobody will ask again. Whatever only January was waiting on is then never calculated.
+
+```console
+$ echo 'forget north jan' | later run street
+committed 12
+$ later read street periods north
+periods north
+```
 
 ## How it's stored
 The folder has one file, `journal`: a snapshot, with its placeholders unevaluated, and then the
@@ -73,36 +114,48 @@ meters and 4 million waiting placeholders, loading took 5 s and 1 GB, and a scri
 200,000 transactions a second. A feed loads again only if the journal has changed since its last
 turn. Even a read changes it, since each command folds the feed's changes into a new snapshot.
 
+Closed periods are loaded too, with all the placeholders that they wait on. Two years of daily
+updates on 20,000 meters, closed monthly and never read, took 223 MB on disk, and 3 s and 1.7 GB to
+load. A batch's answers stay in memory until it's on the disk, at about 100 bytes a bill.
+
 ## What's proved
 The proofs cover the calls that return. They don't rule out a panic or running out of memory.
 
 Of the engine in memory:
 - A read gives the value that running each transaction at once, in commit order, would have left.
-  src/immediate.stet and src/history.stet define that.
+  src/immediate.stet, src/closed.stet and src/history.stet define that.
 - A transaction or a read is refused in just the cases above, and then changes nothing.
 - After any row of commits on a new engine, each total is the sum of its meters' usage, and no usage
   is negative. Reads, snapshots and replays in between make no difference.
+- Until it's forgotten, a closed period has just the meters, usage and total that its neighborhood had
+  before the close, whatever is committed or read afterwards. Its bills add up to its total.
+- A close loses no usage and counts none twice: a meter's bill and what it has left add up to what it
+  had. Closing and forgetting make no placeholder, and evaluate none.
+- `read bills` reads each of the period's bills once, in the order of the names, and then the total. A
+  closed `read usage` reads each of the meter's bills of that name once. `read periods` lists just
+  the kept periods, in the order of their closing.
 - A commit leaves the placeholders that src/lazy.stet lists. It evaluates nothing, except for a
   chain that it builds on and that's at the depth limit.
-- A read evaluates only the placeholders that its record waits on. Only a meter's own update gives
+- A read evaluates only the placeholders that its records wait on. Only a meter's own update gives
   its usage more to wait on. A total only gets more from a transaction on a meter that's in it or
-  joins it, and then just one new placeholder and what that meter's usage waits on.
+  joins it, and then just one new placeholder and what that meter's usage waits on. A closed figure
+  takes over the current one's placeholder, and never gets another.
 - No chain of unevaluated placeholders is longer than the depth limit, in a new engine or in one
   that's recovered from any file.
-- The report counts each placeholder once, and gives the true longest chain. Some record waits on
-  each postponed placeholder, and none is dropped while anything refers to it.
+- The report counts each placeholder once, and gives the true longest chain. Some figure, closed or
+  current, waits on each postponed placeholder, and none is dropped while anything refers to it.
 
 From one command to the next:
 - Creating a database saves an empty engine with the limit that it was given.
 - An engine's snapshot is never refused when its bytes are read back. It gives the same values,
-  readings, neighborhoods, waiting placeholders, counts and depth limit.
+  readings, neighborhoods, closed periods, waiting placeholders, counts and depth limit.
 - A batch's values, refusals and commit numbers are right for the commits before them, and it does
   just as much work for reads as its answers say. If it committed or evaluated anything, they're only
   given after one record, with just those requests in order, has been added and synced.
 - Opening syncs or replaces the journal before it returns, and logs a line before it drops a torn end.
 - The snapshot and the records that have been written stand for the engine after each batch. If
   opening the database finds those frames and succeeds, it has the same values, readings,
-  neighborhoods, number of commits and depth limit.
+  neighborhoods, closed periods, number of commits and depth limit.
 - A feed pauses the database before it reads a line or prints an answer, and a script that's run in
   one turn never pauses it. Resuming either keeps the engine as it was, or loads as opening does.
 
@@ -116,6 +169,9 @@ From one command to the next:
   in its own one's place.
 - That replaying the records after a kill succeeds, and that the placeholders and counts come through
   opening and closing unchanged. The proof of that covers only the engine's snapshot and its restore.
+- Adding up a meter's bills for a closed `read usage`, and which line of `read bills` counts which
+  work.
+- That a forgotten period stops taking room, and that a database from before there were periods opens.
 - Reading the command line and scripts, the reason that a refusal gives, and printing answers. Every
   answer is compared with a plain model's, on generated scripts.
 
