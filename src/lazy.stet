@@ -111,12 +111,9 @@ spec fn Engine.write_to(self, transaction: Transaction, record: Record) -> Write
     :closed_total(place, period) if transaction == :close(place, period) => :cell_of(:total(place))
     :bill(place, period, meter) if transaction == :close(place, period) and @is_in(meter, place) =>
       :cell_of(:usage(meter))
-    :closed_total(place, period) | :bill(place, period, _) => if transaction
-        == :forget(place, period) {
-      :removal
-    } else {
-      :nothing
-    }
+    :closed_total(place, period) if transaction == :forget(place, period) => :removal
+    :bill(place, period, _) if transaction == :forget(place, period) => :removal
+    :closed_total(_, _) | :bill(_, _, _) => :nothing
   }
 }
 
