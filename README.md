@@ -116,7 +116,9 @@ turn. Even a read changes it, since each command folds the feed's changes into a
 
 Closed periods are loaded too, with all the placeholders that they wait on. Two years of daily
 updates on 20,000 meters, closed monthly and never read, took 223 MB on disk, and 3 s and 1.7 GB to
-load. A batch's answers stay in memory until it's on the disk, at about 100 bytes a bill.
+load. Updates and current reads never visit them, but do share a hash table with their cells. In that
+database an update took 1 µs in place of 0.6, and a read 2 µs in place of 1.1. A batch's answers stay
+in memory until it's on the disk, at about 100 bytes a bill.
 
 ## What's proved
 The proofs cover the calls that return. They don't rule out a panic or running out of memory.
