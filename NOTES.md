@@ -8,7 +8,8 @@ None.
 2. A read evaluates only the work that its value depends on. A transaction depends on the records
    that it reads. A correction or a move reads the old usage, so a total depends on the updates
    behind that.
-3. No chain of unevaluated work is longer than the depth limit, even after a kill.
+3. No chain of unevaluated work is longer than the depth limit, even after a kill, or just after the
+   limit is lowered.
 4. A transaction that I was told is committed is never lost, and none is ever half applied.
 5. A refused transaction changes nothing, and deciding to commit never needs a postponed value.
 6. A neighborhood's total is the sum of its meters' usage, and no usage is negative.
@@ -22,10 +23,13 @@ None.
 11. Closing and forgetting calculate nothing, and reading a closed figure evaluates only what that
     figure depends on.
 12. A close loses no usage and counts none twice, even beside a live feed or across a kill.
+13. Changing the depth limit changes no usage, total or bill, current or closed.
+14. Once I'm told that it's committed, a new depth limit stays until I change it again, even after a
+    kill.
 
 ## Other rules that a user would notice
-- The transactions are install, update, correct, move, reset, close and forget. A reading that goes
-  down is refused, and never taken for a register that rolled over.
+- The transactions are install, update, correct, move, reset, close, forget and limit. A reading that
+  goes down is refused, and never taken for a register that rolled over.
 - A period's name belongs to its neighborhood, and is free again once the period is forgotten. An
   empty neighborhood may close. `reset`, `correct` and `move` touch only current figures.
 - An unknown meter or neighborhood is refused as that, before any refusal about a period.
@@ -35,15 +39,21 @@ None.
 - `read bills` has a line for each meter that was in the neighborhood at the close, even with no
   usage, in the order of the names' UTF-8 bytes. The lines are evaluated in that order, with the total
   last, and each counts what it evaluated itself. `read periods` evaluates nothing.
-- Keeping two years of monthly periods mustn't slow an update or a current read, apart from loading
-  and saving the database.
+- An update or a current read never visits the closed periods. The microsecond or so that two years
+  of them add to each is fine.
 - A database from before there were closed periods opens with none, and with its placeholders
   unevaluated, even if a killed run left it. The earlier version can't open what this one has saved.
 - Each placeholder is evaluated by itself, not with the rest of its transaction, and work and depth
   are counted in placeholders.
 - A chain's length is its number of placeholders. When a commit would add to a chain that's at the
   limit, that whole chain is evaluated, and the new placeholder starts another.
-- The depth limit is at least 1, and is fixed when the database is created.
+- The depth limit is at least 1. `later init` gives the first, and `limit` sets it at once for the
+  whole database, feeds that are already running included. It makes no placeholder, and commits even
+  if the limit is the same.
+- If a chain is longer than a new limit, `limit` evaluates its oldest placeholders until it fits, and
+  no others. That goes for a closed period's chains too, and counts as done for the depth limit.
+- A database from before there was `limit` opens with the limit that it has, even if a killed run
+  left it.
 - An overwrite with a plain number makes no placeholder. An overwritten placeholder that another one
   still needs counts as postponed.
 - The report's counts cover the database's whole life. Refusals aren't counted or numbered.
