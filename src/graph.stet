@@ -3,7 +3,7 @@
 // placeholder gives the same value however late it's evaluated.
 //
 // Nothing here recurses, since a chain can be longer than the stack is deep.
-part chains, holds, saved_graph, saving
+part chains, holds, limit, saved_graph, saving
 
 import ./formula { Amount, Formula, Id }
 

@@ -94,6 +94,49 @@ test "a chain that a read has shortened has room to grow again" {
   expect graph.work.done_for_limit == 0 and graph.longest_chain() == 3
 }
 
+test "a limit that no chain passes evaluates nothing, and later placeholders go by it" {
+  var graph = Graph(5)
+  var top = graph.chain(3)
+  limit = each(3..9)
+  graph.set_depth_limit(limit)
+  for _ in 3..limit { top = graph.advance(top) }
+  expect graph.longest_chain() == limit and graph.work == Work { created: limit }
+
+  _ = graph.advance(top)
+  expect graph.longest_chain() == 1 and graph.work.done_for_limit == limit
+}
+
+test "a lower limit evaluates just the oldest placeholders of a chain that's too long" {
+  var graph = Graph(Int.max_value())
+  short = graph.chain(2)
+  top = graph.defer(:add(short, graph.chain(9)))
+  graph.set_depth_limit(3)
+  expect graph.work == Work { created: 12, done_for_limit: 7 } and graph.longest_chain() == 3
+  expect graph.placeholders_behind(short).size == 2 and graph.read(top) == 11
+}
+
+test "a lower limit goes by the longest of the chains that share a placeholder" {
+  var graph = Graph(10)
+  shared_part = graph.chain(3)
+  short = graph.defer(:advance(shared_part, 0, 1))
+  long = graph.advance(graph.defer(:advance(shared_part, 0, 1)))
+  newest = graph.defer(:advance(shared_part, 0, 1))
+  graph.set_depth_limit(3)
+  expect graph.work.done_for_limit == 2 and graph.longest_chain() == 3
+  expect graph.read(short) == 4 and graph.read(long) == 5 and graph.read(newest) == 4
+}
+
+test "a chain that a read has shortened isn't evaluated for a limit that it now fits" {
+  var graph = Graph(10)
+  usage = graph.chain(5)
+  total = graph.advance(graph.defer(:add(graph.store(0), usage)))
+  expect graph.read(usage) == 5
+
+  graph.set_depth_limit(3)
+  _ = graph.advance(total)
+  expect graph.work.done_for_limit == 0 and graph.longest_chain() == 3
+}
+
 test "a saved chain that's over the limit is evaluated as it's restored" {
   var graph = Graph(10)
   top = graph.chain(10)
