@@ -1,8 +1,8 @@
 // An engine that's kept in a folder.
 //
 // The journal records requests, not their results. The engine is deterministic, so replaying them
-// after a kill rebuilds the same placeholders, under the same depth limit. A run that ends normally
-// leaves only a snapshot, so the next one evaluates nothing in order to start.
+// after a kill rebuilds the same placeholders, under the same depth limits. A run that ends
+// normally leaves only a snapshot, so the next one evaluates nothing in order to start.
 part batches, recovery, saved_journal
 
 import bytes

@@ -24,6 +24,7 @@ pub type Transaction =
   | reset(neighborhood: Text)
   | close(neighborhood: Text, period: Text)
   | forget(neighborhood: Text, period: Text)
+  | limit(DepthLimit)
 
 // Something that can be read.
 pub type Record =
@@ -55,7 +56,10 @@ pub type Engine {
   claim every _, neighborhood in @neighborhoods { neighborhood.total < @graph.values.size }
   claim every id: Id { @archive.holds(id) == 0 or id < @graph.values.size }
   claim every name, _ in @archive.periods { @neighborhoods.has(name) }
-  claim every method { @graph.depth_limit == old @graph.depth_limit }
+  // Only a commit changes the depth limit.
+  claim every method {
+    @graph.depth_limit == old @graph.depth_limit or @committed > old @committed
+  }
   claim every method { (old @graph.values).is_prefix_of(@graph.values) }
   // Each record holds its cell, and nothing else does but placeholders.
   claim every id: Id {
@@ -109,6 +113,7 @@ pub fn Engine.commit(edit self, transaction: Transaction) {
     :reset(neighborhood) => @reset(neighborhood)
     :close(neighborhood, period) => @close(neighborhood, period)
     :forget(neighborhood, period) => @forget(neighborhood, period)
+    :limit(depth_limit) => @graph.set_depth_limit(depth_limit)
   }
 
   proof closed_figures_stay(old self, self)
@@ -135,6 +140,7 @@ fn Engine.refusal(self, transaction: Transaction) -> Refusal? {
     :forget(name, period) => if @archive.get(name, period) is none {
       return @missing_period(name, period)
     }
+    :limit(_) => {}
   }
 
   none

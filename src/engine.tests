@@ -74,6 +74,23 @@ test "a forgotten period takes no room" {
   expect engine.snapshot().graph.cells == [:known(0), :known(0), :known(0)]
 }
 
+test "a lower limit shortens a closed period's chains too, and changes no figure" {
+  var engine = two_neighbors()
+  engine.commit(:close("north", "jan"))
+  engine.commit(:update("ann", 1032))
+  engine.commit(:limit(1))
+  expect engine.report() == Report {
+    committed: 8,
+    work: Work { created: 8, done_for_limit: 3 },
+    postponed: 5,
+    longest_chain: 1,
+    depth_limit: 1,
+  }
+
+  expect engine.read(:closed_total("north", "jan")) == 35 and engine.read(:total("north")) == 2
+  expect engine.read(:bill("north", "jan", "ann")) == 30 and engine.read(:usage("ann")) == 2
+}
+
 test "the quick part refuses what can't commit" {
   var engine = two_neighbors()
   expect engine.commit(:install("ann", "south", 0)) fails :already_installed("ann")

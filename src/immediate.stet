@@ -43,6 +43,7 @@ pub spec fn Engine.may_commit(self, transaction: Transaction) -> Bool {
     :reset(place) => @neighborhoods.has(place)
     :close(place, period) => @neighborhoods.has(place) and not @has(:closed_total(place, period))
     :forget(place, period) => @has(:closed_total(place, period))
+    :limit(_) => true
   }
 }
 
@@ -150,7 +151,7 @@ pub proof fn totals_add_up(
   match transaction {
     :install(meter, _, _) | :update(meter, _) | :correct(meter, _) | :move(meter, _) =>
       one_share_changes(before, after, place, names, meter)
-    :reset(_) | :close(_, _) | :forget(_, _) => {}
+    :reset(_) | :close(_, _) | :forget(_, _) | :limit(_) => {}
   }
 }
 

@@ -8,7 +8,7 @@ spec fn Engine.inputs_of(self, transaction: Transaction) -> [Id] {
   match transaction {
     :update(meter, _) | :correct(meter, _) => @usage_and_total_of(meter)
     :move(meter, place) => @usage_and_total_of(meter) + @total_of(place)
-    :install(_, _, _) | :reset(_) | :close(_, _) | :forget(_, _) => []
+    :install(_, _, _) | :reset(_) | :close(_, _) | :forget(_, _) | :limit(_) => []
   }
 }
 

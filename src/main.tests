@@ -214,7 +214,7 @@ test "however its lines end, a script commits all that it shows, or says where i
 const byte_order_mark = "\u{feff}"
 
 const unknown_command =
-  "expected install, update, correct, move, reset, close, forget, read or report"
+  "expected install, update, correct, move, reset, close, forget, limit, read or report"
 
 test "a byte-order mark is skipped at the start of a script, and nowhere else" {
   with_database(100, () => {

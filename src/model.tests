@@ -17,6 +17,7 @@ pub type Step =
   | reset(Place)
   | close(Place, Month)
   | forget(Place, Month)
+  | limit(SmallLimit)
   | read_usage(MeterName)
   | read_total(Place)
   | read_closed_usage(MeterName, Month)
@@ -77,6 +78,7 @@ fn Model.play(edit self, step: Step) -> List<Exchange> {
     :reset(place) => ("reset {place}", @reset(place))
     :close(place, month) => ("close {place} {month}", @close(place, month))
     :forget(place, month) => ("forget {place} {month}", @forget(place, month))
+    :limit(limit) => ("limit {limit}", @set_limit(limit))
     :read_usage(name) => ("read usage {name}", @read_usage(name))
     :read_total(place) => ("read total {place}", @read_total(place))
     :read_closed_usage(name, month) =>
@@ -172,6 +174,17 @@ fn Model.forget(edit self, place: Place, month: Month) -> Text {
   @commit()
 }
 
+fn Model.set_limit(edit self, limit: Int) -> Text {
+  @limit = limit
+  for at in 0..@placeholders.size {
+    while @is_postponed(at) and @depth(at) > limit {
+      _ = @evaluate(@start_of_longest_chain(at), :done_for_limit)
+    }
+  }
+
+  @commit()
+}
+
 fn Model.find_closed(self, place: Place, month: Month) -> Int? {
   @closed.find_where(each => each.place == place and each.month == month)
 }
@@ -257,6 +270,12 @@ fn Model.evaluate(edit self, at: Int, status: Status) -> Int {
 fn Model.depth(self, at: Int) -> Int {
   if @placeholders[at].status != :waiting { return 0 }
   1 + (@placeholders[at].inputs.map(input => @depth(input)).max() else 0)
+}
+
+fn Model.start_of_longest_chain(self, top: Int) -> Int {
+  if @depth(top) == 1 { return top }
+  deepest = @placeholders[top].inputs.max_by(input => @depth(input)) else panic("it has an input")
+  @start_of_longest_chain(deepest)
 }
 
 // Whether a read could still evaluate this placeholder.

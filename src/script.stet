@@ -1,12 +1,13 @@
 // Reads the lines of a script.
 import ./formula { Figure }
+import ./graph { DepthLimit }
 import ./requests { Request }
 
 pub table Mistake | message: LogLine {
   not_utf8        | "the line isn't UTF-8"
   unprintable     | "the line has a control character"
   stray_cr        | "a CR may only be the last character of its line"
-  unknown_command | "expected install, update, correct, move, reset, close, forget, read or report"
+  unknown_command | "expected install, update, correct, move, reset, close, forget, limit, read or report"
   bad_figure      | "expected a whole number from 0 to 9223372036854775807"
   bad_install     | "expected install METER NEIGHBORHOOD READING"
   bad_update      | "expected update METER READING"
@@ -15,6 +16,7 @@ pub table Mistake | message: LogLine {
   bad_reset       | "expected reset NEIGHBORHOOD"
   bad_close       | "expected close NEIGHBORHOOD PERIOD"
   bad_forget      | "expected forget NEIGHBORHOOD PERIOD"
+  bad_limit       | "expected limit N, a whole number from 1 to 9223372036854775807"
   bad_read        | "expected usage, total, bills or periods after read"
   bad_usage       | "expected read usage METER [PERIOD]"
   bad_total       | "expected read total NEIGHBORHOOD [PERIOD]"
@@ -39,6 +41,7 @@ pub fn parse(line: [u8]) -> Request? {
     ["reset", neighborhood] => :commit(:reset(neighborhood))
     ["close", neighborhood, period] => :commit(:close(neighborhood, period))
     ["forget", neighborhood, period] => :commit(:forget(neighborhood, period))
+    ["limit", limit] => :commit(:limit(parse_limit(limit)))
     ["read", "usage", meter] => :read(:usage(meter))
     ["read", "usage", meter, period] => :closed_usage(meter, period)
     ["read", "total", neighborhood] => :read(:total(neighborhood))
@@ -59,6 +62,7 @@ table misuse_of(command: Str) -> Mistake {
   "reset"   => :bad_reset
   "close"   => :bad_close
   "forget"  => :bad_forget
+  "limit"   => :bad_limit
   "read"    => :bad_read
   "report"  => :bad_report
   else      => :unknown_command
@@ -90,4 +94,9 @@ fn words_of(line: [u8]) -> List<Str> {
 fn parse_figure(word: Str) -> Figure {
   digits = word.parse_digits(10) else fail Mistake.bad_figure
   Figure.of(digits) else fail Mistake.bad_figure
+}
+
+fn parse_limit(word: Str) -> DepthLimit {
+  digits = word.parse_digits(10) else fail Mistake.bad_limit
+  DepthLimit.of(digits) else fail Mistake.bad_limit
 }

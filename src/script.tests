@@ -6,6 +6,8 @@ test "each kind of line" {
   expect parse("reset north") == :commit(:reset("north"))
   expect parse("close north jan") == :commit(:close("north", "jan"))
   expect parse("forget north jan") == :commit(:forget("north", "jan"))
+  expect parse("limit 1") == :commit(:limit(1))
+  expect parse("limit 9223372036854775807") == :commit(:limit(Int.max_value()))
   expect parse("read usage ann") == :read(:usage("ann"))
   expect parse("read total north") == :read(:total("north"))
   expect parse("read usage ann jan") == :closed_usage("ann", "jan")
@@ -23,6 +25,11 @@ test "spaces and comments are skipped" {
 test "a figure is a whole number that isn't negative, and fits" {
   figure = each("-1", "+1", "1.5", "1e3", "ten", "9223372036854775808", "99999999999999999999")
   expect parse("update ann {figure}") fails :bad_figure
+}
+
+test "a limit is one whole number that's at least 1, and fits" {
+  rest = each("", "# 5", "5 6", "0", "00", "-1", "+1", "1.5", "1,000", "ten", "9223372036854775808")
+  expect parse("limit {rest}") fails :bad_limit
 }
 
 test "a mistake says what was expected" {
