@@ -1,25 +1,9 @@
 // These tests close periods and read them, through the real main.
 import server/scenarios { CommandResult, run_command }
 import ./main
+import ./transcripts { expect_run, script_and_output }
 
 with scenarios
-
-// Each row has a line of a script, or none, and then a bar and a line of its output.
-fn script_and_output(rows: Str) -> (Text, Text) {
-  var script = "", output = ""
-  for row in rows.lines() {
-    (line, some(answer)) = row.cut_text("| ") else panic("a row has a bar")
-    if not line.is_blank() { script.add("{line.trim()}\n") }
-    output.add("{answer}\n")
-  }
-
-  (script, output)
-}
-
-fn expect_run(rows: Str) {
-  (script, stdout) = script_and_output(rows)
-  expect run_command("run db", input: script) == CommandResult { stdout }
-}
 
 test "periods are closed, read and forgotten, from one command to the next" {
   scenarios.run(main.main, autostart: false, () => {
