@@ -41,6 +41,18 @@ fn billing_story() -> List<Exchange> {
   ])
 }
 
+// Here the limit rises, and then falls below the length of closed and current chains.
+fn limit_story() -> List<Exchange> {
+  model.exchanges(depth_limit, [
+    :limit(5),
+    :updates([(:ann, 1), (:bo, 2), (:ann, 3), (:ann, 4)]),
+    :close(:north, :jan),
+    :updates([(:bo, 5), (:bo, 6)]),
+    :limit(1),
+    :limit(2),
+  ])
+}
+
 fn lines(exchanges: [Exchange]) -> Text { exchanges.map(each => each.line).join("") }
 fn answers(exchanges: [Exchange]) -> Text { exchanges.map(each => each.answer).join("") }
 
@@ -105,6 +117,14 @@ test "whatever fails, a close loses no usage and counts none twice" {
   with_database(
     min_record_bytes: 1,
     () => check_story_survives_faults(billing_story(), snapshot_cuts),
+  )
+}
+
+test "whatever fails, an answered limit stays, and changes no figure" {
+  set_time_limit(120s)
+  with_database(
+    min_record_bytes: 1,
+    () => check_story_survives_faults(limit_story(), snapshot_cuts),
   )
 }
 
@@ -178,6 +198,20 @@ test "a close beside a feed has each update either in its period or after it" {
       reads: ["report db", "read db bills north jan", "read db total north"],
       first_input: "close north jan\n",
       second_input: each(Concurrent.update.input, "close north jan\n"),
+    )
+  })
+}
+
+test "a limit beside a feed, or beside another limit, acts as if one ran after the other" {
+  set_time_limit(120s)
+  with_database(() => {
+    expect run_command("run db", input: lines(story()[..4])).exit_code == 0
+    check_concurrent(
+      "run db",
+      "run db",
+      reads: ["report db", "read db total north"],
+      first_input: "limit 1\n",
+      second_input: each(Concurrent.update.input, "limit 9\n"),
     )
   })
 }

@@ -50,6 +50,22 @@ test "other commands go ahead while a feed waits, and each sees what the other d
   })
 }
 
+test "a feed goes by a limit that another run sets, and doesn't undo it when it ends" {
+  with_database(() => {
+    feed = start_feed()
+    other = start_command("run db")
+    expect_answer(other, "limit 1\n", "committed 3\n")
+    if each(false, true) { other.signal(:kill) } else { other.close_input() }
+    expect_answer(feed, "update ann 140\n", "committed 4\n")
+    expect_answer(feed, "read usage ann\n", "usage ann 40 (evaluated 1)\n")
+
+    expect output_of("run db", "limit 9\n") == "committed 5\n"
+    feed.close_input()
+    expect feed.wait_for_exit(5s) == 0
+    expect output_of("report db").ends_with("depth limit: 9\n")
+  })
+}
+
 test "a feed goes on from a journal that was replaced while it waited" {
   with_database(() => {
     feed = start_feed()

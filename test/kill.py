@@ -1,12 +1,13 @@
 #!/usr/bin/env python3
 # Kills the built program, $PROGRAM, again and again during one long script. After each kill, every
-# record has to hold what running the surviving transactions at once would have left in it.
+# record has to hold what running the surviving transactions at once would have left in it, and
+# the depth limit has to be the last that they set.
 import os
 import random
 import subprocess
 
 PROGRAM = os.environ["PROGRAM"]
-DEPTH_LIMIT = 20
+FIRST_LIMIT = 20
 METERS = [f"m{n}" for n in range(500)]
 PLACES = [f"p{n}" for n in range(10)]
 rng = random.Random(1)
@@ -26,6 +27,8 @@ def make_script(length):
         elif roll < 0.04:
             places[meter] = rng.choice([place for place in PLACES if place != places[meter]])
             script.append(("move", meter, places[meter]))
+        elif roll < 0.0405:
+            script.append(("limit", rng.randrange(1, 40)))
         else:
             readings[meter] += rng.randrange(50)
             script.append(("update", meter, readings[meter]))
@@ -35,6 +38,7 @@ def make_script(length):
 class Immediate:
     def __init__(self):
         self.place, self.reading, self.usage = {}, {}, {}
+        self.limit = FIRST_LIMIT
 
     def run(self, command, name, *rest):
         if command == "install":
@@ -46,6 +50,8 @@ class Immediate:
             self.usage[name] = rest[0]
         elif command == "move":
             self.place[name] = rest[0]
+        elif command == "limit":
+            self.limit = name
         else:
             self.usage.update({meter: 0 for meter in METERS if self.place[meter] == name})
 
@@ -87,19 +93,19 @@ def run_until_killed(transactions, wait_for):
 
 
 script, immediate, done = make_script(1_100_000), Immediate(), 0
-later("init", "db", "--depth-limit", str(DEPTH_LIMIT))
+later("init", "db", "--depth-limit", str(FIRST_LIMIT))
 for length, wait_for in [(100_000, some_answers)] * 10 + [(700_000, answers_until_a_snapshot)]:
     announced = run_until_killed(script[done : done + length], wait_for)
     assert announced < done + length, "the script ended before the kill"
     report = {name.strip(): int(n) for name, n in (line.split(":") for line in later("report", "db"))}
     assert report["transactions"] >= announced, (report, announced)
-    assert 0 < report["longest chain"] <= DEPTH_LIMIT, report
     fates = ["done for reads", "done for the depth limit", "postponed", "made unnecessary"]
     assert sum(report[fate] for fate in fates) == report["placeholders"], report
 
     for words in script[done : report["transactions"]]:
         immediate.run(*words)
     done = report["transactions"]
+    assert 0 < report["longest chain"] <= report["depth limit"] == immediate.limit, report
     records = immediate.records()
     answers = later("run", "db", script="".join(f"read {kind} {name}\n" for kind, name, _ in records))
     assert [line.split()[:3] for line in answers] == [list(map(str, each)) for each in records]

@@ -13,10 +13,17 @@ awk 'BEGIN {
   for (n = 1; n <= 500000; n++) print "update ann " n
 }' | "$PROGRAM" run deep > out
 expect_line 'committed 500001'
+cp -R deep lowered
 printf 'report\nread usage ann\nreset north\nreport\n' | "$PROGRAM" run deep > out
 expect_line 'longest chain: 500000'
 expect_line 'usage ann 500000 (evaluated 500000)'
 expect_line '  made unnecessary: 500000'
+
+# In a copy of those two chains, a lower limit leaves just the newest placeholders.
+printf 'limit 1000\nreport\nread total north\n' | "$PROGRAM" run lowered > out
+expect_line '  done for the depth limit: 998000'
+expect_line 'longest chain: 1000'
+expect_line 'total north 500000 (evaluated 1000)'
 
 # Each of 100,000 meters is updated five times, which takes the journal through several snapshots.
 "$PROGRAM" init wide
