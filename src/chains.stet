@@ -71,7 +71,7 @@ pub spec fn Graph.has_evaluated(self, id: Id, before: Graph) -> Bool {
 
 // Whether each cell of `before` is gone, is known, or has the formula that it had then.
 pub spec fn Graph.keeps_formulas_of(self, before: Graph) -> Bool {
-  @next_id >= before.next_id and @depth_limit == before.depth_limit and every id: Id {
+  @next_id >= before.next_id and every id: Id {
     if id < before.next_id and @cells.has(id) {
       before.cells.has(id) and (@formula(id) is none or @formula(id) == before.formula(id))
     }
@@ -95,6 +95,7 @@ pub spec fn Graph.is_lazy_since(self, before: Graph, inputs: [Id]) -> Bool {
   opaque
 
   @keeps_formulas_of(before)
+    and @depth_limit == before.depth_limit
     and @work.done_for_reads == before.work.done_for_reads
     and (@work.done_for_limit == before.work.done_for_limit
       or any input in inputs { before.is_full(input) })
@@ -103,6 +104,64 @@ pub spec fn Graph.is_lazy_since(self, before: Graph, inputs: [Id]) -> Bool {
         any input in inputs { before.is_due(id, input) }
       }
     }
+}
+
+// Whether a chain of this many placeholders has `id` as its oldest.
+spec fn begins_chain(cells: Map<Id, Cell>, id: Id, length: Int) -> Bool {
+  decreases max(length, 0)
+
+  formula_at(cells, id) is not none
+    and (length <= 1 or any user: Id {
+      uses_input(cells, user, id) and begins_chain(cells, user, length - 1)
+    })
+}
+
+// Whether no graph with this limit could leave the placeholder waiting, and keep all that use it.
+spec fn Graph.is_too_deep(self, id: Id, limit: Int) -> Bool {
+  any length: Int { length > limit and begins_chain(@cells, id, length) }
+}
+
+// Whether the only change since `before` was to evaluate what was too deep for this limit.
+pub spec fn Graph.worked_only_to_fit(self, limit: Int, before: Graph) -> Bool {
+  @keeps_formulas_of(before)
+    and @work == Work { ..before.work, done_for_limit: @work.done_for_limit }
+    and (@work == before.work or any id: Id { before.is_too_deep(id, limit) })
+    and every id: Id {
+      @formula(id) == before.formula(id) or before.is_too_deep(id, limit)
+    }
+}
+
+// A limit that every chain fits evaluates nothing.
+pub proof fn fitting_chains_are_left_alone(before: Graph, after: Graph, limit: Int, longest: Int) {
+  require after.worked_only_to_fit(limit, before)
+  require before.has_longest_chain(longest), longest <= limit
+  claim after.is_idle_since(before)
+
+  prove every id: Id {
+    every length: Int {
+      length <= longest or not begins_chain(before.cells, id, length)
+    }
+  } by {
+    chain_is_no_longer(before, id, length, longest)
+  }
+}
+
+proof fn chain_is_no_longer(graph: Graph, id: Id, length: Int, longest: Int) {
+  require graph.has_longest_chain(longest)
+  decreases max(length, 0)
+  claim if begins_chain(graph.cells, id, length) {
+    depth_at(graph.cells, id) + length - 1 <= longest
+  }
+
+  if length > 1 {
+    prove every user: Id {
+      if begins_chain(graph.cells, user, length - 1) {
+        depth_at(graph.cells, user) + length - 2 <= longest
+      }
+    } by {
+      chain_is_no_longer(graph, user, length - 1, longest)
+    }
+  }
 }
 
 proof fn chains_only_shorten(before: Graph, after: Graph, id: Id) {
@@ -129,7 +188,7 @@ pub proof fn no_dependency_is_added(before: Graph, after: Graph, root: Id, id: I
 }
 
 proof fn nothing_falls_due(before: Graph, after: Graph, input: Id) {
-  require after.keeps_formulas_of(before)
+  require after.keeps_formulas_of(before), after.depth_limit == before.depth_limit
   claim if input < before.values.size {
     (before.is_full(input) or not after.is_full(input))
       and every id: Id { before.is_due(id, input) or not after.is_due(id, input) }

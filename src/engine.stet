@@ -89,9 +89,10 @@ pub fn Engine.commit(edit self, transaction: Transaction) {
     @follows(old self, transaction)
       and @periods_follow(old self, transaction)
       and @committed == old @committed + 1
+      and @graph.depth_limit == (old self).limit_after(transaction)
   }
 
-  // A commit evaluates nothing, except for a chain that it would take past the depth limit.
+  // A commit evaluates nothing, except for a chain that would be past the depth limit after it.
   claim @was_lazy(old self, transaction)
 
   // It leaves placeholders, which wait only on the records that `write_to` gives.
@@ -99,7 +100,7 @@ pub fn Engine.commit(edit self, transaction: Transaction) {
     @has_writes_of(old self, transaction) and @has_closed_writes_of(old self, transaction)
   }
 
-  claim if transaction is :close(_, _) | :forget(_, _) {
+  claim if transaction is :close(_, _) | :forget(_, _) | :limit(_) {
     @graph.work.created == old @graph.work.created
   }
 

@@ -6,7 +6,7 @@ pub spec fn Engine.is_next_after(self, before: Engine, transaction: Transaction)
     and @follows(before, transaction)
     and @periods_follow(before, transaction)
     and @committed == before.committed + 1
-    and @graph.depth_limit == before.graph.depth_limit
+    and @graph.depth_limit == before.limit_after(transaction)
 }
 
 // Whether this engine stands for what committing these transactions on `start` would leave. It
@@ -244,4 +244,52 @@ proof fn no_meter_is_removed(before: Engine, transaction: Transaction, after: En
   claim every name, _ in before.meters { after.meters.has(name) }
 
   if transaction is :install(name, place, _) | :move(name, place) { prove after.is_in(name, place) }
+}
+
+pub proof fn changing_the_limit_changes_no_figure(
+  before: Engine,
+  after: Engine,
+  limit: DepthLimit,
+  record: Record,
+) {
+  require after.is_next_after(before, :limit(limit))
+  claim after.has(record) == before.has(record) and after.value(record) == before.value(record)
+
+  if record is :closed_total(place, period) | :bill(place, period, _) {
+    prove after.has_period_of(before, place, period)
+  }
+
+  if record is :bill(place, period, meter) {
+    prove after.bill(place, period, meter) == before.bill(place, period, meter)
+  }
+
+  if record is :usage(name) {
+    prove if before.meters.get(name) is some(meter) { after.is_in(name, meter.neighborhood) }
+    prove if after.meters.get(name) is some(meter) { before.is_in(name, meter.neighborhood) }
+  }
+}
+
+// A new limit stays until the next `limit`, whatever else is committed or read.
+pub proof fn a_new_limit_stays(
+  before: Engine,
+  changed: Engine,
+  engine: Engine,
+  history: [Transaction],
+  limit: DepthLimit,
+) {
+  require changed.is_next_after(before, :limit(limit)), engine.follows_all(changed, history)
+  require every transaction in history { transaction is not :limit(_) }
+  decreases history.size
+  claim engine.graph.depth_limit == limit
+
+  if history.last() is some(last) {
+    earlier = history[..history.size - 1]
+    prove every previous: Engine {
+      if previous.follows_all(changed, earlier) and engine.is_next_after(previous, last) {
+        engine.graph.depth_limit == limit
+      }
+    } by {
+      a_new_limit_stays(before, changed, previous, earlier, limit)
+    }
+  }
 }

@@ -86,6 +86,10 @@ spec fn Engine.has_place_after(self, transaction: Transaction, name: Text) -> Bo
     or (transaction is :install(_, place, _) | :move(_, place) and place == name)
 }
 
+spec fn Engine.limit_after(self, transaction: Transaction) -> Int {
+  if transaction is :limit(limit) { limit } else { @graph.depth_limit }
+}
+
 // Whether its current figures are what running the transaction on `before` would leave.
 spec fn Engine.follows(self, before: Engine, transaction: Transaction) -> Bool {
   (every name: Text { @usage(name) == before.usage_after(transaction, name) })
@@ -106,6 +110,7 @@ pub spec fn Engine.stands_for_the_same_as(self, before: Engine) -> Bool {
     and identical(@neighborhoods, before.neighborhoods)
     and identical(@archive, before.archive)
     and @graph.values == before.graph.values
+    and @graph.depth_limit == before.graph.depth_limit
 }
 
 // Whether they stand for the same things, whatever their cells are and whichever are evaluated.

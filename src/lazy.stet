@@ -22,6 +22,7 @@ spec fn Engine.total_of(self, name: Text) -> [Id] {
 
 // Whether committing the transaction on `before` evaluated nothing but what the limit forced.
 pub spec fn Engine.was_lazy(self, before: Engine, transaction: Transaction) -> Bool {
+  if transaction is :limit(limit) { return @graph.worked_only_to_fit(limit, before.graph) }
   @graph.is_lazy_since(before.graph, before.inputs_of(transaction))
 }
 
