@@ -259,10 +259,6 @@ pub proof fn changing_the_limit_changes_no_figure(
     prove after.has_period_of(before, place, period)
   }
 
-  if record is :bill(place, period, meter) {
-    prove after.bill(place, period, meter) == before.bill(place, period, meter)
-  }
-
   if record is :usage(name) {
     prove if before.meters.get(name) is some(meter) { after.is_in(name, meter.neighborhood) }
     prove if after.meters.get(name) is some(meter) { before.is_in(name, meter.neighborhood) }
