@@ -53,7 +53,7 @@ None.
 - If a chain is longer than a new limit, `limit` evaluates its oldest placeholders until it fits, and
   no others. That goes for a closed period's chains too, and counts as done for the depth limit.
 - A database from before there was `limit` opens with the limit that it has, even if a killed run
-  left it.
+  left it. The earlier version can't open one that a killed run left with a `limit` in its records.
 - An overwrite with a plain number makes no placeholder. An overwritten placeholder that another one
   still needs counts as postponed.
 - The report's counts cover the database's whole life. Refusals aren't counted or numbered.

@@ -38,7 +38,8 @@ $ echo 'update bo 510' | later run street
 committed 9
 ```
 
-`later report FOLDER` prints the report by itself. The depth limit is 100 unless you choose one.
+`later report FOLDER` prints the report by itself. The depth limit starts at 100 unless you choose
+one, and a script's `limit` changes it.
 
 | A script's line | It's refused if | What it does |
 |-|-|-|
@@ -49,6 +50,7 @@ committed 9
 | `reset NEIGHBORHOOD` | | Starts a billing period: overwrites the total and each usage with 0 |
 | `close NEIGHBORHOOD PERIOD` | it still keeps that period | Keeps the total and each usage under that name, unevaluated, and then resets |
 | `forget NEIGHBORHOOD PERIOD` | it doesn't keep that period | Discards the period, and evaluates nothing |
+| `limit N` | | Sets the whole database's depth limit to N, which is at least 1, and shortens any chain that's longer |
 | `read usage METER`, `read total NEIGHBORHOOD` | | Prints the value, and how many placeholders that evaluated |
 | `read total NEIGHBORHOOD PERIOD` | it doesn't keep that period | Prints the total as it was at the close |
 | `read usage METER PERIOD` | no kept period of that name has the meter | Prints its usage then, added up over the neighborhoods that keep it under that name |
@@ -103,6 +105,26 @@ $ later read street periods north
 periods north
 ```
 
+## Changing the depth limit
+A higher limit calculates less that nobody reads, and a lower one keeps the database smaller. A new
+limit holds at once, even for a feed that's already running. Raising it calculates nothing. If you
+lower it, the oldest placeholders of each chain that's too long are evaluated until it fits, in closed
+periods too. Here Ann's usage has a chain of two, and the total a chain of three:
+
+```console
+$ printf 'limit 1000\nupdate ann 1051\nupdate ann 1052\n' | later run street
+committed 13
+committed 14
+committed 15
+$ echo 'limit 2' | later run street
+committed 16
+$ later read street total north
+total north 10 (evaluated 2)
+```
+
+Lowering the limit looks at every cell, as a report does. With a million meters and 4 million waiting
+placeholders, `limit 1` added about a second to the command.
+
 ## How it's stored
 The folder has one file, `journal`: a snapshot, with its placeholders unevaluated, and then the
 changes since. Nothing is printed until it's on the disk. After a kill, the next command replays
@@ -137,13 +159,16 @@ Of the engine in memory:
   closed `read usage` reads each of the meter's bills of that name once. `read periods` lists just
   the kept periods, in the order of their closing.
 - A commit leaves the placeholders that src/lazy.stet lists. It evaluates nothing, except for a
-  chain that it builds on and that's at the depth limit.
+  chain that it builds on and that's at the depth limit, or one that's longer than the limit it sets.
+- `limit` always commits, makes no placeholder, and changes no usage, total or bill, current or closed.
+  It evaluates only placeholders that begin a chain longer than the new limit, so none if all fit.
+  The new limit stays until the next `limit`, whatever else is committed or read.
 - A read evaluates only the placeholders that its records wait on. Only a meter's own update gives
   its usage more to wait on. A total only gets more from a transaction on a meter that's in it or
   joins it, and then just one new placeholder and what that meter's usage waits on. A closed figure
   takes over the current one's placeholder, and never gets another.
-- No chain of unevaluated placeholders is longer than the depth limit, in a new engine or in one
-  that's recovered from any file.
+- No chain of unevaluated placeholders is longer than the depth limit, in a new engine, in one whose
+  limit was just lowered, or in one that's recovered from any file.
 - The report counts each placeholder once, and gives the true longest chain. Some figure, closed or
   current, waits on each postponed placeholder, and none is dropped while anything refers to it.
 
@@ -165,15 +190,17 @@ From one command to the next:
 - That the file gives back the frames that were written, and that a torn end is told from damage.
   Tests kill the program, cut its power and fail its disk, during recovery and a long run's
   snapshots too, and in one run after another.
-- That commands take turns, that a pause lets others in, and that resuming notices what they did.
-  Tests deal a script out to feeds and commands, kill them, and compare each answer with a model's.
+- That commands take turns, that a pause lets others in, and that resuming notices what they did,
+  such as a new limit. Tests deal a script out to feeds and commands, kill them, and compare each
+  answer with a model's.
 - That an ordinary file is told from a feed, and that a run doesn't overwrite a database that's put
   in its own one's place.
 - That replaying the records after a kill succeeds, and that the placeholders and counts come through
   opening and closing unchanged. The proof of that covers only the engine's snapshot and its restore.
 - Adding up a meter's bills for a closed `read usage`, and which line of `read bills` counts which
   work.
-- That a forgotten period stops taking room, and that a database from before there were periods opens.
+- That a forgotten period stops taking room, and that a database from before there were periods, or
+  before there was `limit`, opens.
 - Reading the command line and scripts, the reason that a refusal gives, and printing answers. Every
   answer is compared with a plain model's, on generated scripts.
 
