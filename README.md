@@ -143,62 +143,67 @@ database an update took 1 µs in place of 0.6, and a read 2 µs in place of 1.1.
 in memory until it's on the disk, at about 100 bytes a bill.
 
 ## What's proved
-The proofs cover the calls that return. They don't rule out a panic or running out of memory.
+The proofs cover the engine in memory, and what it hands to the disk. Reading your script, printing
+the answers, taking turns and getting the data back from the disk are only tested. So it's only
+partly proved that an answered commit survives a kill. Nor do the proofs rule out a panic, running out
+of memory or being slow.
 
-Of the engine in memory:
+Figures:
 - A read gives the value that running each transaction at once, in commit order, would have left.
   src/immediate.stet, src/closed.stet and src/history.stet define that.
-- A transaction or a read is refused in just the cases above, and then changes nothing.
-- After any row of commits on a new engine, each total is the sum of its meters' usage, and no usage
-  is negative. Reads, snapshots and replays in between make no difference.
+- A transaction or a read is refused in just the cases under "Running it", and then changes nothing.
+- Whatever has been committed, each total is the sum of its meters' usage, and no usage is negative.
 - Until it's forgotten, a closed period has just the meters, usage and total that its neighborhood had
   before the close, whatever is committed or read afterwards. Its bills add up to its total.
 - A close loses no usage and counts none twice: a meter's bill and what it has left add up to what it
-  had. Closing and forgetting make no placeholder, and evaluate none.
-- `read bills` reads each of the period's bills once, in the order of the names, and then the total. A
-  closed `read usage` reads each of the meter's bills of that name once. `read periods` lists just
-  the kept periods, in the order of their closing.
-- A commit leaves the placeholders that src/lazy.stet lists. It evaluates nothing, except for a
-  chain that it builds on and that's at the depth limit, or one that's longer than the limit it sets.
-- `limit` always commits, makes no placeholder, and changes no usage, total or bill, current or closed.
-  It evaluates only placeholders that begin a chain longer than the new limit, so none if all fit.
-  The new limit stays until the next `limit`, whatever else is committed or read.
-- A read evaluates only the placeholders that its records wait on. Only a meter's own update gives
-  its usage more to wait on. A total only gets more from a transaction on a meter that's in it or
-  joins it, and then just one new placeholder and what that meter's usage waits on. A closed figure
-  takes over the current one's placeholder, and never gets another.
-- No chain of unevaluated placeholders is longer than the depth limit, in a new engine, in one whose
-  limit was just lowered, or in one that's recovered from any file.
-- The report counts each placeholder once, and gives the true longest chain. Some figure, closed or
-  current, waits on each postponed placeholder, and none is dropped while anything refers to it.
+  had.
+- `read bills` gives each of the period's bills once, in the order of the names, and then the total.
+  `read periods` lists just the kept periods, in the order of their closing.
+- `read usage METER PERIOD` finds each of the meter's bills for that period once. Adding them up is
+  only tested.
+- `limit` always commits, and changes no usage, total or bill, current or closed. The new limit stays
+  until the next `limit`, whatever else is committed or read.
 
-From one command to the next:
-- Creating a database saves an empty engine with the limit that it was given.
-- An engine's snapshot is never refused when its bytes are read back. It gives the same values,
-  readings, neighborhoods, closed periods, waiting placeholders, counts and depth limit.
+Work:
+- A read evaluates only the placeholders that its figures wait on.
+- A usage waits only on its meter's own updates. A total waits only on transactions on meters that
+  were in it or joining it, and on the updates behind those meters' usage. A closed figure waits on
+  no more than it did at the close. src/lazy.stet lists the placeholders that each transaction leaves.
+- A commit other than `limit` evaluates nothing, unless it builds on a chain that's at the depth
+  limit. Then it evaluates only what that chain waits on.
+- `close`, `forget` and `limit` make no placeholder, and the first two evaluate none. `limit` evaluates
+  only the oldest placeholders of chains that are longer than the new limit, so none if all fit.
+- No chain of unevaluated placeholders is ever longer than the depth limit, even just after the limit
+  is lowered, or after recovery from any file.
+- The report counts each placeholder once, and gives the true longest chain. Some figure, closed or
+  current, waits on each postponed placeholder, and none is dropped while anything needs it.
+
+Saving, where a batch is the lines that are read at one time and answered together:
+- Creating a database saves an empty one, with the limit that it was given.
+- A snapshot whose bytes come back unchanged is never refused. It restores the same figures, readings,
+  neighborhoods, closed periods, waiting placeholders, counts and depth limit.
 - A batch's values, refusals and commit numbers are right for the commits before them, and it does
-  just as much work for reads as its answers say. If it committed or evaluated anything, they're only
-  given after one record, with just those requests in order, has been added and synced.
-- Opening syncs or replaces the journal before it returns, and logs a line before it drops a torn end.
-- The snapshot and the records that have been written stand for the engine after each batch. If
-  opening the database finds those frames and succeeds, it has the same values, readings,
-  neighborhoods, closed periods, number of commits and depth limit.
-- A feed pauses the database before it reads a line or prints an answer, and a script that's run in
-  one turn never pauses it. Resuming either keeps the engine as it was, or loads as opening does.
+  just as much work for reads as its answers say.
+- No batch is answered until its commits, and its reads that evaluated something, have been added to
+  the journal in order, and synced.
+- If opening a database gets back just what was written, and succeeds, it has the same figures,
+  readings, neighborhoods, closed periods, number of commits and depth limit as after the last batch.
+- Opening syncs what it found before anything is answered, and warns before it drops a torn write.
+- A feed ends its turn before it waits for another line or prints an answer. A script that's run in
+  one turn never ends it early.
 
 ## What's only tested
-- That the file gives back the frames that were written, and that a torn end is told from damage.
-  Tests kill the program, cut its power and fail its disk, during recovery and a long run's
-  snapshots too, and in one run after another.
-- That commands take turns, that a pause lets others in, and that resuming notices what they did,
-  such as a new limit. Tests deal a script out to feeds and commands, kill them, and compare each
+- That the journal gives back what was written, and that a torn write is told from damage. Tests kill
+  the program, cut its power and fail its disk, during recovery and a long run's snapshots too, and
+  in one run after another.
+- That commands take turns, that a waiting feed lets others in, and that it then notices what they
+  did, such as a new limit. Tests deal a script out to feeds and commands, kill them, and compare each
   answer with a model's.
-- That an ordinary file is told from a feed, and that a run doesn't overwrite a database that's put
-  in its own one's place.
-- That replaying the records after a kill succeeds, and that the placeholders and counts come through
-  opening and closing unchanged. The proof of that covers only the engine's snapshot and its restore.
-- Adding up a meter's bills for a closed `read usage`, and which line of `read bills` counts which
-  work.
+- That an ordinary file is told from a feed, and that a run doesn't overwrite another database that's
+  put in the place of its own.
+- That replaying the journal after a kill succeeds, and that the next command has the same waiting
+  placeholders and counts of work. Only the snapshot's part in that is proved.
+- Which line of `read bills` counts which work.
 - That a forgotten period stops taking room, and that a database from before there were periods, or
   before there was `limit`, opens.
 - Reading the command line and scripts, the reason that a refusal gives, and printing answers. Every
