@@ -26,6 +26,8 @@ None.
 13. Changing the depth limit changes no usage, total or bill, current or closed.
 14. Once I'm told that it's committed, a new depth limit stays until I change it again, even after a
     kill.
+15. A file's run commits only lines that the file had when the run began, in order, and prints no
+    answer before it's on the disk.
 
 ## Other rules that a user would notice
 - The transactions are install, update, correct, move, reset, close, forget and limit. A reading that
@@ -65,8 +67,8 @@ None.
 - One byte-order mark is skipped at the very start of a script. Any other is part of its word.
 - A transaction on a last line with no newline is malformed, since it may have been cut short.
 - After a kill or exit code 3, lines that weren't answered may have been committed, always in order.
-- Commands on one database take turns, in no set order. A `run` opens the database once its script
-  begins to arrive.
+- Commands on one database take turns, in no set order. A `run` opens the database once it has read
+  all of its file, or once its feed begins to arrive.
 - A script that's an ordinary file, named or on standard input, keeps its turn to its end, even while
   nobody is reading its answers.
 - Any other script is a feed. It takes a turn for the whole lines that it reads at one time, and

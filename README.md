@@ -70,6 +70,13 @@ Commands on one database take turns. A script that's an ordinary file, named or 
 runs in one turn, so use a file when nothing may come between its lines. A script from a pipe or a
 terminal is a feed, and other commands go ahead while it waits for input.
 
+A run copies its file into memory as it begins, before it waits for its turn. After that you may
+overwrite the file, shorten it or add to it. If the file's size or modification time changes during
+the copy, the run says so, commits nothing and exits with 3. It can't notice a writer that has paused
+halfway, or a change that leaves both as they were: one within a tick of the disk's clock, one through
+a memory mapping, one that puts the time back, or a long write that was already under way. So finish
+a file before you run it, or put it in place with `mv`.
+
 ## A month's end
 Close the month in each neighborhood. That's one transaction and calculates nothing, so a feed can
 go on running. Later updates count toward the next month. This goes on from the example above:
@@ -201,6 +208,7 @@ Saving, where a batch is the lines that are read at one time and answered togeth
   answer with a model's.
 - That an ordinary file is told from a feed, and that a run doesn't overwrite another database that's
   put in the place of its own.
+- That a run goes by its file as it was when the run began.
 - That replaying the journal after a kill succeeds, and that the next command has the same waiting
   placeholders and counts of work. Only the snapshot's part in that is proved.
 - Which line of `read bills` counts which work.

@@ -5,6 +5,7 @@ import system
 import ./database { default_min_record_bytes }
 import ./graph { DepthLimit }
 import ./requests { Request }
+import ./script_files
 import ./session
 
 // Commits meter updates first, and calculates usage and totals when they're read.
@@ -24,23 +25,23 @@ type Kind = usage | total | bills | periods
 Command is cli.Cli
 
 fn run_script(folder: Path, path: Path?, min_record_bytes: Size) -> u8 {
-  // The script's source may have to create the database first.
-  claim before database.open(_, _) { io.Reader.fill returned _ }
+  // A file may change during the wait for a turn, and a feed's source may have to create the
+  // database first.
+  claim before database.open(_, _) {
+    script_files.read returned some(_) or io.Reader.fill returned _
+  }
 
-  var input = io.reader_or_stdin(path)
-  is_file = is_ordinary_file(input, path)
-  _ = input.fill(1)
-  opened = database.open(folder, min_record_bytes)
-  var script = session.Script(input)
-  if is_file { script.run_in_one_turn(opened) } else { script.run_as_feed(opened) }
+  var script = session.Script()
+  if script_files.read(path) is some(file) {
+    script.run_in_one_turn(file, database.open(folder, min_record_bytes))
+  } else {
+    var input = io.reader_or_stdin(path)
+    _ = input.fill(1)
+    script.run_as_feed(edit input, database.open(folder, min_record_bytes))
+  }
+
   bad = script.bad_line else return 0
   io.report(1, "later: line {bad.number}: {bad.mistake.message}")
-}
-
-// A Reader takes standard input for a stream if it's a file that's partly read, or open for
-// writing.
-fn is_ordinary_file(input: io.Reader, path: Path?) -> Bool {
-  input.size() is not none or io.stat(path else "/dev/stdin")?.kind == :file
 }
 
 fn read(folder: Path, kind: Kind, name: Text, closed: Text?) -> u8 {

@@ -266,3 +266,29 @@ test "a script means the same however it was saved, and however its bytes arrive
     expect process.stdout() == exchanges.map(each => each.answer).join("")
   })
 }
+
+table Line | text: Str {
+  commit   | "correct ann 1"
+  read     | "read usage ann"
+  blank    | ""
+  marked   | "\u{feff}report"
+  with_cr  | "report\r"
+  bad      | "correct ann"
+}
+
+test "a file has the same answers and mistakes as a feed, wherever its batches end" (
+  lines: List<(Line, u8)>,
+  last: Line,
+) {
+  script =
+    lines.map(((line, gap)) => "{" ".repeat(Int(gap) * 16)}{line.text}\n").join("") + last.text
+  with_database(100, () => {
+    expect run_command("init other") == CommandResult {}
+    for name in ["db", "other"] {
+      _ = run_command("run {name}", input: "install ann north 0\n")
+    }
+
+    write_file("script", script)
+    expect run_command("run db script") == run_command("run other", input: script)
+  })
+}

@@ -61,7 +61,26 @@ def check_change_during_wait(way, change):
     assert later("read", "db", "usage", "ann").startswith("usage ann 19999 "), (way, change)
 
 
+def check_change_during_read(way):
+    """The file's time keeps changing, as a writer's would. The run may be too quick to see that."""
+    with open("script", "wb") as file:
+        file.write(HEADING + b"correct ann 1\n#" + b"-" * 20_000_000)
+    for _ in range(100):
+        before = commits()
+        with start(*way) as process:
+            while process.poll() is None:
+                os.utime("script", ns=(0, time.time_ns()))
+            message = process.stderr.read()
+        if process.returncode != 0:
+            assert process.returncode == 3 and b"changed" in message, (way, message)
+            assert commits() == before, way
+            return
+    assert False, f"no run saw the change: {way}"
+
+
 later("init", "db")
 later("run", "db", script="install ann north 0\n")
 for way, change in product(WAYS, [("r+b", 20000), ("wb", 20000, 1), ("ab", 20000)]):
     check_change_during_wait(way, change)
+for way in WAYS:
+    check_change_during_read(way)
