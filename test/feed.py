@@ -44,6 +44,23 @@ def check_feed_into_feed():
     assert output.count("committed") == 50_000
 
 
+def check_file_into_feed():
+    """The file's run has more answers than the pipes can hold, in one batch or in many."""
+    later("init", "billed")
+    installs = "".join(f"install m{n} n 0\n" for n in range(100_000))
+    later("run", "billed", script=installs + "close n jan\n")
+    pipeline = """
+      "$PROGRAM" run billed reads | awk '$1 != "total" {print "correct", $2, 5}' |
+        "$PROGRAM" run billed
+    """
+    for script, count in ("read bills n jan\n", 100_000), ("read usage m7\n" * 20_000, 20_000):
+        with open("reads", "w") as file:
+            file.write(script)
+        output = subprocess.check_output(["timeout", "60", "sh", "-c", pipeline], text=True)
+        assert output.count("committed") == count
+    assert later("read", "billed", "total", "n").startswith("total n 500000 ")
+
+
 def check_lets_others_in(feed, writer):
     os.write(writer, b"correct ann 7\nread us")
     assert feed.stdout.readline().startswith("committed")
@@ -166,6 +183,7 @@ later("init", "db")
 later("run", "db", script="install ann north 0\ninstall bo north 0\n")
 check_loop_of_reads()
 check_feed_into_feed()
+check_file_into_feed()
 check_each_kind_of_feed()
 check_each_kind_of_file()
 check_feeds_at_once()
