@@ -16,7 +16,8 @@ None.
 7. The report counts each placeholder once: as done, postponed or unnecessary.
 8. However commands overlap, end or are killed, no answered commit is lost, no two answered commits
    share a number, and every answer is what running them one after another would give.
-9. A run that's only waiting for input never keeps another command waiting.
+9. A run that's only waiting for input, or for a pipe to take its answers, keeps no other command
+   waiting.
 10. Until it's forgotten, a closed period gives exactly the figures that reading just before its
     close would have given, whatever is committed, read or killed afterwards. Its bills add up to its
     total.
@@ -69,8 +70,11 @@ None.
 - After a kill or exit code 3, lines that weren't answered may have been committed, always in order.
 - Commands on one database take turns, in no set order. A `run` opens the database once it has read
   all of its file, or once its feed begins to arrive.
-- A script that's an ordinary file, named or on standard input, keeps its turn to its end, even while
-  nobody is reading its answers.
+- A script that's an ordinary file, named or on standard input, runs in one turn. If its answers go to
+  a terminal that has stopped taking them, it keeps that turn while it waits.
+- Answers that wait for a pipe are printed even if the run then fails, and before its message. A kill
+  loses them, but not their commits. If the pipe's reader has gone, a file still runs to its end, and
+  then exits with 3.
 - Any other script is a feed. It takes a turn for the whole lines that it reads at one time, and
   gives it up before it prints their answers. It takes a last turn when its input ends.
 - A command stays with the folder that it opened, even if that's moved. The folder may be a link, but

@@ -70,6 +70,10 @@ Commands on one database take turns. A script that's an ordinary file, named or 
 runs in one turn, so use a file when nothing may come between its lines. A script from a pipe or a
 terminal is a feed, and other commands go ahead while it waits for input.
 
+No command keeps its turn while it waits for a pipe or a socket to take its answers, so you can pipe
+them into another run. They wait in memory until the turn is over. Answers that go to a file or a
+terminal appear as soon as they're on the disk.
+
 A run copies its file into memory as it begins, before it waits for its turn. After that you may
 overwrite the file, shorten it or add to it. If the file's size or modification time changes during
 the copy, the run says so, commits nothing and exits with 3. It can't notice a writer that has paused
@@ -206,6 +210,7 @@ Saving, where a batch is the lines that are read at one time and answered togeth
 - That commands take turns, that a waiting feed lets others in, and that it then notices what they
   did, such as a new limit. Tests deal a script out to feeds and commands, kill them, and compare each
   answer with a model's.
+- That a file's run, a `later read` or a `later report` ends its turn before it waits for a pipe.
 - That an ordinary file is told from a feed, and that a run doesn't overwrite another database that's
   put in the place of its own.
 - That a run goes by its file as it was when the run began.

@@ -3,7 +3,9 @@ import cli
 import io
 import system
 import ./database { default_min_record_bytes }
+import ./engine { Refusal }
 import ./graph { DepthLimit }
+import ./output
 import ./requests { Request }
 import ./script_files
 import ./session
@@ -24,6 +26,13 @@ type Kind = usage | total | bills | periods
 
 Command is cli.Cli
 
+// Only a feed prints for itself, and it does that between its turns.
+claim never uses io.write_stdout except [
+  session.Script.run_as_feed,
+  output.around_turn,
+  output.Output.add,
+]
+
 fn run_script(folder: Path, path: Path?, min_record_bytes: Size) -> u8 {
   // A file may change during the wait for a turn, and a feed's source may have to create the
   // database first.
@@ -33,7 +42,9 @@ fn run_script(folder: Path, path: Path?, min_record_bytes: Size) -> u8 {
 
   var script = session.Script()
   if script_files.read(path) is some(file) {
-    script.run_in_one_turn(file, database.open(folder, min_record_bytes))
+    output.around_turn((edit out) => {
+      script.run_in_one_turn(file, database.open(folder, min_record_bytes), edit out)
+    })
   } else {
     var input = io.reader_or_stdin(path)
     _ = input.fill(1)
@@ -56,15 +67,17 @@ fn read(folder: Path, kind: Kind, name: Text, closed: Text?) -> u8 {
     (:periods, some(_)) => return cli.report(cli.invalid("later", "periods takes no PERIOD"))
   }
 
-  var opened = database.open(folder)
-  answer = opened.run([request])[0]
-  if answer is :refused(reason) {
-    return io.report(1, "later: {system.unquoted_line(requests.refusal_text(reason))}")
-  }
+  refusal: Refusal? = output.around_turn((edit out) => {
+    var opened = database.open(folder)
+    answers = opened.run([request])
+    if answers[0] is :refused(reason) { return reason }
+    out.add(answers)
+    opened.close()
+    none
+  })
 
-  io.write_stdout(answer.text())
-  opened.close()
-  0
+  reason = refusal else return 0
+  io.report(1, "later: {system.unquoted_line(requests.refusal_text(reason))}")
 }
 
 fn perform(command: Command, min_record_bytes: Size) -> u8 {
@@ -72,10 +85,10 @@ fn perform(command: Command, min_record_bytes: Size) -> u8 {
     :init(folder, options) => database.create(folder.path(), options.depth_limit)
     :run(folder, script) => return run_script(folder.path(), script?.path(), min_record_bytes)
     :read(folder, kind, name, period) => return read(folder.path(), kind, name, period)
-    :report(folder) => {
+    :report(folder) => output.around_turn((edit out) => {
       var opened = database.open(folder.path())
-      session.run_batch(edit opened, [:report])
-    }
+      session.run_batch(edit opened, [:report], edit out)
+    })
   }
 
   0

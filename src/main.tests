@@ -114,6 +114,19 @@ test "a commit stands even if its answer can't be printed" {
   })
 }
 
+test "a file's run that fails prints the answers that it had, even to a pipe" {
+  with_database(100, () => {
+    // The comment ends the first batch, and the disk has no room for the second.
+    write_file(
+      "script",
+      "install ann north 0 #{"-".repeat(5000)}\ninstall bo {"n".repeat(20_000)} 0\n",
+    )
+    main_host().edit_disk(disk => { disk.free_bytes = 5000 })
+    outcome = run_command("run db script")
+    expect outcome.exit_code == 3 and outcome.stdout == "committed 1\n"
+  })
+}
+
 fn tear_second_commit() {
   process = start_command("run db")
   for number in 1..=2 {

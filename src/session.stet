@@ -1,7 +1,8 @@
 // Runs a script against a database, a batch at a time.
 import io
 import ./database { Database, Paused }
-import ./requests { Answer, Request }
+import ./output { Output }
+import ./requests { Request }
 import ./script { Mistake }
 
 const byte_order_mark = "\u{feff}"
@@ -67,11 +68,11 @@ fn parse_line(line: [u8], has_newline: Bool) -> Request? {
 }
 
 // Lets nothing come between the script's lines.
-pub fn Script.run_in_one_turn(edit self, file: [u8], take database: Database) {
+pub fn Script.run_in_one_turn(edit self, file: [u8], take database: Database, edit out: Output) {
   claim Database.pause never called
 
   var at: Size = 0
-  while @next_file_batch(file, edit at) is some(batch) { run_batch(edit database, batch) }
+  while @next_file_batch(file, edit at) is some(batch) { run_batch(edit database, batch, edit out) }
   database.close()
 }
 
@@ -86,7 +87,7 @@ pub fn Script.run_as_feed(edit self, edit input: io.Reader, take database: Datab
     var resumed = paused.resume()
     answers = resumed.run(batch)
     paused = resumed.pause()
-    print_answers(answers)
+    output.print(answers)
   }
 
   paused.resume().close()
@@ -94,12 +95,9 @@ pub fn Script.run_as_feed(edit self, edit input: io.Reader, take database: Datab
 
 spec fn has_given_up_turn() -> Bool { Database.pause.calls.size == Paused.resume.calls.size + 1 }
 
-pub fn run_batch(edit database: Database, batch: [Request]) {
+pub fn run_batch(edit database: Database, batch: [Request], edit out: Output) {
+  claim before Output.add { Database.run returned _ }
   claim before io.write_stdout(_) { Database.run returned _ }
 
-  print_answers(database.run(batch))
-}
-
-fn print_answers(answers: [Answer]) {
-  io.write_stdout(answers.map(answer => answer.text()).join(""))
+  out.add(database.run(batch))
 }

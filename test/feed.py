@@ -17,8 +17,8 @@ def later(*arguments, script=""):
 
 
 @contextmanager
-def started(*arguments, stdin=PIPE):
-    with subprocess.Popen([PROGRAM, *arguments], stdin=stdin, stdout=PIPE, text=True) as process:
+def started(*arguments, stdin=PIPE, stdout=PIPE):
+    with subprocess.Popen([PROGRAM, *arguments], stdin=stdin, stdout=stdout, text=True) as process:
         try:
             yield process
         finally:
@@ -86,15 +86,15 @@ def check_each_kind_of_feed():
 
 
 def check_keeps_turn(*name, stdin=PIPE):
-    """The billing run stalls on its unread answers, which is the other run's chance to slip in."""
-    with started("run", "db", *name, stdin=stdin) as billing:
-        billing.stdout.readline()
+    """The billing run stalls on an unread terminal, which is the other run's chance to slip in."""
+    reader, terminal = os.openpty()
+    with started("run", "db", *name, stdin=stdin, stdout=terminal), open(reader) as answers:
+        os.close(terminal)
+        answers.readline()
         with started("run", "db", "correction") as other:
-            try:
-                other.wait(0.3)
-            except subprocess.TimeoutExpired:
-                pass
-            reset = int(billing.stdout.read().split()[-1])
+            time.sleep(0.3)
+            assert other.poll() is None
+            reset = next(int(line.split()[1]) for line in answers if line.startswith("committed"))
             assert other.stdout.read() == f"committed {reset + 1}\n"
 
 

@@ -5,6 +5,8 @@
 import os
 import random
 import subprocess
+import tty
+from contextlib import suppress
 
 PROGRAM = os.environ["PROGRAM"]
 FIRST_LIMIT = 20
@@ -84,10 +86,18 @@ def run_until_killed(transactions, wait_for):
     """Returns the number of the last commit that the program announced."""
     with open("script", "w") as file:
         file.writelines(" ".join(map(str, words)) + "\n" for words in transactions)
-    with subprocess.Popen([PROGRAM, "run", "db", "script"], stdout=subprocess.PIPE) as process:
-        answers = wait_for(process.stdout)
+
+    # A terminal gets the answers during the turn, and the run can't get far ahead of its reader.
+    reader, terminal = os.openpty()
+    tty.setraw(terminal)
+    command = [PROGRAM, "run", "db", "script"]
+    with subprocess.Popen(command, stdout=terminal) as process, open(reader, "rb") as output:
+        os.close(terminal)
+        answers = wait_for(output)
         process.kill()
-        answers += process.stdout.read()
+        with suppress(OSError):  # That's how a terminal ends.
+            while rest := output.read1():
+                answers += rest
     assert process.returncode == -9, "the script ended before the kill"
     return int(answers.split(b"\n")[-2].split()[1])
 

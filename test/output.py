@@ -68,6 +68,16 @@ def check_keeps_nobody_waiting(command, make_ends):
     assert stalled.returncode == free.returncode, command
 
 
+def check_file_gets_answers_during_turn():
+    with open("long_script", "wb") as file:
+        file.write(b"update ann 9\n" * 5_000_000 + b"limit 7\n")
+    with open("answers", "wb") as answers, start("run {} long_script", "db", answers) as process:
+        while process.poll() is None and os.path.getsize("answers") == 0:
+            time.sleep(0.001)
+        process.kill()
+    assert later("report", "db").endswith(b"depth limit: 100\n")
+
+
 later("init", "start")
 later("run", "start", script=b"install ann north 0\nupdate ann 3\nclose north jan\nupdate ann 5\n")
 for name, script in ("script", SCRIPT), ("bad_script", SCRIPT + b"update ann\n"):
@@ -75,3 +85,4 @@ for name, script in ("script", SCRIPT), ("bad_script", SCRIPT + b"update ann\n")
         file.write(script)
 for command, make_ends in product(COMMANDS, [os.pipe, socket_ends]):
     check_keeps_nobody_waiting(command, make_ends)
+check_file_gets_answers_during_turn()
