@@ -288,6 +288,43 @@ test "a run that's alone neither loads nor takes a snapshot for a pause" {
   }
 }
 
+type RunId = Int where 0 <= it <= 2
+
+fn bytes_read() -> Int {
+  Disk.read_at.calls.sum(call => if call.result is :ok(count) { count } else { 0 })
+    + Disk.read_at_yielding.calls.sum(call => if call.result is :ok(count) { count } else { 0 })
+}
+
+fn journal_salt() -> u64? { frames.salt_of(Fs.files["db/journal"]) }
+
+test "runs that share a script take only a lone run's snapshots, and read only what's new" (
+  turns: List<(RunId, u8)>,
+) {
+  create("db", 10)
+  create("alone", 10)
+  var alone = open("alone", min_record_bytes: 1), runs = Map<RunId, Paused>()
+  var seen_sizes = Map<(RunId, u64?), Int>()
+  for at, (id, length) in turns {
+    unseen = Fs.files["db/journal"].size - (seen_sizes.get((id, journal_salt())) else 0)
+    read_before = bytes_read()
+    var database = match runs.swap_remove(id) {
+      some(paused) => paused.resume()
+      none => open("db", min_record_bytes: 1)
+    }
+
+    line = "install m{at} n{"n".repeat(Int(length) * 10)} 0"
+    expect database.ask(line) == alone.ask(line)
+    runs[id] = database.pause()
+    seen_sizes[(id, journal_salt())] = Fs.files["db/journal"].size
+    expect record_count() == frames.decode(Fs.files["alone/journal"]).rest.size
+
+    // An Appender reads new bytes too, for its checksum, even those of this turn's own snapshot.
+    if record_count() > 1 {
+      expect bytes_read() - read_before <= 2 * unseen + frames.header_size
+    }
+  }
+}
+
 test "a paused run goes on from whichever journal is in the folder that it opened" {
   create("db", 10)
   create("other", 20)
