@@ -77,6 +77,8 @@ None.
   then exits with 3.
 - Any other script is a feed. It takes a turn for the whole lines that it reads at one time, and
   gives it up before it prints their answers. It takes a last turn when its input ends.
+- Two busy feeds take at most about five times as long as one would for all their lines, and still
+  let other commands in.
 - A command stays with the folder that it opened, even if that's moved. The folder may be a link, but
   the journal may not.
 - If a feed's journal is replaced between its turns, it goes on from the new one. If it's gone at its

@@ -144,8 +144,12 @@ write that was torn, with a warning. [NOTES.md](NOTES.md) says which damage can 
 
 Each command loads the whole database into memory, so give many reads to one `run`. With a million
 meters and 4 million waiting placeholders, loading took 5 s and 1 GB, and a script committed about
-200,000 transactions a second. A feed loads again only if the journal has changed since its last
-turn. Even a read changes it, since each command folds the feed's changes into a new snapshot.
+200,000 transactions a second.
+
+At each turn, a feed replays just what other feeds have added since its last. So two busy feeds on
+that database took 11 s, where one took 5 s for the same lines. A feed loads everything again only
+if another run has saved a new snapshot, or was interrupted. Any run or `later read` that ends saves
+one, if there are changes to fold into it.
 
 Closed periods are loaded too, with all the placeholders that they wait on. Two years of daily
 updates on 20,000 meters, closed monthly and never read, took 223 MB on disk, and 3 s and 1.7 GB to
@@ -199,6 +203,8 @@ Saving, where a batch is the lines that are read at one time and answered togeth
   the journal in order, and synced.
 - If opening a database gets back just what was written, and succeeds, it has the same figures,
   readings, neighborhoods, closed periods, number of commits and depth limit as after the last batch.
+- If a feed gets back just the batches that others have added, and replays them, it has the same
+  figures, readings, neighborhoods, closed periods, number of commits and depth limit that they left.
 - Opening syncs what it found before anything is answered, and warns before it drops a torn write.
 - A feed ends its turn before it waits for another line or prints an answer. A script that's run in
   one turn never ends it early.
@@ -213,6 +219,8 @@ Saving, where a batch is the lines that are read at one time and answered togeth
 - That a file's run, a `later read` or a `later report` ends its turn before it waits for a pipe.
 - That an ordinary file is told from a feed, and that a run doesn't overwrite another database that's
   put in the place of its own.
+- That sharing a script among feeds adds no snapshots, and that none builds on a batch that isn't on
+  the disk.
 - That a run goes by its file as it was when the run began.
 - That replaying the journal after a kill succeeds, and that the next command has the same waiting
   placeholders and counts of work. Only the snapshot's part in that is proved.

@@ -15,6 +15,7 @@ import ./frames
 import ./graph { DepthLimit }
 import ./journal { Journal }
 import ./requests { Answer, Request }
+import ./vouching
 
 pub const default_min_record_bytes = 4 << 20
 
@@ -73,29 +74,48 @@ pub fn Database.pause(take self) -> Paused {
   claim if (old self).is_saved() { result.is_saved() }
 
   Database { engine, journal: opened, folder, min_record_bytes, lock } = take self
-  paused = Paused { engine, journal: opened.pause(), folder, min_record_bytes }
+  paused = Paused { engine, journal: opened.pause(folder), folder, min_record_bytes }
   _ = take lock
   paused
 }
 
-// Waits for another turn, and loads the database again if its journal has changed.
+// Waits for another turn, and replays what other paused runs have added to the journal. After any
+// other change to that, it loads the database again.
 pub fn Paused.resume(take self) -> Database {
+  // Unless it loads, it has the records and limit of any engine that the added records lead to.
   claim if succeeds {
     (any load returned loaded { identical(result, loaded) })
-      or (identical(result.engine, old @engine) and result.is_saved() == (old self).is_saved())
+      or any added: List<List<u8>> { result.has_caught_up_from(old self, added) }
   }
 
   Paused { engine, journal: paused, folder, min_record_bytes } = take self
   lock = folder.lock()
-  opened = paused.resume(folder) else {
-    _ = take engine  // This frees its memory for the new one.
-    return load(folder, lock, min_record_bytes)
+  var caught_up = take engine
+  if paused.resume(folder) is some((opened, added)) and catch_up(edit caught_up, added) {
+    prove every stages: Stages {
+      if (old self).is_saved() and stages.lead_from(old @engine, added) {
+        stands_for(opened.snapshot, opened.records, caught_up)
+      }
+    } by {
+      journal_catches_up(
+        opened.snapshot,
+        old @journal.records,
+        added,
+        old @engine,
+        stages,
+        added.size,
+      )
+      journal_stays(opened.snapshot, opened.records, stages.engines[added.size], caught_up)
+    }
+
+    return Database { engine: caught_up, journal: opened, folder, min_record_bytes, lock }
   }
 
-  Database { engine, journal: opened, folder, min_record_bytes, lock }
+  _ = take caught_up  // This frees its memory for the new one.
+  load(folder, lock, min_record_bytes)
 }
 
-// Reads the journal, and recovers it if the last turn didn't close it.
+// Reads the journal, and recovers it if the run that last added to it was interrupted.
 fn load(take folder: io.Folder, take lock: io.Lock, min_record_bytes: Size) -> Database {
   // If the frames that it reads stand for an engine, it has that engine's records and limit.
   claim if succeeds {
@@ -134,10 +154,11 @@ fn load(take folder: io.Folder, take lock: io.Lock, min_record_bytes: Size) -> D
   }
 
   // What an interrupted run wrote may read back without being on the disk, so don't build on it.
-  opened = if found.has_torn_end or not found.rest.is_empty() {
+  is_on_disk = found.rest.is_empty() or vouching.is_vouched_for(folder, found.salt, file.size)
+  opened = if found.has_torn_end or not is_on_disk {
     journal.replace_with(folder, encode(engine))
   } else {
-    journal.reopen(folder, found.salt, proof_only(found.first))
+    journal.reopen(folder, found)
   }
 
   Database { engine, journal: opened, folder, min_record_bytes, lock }

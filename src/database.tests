@@ -376,6 +376,34 @@ test "what a paused run goes on to see stands, wherever another run's disk faile
   known.check(open("db"))
 }
 
+// Leaves a record that reads back and isn't on the disk, as a kill just after a failed sync would.
+fn add_lost_record() {
+  changes: List<Request> = [:commit(:install("cy", "n".repeat(10_000), 0))]
+  file = io.open_to_write("db/journal")
+  file.add(frames.encode(frames.decode(Fs.files["db/journal"]).salt, bytes.encode(changes)))
+  Fs.failing_syncs = 1
+  expect file.sync() fails _
+}
+
+test "nobody builds on a record that isn't on the disk, even beside runs that are paused" {
+  create("db", 10)
+  var runs = List<Paused>()
+  for meter in ["ann", "bo"] {
+    var database = open("db")
+    _ = database.ask("install {meter} north 0")
+    runs.push(database.pause())
+  }
+
+  add_lost_record()
+  which = each(0..3)
+  var next = if which < runs.size { runs.remove(which).resume() } else { open("db") }
+  expect next.ask("update ann 7") == "committed 4\n"
+  _ = take next
+  _ = take runs
+  Disk.restart(each(0..5))
+  expect open("db").ask("read usage ann") == "usage ann 7 (evaluated 1)\n"
+}
+
 test "a database is created once, and only on request" {
   expect open("db") fails Unusable.missing
   io.make_folders("db")

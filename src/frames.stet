@@ -31,15 +31,21 @@ pub fn encode(salt: u64, payload: [u8]) -> List<u8> {
 pub fn decode(file: [u8]) -> Frames {
   salt = salt_of(file) else fail Damaged { at: 0 }
   first = first_payload(file, salt) else fail Damaged { at: 0 }
-  var rest = List<[u8]>(), at = frame_size(first)
-  while first_payload(file[at..], salt) is some(payload) {
-    rest.push(payload)
-    at += frame_size(payload)
-  }
-
+  (rest, at) = payloads_from(file, frame_size(first), salt)
   has_torn_end = at < file.size
   if has_torn_end and was_followed(file, at, salt) { fail Damaged { at } }
   Frames { salt, first, rest, has_torn_end }
+}
+
+// The payloads of the row of whole frames that begins at `start`, and where that row ends.
+pub fn payloads_from(bytes: [u8], start: Size, salt: u64) -> (List<[u8]>, Size) {
+  var payloads = List<[u8]>(), at = start
+  while first_payload(bytes[at..], salt) is some(payload) {
+    payloads.push(payload)
+    at += frame_size(payload)
+  }
+
+  (payloads, at)
 }
 
 // Whether the file shows that another frame was begun after the bad one at `at`.
@@ -61,7 +67,7 @@ fn payload_size(bytes: [u8], salt: u64) -> Size? {
   Size.of(try bytes.le64(8))
 }
 
-fn frame_size(payload: [u8]) -> Size { header_size + payload.size + checksum_size }
+pub fn frame_size(payload: [u8]) -> Size { header_size + payload.size + checksum_size }
 
 // Returns none unless the bytes begin with a whole frame that has this salt.
 fn first_payload(bytes: [u8], salt: u64) -> [u8]? {

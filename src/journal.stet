@@ -1,6 +1,7 @@
 // The database's one file: a snapshot, followed by a record for each batch of changes since then.
 import io
-import ./frames
+import ./frames { Frames }
+import ./vouching
 
 pub const file_name = "journal"
 
@@ -41,22 +42,23 @@ pub fn replace_with(folder: io.Folder, snapshot: [u8]) -> Journal {
 
   salt = new_salt()
   folder.save(file_name, frames.encode(salt, snapshot))
-  open_at_snapshot(folder, salt, proof_only(snapshot))
+  file = folder.open_appender(file_name)
+  Journal { file, salt, snapshot_end: frames.frame_size(snapshot), snapshot: proof_only(snapshot) }
 }
 
-// Opens a journal that has nothing after its snapshot.
-pub fn reopen(folder: io.Folder, salt: u64, snapshot: ProofOnly<List<u8>>) -> Journal {
-  var journal = open_at_snapshot(folder, salt, snapshot)
+// Opens a journal that has just these frames. Any records among them have to be vouched for.
+pub fn reopen(folder: io.Folder, found: Frames) -> Journal {
+  var file = folder.open_appender(file_name)
 
   // The last run may have ended before it synced the file's name, or the removal of a failed write.
-  journal.file.sync()
-  journal
-}
-
-fn open_at_snapshot(folder: io.Folder, salt: u64, snapshot: ProofOnly<List<u8>>) -> Journal {
-  file = folder.open_appender(file_name)
-  snapshot_end = file.size
-  Journal { file, salt, snapshot_end, snapshot }
+  file.sync()
+  Journal {
+    file,
+    salt: found.salt,
+    snapshot_end: frames.frame_size(found.first),
+    snapshot: proof_only(found.first),
+    records: proof_only(found.rest),
+  }
 }
 
 fn new_salt() -> u64 { Random.bytes(8).load_le64(0) }
@@ -98,21 +100,43 @@ pub unique type Paused {
   pub readonly records: ProofOnly<List<List<u8>>>,
 }
 
-pub fn Journal.pause(take self) -> Paused {
+pub fn Journal.pause(take self, folder: io.Folder) -> Paused {
   Journal { file, salt, snapshot_end, snapshot, records } = take self
+  vouching.vouch(folder, salt, file.synced_size)
   Paused { bookmark: file.into_bookmark(), salt, snapshot_end, snapshot, records }
 }
 
-// Returns none unless the file is still as this run left it.
-pub fn Paused.resume(take self, folder: io.Folder) -> Journal? {
+// Also returns the records that other runs have added. Returns none if nobody vouches for those, or
+// if the file has changed in any other way.
+pub fn Paused.resume(take self, folder: io.Folder) -> (Journal, List<List<u8>>)? {
+  claim if succeeds and result is some((resumed, added)) {
+    resumed.snapshot == old @snapshot and resumed.records == old @records + added
+  }
+
   // Opening an Appender would create it.
   if not folder.exists(file_name) { return none }
 
   Paused { bookmark, salt, snapshot_end, snapshot, records } = take self
-  file = folder.open_appender(file_name, bookmark)
-  if file.change is not :same { return none }
+  var file = folder.open_appender(file_name, bookmark)
 
   // Another journal can have the same inode, size and time, but it has its own salt.
   if frames.salt_of(try file.file.read_exact(0, frames.header_size)) != salt { return none }
-  Journal { file, salt, snapshot_end, snapshot, records }
+  added: List<List<u8>> = match file.change {
+    :same => []
+    :grown(from) if vouching.is_vouched_for(folder, salt, file.size) => {
+      file.sync()  // As in `reopen`, a failed write may have been removed since.
+      try records_from(file, from, salt)
+    }
+    :grown(_) | :other => return none
+  }
+
+  (Journal { file, salt, snapshot_end, snapshot, records: proof_only(records + added) }, added)
+}
+
+// Returns none unless the rest of the file is whole frames.
+fn records_from(file: io.Appender, from: Size, salt: u64) -> List<List<u8>>? {
+  bytes = try file.file.read_exact(from, file.size - from)
+  (records, end) = frames.payloads_from(bytes, 0, salt)
+  if end < bytes.size { return none }
+  records.map(record => copy record)
 }

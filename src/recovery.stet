@@ -59,6 +59,26 @@ fn replay(snapshot: [u8], records: [[u8]]) -> Engine? {
   engine
 }
 
+fn catch_up(edit engine: Engine, records: [List<u8>]) -> Bool {
+  claim if records.is_empty() { identical(engine, old engine) }
+  claim every stages: Stages {
+    if result and stages.lead_from(old engine, records) {
+      engine.has_records_of(stages.engines[records.size])
+    }
+  }
+
+  for at, record in records {
+    invariant if at == 0 { identical(engine, old engine) }
+    invariant every stages: Stages {
+      if stages.lead_from(old engine, records) { engine.has_records_of(stages.engines[at]) }
+    }
+
+    if not replay_record(edit engine, record) { return false }
+  }
+
+  true
+}
+
 fn replay_record(edit engine: Engine, record: [u8]) -> Bool {
   claim every before: Engine {
     every after: Engine {

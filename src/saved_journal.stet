@@ -18,6 +18,13 @@ spec fn Stages.explain(self, snapshot: [u8], records: [[u8]], engine: Engine) ->
     and engine.has_records_of(@engines[records.size])
 }
 
+// Whether these are the stages that the records take `start` through.
+spec fn Stages.lead_from(self, start: Engine, records: [[u8]]) -> Bool {
+  @engines.size == records.size + 1
+    and start.has_records_of(@engines[0])
+    and every at in 0..records.size { is_record_of(records[at], @engines[at], @engines[at + 1]) }
+}
+
 spec fn is_snapshot_of(snapshot: [u8], engine: Engine) -> Bool {
   opaque
 
@@ -44,6 +51,19 @@ spec fn is_record_of(record: [u8], before: Engine, after: Engine) -> Bool {
 spec fn Database.is_saved(self) -> Bool { stands_for(@journal.snapshot, @journal.records, @engine) }
 
 spec fn Paused.is_saved(self) -> Bool { stands_for(@journal.snapshot, @journal.records, @engine) }
+
+// Whether its journal has gained just these records since the pause, and its engine their changes.
+spec fn Database.has_caught_up_from(self, paused: Paused, added: [List<u8>]) -> Bool {
+  @journal.snapshot == paused.journal.snapshot
+    and @journal.records == paused.journal.records + added
+    and (added.size > 0 or identical(@engine, paused.engine))
+    and every stages: Stages {
+      if stages.lead_from(paused.engine, added) {
+        @engine.has_records_of(stages.engines[added.size])
+          and (@is_saved() or not paused.is_saved())
+      }
+    }
+}
 
 proof fn journal_begins(snapshot: [u8], engine: Engine) {
   require is_snapshot_of(snapshot, engine)
@@ -75,6 +95,35 @@ proof fn journal_grows(
     }
 
     name_stages(Stages { engines: stages.engines + [after] }, snapshot, records + [record], after)
+  }
+}
+
+proof fn journal_catches_up(
+  snapshot: [u8],
+  records: [[u8]],
+  added: [[u8]],
+  before: Engine,
+  stages: Stages,
+  count: Int,
+) {
+  require stands_for(snapshot, records, before), stages.lead_from(before, added)
+  require 0 <= count <= added.size
+  decreases count
+  claim stands_for(snapshot, records + added[..count], stages.engines[count])
+
+  if count == 0 {
+    journal_stays(snapshot, records, before, stages.engines[0])
+  } else {
+    last = count - 1
+    journal_catches_up(snapshot, records, added, before, stages, last)
+    journal_grows(
+      snapshot,
+      records + added[..last],
+      added[last],
+      stages.engines[last],
+      stages.engines[count],
+    )
+    prove records + added[..last] + [added[last]] == records + added[..count]
   }
 }
 

@@ -139,6 +139,21 @@ def check_feeds_at_once():
     assert len(set(answers)) == len(answers), answers
 
 
+def check_busy_feeds_let_others_in():
+    endless = 'yes "correct $0 1" | "$PROGRAM" run db > /dev/null'
+    feeds = [subprocess.Popen(["timeout", "120", "sh", "-c", endless, m]) for m in ("ann", "bo")]
+    try:
+        for usage in range(10):
+            time.sleep(0.02)
+            answers = later("run", "db", script=f"correct a {usage}\nread usage a\n")
+            assert answers.endswith(f"usage a {usage} (evaluated 0)\n"), answers
+        assert all(feed.poll() is None for feed in feeds)
+    finally:
+        for feed in feeds:
+            feed.terminate()
+            feed.wait()
+
+
 def check_closes_beside_feeds():
     """The feeds' meters rise by 1 at a time, so their bills add up to their last readings."""
 
@@ -187,4 +202,5 @@ check_file_into_feed()
 check_each_kind_of_feed()
 check_each_kind_of_file()
 check_feeds_at_once()
+check_busy_feeds_let_others_in()
 check_closes_beside_feeds()
