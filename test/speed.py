@@ -50,4 +50,27 @@ def check_two_feeds():
     assert two < 5 * one, (one, two)
 
 
+def set_up_periods(meters, hours, moves):
+    """`moves` gives the meters that move just after an hour's close, and where they go."""
+    lines = [f"install m{m} north 0" for m in range(meters)]
+    for hour in range(1, hours + 1):
+        lines += [f"close north h{hour}"] + [f"move m{m} {to}" for m, to in moves.get(hour, [])]
+    set_up(lines)
+
+
+def seconds_to_forget(hours):
+    write("script", (f"forget north h{hour}" for hour in hours))
+    seconds, output = measure('"$PROGRAM" run db script')
+    assert output.count("committed") == len(hours)
+    return seconds
+
+
+def check_forgetting_half_a_year():
+    set_up_periods(1000, 8760, {4380: [(m, "south") for m in range(500)]})
+    newest_first = seconds_to_forget(range(4380, 0, -1))
+    oldest_first = seconds_to_forget(range(1, 4381))
+    assert oldest_first < 3 * newest_first, (oldest_first, newest_first)
+
+
 check_two_feeds()
+check_forgetting_half_a_year()
