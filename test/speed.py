@@ -2,6 +2,7 @@
 # Checks that jobs of the built program, $PROGRAM, cost about the same however they're arranged.
 # It compares processor time, which other scripts that run meanwhile hardly change.
 import os
+import random
 import resource
 import shutil
 import subprocess
@@ -72,5 +73,24 @@ def check_forgetting_half_a_year():
     assert oldest_first < 3 * newest_first, (oldest_first, newest_first)
 
 
+def check_forgetting_in_any_order():
+    """Each meter leaves and comes back at drawn hours. None of that adds a bill to forget."""
+    meters, hours = 100, list(range(1, 6001))
+    set_up_periods(meters, len(hours), {})
+    with_no_moves = seconds_to_forget(hours[::-1])
+
+    rng = random.Random(1)
+    for moves_each in 1, 2, 3, 8:
+        moves = {}
+        for m in range(meters):
+            for n, hour in enumerate(sorted(rng.sample(hours, moves_each))):
+                moves.setdefault(hour, []).append((m, ["south", "north"][n % 2]))
+        set_up_periods(meters, len(hours), moves)
+        for order in hours, hours[::-1], rng.sample(hours, len(hours)):
+            seconds = seconds_to_forget(order)
+            assert seconds < 4 * with_no_moves, (moves_each, order[:3], seconds, with_no_moves)
+
+
 check_two_feeds()
+check_forgetting_in_any_order()
 check_forgetting_half_a_year()
