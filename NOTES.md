@@ -39,6 +39,7 @@ None.
 - A close makes no placeholder. What a closed period waits on counts as postponed, and toward the
   longest chain. A placeholder that several figures need is evaluated once and counted once.
 - Forgetting a period frees its room, and makes unnecessary the placeholders that nothing else needs.
+  Periods take about as long to forget in any order, whichever meters have left or come back.
 - `read bills` has a line for each meter that was in the neighborhood at the close, even with no
   usage, in the order of the names' UTF-8 bytes. The lines are evaluated in that order, with the total
   last, and each counts what it evaluated itself. `read periods` evaluates nothing.

@@ -14,19 +14,26 @@ pub data Period {
 // By neighborhood, and then by name.
 pub type Periods = Map<Text, Map<Text, Period>>
 
-// For each meter, the neighborhoods that keep a bill of it. With this, finding a meter's bills
-// doesn't search every neighborhood.
-type Keepers = Map<Text, Set<Text>>
+// For each meter, the neighborhoods that keep bills of it, and how many each keeps. With this,
+// finding a meter's bills doesn't search every neighborhood, and forgetting a period doesn't search
+// the other periods.
+type Keepers = Map<Text, Map<Text, Size>>
 
 pub type Archive { pub readonly periods: Periods, keepers: Keepers }
-  claim every place, kept in @periods {
-    every _, period in kept {
-      every meter, _ in period.bills { is_keeper(@keepers, place, meter) }
+  claim every meter: Text {
+    every place: Text {
+      counted(@keepers, place, meter) == bill_count(@periods, place, meter)
     }
   }
 
-spec fn is_keeper(keepers: Keepers, place: Text, meter: Text) -> Bool {
-  keepers.get(meter) is some(places) and places.has(place)
+spec fn counted(keepers: Keepers, place: Text, meter: Text) -> Int {
+  counts = keepers.get(meter) else return 0
+  counts.get(place) else 0
+}
+
+spec fn bill_count(periods: Periods, place: Text, meter: Text) -> Int {
+  kept = periods.get(place) else return 0
+  kept.values().count(period => period.bills.has(meter))
 }
 
 pub fn Archive.new(take periods: Periods) -> Archive {
@@ -34,10 +41,33 @@ pub fn Archive.new(take periods: Periods) -> Archive {
 
   var keepers: Keepers = Map()
   for neighborhood, kept in periods {
-    for _, period in kept { add_keeper(edit keepers, neighborhood, period) }
+    invariant every meter: Text {
+      every place: Text {
+        counted(keepers, place, meter)
+          == if _rest.has(place) { 0 } else { bill_count(periods, place, meter) }
+      }
+    }
+
+    count_periods(edit keepers, neighborhood, kept)
   }
 
   Archive { periods, keepers }
+}
+
+fn count_periods(edit keepers: Keepers, neighborhood: Text, kept: Map<Text, Period>) {
+  claim every meter: Text {
+    counted(keepers, neighborhood, meter)
+      == counted(old keepers, neighborhood, meter)
+        + kept.values().count(period => period.bills.has(meter))
+  }
+
+  claim every meter: Text {
+    every place: Text {
+      place == neighborhood or counted(keepers, place, meter) == counted(old keepers, place, meter)
+    }
+  }
+
+  for _, period in kept { count_bills(edit keepers, neighborhood, period) }
 }
 
 pub fn Archive.get(self, neighborhood: Text, name: Text) -> read Period? {
@@ -65,7 +95,12 @@ pub fn Archive.keepers_of(self, meter: Text, name: Text) -> List<Text> {
     result.count_of(place) == one_if(bill_in(@periods, place, name, meter) is not none)
   }
 
+  prove every place: Text {
+    bill_in(@periods, place, name, meter) is none or counted(@keepers, place, meter) > 0
+  }
+
   keepers = @keepers.get(meter) else return []
+  prove every place: Text { keepers.keys().count_of(place) == one_if(keepers.has(place)) }
   keepers.keys().filter(keeper => @get(keeper, name) is some(period) and period.bills.has(meter))
 }
 
@@ -75,30 +110,55 @@ pub fn Archive.keep(edit self, neighborhood: Text, name: Text, take period: Peri
   claim @changed_only(old self, neighborhood, name)
   claim every id: Id { @holds(id) == (old self).holds(id) + (old period).holds(id) }
 
-  add_keeper(edit @keepers, neighborhood, period)
+  count_bills(edit @keepers, neighborhood, period)
   edit kept = @periods.get_or_insert(neighborhood, Map())
   kept[name] = period
 }
 
-fn add_keeper(edit keepers: Keepers, neighborhood: Text, period: Period) {
+fn count_bills(edit keepers: Keepers, neighborhood: Text, period: Period) {
   claim every meter: Text {
     every place: Text {
-      is_keeper(keepers, place, meter)
-        == (is_keeper(old keepers, place, meter)
-          or (place == neighborhood and period.bills.has(meter)))
+      counted(keepers, place, meter)
+        == counted(old keepers, place, meter)
+          + one_if(place == neighborhood and period.bills.has(meter))
     }
   }
 
   for meter, _ in period.bills {
     invariant every each: Text {
       every place: Text {
-        is_keeper(keepers, place, each)
-          == (is_keeper(old keepers, place, each)
-            or (place == neighborhood and period.bills.has(each) and not _rest.has(each)))
+        counted(keepers, place, each)
+          == counted(old keepers, place, each)
+            + one_if(place == neighborhood and period.bills.has(each) and not _rest.has(each))
       }
     }
 
-    keepers.get_or_insert(meter, Set()).add(neighborhood)
+    keepers.get_or_insert(meter, Map()).get_or_insert(neighborhood, 0) += 1
+  }
+}
+
+fn uncount_bills(edit keepers: Keepers, neighborhood: Text, period: Period) {
+  claim every meter: Text {
+    every place: Text {
+      counted(keepers, place, meter)
+        == counted(old keepers, place, meter)
+          - one_if(place == neighborhood and period.bills.has(meter))
+    }
+  }
+
+  for meter, _ in period.bills {
+    invariant every each: Text {
+      every place: Text {
+        counted(keepers, place, each)
+          == counted(old keepers, place, each)
+            - one_if(place == neighborhood and period.bills.has(each) and not _rest.has(each))
+      }
+    }
+
+    edit counts = keepers[meter]
+    counts[neighborhood] -= 1
+    if counts[neighborhood] == 0 { counts.swap_remove(neighborhood) }
+    if counts.is_empty() { keepers.swap_remove(meter) }
   }
 }
 
@@ -110,12 +170,7 @@ pub fn Archive.remove(edit self, neighborhood: Text, name: Text) -> Period {
 
   edit kept = @periods[neighborhood]
   period = kept.swap_remove(name) else panic("only a kept period is removed")
-  for meter, _ in period.bills {
-    if kept.any((_, other) => other.bills.has(meter)) { continue }
-    @keepers[meter].swap_remove(neighborhood)
-    if @keepers[meter].is_empty() { @keepers.swap_remove(meter) }
-  }
-
+  uncount_bills(edit @keepers, neighborhood, period)
   if kept.is_empty() { @periods.swap_remove(neighborhood) }
   period
 }
