@@ -33,6 +33,10 @@ claim never uses io.write_stdout except [
   output.Output.add,
 ]
 
+// A wait that has no time limit prints the library's advice, which is to end the other run.
+claim before io.Folder.lock(_, wait, _) { wait < forever }
+claim before io.Folder.open_appender(_, _, _, wait, _, _) { wait < forever }
+
 fn run_script(folder: Path, path: Path?, min_record_bytes: Size) -> u8 {
   // A file may change during the wait for a turn, and a feed's source may have to create the
   // database first.
