@@ -68,7 +68,9 @@ the database, the input or the output.
 
 Commands on one database take turns. A script that's an ordinary file, named or on standard input,
 runs in one turn, so use a file when nothing may come between its lines. A script from a pipe or a
-terminal is a feed, and other commands go ahead while it waits for input.
+terminal is a feed, and other commands go ahead while it waits for input. When a wait for a turn
+reaches 10 s, the command prints `later: waiting for another command's turn to end` on standard error,
+once for that wait, and keeps waiting.
 
 No command keeps its turn while it waits for a pipe or a socket to take its answers, so you can pipe
 them into another run. They wait in memory until the turn is over. Answers that go to a file or a
@@ -221,6 +223,7 @@ Saving, where a batch is the lines that are read at one time and answered togeth
   put in the place of its own.
 - That sharing a script among feeds adds no snapshots, and that none builds on a batch that isn't on
   the disk.
+- What a waiting command says, and when.
 - That a run goes by its file as it was when the run began.
 - That replaying the journal after a kill succeeds, and that the next command has the same waiting
   placeholders and counts of work. Only the snapshot's part in that is proved.

@@ -16,6 +16,7 @@ import ./graph { DepthLimit }
 import ./journal { Journal }
 import ./requests { Answer, Request }
 import ./vouching
+import ./waiting
 
 pub const default_min_record_bytes = 4 << 20
 
@@ -48,11 +49,13 @@ pub fn create(path: Path, depth_limit: DepthLimit) {
   }
 
   folder = io.Folder.open_or_create(path)
-  _lock = folder.lock()
+  _lock = take_turn(folder)
   journal.create(folder, encode(Engine(depth_limit))) catch io.Error { reason: :exists, .. } {
     fail Unusable.exists
   }
 }
+
+fn take_turn(folder: io.Folder) -> io.Lock { waiting.for_lock(wait => folder.lock(wait)) }
 
 // Waits for a turn.
 pub fn open(path: Path, min_record_bytes: Size = default_min_record_bytes) -> Database {
@@ -64,7 +67,7 @@ pub fn open(path: Path, min_record_bytes: Size = default_min_record_bytes) -> Da
     fail Unusable.missing
   }
 
-  lock = folder.lock()
+  lock = take_turn(folder)
   load(folder, lock, min_record_bytes)
 }
 
@@ -89,7 +92,7 @@ pub fn Paused.resume(take self) -> Database {
   }
 
   Paused { engine, journal: paused, folder, min_record_bytes } = take self
-  lock = folder.lock()
+  lock = take_turn(folder)
   var caught_up = take engine
   if paused.resume(folder) is some((opened, added)) and catch_up(edit caught_up, added) {
     prove every stages: Stages {

@@ -2,6 +2,7 @@
 import io
 import ./frames { Frames }
 import ./vouching
+import ./waiting
 
 pub const file_name = "journal"
 
@@ -42,13 +43,13 @@ pub fn replace_with(folder: io.Folder, snapshot: [u8]) -> Journal {
 
   salt = new_salt()
   folder.save(file_name, frames.encode(salt, snapshot))
-  file = folder.open_appender(file_name)
+  file = open_file(folder)
   Journal { file, salt, snapshot_end: frames.frame_size(snapshot), snapshot: proof_only(snapshot) }
 }
 
 // Opens a journal that has just these frames. Any records among them have to be vouched for.
 pub fn reopen(folder: io.Folder, found: Frames) -> Journal {
-  var file = folder.open_appender(file_name)
+  var file = open_file(folder)
 
   // The last run may have ended before it synced the file's name, or the removal of a failed write.
   file.sync()
@@ -59,6 +60,11 @@ pub fn reopen(folder: io.Folder, found: Frames) -> Journal {
     snapshot: proof_only(found.first),
     records: proof_only(found.rest),
   }
+}
+
+// The file has its own lock, which a command on a copy that's made with hard links may be holding.
+fn open_file(folder: io.Folder, take bookmark: io.Bookmark? = none) -> io.Appender {
+  waiting.for_lock(wait => folder.open_appender(file_name, bookmark.take(), wait))
 }
 
 fn new_salt() -> u64 { Random.bytes(8).load_le64(0) }
@@ -117,7 +123,7 @@ pub fn Paused.resume(take self, folder: io.Folder) -> (Journal, List<List<u8>>)?
   if not folder.exists(file_name) { return none }
 
   Paused { bookmark, salt, snapshot_end, snapshot, records } = take self
-  var file = folder.open_appender(file_name, bookmark)
+  var file = open_file(folder, bookmark)
 
   // Another journal can have the same inode, size and time, but it has its own salt.
   if frames.salt_of(try file.file.read_exact(0, frames.header_size)) != salt { return none }
