@@ -144,6 +144,9 @@ changes since. Nothing is printed until it's on the disk. After a kill, the next
 those changes, and `transactions` in the report says how many commits there have been. It drops a
 write that was torn, with a warning. [NOTES.md](NOTES.md) says which damage can pass for one.
 
+**Don't copy a database with hard links,** as `cp -al` and some backup tools do. Such a copy isn't a
+separate database: it shares the journal, so a commit to one can show up in the other. Use `cp -R`.
+
 Each command loads the whole database into memory, so give many reads to one `run`. With a million
 meters and 4 million waiting placeholders, loading took 5 s and 1 GB, and a script committed about
 200,000 transactions a second.
