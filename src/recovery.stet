@@ -68,7 +68,6 @@ fn catch_up(edit engine: Engine, records: [List<u8>]) -> Bool {
   }
 
   for at, record in records {
-    invariant if at == 0 { identical(engine, old engine) }
     invariant every stages: Stages {
       if stages.lead_from(old engine, records) { engine.has_records_of(stages.engines[at]) }
     }

@@ -123,7 +123,6 @@ proof fn journal_catches_up(
       stages.engines[last],
       stages.engines[count],
     )
-    prove records + added[..last] + [added[last]] == records + added[..count]
   }
 }
 
