@@ -291,7 +291,8 @@ test "a run that's alone neither loads nor takes a snapshot for a pause" {
 type RunId = Int where 0 <= it <= 2
 
 fn bytes_read() -> Int {
-  Disk.read_at.calls.sum(call => if call.result is :ok(count) { count } else { 0 })
+  Fs.read.calls.sum(call => if call.result is :ok(whole) { whole.size } else { 0 })
+    + Disk.read_at.calls.sum(call => if call.result is :ok(count) { count } else { 0 })
     + Disk.read_at_yielding.calls.sum(call => if call.result is :ok(count) { count } else { 0 })
 }
 
@@ -305,7 +306,8 @@ test "runs that share a script take only a lone run's snapshots, and read only w
   var alone = open("alone", min_record_bytes: 1), runs = Map<RunId, Paused>()
   var seen_sizes = Map<(RunId, u64?), Int>()
   for at, (id, length) in turns {
-    unseen = Fs.files["db/journal"].size - (seen_sizes.get((id, journal_salt())) else 0)
+    size_before = Fs.files["db/journal"].size
+    unseen = size_before - (seen_sizes.get((id, journal_salt())) else 0)
     read_before = bytes_read()
     var database = match runs.swap_remove(id) {
       some(paused) => paused.resume()
@@ -318,9 +320,10 @@ test "runs that share a script take only a lone run's snapshots, and read only w
     seen_sizes[(id, journal_salt())] = Fs.files["db/journal"].size
     expect record_count() == frames.decode(Fs.files["alone/journal"]).rest.size
 
-    // An Appender reads new bytes too, for its checksum, even those of this turn's own snapshot.
+    // An Appender reads new bytes too, for its checksum, even those that this turn wrote.
     if record_count() > 1 {
-      expect bytes_read() - read_before <= 2 * unseen + frames.header_size
+      written = Fs.files["db/journal"].size - size_before
+      expect bytes_read() - read_before <= 2 * unseen + written + frames.header_size
     }
   }
 }
