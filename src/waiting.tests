@@ -27,6 +27,7 @@ fn expect_wait(process: HostProcess, other: HostProcess, length: Duration) {
 }
 
 test "each command says once that its wait has reached 10 s, and then does as it would have" {
+  set_time_limit(120s)
   command = each("report db", "read db usage ann", "run db script", "init db")
   length = each(9900ms, 10100ms, 35s)
 
@@ -45,6 +46,7 @@ test "each command says once that its wait has reached 10 s, and then does as it
 }
 
 test "a feed says so for each of its waits that reaches 10 s, the first and the last too" {
+  set_time_limit(120s)
   with_database(() => {
     feed = start_command("run db")
     for line in ["install ann north 0\n", "update ann 1\n", ""] {
