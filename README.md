@@ -151,10 +151,10 @@ Each command loads the whole database into memory, so give many reads to one `ru
 meters and 4 million waiting placeholders, loading took 5 s and 1 GB, and a script committed about
 200,000 transactions a second.
 
-At each turn, a feed replays just what other feeds have added since its last. So two busy feeds on
-that database took 11 s, where one took 5 s for the same lines. A feed loads everything again only
-if another run has saved a new snapshot, or was interrupted. Any run or `later read` that ends saves
-one, if there are changes to fold into it.
+At each turn, a feed replays just what other feeds have added since its last. Updating a million
+meters twice took 11 s through two feeds at once, and 5 s through one. A feed loads everything again
+if another run has saved a new snapshot, or was interrupted. A run or a `later read` that ends
+normally saves one, if there are changes to fold into it.
 
 Closed periods are loaded too, with all the placeholders that they wait on. Two years of daily
 updates on 20,000 meters, closed monthly and never read, took 223 MB on disk, and 3 s and 1.7 GB to
