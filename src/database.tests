@@ -307,7 +307,7 @@ test "runs that share a script take only a lone run's snapshots, and read only w
   var seen_sizes = Map<(RunId, u64?), Int>()
   for at, (id, length) in turns {
     size_before = Fs.files["db/journal"].size
-    unseen = size_before - (seen_sizes.get((id, journal_salt())) else 0)
+    seen = seen_sizes.get((id, journal_salt())) else 0
     read_before = bytes_read()
     var database = match runs.swap_remove(id) {
       some(paused) => paused.resume()
@@ -320,10 +320,11 @@ test "runs that share a script take only a lone run's snapshots, and read only w
     seen_sizes[(id, journal_salt())] = Fs.files["db/journal"].size
     expect record_count() == frames.decode(Fs.files["alone/journal"]).rest.size
 
-    // An Appender reads new bytes too, for its checksum, even those that this turn wrote.
+    // An Appender reads new bytes too, for its checksum. If the whole file was new to it, it reads
+    // all of that once more as the turn ends.
     if record_count() > 1 {
-      written = Fs.files["db/journal"].size - size_before
-      expect bytes_read() - read_before <= 2 * unseen + written + frames.header_size
+      again = if seen == 0 { Fs.files["db/journal"].size } else { 0 }
+      expect bytes_read() - read_before <= frames.header_size + 2 * (size_before - seen) + again
     }
   }
 }
