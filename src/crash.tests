@@ -5,18 +5,16 @@ import server/scenarios {
   CommandResult, becomes_true, check_all_or_nothing, check_concurrent, kill, power_loss,
   read_file_bytes, run_command, start_command, wait,
 }
-import ./database { default_min_record_bytes }
+import ./commands { low_limit, with_database }
 import ./frames
 import ./main
-import ./model { Exchange, Step }
+import ./model { Exchange, Step, answers_of, script_of }
 
 with scenarios
 
-const depth_limit = 3
-
 // This has chains that reach the limit, cross between records, are read and are overwritten.
 fn story() -> List<Exchange> {
-  model.exchanges(depth_limit, [
+  model.exchanges(low_limit, [
     :updates([(:ann, 1), (:bo, 2), (:ann, 3), (:ann, 4), (:ann, 5)]),
     :move(:ann, :south),
     :read_usage(:ann),
@@ -28,7 +26,7 @@ fn story() -> List<Exchange> {
 
 // Here the periods share placeholders with each other, and with the current figures.
 fn billing_story() -> List<Exchange> {
-  model.exchanges(depth_limit, [
+  model.exchanges(low_limit, [
     :updates([(:ann, 1), (:bo, 2)]),
     :close(:north, :jan),
     :updates([(:ann, 3)]),
@@ -43,7 +41,7 @@ fn billing_story() -> List<Exchange> {
 
 // Here the limit rises, and then falls below the length of closed and current chains.
 fn limit_story() -> List<Exchange> {
-  model.exchanges(depth_limit, [
+  model.exchanges(low_limit, [
     :limit(5),
     :updates([(:ann, 1), (:bo, 2), (:ann, 3), (:ann, 4)]),
     :close(:north, :jan),
@@ -51,16 +49,6 @@ fn limit_story() -> List<Exchange> {
     :limit(1),
     :limit(2),
   ])
-}
-
-fn lines(exchanges: [Exchange]) -> Text { exchanges.map(each => each.line).join("") }
-fn answers(exchanges: [Exchange]) -> Text { exchanges.map(each => each.answer).join("") }
-
-fn with_database(min_record_bytes: Size = default_min_record_bytes, scene: fn()) {
-  scenarios.run(() => main.run(min_record_bytes), autostart: false, () => {
-    expect run_command("init db --depth-limit {depth_limit}") == CommandResult {}
-    scene()
-  })
 }
 
 // The number of lines of the story that the database has saved, going by its report. The story's
@@ -76,7 +64,7 @@ fn saved_line_count() -> Int {
 fn tell(story: [Exchange], cuts: [Int]) -> Text {
   process = start_command("run db")
   for at in 1..cuts.size {
-    process.type_text(lines(story[cuts[at - 1]..cuts[at]]))
+    process.type_text(script_of(story[cuts[at - 1]..cuts[at]]))
     wait(1s)
   }
 
@@ -88,7 +76,7 @@ fn tell(story: [Exchange], cuts: [Int]) -> Text {
 // The lines after the last cut are left for the run that follows the faults.
 fn check_story_survives_faults(exchanges: [Exchange], cuts: [Int]) {
   answered = simulate(() => tell(exchanges, cuts))
-  expect answers(exchanges).starts_with(answered)
+  expect answers_of(exchanges).starts_with(answered)
 
   // A line may be saved and not answered. Once a report has shown it, it has to stay too.
   saved = saved_line_count()
@@ -96,7 +84,7 @@ fn check_story_survives_faults(exchanges: [Exchange], cuts: [Int]) {
   power_loss()
 
   rest = exchanges[saved..]
-  expect run_command("run db", input: lines(rest)) == CommandResult { stdout: answers(rest) }
+  expect run_command("run db", input: script_of(rest)) == CommandResult { stdout: answers_of(rest) }
 }
 
 test "whatever fails, no answer is taken back, and the script can go on from where it stopped" {
@@ -133,7 +121,7 @@ test "the story does take snapshots during its run, when nothing fails" {
     process = start_command("run db")
     var record_counts = List<Int>()
     for at in 1..snapshot_cuts.size {
-      process.type_text(lines(story()[snapshot_cuts[at - 1]..snapshot_cuts[at]]))
+      process.type_text(script_of(story()[snapshot_cuts[at - 1]..snapshot_cuts[at]]))
       wait(1s)
       journal = read_file_bytes("db/journal") else panic("the database has a journal")
       record_counts.push(frames.decode(journal).rest.size)
@@ -148,13 +136,13 @@ test "a fault during recovery loses nothing" {
   exchanges = story()
   with_database(() => {
     process = start_command("run db")
-    process.type_text(lines(exchanges[..9]))
-    expect becomes_true(1s, () => process.stdout() == answers(exchanges[..9]))
+    process.type_text(script_of(exchanges[..9]))
+    expect becomes_true(1s, () => process.stdout() == answers_of(exchanges[..9]))
     kill()
 
     _ = simulate(() => run_command("report db"))
-    expect run_command("run db", input: lines(exchanges[9..]))
-      == CommandResult { stdout: answers(exchanges[9..]) }
+    expect run_command("run db", input: script_of(exchanges[9..]))
+      == CommandResult { stdout: answers_of(exchanges[9..]) }
   })
 }
 
@@ -177,7 +165,7 @@ test "two commands at once act as if one ran after the other" (
 ) {
   set_time_limit(120s)
   with_database(() => {
-    expect run_command("run db", input: lines(story()[..4])).exit_code == 0
+    expect run_command("run db", input: script_of(story()[..4])).exit_code == 0
     check_concurrent(
       first.arguments,
       second.arguments,
@@ -191,7 +179,7 @@ test "two commands at once act as if one ran after the other" (
 test "a close beside a feed has each update either in its period or after it" {
   set_time_limit(120s)
   with_database(() => {
-    expect run_command("run db", input: lines(story()[..4])).exit_code == 0
+    expect run_command("run db", input: script_of(story()[..4])).exit_code == 0
     check_concurrent(
       "run db",
       "run db",
@@ -205,7 +193,7 @@ test "a close beside a feed has each update either in its period or after it" {
 test "a limit beside a feed, or beside another limit, acts as if one ran after the other" {
   set_time_limit(120s)
   with_database(() => {
-    expect run_command("run db", input: lines(story()[..4])).exit_code == 0
+    expect run_command("run db", input: script_of(story()[..4])).exit_code == 0
     check_concurrent(
       "run db",
       "run db",

@@ -1,13 +1,11 @@
 // These tests forget periods in several orders, by files and by a feed, through the real main.
 import server/scenarios { CommandResult, run_command, write_file }
-import ./main
-import ./transcripts { expect_run, script_and_output }
+import ./commands { expect_run, run_as, script_and_output, with_database }
 
 with scenarios
 
 test "a meter that left and came back has just its kept bills, from one script to the next" {
-  scenarios.run(main.main, autostart: false, () => {
-    expect run_command("init db --depth-limit 3") == CommandResult {}
+  with_database(() => {
     close_hours()
     forget_oldest_first()
     forget_newest_first()
@@ -15,18 +13,8 @@ test "a meter that left and came back has just its kept bills, from one script t
   })
 }
 
-fn run_file(script: Str) -> CommandResult {
-  write_file("script", script)
-  run_command("run db script")
-}
-
-fn expect_file(rows: Str) {
-  (script, stdout) = script_and_output(rows)
-  expect run_file(script) == CommandResult { stdout }
-}
-
 fn close_hours() {
-  expect_file("""
+  expect_run(:file, """
     install ann north 100 | committed 1
     install bo north 500  | committed 2
     update ann 110        | committed 3
@@ -46,7 +34,7 @@ fn close_hours() {
 }
 
 fn forget_oldest_first() {
-  expect_file("""
+  expect_run(:file, """
     forget north h1    | committed 15
     read usage ann h1  | refused: ann has no period h1
     read usage ann h2  | usage ann h2 24 (evaluated 2)
@@ -59,7 +47,7 @@ fn forget_oldest_first() {
 }
 
 fn forget_newest_first() {
-  expect_run("""
+  expect_run(:feed, """
     forget north h4     | committed 17
     read usage ann h4   | refused: ann has no period h4
     read usage bo h3    | usage bo h3 0 (evaluated 0)
@@ -76,14 +64,14 @@ fn forget_newest_first() {
 }
 
 fn correct_until_a_bad_line() {
-  expect run_file("correct ann 19999\nread usage ann\ncorrect bo\ncorrect bo 19999\n")
+  expect run_as(:file, "correct ann 19999\nread usage ann\ncorrect bo\ncorrect bo 19999\n")
     == CommandResult {
       exit_code: 1,
       stdout: "committed 22\nusage ann 19999 (evaluated 0)\n",
       stderr: "later: line 3: expected correct METER USAGE\n",
     }
 
-  expect run_file("correct bo 20000\ncorrect ann 20") == CommandResult {
+  expect run_as(:file, "correct bo 20000\ncorrect ann 20") == CommandResult {
     exit_code: 1,
     stdout: "committed 23\n",
     stderr: "later: line 2: a transaction has to end with a newline, or it may be cut short\n",
@@ -102,5 +90,5 @@ fn correct_until_a_bad_line() {
                      | longest chain: 1
                      | depth limit: 3
     """)
-  expect run_file(script.trim_end()) == CommandResult { stdout }
+  expect run_as(:file, script.trim_end()) == CommandResult { stdout }
 }

@@ -1,13 +1,11 @@
 // These tests change the depth limit, through the real main.
 import server/scenarios { CommandResult, run_command }
-import ./main
-import ./transcripts { expect_run }
+import ./commands { expect_run, failure, with_database }
 
 with scenarios
 
 test "the limit goes up and down, and stays from one command to the next" {
-  scenarios.run(main.main, autostart: false, () => {
-    expect run_command("init db --depth-limit 2") == CommandResult {}
+  with_database(depth_limit: 2, () => {
     raise_and_repeat()
     go_to_both_extremes()
     check_malformed_lines()
@@ -15,7 +13,7 @@ test "the limit goes up and down, and stays from one command to the next" {
 }
 
 fn raise_and_repeat() {
-  expect_run("""
+  expect_run(:feed, """
     install ann north 100 | committed 1
     update ann 110        | committed 2
     update ann 120        | committed 3
@@ -32,7 +30,7 @@ fn raise_and_repeat() {
                           | depth limit: 4
     """)
 
-  expect_run("""
+  expect_run(:feed, """
     update ann 150   | committed 7
     limit 4          | committed 8
     report           | transactions: 8
@@ -49,7 +47,7 @@ fn raise_and_repeat() {
 }
 
 fn go_to_both_extremes() {
-  expect_run("""
+  expect_run(:feed, """
     limit 1                   | committed 9
     update ann 155            | committed 10
     update ann 157            | committed 11
@@ -70,19 +68,15 @@ fn go_to_both_extremes() {
     """)
 }
 
-fn stopped_at_second_line(stdout: Str, message: Str) -> CommandResult {
-  CommandResult { exit_code: 1, stdout, stderr: "later: line 2: {message}\n" }
-}
-
 fn check_malformed_lines() {
   bad_limit = "expected limit N, a whole number from 1 to 9223372036854775807"
   unfinished = "a transaction has to end with a newline, or it may be cut short"
   expect run_command("run db", input: "install limit north 0\nlimit 0\nlimit 7\n")
-    == stopped_at_second_line("committed 16\n", bad_limit)
+    == failure(1, "line 2: {bad_limit}", stdout: "committed 16\n")
   expect run_command("run db", input: "limit 5\nlimit 9223372036854775808\n")
-    == stopped_at_second_line("committed 17\n", bad_limit)
+    == failure(1, "line 2: {bad_limit}", stdout: "committed 17\n")
   expect run_command("run db", input: "update limit 6\nlimit 50")
-    == stopped_at_second_line("committed 18\n", unfinished)
+    == failure(1, "line 2: {unfinished}", stdout: "committed 18\n")
 
   stdout = """
     transactions: 18

@@ -3,20 +3,10 @@ import server/scenarios {
   CommandResult, becomes_true, kill, main_host, read_file_bytes, run_command, start_command, wait,
   write_file,
 }
-import ./model { SmallLimit, Step }
+import ./commands { failure, with_database }
+import ./model { SmallLimit, Step, answers_of, script_of }
 
 with scenarios
-
-fn with_database(depth_limit: Int, scene: fn()) {
-  scenarios.run(main, autostart: false, () => {
-    expect run_command("init db --depth-limit {depth_limit}") == CommandResult {}
-    scene()
-  })
-}
-
-fn failure(exit_code: Int, message: Str) -> CommandResult {
-  CommandResult { exit_code, stderr: "later: {message}\n" }
-}
 
 test "placeholders outlast the run that committed them, and a read's work isn't repeated" {
   with_database(100, () => {
@@ -34,18 +24,15 @@ test "placeholders outlast the run that committed them, and a read's work isn't 
 test "a script's output matches the model's" (limit: SmallLimit, steps: List<Step>) {
   exchanges = model.exchanges(limit, steps)
   with_database(limit, () => {
-    expect run_command("run db", input: exchanges.map(each => each.line).join(""))
-      == CommandResult { stdout: exchanges.map(each => each.answer).join("") }
+    expect run_command("run db", input: script_of(exchanges))
+      == CommandResult { stdout: answers_of(exchanges) }
   })
 }
 
 test "a bad line stops the script, and the lines before it stand" {
   with_database(100, () => {
     expect run_command("run db", input: "install ann north 0\nupdate ann\nupdate ann 5\n")
-      == CommandResult {
-        ..failure(1, "line 2: expected update METER READING"),
-        stdout: "committed 1\n",
-      }
+      == failure(1, "line 2: expected update METER READING", stdout: "committed 1\n")
 
     expect run_command("report db").stdout.starts_with("transactions: 1\n")
   })
@@ -175,7 +162,7 @@ test "a transaction doesn't vanish behind a comment that ends with a CR" {
 
     script = "update bo 507\nupdate ann 160 # first\rupdate bo 600\nupdate bo 700\n"
     expect run_command("run db", input: script)
-      == CommandResult { ..failure(1, "line 2: {stray_cr}"), stdout: "committed 4\n" }
+      == failure(1, "line 2: {stray_cr}", stdout: "committed 4\n")
 
     stdout = """
       committed 5
@@ -238,10 +225,8 @@ test "a byte-order mark is skipped at the start of a script, and nowhere else" {
     expect run_command("run db", input: byte_order_mark) == CommandResult {}
 
     script = "{byte_order_mark}# checks\nread usage ann\n{byte_order_mark}update ann 180\n"
-    expect run_command("run db", input: script) == CommandResult {
-      ..failure(1, "line 3: {unknown_command}"),
-      stdout: "usage ann 30 (evaluated 1)\n",
-    }
+    expect run_command("run db", input: script)
+      == failure(1, "line 3: {unknown_command}", stdout: "usage ann 30 (evaluated 1)\n")
 
     expect run_command("run db", input: "{byte_order_mark}{byte_order_mark}report\n")
       == failure(1, "line 1: {unknown_command}")
@@ -257,10 +242,9 @@ test "a script means the same however it was saved, and however its bytes arrive
   pieces: List<PieceSize>,
 ) {
   exchanges = model.exchanges(3, steps)
-  lines = exchanges.map(each => each.line).join("")
   script = concat([
     if has_mark { byte_order_mark } else { "" },
-    lines.replace("\n", if has_crs { "\r\n" } else { "\n" }),
+    script_of(exchanges).replace("\n", if has_crs { "\r\n" } else { "\n" }),
   ])
 
   with_database(3, () => {
@@ -276,7 +260,7 @@ test "a script means the same however it was saved, and however its bytes arrive
     process.type_bytes(script[sent..])
     process.close_input()
     expect process.wait_for_exit(1m) == 0
-    expect process.stdout() == exchanges.map(each => each.answer).join("")
+    expect process.stdout() == answers_of(exchanges)
   })
 }
 

@@ -31,6 +31,9 @@ pub type SmallLimit = Int where 1 <= it <= 6
 // A line of a script, and what the engine should answer.
 pub data Exchange { line: Text, answer: Text }
 
+pub fn script_of(exchanges: [Exchange]) -> Text { exchanges.map(each => each.line).join("") }
+pub fn answers_of(exchanges: [Exchange]) -> Text { exchanges.map(each => each.answer).join("") }
+
 type Meter { place: Place, reading: Int, usage: Int = 0 }
 type Closed { place: Place, month: Month, usages: Map<MeterName, Int> }
 type Status = waiting | done_for_read | done_for_limit

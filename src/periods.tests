@@ -1,13 +1,11 @@
 // These tests close periods and read them, through the real main.
 import server/scenarios { CommandResult, run_command }
-import ./main
-import ./transcripts { expect_run, script_and_output }
+import ./commands { expect_run, script_and_output, with_database }
 
 with scenarios
 
 test "periods are closed, read and forgotten, from one command to the next" {
-  scenarios.run(main.main, autostart: false, () => {
-    expect run_command("init db --depth-limit 3") == CommandResult {}
+  with_database(() => {
     close_and_bill()
     bill_a_meter_that_moved()
     forget_and_reuse_names()
@@ -16,7 +14,7 @@ test "periods are closed, read and forgotten, from one command to the next" {
 }
 
 fn close_and_bill() {
-  expect_run("""
+  expect_run(:feed, """
     install bo north 500  | committed 1
     install ann north 100 | committed 2
     install Zed north 9   | committed 3
@@ -50,7 +48,7 @@ fn close_and_bill() {
 }
 
 fn bill_a_meter_that_moved() {
-  expect_run("""
+  expect_run(:feed, """
     update ann 139        | committed 11
     move ann south        | committed 12
     update cy 20          | committed 13
@@ -73,7 +71,7 @@ fn bill_a_meter_that_moved() {
 }
 
 fn forget_and_reuse_names() {
-  expect_run("""
+  expect_run(:feed, """
     update bo 510         | committed 18
     update bo 511         | committed 19
     move bo west          | committed 20

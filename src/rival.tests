@@ -1,16 +1,6 @@
 // Lets a test keep the real main waiting for a turn, for as long as it likes.
 import io
-import server/scenarios { CommandResult, HostProcess, becomes_true, run_command, start_command }
-import ./main
-
-pub const depth_limit = 3
-
-pub fn with_database(scene: fn()) {
-  scenarios.run(main.main, autostart: false, other_programs: _ => hold_lock(), () => {
-    expect run_command("init db --depth-limit {depth_limit}") == CommandResult {}
-    scene()
-  })
-}
+import server/scenarios { HostProcess, becomes_true, start_command }
 
 // Starts a program that holds the lock until its input is closed.
 pub fn start(locked: Str = "db/") -> HostProcess {
@@ -19,7 +9,8 @@ pub fn start(locked: Str = "db/") -> HostProcess {
   rival
 }
 
-fn hold_lock() -> u8 {
+// The rival's own main.
+pub fn hold_lock() -> u8 {
   {
     _lock = io.lock("{Env.args()[0]}")
     io.write_stdout("locked\n")

@@ -1,7 +1,8 @@
 // These tests change a script's file after its run has begun.
 import server/scenarios { remove_file, run_command, start_command, wait, write_file }
-import ./model { Step }
-import ./rival { with_database }
+import ./commands { low_limit, with_database }
+import ./model { Step, answers_of }
+import ./rival
 
 with scenarios
 
@@ -34,7 +35,7 @@ test "a run answers its file as it began, whatever is done to it while the run w
   change: Change,
 ) {
   set_time_limit(120s)
-  exchanges = model.exchanges(rival.depth_limit, steps)
+  exchanges = model.exchanges(low_limit, steps)
 
   // The comments spread the script over several batches.
   comment = "#{"-".repeat(600 + Int(padding))}\n"
@@ -56,6 +57,6 @@ test "a run answers its file as it began, whatever is done to it while the run w
 
     other.close_input()
     expect process.wait_for_exit(5s) == 0
-    expect process.stdout() == exchanges.map(each => each.answer).join("")
+    expect process.stdout() == answers_of(exchanges)
   })
 }

@@ -1,6 +1,7 @@
 // These tests keep a command waiting for its turn.
 import server/scenarios { HostProcess, run_command, start_command, wait, write_file }
-import ./rival { with_database }
+import ./commands { with_database }
+import ./rival
 
 with scenarios
 
