@@ -9,11 +9,7 @@ from concurrent.futures import ThreadPoolExecutor
 from contextlib import contextmanager
 from subprocess import PIPE
 
-PROGRAM = os.environ["PROGRAM"]
-
-
-def later(*arguments, script=""):
-    return subprocess.check_output([PROGRAM, *arguments], input=script, text=True, timeout=60)
+from program import PROGRAM, later
 
 
 @contextmanager

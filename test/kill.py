@@ -8,7 +8,8 @@ import subprocess
 import tty
 from contextlib import suppress
 
-PROGRAM = os.environ["PROGRAM"]
+from program import PROGRAM, later
+
 FIRST_LIMIT = 20
 METERS = [f"m{n}" for n in range(500)]
 PLACES = [f"p{n}" for n in range(10)]
@@ -65,10 +66,6 @@ class Immediate:
         ]
 
 
-def later(*arguments, script=""):
-    return subprocess.check_output([PROGRAM, *arguments], input=script, text=True).splitlines()
-
-
 def some_answers(output):
     return b"".join(output.readline() for _ in range(rng.randrange(1000, 20_000)))
 
@@ -107,7 +104,8 @@ later("init", "db", "--depth-limit", str(FIRST_LIMIT))
 for length, wait_for in [(100_000, some_answers)] * 10 + [(700_000, answers_until_a_snapshot)]:
     announced = run_until_killed(script[done : done + length], wait_for)
     assert announced < done + length, "the script ended before the kill"
-    report = {name.strip(): int(n) for name, n in (line.split(":") for line in later("report", "db"))}
+    rows = (line.split(":") for line in later("report", "db").splitlines())
+    report = {name.strip(): int(n) for name, n in rows}
     assert report["transactions"] >= announced, (report, announced)
     fates = ["done for reads", "done for the depth limit", "postponed", "made unnecessary"]
     assert sum(report[fate] for fate in fates) == report["placeholders"], report
@@ -118,4 +116,5 @@ for length, wait_for in [(100_000, some_answers)] * 10 + [(700_000, answers_unti
     assert 0 < report["longest chain"] <= report["depth limit"] == immediate.limit, report
     records = immediate.records()
     answers = later("run", "db", script="".join(f"read {kind} {name}\n" for kind, name, _ in records))
-    assert [line.split()[:3] for line in answers] == [list(map(str, each)) for each in records]
+    expected = [list(map(str, each)) for each in records]
+    assert [line.split()[:3] for line in answers.splitlines()] == expected

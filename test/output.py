@@ -8,7 +8,8 @@ import time
 from contextlib import suppress
 from itertools import product
 
-PROGRAM = os.environ["PROGRAM"]
+from program import PROGRAM, later
+
 SCRIPT = b"update ann 9\nread total north\n" * 1000
 COMMANDS = [
     "read {} bills north jan",
@@ -21,10 +22,6 @@ COMMANDS = [
     "run {} script",
     "run {} bad_script",
 ]
-
-
-def later(*arguments, script=b""):
-    return subprocess.check_output([PROGRAM, *arguments], input=script, timeout=30)
 
 
 def socket_ends():
@@ -75,11 +72,11 @@ def check_file_gets_answers_during_turn():
         while process.poll() is None and os.path.getsize("answers") == 0:
             time.sleep(0.001)
         process.kill()
-    assert later("report", "db").endswith(b"depth limit: 100\n")
+    assert later("report", "db").endswith("depth limit: 100\n")
 
 
 later("init", "start")
-later("run", "start", script=b"install ann north 0\nupdate ann 3\nclose north jan\nupdate ann 5\n")
+later("run", "start", script="install ann north 0\nupdate ann 3\nclose north jan\nupdate ann 5\n")
 for name, script in ("script", SCRIPT), ("bad_script", SCRIPT + b"update ann\n"):
     with open(name, "wb") as file:
         file.write(script)

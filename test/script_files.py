@@ -6,7 +6,8 @@ import subprocess
 import time
 from itertools import product
 
-PROGRAM = os.environ["PROGRAM"]
+from program import PROGRAM, later
+
 HEADING = b"# Corrections\n"
 LINES = 20_000
 
@@ -16,10 +17,6 @@ WAYS = [(["script"], "rb", 0)] + [
     for name in ([], ["/dev/stdin"])
     for mode, offset in (("rb", 0), ("r+b", 0), ("rb", len(HEADING)))
 ]
-
-
-def later(*arguments, script=""):
-    return subprocess.check_output([PROGRAM, *arguments], input=script, text=True, timeout=60)
 
 
 def commits():

@@ -1,13 +1,10 @@
 #!/usr/bin/env python3
 # Checks that jobs of the built program, $PROGRAM, cost about the same however they're arranged.
 # It compares processor time, which other scripts that run meanwhile hardly change.
-import os
 import random
 import resource
 import shutil
 import subprocess
-
-PROGRAM = os.environ["PROGRAM"]
 
 
 def write(name, lines):
