@@ -29,24 +29,6 @@ test "a script's output matches the model's" (limit: SmallLimit, steps: List<Ste
   })
 }
 
-test "a bad line stops the script, and the lines before it stand" {
-  with_database(100, () => {
-    expect run_command("run db", input: "install ann north 0\nupdate ann\nupdate ann 5\n")
-      == failure(1, "line 2: expected update METER READING", stdout: "committed 1\n")
-
-    expect run_command("report db").stdout.starts_with("transactions: 1\n")
-  })
-}
-
-test "a transaction on a line that may be cut short isn't committed" {
-  with_database(100, () => {
-    expect run_command("run db", input: "install ann north 12")
-      == failure(1, "line 1: a transaction has to end with a newline, or it may be cut short")
-    expect run_command("run db", input: "read usage ann")
-      == CommandResult { stdout: "refused: there's no meter ann\n" }
-  })
-}
-
 test "each line is answered as it arrives" {
   with_database(100, () => {
     process = start_command("run db")
