@@ -1,9 +1,11 @@
 #!/usr/bin/env python3
 # Runs the built program, $PROGRAM, on real pipes and files, beside other copies of itself.
+# Each check starts in a folder of its own, with an empty database, `db`.
 import os
 import random
 import socket
 import subprocess
+import tempfile
 import time
 from concurrent.futures import ThreadPoolExecutor
 from contextlib import contextmanager
@@ -21,7 +23,12 @@ def started(*arguments, stdin=PIPE, stdout=PIPE):
             process.kill()
 
 
+def install(neighborhood, *meters):
+    return later("run", "db", script="".join(f"install {m} {neighborhood} 0\n" for m in meters))
+
+
 def check_loop_of_reads():
+    install("north", "ann", "bo")
     loop = """
       for m in ann bo; do "$PROGRAM" read db usage $m | awk '{print "correct", $2, $3 + 1}'; done |
         "$PROGRAM" run db
@@ -32,6 +39,7 @@ def check_loop_of_reads():
 
 def check_feed_into_feed():
     """There are more answers than the pipes can hold."""
+    install("north", "ann", "bo")
     pipeline = """
       yes 'read usage ann' | head -n 50000 | "$PROGRAM" run db | awk '{print "correct bo", $3}' |
         "$PROGRAM" run db
@@ -42,19 +50,18 @@ def check_feed_into_feed():
 
 def check_file_into_feed():
     """The file's run has more answers than the pipes can hold, in one batch or in many."""
-    later("init", "billed")
-    installs = "".join(f"install m{n} n 0\n" for n in range(100_000))
-    later("run", "billed", script=installs + "close n jan\n")
+    install("n", *(f"m{n}" for n in range(100_000)))
+    later("run", "db", script="close n jan\n")
     pipeline = """
-      "$PROGRAM" run billed reads | awk '$1 != "total" {print "correct", $2, 5}' |
-        "$PROGRAM" run billed
+      "$PROGRAM" run db reads | awk '$1 != "total" {print "correct", $2, 5}' |
+        "$PROGRAM" run db
     """
     for script, count in ("read bills n jan\n", 100_000), ("read usage m7\n" * 20_000, 20_000):
         with open("reads", "w") as file:
             file.write(script)
         output = subprocess.check_output(["timeout", "60", "sh", "-c", pipeline], text=True)
         assert output.count("committed") == count
-    assert later("read", "billed", "total", "n").startswith("total n 500000 ")
+    assert later("read", "db", "total", "n").startswith("total n 500000 ")
 
 
 def check_lets_others_in(feed, writer):
@@ -67,6 +74,7 @@ def check_lets_others_in(feed, writer):
 
 
 def check_each_kind_of_feed():
+    install("north", "ann")
     for name in [], ["/dev/stdin"]:
         with started("run", "db", *name) as feed:
             check_lets_others_in(feed, feed.stdin.fileno())
@@ -95,6 +103,7 @@ def check_keeps_turn(*name, stdin=PIPE):
 
 
 def check_each_kind_of_file():
+    install("north", "ann")
     heading = "# Billing\n"
     with open("billing", "w") as file:
         file.write(heading + "read usage ann\n" * 100_000 + "reset north\n")
@@ -112,7 +121,7 @@ def check_each_kind_of_file():
 def feed_and_kill(meter):
     """Updates the meter by one feed after another, and returns the answers."""
     rng, reading = random.Random(meter), 0
-    answers = [later("run", "db", script=f"install {meter} south 0\n")]
+    answers = [install("south", meter)]
     for _ in range(10):
         with started("run", "db") as feed:
             for _ in range(rng.randrange(1, 20)):
@@ -136,13 +145,15 @@ def check_feeds_at_once():
 
 
 def check_busy_feeds_let_others_in():
+    install("north", "ann", "bo")
+    install("south", "cy")
     endless = 'yes "correct $0 1" | "$PROGRAM" run db > /dev/null'
     feeds = [subprocess.Popen(["timeout", "120", "sh", "-c", endless, m]) for m in ("ann", "bo")]
     try:
         for usage in range(10):
             time.sleep(0.02)
-            answers = later("run", "db", script=f"correct a {usage}\nread usage a\n")
-            assert answers.endswith(f"usage a {usage} (evaluated 0)\n"), answers
+            answers = later("run", "db", script=f"correct cy {usage}\nread usage cy\n")
+            assert answers.endswith(f"usage cy {usage} (evaluated 0)\n"), answers
         assert all(feed.poll() is None for feed in feeds)
     finally:
         for feed in feeds:
@@ -163,7 +174,7 @@ def check_closes_beside_feeds():
                     assert process.stdout.readline().startswith("committed")
                     time.sleep(0.001)
 
-    later("run", "db", script="install x east 0\ninstall y east 0\n")
+    install("east", "x", "y")
     rng, answered = random.Random(1), []
     with ThreadPoolExecutor(2) as pool:
         feeds = pool.map(feed, "xy")
@@ -190,13 +201,17 @@ def check_closes_beside_feeds():
     assert [sum(column) for column in zip(*bills)] == [200, 200, 400], bills
 
 
-later("init", "db")
-later("run", "db", script="install ann north 0\ninstall bo north 0\n")
-check_loop_of_reads()
-check_feed_into_feed()
-check_file_into_feed()
-check_each_kind_of_feed()
-check_each_kind_of_file()
-check_feeds_at_once()
-check_busy_feeds_let_others_in()
-check_closes_beside_feeds()
+top = os.getcwd()
+for check in [
+    check_loop_of_reads,
+    check_feed_into_feed,
+    check_file_into_feed,
+    check_each_kind_of_feed,
+    check_each_kind_of_file,
+    check_feeds_at_once,
+    check_busy_feeds_let_others_in,
+    check_closes_beside_feeds,
+]:
+    os.chdir(tempfile.mkdtemp(dir=top))
+    later("init", "db")
+    check()
