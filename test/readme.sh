@@ -1,5 +1,5 @@
 #!/bin/sh
-# Runs the example in README.md with the built program, $PROGRAM, and compares what it prints.
+# Runs the examples in README.md with the built program, $PROGRAM, and compares what they print.
 set -eu
 
 project=$(cd "$(dirname "$0")/.." && pwd)
