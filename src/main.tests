@@ -3,7 +3,7 @@ import server/scenarios {
   CommandResult, becomes_true, kill, main_host, read_file_bytes, run_command, start_command, wait,
   write_file,
 }
-import ./commands { failure, with_database }
+import ./commands { expect_run, failure, with_database }
 import ./model { SmallLimit, Step, answers_of, script_of }
 
 with scenarios
@@ -26,6 +26,26 @@ test "a script's output matches the model's" (limit: SmallLimit, steps: List<Ste
   with_database(limit, () => {
     expect run_command("run db", input: script_of(exchanges))
       == CommandResult { stdout: answers_of(exchanges) }
+  })
+}
+
+test "a script goes on after comments, blank lines and refusals, and takes names as they're spelled" {
+  with_database(2, () => {
+    expect run_command("run db", input: "install flat#2 north 100 # upstairs\n\n")
+      == CommandResult { stdout: "committed 1\n" }
+    expect_run(:feed, """
+      install flat#2 south 0 | refused: flat#2 is already installed
+      read total south       | refused: there's no neighborhood south
+      update\tflat#2  130    | committed 2
+      update flat#2 129      | refused: flat#2 already reads 130
+      update flat#2 130      | committed 3
+      update Flat#2 140      | refused: there's no meter Flat#2
+      correct cy 5           | refused: there's no meter cy
+      move cy north          | refused: there's no meter cy
+      move flat#2 north      | refused: flat#2 is already in north
+      reset south            | refused: there's no neighborhood south
+      read usage flat#2      | usage flat#2 30 (evaluated 2)
+      """)
   })
 }
 
@@ -61,9 +81,14 @@ test "each failure has its message and its exit code" {
   with_database(100, () => {
     expect run_command("read db total north") == failure(1, "there's no neighborhood north")
     expect run_command("read db periods north jan").exit_code == 2
-    expect run_command("read db bills north").exit_code == 2
+    no_period = run_command("read db bills north")
+    expect no_period.exit_code == 2
+      and no_period.stdout == ""
+      and no_period.stderr.contains("PERIOD")
     expect run_command("init other --depth-limit 0").exit_code == 2
-    expect run_command("init db") == failure(3, "there's already a database in that folder")
+    expect run_command(each("init db", "init db --depth-limit 9"))
+      == failure(3, "there's already a database in that folder")
+    expect run_command("report db").stdout.ends_with("depth limit: 100\n")
     expect run_command("report other")
       == failure(3, "there's no database in that folder; `later init` creates one")
     expect run_command("run db script") == failure(3, "\"script\": no such file or folder")

@@ -82,6 +82,43 @@ test "a meter that moved has a bill from each neighborhood, until that one forge
   })
 }
 
+test "bills and their total can pass the largest reading" {
+  with_database(depth_limit: 2, () => {
+    expect_run(:file, """
+      install flat#2 north 100       | committed 1
+      update flat#2 130              | committed 2
+      update flat#2 130              | committed 3
+      read usage flat#2              | usage flat#2 30 (evaluated 2)
+      install é north 0              | committed 4
+      install m9 north 0             | committed 5
+      install m10 north 0            | committed 6
+      correct m9 9223372036854775807 | committed 7
+      update m9 9223372036854775807  | committed 8
+      update m10 9223372036854775807 | committed 9
+      close north jan                | committed 10
+      read bills north jan           | bill flat#2 jan 30 (evaluated 0)
+                                     | bill m10 jan 9223372036854775807 (evaluated 1)
+                                     | bill m9 jan 18446744073709551614 (evaluated 1)
+                                     | bill é jan 0 (evaluated 0)
+                                     | total north jan 27670116110564327451 (evaluated 1)
+      """)
+
+    expect run_command("read db periods north") == CommandResult { stdout: "periods north jan\n" }
+    stdout = """
+      transactions: 10
+      placeholders: 9
+        done for reads: 5
+        done for the depth limit: 4
+        postponed: 0
+        made unnecessary: 0
+      longest chain: 0
+      depth limit: 2
+
+      """
+    expect run_command("report db") == CommandResult { stdout }
+  })
+}
+
 test "periods are listed in the order of their closing, and a forgotten name is free again" {
   with_database(() => {
     expect_run(:feed, """
