@@ -7,9 +7,9 @@ import ./rival
 pub const low_limit = 3
 
 // Runs the scene on a machine that has a new database, `db`.
-pub fn with_database(depth_limit: Int = low_limit, min_record_bytes: Size? = none, scene: fn()) {
+pub fn with_database(depth_limit: Int = low_limit, min_entry_bytes: Size? = none, scene: fn()) {
   scenarios.run(
-    () => if min_record_bytes is some(size) { main.run(size) } else { main.main() },
+    () => if min_entry_bytes is some(size) { main.run(size) } else { main.main() },
     autostart: false,
     other_programs: _ => rival.hold_lock(),
     () => {

@@ -97,37 +97,34 @@ const snapshot_cuts = [0, 3, 8, 11, 12]
 
 test "no answer is taken back by a fault in a snapshot that's taken during a run" {
   set_time_limit(120s)
-  with_database(min_record_bytes: 1, () => check_story_survives_faults(story(), snapshot_cuts))
+  with_database(min_entry_bytes: 1, () => check_story_survives_faults(story(), snapshot_cuts))
 }
 
 test "whatever fails, a close loses no usage and counts none twice" {
   set_time_limit(120s)
   with_database(
-    min_record_bytes: 1,
+    min_entry_bytes: 1,
     () => check_story_survives_faults(billing_story(), snapshot_cuts),
   )
 }
 
 test "whatever fails, an answered limit stays, and changes no figure" {
   set_time_limit(120s)
-  with_database(
-    min_record_bytes: 1,
-    () => check_story_survives_faults(limit_story(), snapshot_cuts),
-  )
+  with_database(min_entry_bytes: 1, () => check_story_survives_faults(limit_story(), snapshot_cuts))
 }
 
 test "the story does take snapshots during its run, when nothing fails" {
-  with_database(min_record_bytes: 1, () => {
+  with_database(min_entry_bytes: 1, () => {
     process = start_command("run db")
-    var record_counts = List<Int>()
+    var entry_counts = List<Int>()
     for at in 1..snapshot_cuts.size {
       process.type_text(script_of(story()[snapshot_cuts[at - 1]..snapshot_cuts[at]]))
       wait(1s)
       journal = read_file_bytes("db/journal") else panic("the database has a journal")
-      record_counts.push(frames.decode(journal).rest.size)
+      entry_counts.push(frames.decode(journal).rest.size)
     }
 
-    expect record_counts == [1, 1, 2, 1]
+    expect entry_counts == [1, 1, 2, 1]
   })
 }
 

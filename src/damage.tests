@@ -7,7 +7,7 @@ import ./requests { Request }
 
 with Fs, Disk, FileInfo, FileControl = FakeDisk.new()
 
-test "a torn record is dropped, and new ones can follow" {
+test "a torn entry is dropped, and new ones can follow" {
   abandon_database()
   Fs.files["db/journal"].truncate(Fs.files["db/journal"].size - 1)
   expect ask_once(open("db"), "update ann 3") == "committed 2\n"
@@ -75,11 +75,11 @@ test "a power cut that tears a large batch is never taken for damage" {
   expect report.starts_with("transactions: 1\n") or report.starts_with("transactions: 201\n")
 }
 
-test "a whole record that makes no sense is refused" {
+test "a whole entry that makes no sense is refused" {
   abandon_database()
   refused: List<Request> = [:commit(:reset("south"))]
-  record = each(bytes.encode(refused), copy "nonsense".bytes)
+  entry = each(bytes.encode(refused), copy "nonsense".bytes)
   salt = frames.decode(Fs.files["db/journal"]).salt
-  Fs.files["db/journal"].append(frames.encode(salt, record))
+  Fs.files["db/journal"].append(frames.encode(salt, entry))
   expect open("db") fails Unusable.unreadable
 }

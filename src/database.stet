@@ -1,6 +1,6 @@
 // An engine that's kept in a folder.
 //
-// The journal records requests, not their results. The engine is deterministic, so replaying them
+// The journal holds requests, not their results. The engine is deterministic, so replaying them
 // after a kill rebuilds the same placeholders, under the same depth limits. A run that ends
 // normally leaves only a snapshot, so the next one evaluates nothing in order to start.
 part batches, recovery, saved_journal
@@ -18,14 +18,14 @@ import ./requests { Answer, Request }
 import ./vouching
 import ./waiting
 
-pub const default_min_record_bytes = 4 << 20
+pub const default_min_entry_bytes = 4 << 20
 
 // One command's turn. The others wait until it's paused, closed or dropped.
 pub unique type Database {
   engine: Engine,
   journal: Journal,
   folder: io.Folder,  // It's kept open, since its path may come to lead to another database.
-  min_record_bytes: Size,
+  min_entry_bytes: Size,
   lock: io.Lock,
 }
 
@@ -34,7 +34,7 @@ pub unique type Paused {
   engine: Engine,
   journal: journal.Paused,
   folder: io.Folder,
-  min_record_bytes: Size,
+  min_entry_bytes: Size,
 }
 
 pub type Unusable = missing | exists | damaged(at: Size) | unreadable
@@ -58,7 +58,7 @@ pub fn create(path: Path, depth_limit: DepthLimit) {
 fn take_turn(folder: io.Folder) -> io.Lock { waiting.for_lock(wait => folder.lock(wait)) }
 
 // Waits for a turn.
-pub fn open(path: Path, min_record_bytes: Size = default_min_record_bytes) -> Database {
+pub fn open(path: Path, min_entry_bytes: Size = default_min_entry_bytes) -> Database {
   claim if succeeds {
     any load returned loaded { identical(result, loaded) }
   }
@@ -68,7 +68,7 @@ pub fn open(path: Path, min_record_bytes: Size = default_min_record_bytes) -> Da
   }
 
   lock = take_turn(folder)
-  load(folder, lock, min_record_bytes)
+  load(folder, lock, min_entry_bytes)
 }
 
 // Ends the turn. It takes no snapshot, since that would cost time that grows with the database.
@@ -76,8 +76,8 @@ pub fn Database.pause(take self) -> Paused {
   claim identical(result.engine, old @engine)
   claim if (old self).is_saved() { result.is_saved() }
 
-  Database { engine, journal: opened, folder, min_record_bytes, lock } = take self
-  paused = Paused { engine, journal: opened.pause(folder), folder, min_record_bytes }
+  Database { engine, journal: opened, folder, min_entry_bytes, lock } = take self
+  paused = Paused { engine, journal: opened.pause(folder), folder, min_entry_bytes }
   _ = take lock
   paused
 }
@@ -85,41 +85,41 @@ pub fn Database.pause(take self) -> Paused {
 // Waits for another turn, and replays what other paused runs have added to the journal. After any
 // other change to that, it loads the database again.
 pub fn Paused.resume(take self) -> Database {
-  // Unless it loads, it has the records and limit of any engine that the added records lead to.
+  // Unless it loads, it has the records and limit of any engine that the added entries lead to.
   claim if succeeds {
     (any load returned loaded { identical(result, loaded) })
       or any added: List<List<u8>> { result.has_caught_up_from(old self, added) }
   }
 
-  Paused { engine, journal: paused, folder, min_record_bytes } = take self
+  Paused { engine, journal: paused, folder, min_entry_bytes } = take self
   lock = take_turn(folder)
   var caught_up = take engine
   if paused.resume(folder) is some((opened, added)) and catch_up(edit caught_up, added) {
     prove every stages: Stages {
       if (old self).is_saved() and stages.lead_from(old @engine, added) {
-        stands_for(opened.snapshot, opened.records, caught_up)
+        stands_for(opened.snapshot, opened.entries, caught_up)
       }
     } by {
       journal_catches_up(
         opened.snapshot,
-        old @journal.records,
+        old @journal.entries,
         added,
         old @engine,
         stages,
         added.size,
       )
-      journal_stays(opened.snapshot, opened.records, stages.engines[added.size], caught_up)
+      journal_stays(opened.snapshot, opened.entries, stages.engines[added.size], caught_up)
     }
 
-    return Database { engine: caught_up, journal: opened, folder, min_record_bytes, lock }
+    return Database { engine: caught_up, journal: opened, folder, min_entry_bytes, lock }
   }
 
   _ = take caught_up  // This frees its memory for the new one.
-  load(folder, lock, min_record_bytes)
+  load(folder, lock, min_entry_bytes)
 }
 
 // Reads the journal, and recovers it if the run that last added to it was interrupted.
-fn load(take folder: io.Folder, take lock: io.Lock, min_record_bytes: Size) -> Database {
+fn load(take folder: io.Folder, take lock: io.Lock, min_entry_bytes: Size) -> Database {
   // If the frames that it reads stand for an engine, it has that engine's records and limit.
   claim if succeeds {
     any frames.decode(_) returned found {
@@ -164,7 +164,7 @@ fn load(take folder: io.Folder, take lock: io.Lock, min_record_bytes: Size) -> D
     journal.reopen(folder, found)
   }
 
-  Database { engine, journal: opened, folder, min_record_bytes, lock }
+  Database { engine, journal: opened, folder, min_entry_bytes, lock }
 }
 
 // Answers the requests in order. What they changed is on the disk, by one sync, when this returns.
@@ -182,12 +182,12 @@ pub fn Database.run(edit self, batch: [Request]) -> List<Answer> {
     @engine.work().done_for_reads == old @engine.work().done_for_reads + evaluated_in(result)
   }
 
-  // One record is added and synced, and it holds just the batch's changes, in order.
+  // One entry is added and synced, and it holds just the batch's changes, in order.
   claim Journal.append.calls.size <= 1
   claim if succeeds and changes_in(batch, result).size > 0 {
-    any Journal.append(_, record) returned _ {
+    any Journal.append(_, entry) returned _ {
       any changes: List<Request> {
-        bytes.spells(record, changes) and changes == changes_in(batch, result)
+        bytes.spells(entry, changes) and changes == changes_in(batch, result)
       }
     }
   }
@@ -195,14 +195,14 @@ pub fn Database.run(edit self, batch: [Request]) -> List<Answer> {
   // So the journal still stands for the engine.
   claim if succeeds and (old self).is_saved() { @is_saved() }
 
-  if @journal.is_due_for_snapshot(@min_record_bytes) { @save_snapshot() }
+  if @journal.is_due_for_snapshot(@min_entry_bytes) { @save_snapshot() }
 
   (answers, changes) = answer_all(edit @engine, batch)
-  proof journal_stays(@journal.snapshot, @journal.records, old @engine, @engine)
+  proof journal_stays(@journal.snapshot, @journal.entries, old @engine, @engine)
   if not changes.is_empty() {
-    record = bytes.encode(changes)
-    proof journal_grows(@journal.snapshot, @journal.records, record, old @engine, @engine)
-    @journal.append(record)
+    entry = bytes.encode(changes)
+    proof journal_grows(@journal.snapshot, @journal.entries, entry, old @engine, @engine)
+    @journal.append(entry)
   }
 
   answers
@@ -234,7 +234,7 @@ fn answer_all(edit engine: Engine, batch: [Request]) -> (List<Answer>, List<Requ
 pub fn Database.close(take self) {
   claim before journal.replace_with(_, snapshot) { stands_for(snapshot, [], old @engine) }
 
-  if @journal.has_records() { @save_snapshot() }
+  if @journal.has_entries() { @save_snapshot() }
 }
 
 fn Database.save_snapshot(edit self) {

@@ -16,7 +16,7 @@ pub fn ask_once(take database: Database, line: Str) -> Text { ask(edit database,
 
 pub fn commit_count(database: Database) -> Int { database.engine.committed }
 
-// Leaves a journal with two records, as a kill would.
+// Leaves a journal with two entries, as a kill would.
 pub fn abandon_database() {
   create("db", 10)
   var database = open("db")
@@ -24,7 +24,7 @@ pub fn abandon_database() {
   expect ask(edit database, "update ann 7") == "committed 2\n"
 }
 
-pub fn record_count() -> Int { frames.decode(Fs.files["db/journal"]).rest.size }
+pub fn entry_count() -> Int { frames.decode(Fs.files["db/journal"]).rest.size }
 
 test "a database is created once, and only on request" {
   expect open("db") fails Unusable.missing
@@ -45,7 +45,7 @@ test "answers match the model's, however each run ends" (
   create("db", limit)
   var script_left = model.exchanges(limit, steps)
   for (length, ending) in runs + [(255, :close)] {
-    var database = open("db", min_record_bytes: 1)
+    var database = open("db", min_entry_bytes: 1)
     later = script_left.split_off(min(Int(length), script_left.size))
     for exchange in script_left { expect ask(edit database, exchange.line) == exchange.answer }
     script_left = later
@@ -70,18 +70,18 @@ test "the work of reading a closed period is written once, and outlasts a kill" 
   first = ask_once(open("db"), line)
   expect first.ends_with("jan 7 (evaluated 1)\n")
   expect ask_once(open("db"), line) == first.replace("evaluated 1", "evaluated 0")
-  expect record_count() == 0
+  expect entry_count() == 0
 }
 
-test "a long run folds its records into a snapshot, and so does closing" {
+test "a long run folds its entries into a snapshot, and so does closing" {
   create("db", 10)
-  var database = open("db", min_record_bytes: 500)
+  var database = open("db", min_entry_bytes: 500)
   _ = ask(edit database, "install ann north 0")
   for reading in 0..200 {
     _ = ask(edit database, "update ann {reading}")
-    expect 1 <= record_count() <= 20
+    expect 1 <= entry_count() <= 20
   }
 
   database.close()
-  expect record_count() == 0
+  expect entry_count() == 0
 }

@@ -89,8 +89,8 @@ test "what a paused run goes on to see stands, wherever another run's disk faile
   known.check(open("db"))
 }
 
-// Leaves a record that reads back and isn't on the disk, as a kill just after a failed sync would.
-fn add_lost_record() {
+// Leaves an entry that reads back and isn't on the disk, as a kill just after a failed sync would.
+fn add_lost_entry() {
   changes: List<Request> = [:commit(:install("cy", "n".repeat(10_000), 0))]
   file = io.open_to_write("db/journal")
   file.add(frames.encode(frames.decode(Fs.files["db/journal"]).salt, bytes.encode(changes)))
@@ -98,7 +98,7 @@ fn add_lost_record() {
   expect file.sync() fails _
 }
 
-test "nobody builds on a record that isn't on the disk, even beside runs that are paused" {
+test "nobody builds on an entry that isn't on the disk, even beside runs that are paused" {
   create("db", 10)
   var runs = List<Paused>()
   for meter in ["ann", "bo"] {
@@ -107,7 +107,7 @@ test "nobody builds on a record that isn't on the disk, even beside runs that ar
     runs.push(database.pause())
   }
 
-  add_lost_record()
+  add_lost_entry()
   which = each(0..3)
   var next = if which < runs.size { runs.remove(which).resume() } else { open("db") }
   expect ask(edit next, "update ann 7") == "committed 4\n"

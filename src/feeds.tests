@@ -1,5 +1,5 @@
 // These tests run other commands beside a run whose input stays open. They lower
-// `min_record_bytes`, so that it takes snapshots as it goes.
+// `min_entry_bytes`, so that it takes snapshots as it goes.
 import server/scenarios {
   CommandResult, HostProcess, becomes_true, read_file_bytes, remove_file, run_command,
   start_command,
@@ -32,7 +32,7 @@ fn start_feed() -> HostProcess {
 }
 
 test "other commands go ahead while a feed waits, and each sees what the other did" {
-  with_database(min_record_bytes: 1, () => {
+  with_database(min_entry_bytes: 1, () => {
     feed = start_feed()
     expect output_of("read db usage ann") == "usage ann 30 (evaluated 1)\n"
     expect output_of("run db", "update ann 150\n") == "committed 3\n"
@@ -42,7 +42,7 @@ test "other commands go ahead while a feed waits, and each sees what the other d
 }
 
 test "a feed goes by a limit that another run sets, and doesn't undo it when it ends" {
-  with_database(min_record_bytes: 1, () => {
+  with_database(min_entry_bytes: 1, () => {
     feed = start_feed()
     other = start_command("run db")
     expect_answer(other, "limit 1\n", "committed 3\n")
@@ -58,7 +58,7 @@ test "a feed goes by a limit that another run sets, and doesn't undo it when it 
 }
 
 test "a feed goes on from a journal that was replaced while it waited" {
-  with_database(min_record_bytes: 1, () => {
+  with_database(min_entry_bytes: 1, () => {
     feed = start_feed()
     remove_file("db/journal")
     expect output_of("init db") == ""
@@ -67,7 +67,7 @@ test "a feed goes on from a journal that was replaced while it waited" {
 }
 
 test "a feed exits with 3 if its journal went while it waited" {
-  with_database(min_record_bytes: 1, () => {
+  with_database(min_entry_bytes: 1, () => {
     feed = start_feed()
     remove_file("db/journal")
     feed.type_text(each("update ann 140\n", "report\n", ""))
@@ -100,7 +100,7 @@ test "whoever sends each line of a script, nobody is kept waiting, and the answe
 ) {
   set_time_limit(120s)
   exchanges = model.exchanges(low_limit, steps)
-  with_database(min_record_bytes: 1, () => {
+  with_database(min_entry_bytes: 1, () => {
     var feeds = [start_command("run db"), start_command("run db")], sent_early = [0, 0]
     for at, exchange in exchanges {
       some(:feed(id, fate)) = senders.get(at) else {

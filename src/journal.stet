@@ -1,4 +1,4 @@
-// The database's one file: a snapshot, followed by a record for each batch of changes since then.
+// The database's one file: a snapshot, followed by an entry for each batch of changes since then.
 import io
 import ./frames { Frames }
 import ./vouching
@@ -12,7 +12,7 @@ pub unique type Journal {
   snapshot_end: Size,
   // What its frames hold.
   pub readonly snapshot: ProofOnly<List<u8>>,
-  pub readonly records: ProofOnly<List<List<u8>>> = proof_only([]),
+  pub readonly entries: ProofOnly<List<List<u8>>> = proof_only([]),
 }
 
 // Saves a new journal, and fails if there's one already.
@@ -31,7 +31,7 @@ pub fn create(folder: io.Folder, snapshot: [u8]) {
 
 // Replaces the journal with one that has only this snapshot. A crash leaves one or the other.
 pub fn replace_with(folder: io.Folder, snapshot: [u8]) -> Journal {
-  claim if succeeds { result.snapshot == snapshot and result.records.size == 0 }
+  claim if succeeds { result.snapshot == snapshot and result.entries.size == 0 }
   claim if succeeds {
     any io.Folder.save(parent, to, data, _, durable) returned _ {
       parent.name == folder.name
@@ -47,7 +47,7 @@ pub fn replace_with(folder: io.Folder, snapshot: [u8]) -> Journal {
   Journal { file, salt, snapshot_end: frames.frame_size(snapshot), snapshot: proof_only(snapshot) }
 }
 
-// Opens a journal that has just these frames. Any records among them have to be vouched for.
+// Opens a journal that has just these frames. Any entries among them have to be vouched for.
 pub fn reopen(folder: io.Folder, found: Frames) -> Journal {
   var file = open_file(folder)
 
@@ -58,7 +58,7 @@ pub fn reopen(folder: io.Folder, found: Frames) -> Journal {
     salt: found.salt,
     snapshot_end: frames.frame_size(found.first),
     snapshot: proof_only(found.first),
-    records: proof_only(found.rest),
+    entries: proof_only(found.rest),
   }
 }
 
@@ -69,32 +69,32 @@ fn open_file(folder: io.Folder, take bookmark: io.Bookmark? = none) -> io.Append
 
 fn new_salt() -> u64 { Random.bytes(8).load_le64(0) }
 
-// The record is on the disk when this returns.
-pub fn Journal.append(edit self, record: [u8]) {
+// The entry is on the disk when this returns.
+pub fn Journal.append(edit self, entry: [u8]) {
   claim if succeeds {
     @file.synced_size == @file.size
       and io.Appender.add returned _
-      and @file.added == old @file.added + frames.encode(@salt, record)
+      and @file.added == old @file.added + frames.encode(@salt, entry)
   }
 
   claim if succeeds {
-    @snapshot == old @snapshot and @records == old @records + [record]
+    @snapshot == old @snapshot and @entries == old @entries + [entry]
   }
 
-  @file.add(frames.encode(@salt, record))
+  @file.add(frames.encode(@salt, entry))
   @file.sync()
-  @records = proof_only(@records + [record])
+  @entries = proof_only(@entries + [entry])
 }
 
 // Fails if another program has replaced the file, or changed its size. Any call of an Appender
 // checks that, and this one has nothing to write.
 pub fn Journal.fail_if_changed(edit self) { @file.sync() }
 
-pub fn Journal.has_records(self) -> Bool { @file.size > @snapshot_end }
+pub fn Journal.has_entries(self) -> Bool { @file.size > @snapshot_end }
 
-// Waiting until the records outweigh the snapshot keeps the cost of snapshots in proportion.
-pub fn Journal.is_due_for_snapshot(self, min_record_bytes: Size) -> Bool {
-  @file.size - @snapshot_end >= max(@snapshot_end, min_record_bytes)
+// Waiting until the entries outweigh the snapshot keeps the cost of snapshots in proportion.
+pub fn Journal.is_due_for_snapshot(self, min_entry_bytes: Size) -> Bool {
+  @file.size - @snapshot_end >= max(@snapshot_end, min_entry_bytes)
 }
 
 // What a run remembers of a journal while others may use the file.
@@ -103,26 +103,26 @@ pub unique type Paused {
   salt: u64,
   snapshot_end: Size,
   pub readonly snapshot: ProofOnly<List<u8>>,
-  pub readonly records: ProofOnly<List<List<u8>>>,
+  pub readonly entries: ProofOnly<List<List<u8>>>,
 }
 
 pub fn Journal.pause(take self, folder: io.Folder) -> Paused {
-  Journal { file, salt, snapshot_end, snapshot, records } = take self
+  Journal { file, salt, snapshot_end, snapshot, entries } = take self
   vouching.vouch(folder, salt, file.synced_size)
-  Paused { bookmark: file.into_bookmark(), salt, snapshot_end, snapshot, records }
+  Paused { bookmark: file.into_bookmark(), salt, snapshot_end, snapshot, entries }
 }
 
-// Also returns the records that other runs have added. Returns none if nobody vouches for those, or
+// Also returns the entries that other runs have added. Returns none if nobody vouches for those, or
 // if the file has changed in any other way.
 pub fn Paused.resume(take self, folder: io.Folder) -> (Journal, List<List<u8>>)? {
   claim if succeeds and result is some((resumed, added)) {
-    resumed.snapshot == old @snapshot and resumed.records == old @records + added
+    resumed.snapshot == old @snapshot and resumed.entries == old @entries + added
   }
 
   // Opening an Appender would create it.
   if not folder.exists(file_name) { return none }
 
-  Paused { bookmark, salt, snapshot_end, snapshot, records } = take self
+  Paused { bookmark, salt, snapshot_end, snapshot, entries } = take self
   var file = open_file(folder, bookmark)
 
   // Another journal can have the same inode, size and time, but it has its own salt.
@@ -131,18 +131,18 @@ pub fn Paused.resume(take self, folder: io.Folder) -> (Journal, List<List<u8>>)?
     :same => []
     :grown(from) if vouching.is_vouched_for(folder, salt, file.size) => {
       file.sync()  // As in `reopen`, a failed write may have been removed since.
-      try records_from(file, from, salt)
+      try entries_from(file, from, salt)
     }
     :grown(_) | :other => return none
   }
 
-  (Journal { file, salt, snapshot_end, snapshot, records: proof_only(records + added) }, added)
+  (Journal { file, salt, snapshot_end, snapshot, entries: proof_only(entries + added) }, added)
 }
 
 // Returns none unless the rest of the file is whole frames.
-fn records_from(file: io.Appender, from: Size, salt: u64) -> List<List<u8>>? {
+fn entries_from(file: io.Appender, from: Size, salt: u64) -> List<List<u8>>? {
   bytes = try file.file.read_exact(from, file.size - from)
-  (records, end) = frames.payloads_from(bytes, 0, salt)
+  (entries, end) = frames.payloads_from(bytes, 0, salt)
   if end < bytes.size { return none }
-  records.map(record => copy record)
+  entries.map(entry => copy entry)
 }

@@ -2,7 +2,7 @@
 import cli
 import io
 import system
-import ./database { default_min_record_bytes }
+import ./database { default_min_entry_bytes }
 import ./engine { Refusal }
 import ./graph { DepthLimit }
 import ./output
@@ -37,7 +37,7 @@ claim never uses io.write_stdout except [
 claim before io.Folder.lock(_, wait, _) { wait < forever }
 claim before io.Folder.open_appender(_, _, _, wait, _, _) { wait < forever }
 
-fn run_script(folder: Path, path: Path?, min_record_bytes: Size) -> u8 {
+fn run_script(folder: Path, path: Path?, min_entry_bytes: Size) -> u8 {
   // A file may change during the wait for a turn, and a feed's source may have to create the
   // database first.
   claim before database.open(_, _) {
@@ -47,12 +47,12 @@ fn run_script(folder: Path, path: Path?, min_record_bytes: Size) -> u8 {
   var script = session.Script()
   if script_files.read(path) is some(file) {
     output.around_turn((edit out) => {
-      script.run_in_one_turn(file, database.open(folder, min_record_bytes), edit out)
+      script.run_in_one_turn(file, database.open(folder, min_entry_bytes), edit out)
     })
   } else {
     var input = io.reader_or_stdin(path)
     _ = input.fill(1)
-    script.run_as_feed(edit input, database.open(folder, min_record_bytes))
+    script.run_as_feed(edit input, database.open(folder, min_entry_bytes))
   }
 
   bad = script.bad_line else return 0
@@ -84,10 +84,10 @@ fn read(folder: Path, kind: Kind, name: Text, closed: Text?) -> u8 {
   io.report(1, "later: {system.unquoted_line(requests.refusal_text(reason))}")
 }
 
-fn perform(command: Command, min_record_bytes: Size) -> u8 {
+fn perform(command: Command, min_entry_bytes: Size) -> u8 {
   match command {
     :init(folder, options) => database.create(folder.path(), options.depth_limit)
-    :run(folder, script) => return run_script(folder.path(), script?.path(), min_record_bytes)
+    :run(folder, script) => return run_script(folder.path(), script?.path(), min_entry_bytes)
     :read(folder, kind, name, period) => return read(folder.path(), kind, name, period)
     :report(folder) => output.around_turn((edit out) => {
       var opened = database.open(folder.path())
@@ -108,9 +108,9 @@ fn explain(problem: database.Unusable) -> LogLine {
 }
 
 // Tests lower the size, so that a short script takes snapshots as it runs.
-pub fn run(min_record_bytes: Size) -> u8 {
+pub fn run(min_entry_bytes: Size) -> u8 {
   command = cli.read<Command>("later") catch e { return cli.report(e) }
-  perform(command, min_record_bytes) catch e {
+  perform(command, min_entry_bytes) catch e {
     match e {
       database.Unusable(problem) => io.report(3, "later: {explain(problem)}")
       io.Error(reason) => io.report(3, "later: {reason}")
@@ -118,4 +118,4 @@ pub fn run(min_record_bytes: Size) -> u8 {
   }
 }
 
-fn main() -> u8 { run(default_min_record_bytes) }
+fn main() -> u8 { run(default_min_entry_bytes) }

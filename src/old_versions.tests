@@ -5,8 +5,8 @@ import ./database { Database, ask, create, open }
 
 with Fs, Disk, FileInfo, FileControl = FakeDisk.new()
 
-// A killed run of the first version left this. It has a snapshot with four placeholders, and then a
-// record with each kind of change that there was.
+// A killed run of the first version left this. It has a snapshot with four placeholders, and then
+// an entry with each kind of change that there was.
 const first_version_journal = """
   f2e543809e4e3e3d8d0000000000000084b66ddc973fbfa7f90462456e6f7274680683f812864ef88967c1c43e00c1c4
   3e00c1c43e00c1915ac3b154011864186ec1915ac3b154001864186ec1915ac3b1540219f40119fb01c1915ac3b15404
@@ -42,7 +42,7 @@ test "a journal of the first version opens, with its placeholders unevaluated" {
 }
 
 // A killed run of the second version left this. It has a snapshot with two closed periods, and then
-// a record with each kind of change that came with them.
+// an entry with each kind of change that came with them.
 const second_version_journal = """
   f1de25ff53bd30b3ba00000000000000858e0eb66ddc973fbfa7f962456e6f72746864436a616e832d96adc755fd0562
   43616e6e040443666562832d96adc755fd096243616e6e08060662456e6f7274680a83f812864ef8896cc1c43e00c1c4

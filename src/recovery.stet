@@ -38,56 +38,56 @@ fn decode(snapshot: [u8]) -> Engine? {
 }
 
 // Returns none if this isn't something that `run` could have written.
-fn replay(snapshot: [u8], records: [[u8]]) -> Engine? {
+fn replay(snapshot: [u8], entries: [[u8]]) -> Engine? {
   claim every original: Engine {
-    if stands_for(snapshot, records, original) and result is some(engine) {
+    if stands_for(snapshot, entries, original) and result is some(engine) {
       engine.has_records_of(original)
     }
   }
 
   var engine = try decode(snapshot)
-  for at, record in records {
+  for at, entry in entries {
     invariant every original: Engine {
       every stages: Stages {
-        if stages.explain(snapshot, records, original) { engine.has_records_of(stages.engines[at]) }
+        if stages.explain(snapshot, entries, original) { engine.has_records_of(stages.engines[at]) }
       }
     }
 
-    if not replay_record(edit engine, record) { return none }
+    if not replay_entry(edit engine, entry) { return none }
   }
 
   engine
 }
 
-fn catch_up(edit engine: Engine, records: [List<u8>]) -> Bool {
-  claim if records.is_empty() { identical(engine, old engine) }
+fn catch_up(edit engine: Engine, entries: [List<u8>]) -> Bool {
+  claim if entries.is_empty() { identical(engine, old engine) }
   claim every stages: Stages {
-    if result and stages.lead_from(old engine, records) {
-      engine.has_records_of(stages.engines[records.size])
+    if result and stages.lead_from(old engine, entries) {
+      engine.has_records_of(stages.engines[entries.size])
     }
   }
 
-  for at, record in records {
+  for at, entry in entries {
     invariant every stages: Stages {
-      if stages.lead_from(old engine, records) { engine.has_records_of(stages.engines[at]) }
+      if stages.lead_from(old engine, entries) { engine.has_records_of(stages.engines[at]) }
     }
 
-    if not replay_record(edit engine, record) { return false }
+    if not replay_entry(edit engine, entry) { return false }
   }
 
   true
 }
 
-fn replay_record(edit engine: Engine, record: [u8]) -> Bool {
+fn replay_entry(edit engine: Engine, entry: [u8]) -> Bool {
   claim every before: Engine {
     every after: Engine {
-      if result and is_record_of(record, before, after) and (old engine).has_records_of(before) {
+      if result and is_entry_between(entry, before, after) and (old engine).has_records_of(before) {
         engine.has_records_of(after)
       }
     }
   }
 
-  changes = bytes.try_decode<List<Request>>(record) else return false
+  changes = bytes.try_decode<List<Request>>(entry) else return false
   proof history_begins(engine, engine)
   for at, request in changes {
     invariant engine.follows_all(old engine, transactions_in(changes[..at]))
@@ -100,7 +100,7 @@ fn replay_record(edit engine: Engine, record: [u8]) -> Bool {
 
   prove every before: Engine {
     every after: Engine {
-      if is_record_of(record, before, after) and (old engine).has_records_of(before) {
+      if is_entry_between(entry, before, after) and (old engine).has_records_of(before) {
         engine.has_records_of(after)
       }
     }

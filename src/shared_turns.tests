@@ -1,6 +1,6 @@
 // These tests pause and resume runs that share a database.
 import system { FakeDisk }
-import ./database { Paused, ask, create, open, record_count }
+import ./database { Paused, ask, create, open, entry_count }
 import ./frames
 import ./model { SmallLimit, Step }
 
@@ -12,7 +12,7 @@ test "answers match the model's, whichever of two runs takes each turn" (
   switches: List<Bool>,
 ) {
   create("db", limit)
-  var next = open("db", min_record_bytes: 1).pause(), other = open("db").pause()
+  var next = open("db", min_entry_bytes: 1).pause(), other = open("db").pause()
   for at, exchange in model.exchanges(limit, steps) {
     if switches.get(at) == true { swap(edit next, edit other) }
     var database = next.resume()
@@ -27,7 +27,7 @@ test "a run that's alone neither loads nor takes a snapshot for a pause" {
   for number in 1..=5 {
     expect ask(edit database, "install m{number} north 0") == "committed {number}\n"
     database = database.pause().resume()
-    expect record_count() == number  // Either would have folded the records away.
+    expect entry_count() == number  // Either would have folded the entries away.
   }
 }
 
@@ -46,7 +46,7 @@ test "runs that share a script take only a lone run's snapshots, and read only w
 ) {
   create("db", 10)
   create("alone", 10)
-  var alone = open("alone", min_record_bytes: 1), runs = Map<RunId, Paused>()
+  var alone = open("alone", min_entry_bytes: 1), runs = Map<RunId, Paused>()
   var seen_sizes = Map<(RunId, u64?), Int>()
   for at, (id, length) in turns {
     size_before = Fs.files["db/journal"].size
@@ -54,18 +54,18 @@ test "runs that share a script take only a lone run's snapshots, and read only w
     read_before = bytes_read()
     var database = match runs.swap_remove(id) {
       some(paused) => paused.resume()
-      none => open("db", min_record_bytes: 1)
+      none => open("db", min_entry_bytes: 1)
     }
 
     line = "install m{at} n{"n".repeat(Int(length) * 10)} 0"
     expect ask(edit database, line) == ask(edit alone, line)
     runs[id] = database.pause()
     seen_sizes[(id, journal_salt())] = Fs.files["db/journal"].size
-    expect record_count() == frames.decode(Fs.files["alone/journal"]).rest.size
+    expect entry_count() == frames.decode(Fs.files["alone/journal"]).rest.size
 
     // An Appender reads new bytes too, for its checksum. If the whole file was new to it, it reads
     // all of that once more as the turn ends.
-    if record_count() > 1 {
+    if entry_count() > 1 {
       again = if seen == 0 { Fs.files["db/journal"].size } else { 0 }
       expect bytes_read() - read_before <= frames.header_size + 2 * (size_before - seen) + again
     }

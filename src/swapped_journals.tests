@@ -3,7 +3,7 @@ import file_details
 import io
 import system { FakeDisk }
 import ./database {
-  Unusable, abandon_database, ask, ask_once, commit_count, create, default_min_record_bytes, open,
+  Unusable, abandon_database, ask, ask_once, commit_count, create, default_min_entry_bytes, open,
 }
 
 with Fs, Disk, FileInfo, FileControl = FakeDisk.new()
@@ -42,7 +42,7 @@ test "a run writes only to its own journal, however another takes its place" {
   create("other", 20)
 
   // With no minimum size, this long name makes the next batch begin with a snapshot.
-  var database = open("db", min_record_bytes: each(1, default_min_record_bytes))
+  var database = open("db", min_entry_bytes: each(1, default_min_entry_bytes))
   _ = ask(edit database, "install ann {"n".repeat(100)} 0")
   other = io.read("other/journal")
   swap = each(Swap.all)

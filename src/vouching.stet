@@ -1,7 +1,7 @@
-// How a run that's between turns tells the others that its records are on the disk.
+// How a run that's between turns tells the others that its entries are on the disk.
 //
-// A record can read back without being on the disk, if its sync failed and its writer was killed
-// before it could remove it. No later sync saves such a record, so nobody may build on one unless a
+// An entry can read back without being on the disk, if its sync failed and its writer was killed
+// before it could remove it. No later sync saves such an entry, so nobody may build on one unless a
 // run vouches for it.
 //
 // A run vouches by a shared lock on one byte of the folder, at an offset that stands for the
