@@ -11,7 +11,7 @@ pub data Period {
   bills: Map<Text, Id>,  // each meter's usage
 }
 
-// By neighborhood, and then by name.
+// By neighborhood, and then by period.
 pub type Periods = Map<Text, Map<Text, Period>>
 
 // For each meter, the neighborhoods that keep bills of it, and how many each keeps. With this,
@@ -21,19 +21,19 @@ type Keepers = Map<Text, Map<Text, Size>>
 
 pub type Archive { pub readonly periods: Periods, keepers: Keepers }
   claim every meter: Text {
-    every place: Text {
-      counted(@keepers, place, meter) == bill_count(@periods, place, meter)
+    every neighborhood: Text {
+      counted(@keepers, neighborhood, meter) == bill_count(@periods, neighborhood, meter)
     }
   }
 
-spec fn counted(keepers: Keepers, place: Text, meter: Text) -> Int {
+spec fn counted(keepers: Keepers, neighborhood: Text, meter: Text) -> Int {
   counts = keepers.get(meter) else return 0
-  counts.get(place) else 0
+  counts.get(neighborhood) else 0
 }
 
-spec fn bill_count(periods: Periods, place: Text, meter: Text) -> Int {
-  kept = periods.get(place) else return 0
-  kept.values().count(period => period.bills.has(meter))
+spec fn bill_count(periods: Periods, neighborhood: Text, meter: Text) -> Int {
+  kept = periods.get(neighborhood) else return 0
+  kept.values().count(closed => closed.bills.has(meter))
 }
 
 pub fn Archive.new(take periods: Periods) -> Archive {
@@ -42,9 +42,9 @@ pub fn Archive.new(take periods: Periods) -> Archive {
   var keepers: Keepers = Map()
   for neighborhood, kept in periods {
     invariant every meter: Text {
-      every place: Text {
-        counted(keepers, place, meter)
-          == if _rest.has(place) { 0 } else { bill_count(periods, place, meter) }
+      every each: Text {
+        counted(keepers, each, meter)
+          == if _rest.has(each) { 0 } else { bill_count(periods, each, meter) }
       }
     }
 
@@ -58,26 +58,26 @@ fn count_periods(edit keepers: Keepers, neighborhood: Text, kept: Map<Text, Peri
   claim every meter: Text {
     counted(keepers, neighborhood, meter)
       == counted(old keepers, neighborhood, meter)
-        + kept.values().count(period => period.bills.has(meter))
+        + kept.values().count(closed => closed.bills.has(meter))
   }
 
   claim every meter: Text {
-    every place: Text {
-      place == neighborhood or counted(keepers, place, meter) == counted(old keepers, place, meter)
+    every other: Text {
+      other == neighborhood or counted(keepers, other, meter) == counted(old keepers, other, meter)
     }
   }
 
-  for _, period in kept { count_bills(edit keepers, neighborhood, period) }
+  for _, closed in kept { count_bills(edit keepers, neighborhood, closed) }
 }
 
-pub fn Archive.get(self, neighborhood: Text, name: Text) -> read Period? {
-  (try @periods.get(neighborhood)).get(name)
+pub fn Archive.get(self, neighborhood: Text, period: Text) -> read Period? {
+  (try @periods.get(neighborhood)).get(period)
 }
 
 // In the order of their closing.
-pub fn Archive.names_of(self, neighborhood: Text) -> List<Text> {
-  claim every name: Text {
-    result.count_of(name) == one_if(period_in(@periods, neighborhood, name) is not none)
+pub fn Archive.periods_of(self, neighborhood: Text) -> List<Text> {
+  claim every period: Text {
+    result.count_of(period) == one_if(period_in(@periods, neighborhood, period) is not none)
   }
 
   claim every at in 1..result.size {
@@ -86,50 +86,55 @@ pub fn Archive.names_of(self, neighborhood: Text) -> List<Text> {
   }
 
   kept = @periods.get(neighborhood) else return []
-  kept.keys().sorted_by(name => kept[name].closed_at)
+  kept.keys().sorted_by(period => kept[period].closed_at)
 }
 
 // The neighborhoods whose period of this name has a bill for the meter.
-pub fn Archive.keepers_of(self, meter: Text, name: Text) -> List<Text> {
-  claim every place: Text {
-    result.count_of(place) == one_if(bill_in(@periods, place, name, meter) is not none)
+pub fn Archive.keepers_of(self, meter: Text, period: Text) -> List<Text> {
+  claim every neighborhood: Text {
+    result.count_of(neighborhood)
+      == one_if(bill_in(@periods, neighborhood, period, meter) is not none)
   }
 
-  prove every place: Text {
-    bill_in(@periods, place, name, meter) is none or counted(@keepers, place, meter) > 0
+  prove every neighborhood: Text {
+    bill_in(@periods, neighborhood, period, meter) is none
+      or counted(@keepers, neighborhood, meter) > 0
   }
 
   keepers = @keepers.get(meter) else return []
-  prove every place: Text { keepers.keys().count_of(place) == one_if(keepers.has(place)) }
-  keepers.keys().filter(keeper => @get(keeper, name) is some(period) and period.bills.has(meter))
+  prove every neighborhood: Text {
+    keepers.keys().count_of(neighborhood) == one_if(keepers.has(neighborhood))
+  }
+
+  keepers.keys().filter(keeper => @get(keeper, period) is some(closed) and closed.bills.has(meter))
 }
 
-pub fn Archive.keep(edit self, neighborhood: Text, name: Text, take period: Period) {
-  proved require period_in(@periods, neighborhood, name) is none
-  claim period_in(@periods, neighborhood, name) is some(added) and identical(added, old period)
-  claim @changed_only(old self, neighborhood, name)
-  claim every id: Id { @holds(id) == (old self).holds(id) + (old period).holds(id) }
+pub fn Archive.keep(edit self, neighborhood: Text, period: Text, take closed: Period) {
+  proved require period_in(@periods, neighborhood, period) is none
+  claim period_in(@periods, neighborhood, period) is some(added) and identical(added, old closed)
+  claim @changed_only(old self, neighborhood, period)
+  claim every id: Id { @holds(id) == (old self).holds(id) + (old closed).holds(id) }
 
-  count_bills(edit @keepers, neighborhood, period)
+  count_bills(edit @keepers, neighborhood, closed)
   edit kept = @periods.get_or_insert(neighborhood, Map())
-  kept[name] = period
+  kept[period] = closed
 }
 
-fn count_bills(edit keepers: Keepers, neighborhood: Text, period: Period) {
+fn count_bills(edit keepers: Keepers, neighborhood: Text, closed: Period) {
   claim every meter: Text {
-    every place: Text {
-      counted(keepers, place, meter)
-        == counted(old keepers, place, meter)
-          + one_if(place == neighborhood and period.bills.has(meter))
+    every keeper: Text {
+      counted(keepers, keeper, meter)
+        == counted(old keepers, keeper, meter)
+          + one_if(keeper == neighborhood and closed.bills.has(meter))
     }
   }
 
-  for meter, _ in period.bills {
+  for meter, _ in closed.bills {
     invariant every each: Text {
-      every place: Text {
-        counted(keepers, place, each)
-          == counted(old keepers, place, each)
-            + one_if(place == neighborhood and period.bills.has(each) and not _rest.has(each))
+      every keeper: Text {
+        counted(keepers, keeper, each)
+          == counted(old keepers, keeper, each)
+            + one_if(keeper == neighborhood and closed.bills.has(each) and not _rest.has(each))
       }
     }
 
@@ -137,21 +142,21 @@ fn count_bills(edit keepers: Keepers, neighborhood: Text, period: Period) {
   }
 }
 
-fn uncount_bills(edit keepers: Keepers, neighborhood: Text, period: Period) {
+fn uncount_bills(edit keepers: Keepers, neighborhood: Text, closed: Period) {
   claim every meter: Text {
-    every place: Text {
-      counted(keepers, place, meter)
-        == counted(old keepers, place, meter)
-          - one_if(place == neighborhood and period.bills.has(meter))
+    every keeper: Text {
+      counted(keepers, keeper, meter)
+        == counted(old keepers, keeper, meter)
+          - one_if(keeper == neighborhood and closed.bills.has(meter))
     }
   }
 
-  for meter, _ in period.bills {
+  for meter, _ in closed.bills {
     invariant every each: Text {
-      every place: Text {
-        counted(keepers, place, each)
-          == counted(old keepers, place, each)
-            - one_if(place == neighborhood and period.bills.has(each) and not _rest.has(each))
+      every keeper: Text {
+        counted(keepers, keeper, each)
+          == counted(old keepers, keeper, each)
+            - one_if(keeper == neighborhood and closed.bills.has(each) and not _rest.has(each))
       }
     }
 
@@ -162,17 +167,18 @@ fn uncount_bills(edit keepers: Keepers, neighborhood: Text, period: Period) {
   }
 }
 
-pub fn Archive.remove(edit self, neighborhood: Text, name: Text) -> Period {
-  claim period_in(old @periods, neighborhood, name) is some(removed) and identical(result, removed)
-  claim period_in(@periods, neighborhood, name) is none
-  claim @changed_only(old self, neighborhood, name)
+pub fn Archive.remove(edit self, neighborhood: Text, period: Text) -> Period {
+  claim period_in(old @periods, neighborhood, period) is some(removed)
+    and identical(result, removed)
+  claim period_in(@periods, neighborhood, period) is none
+  claim @changed_only(old self, neighborhood, period)
   claim every id: Id { @holds(id) == (old self).holds(id) - result.holds(id) }
 
   edit kept = @periods[neighborhood]
-  period = kept.swap_remove(name) else panic("only a kept period is removed")
-  uncount_bills(edit @keepers, neighborhood, period)
+  closed = kept.swap_remove(period) else panic("only a kept period is removed")
+  uncount_bills(edit @keepers, neighborhood, closed)
   if kept.is_empty() { @periods.swap_remove(neighborhood) }
-  period
+  closed
 }
 
 pub fn Period.cells(self) -> List<Id> {
@@ -193,7 +199,7 @@ fn cells_of(kept: Map<Text, Period>) -> List<Id> {
   claim every id: Id { result.count_of(id) == holds_of(kept, id) }
 
   var cells = List<Id>()
-  for _, period in kept { cells.append(period.cells()) }
+  for _, closed in kept { cells.append(closed.cells()) }
   cells
 }
 
@@ -209,7 +215,7 @@ pub fn Archive.save(self, saved_ids: Map<Id, Id>) -> Periods {
 fn renumber_each(edit kept: Map<Text, Period>, saved_ids: Map<Id, Id>) {
   claim each_is_renumbered(kept, old kept, saved_ids)
 
-  for _, edit period in kept { period.renumber(saved_ids) }
+  for _, edit closed in kept { closed.renumber(saved_ids) }
 }
 
 fn Period.renumber(edit self, saved_ids: Map<Id, Id>) {

@@ -1,12 +1,20 @@
 // Which cells the closed periods point to. Only claims use this.
 part of archive
 
-pub spec fn period_in(periods: Periods, place: Text, name: Text) -> Period? {
-  if periods.get(place) is some(kept) and kept.get(name) is some(period) { period } else { none }
+pub spec fn period_in(periods: Periods, neighborhood: Text, period: Text) -> Period? {
+  if periods.get(neighborhood) is some(kept) and kept.get(period) is some(closed) {
+    closed
+  } else {
+    none
+  }
 }
 
-pub spec fn bill_in(periods: Periods, place: Text, name: Text, meter: Text) -> Id? {
-  if period_in(periods, place, name) is some(period) { period.bills.get(meter) } else { none }
+pub spec fn bill_in(periods: Periods, neighborhood: Text, period: Text, meter: Text) -> Id? {
+  if period_in(periods, neighborhood, period) is some(closed) {
+    closed.bills.get(meter)
+  } else {
+    none
+  }
 }
 
 // How many of its figures point to a cell.
@@ -15,7 +23,7 @@ pub spec fn Period.holds(self, id: Id) -> Int {
 }
 
 spec fn holds_of(kept: Map<Text, Period>, id: Id) -> Int {
-  kept.values().sum(period => period.holds(id))
+  kept.values().sum(closed => closed.holds(id))
 }
 
 pub spec fn Archive.holds(self, id: Id) -> Int {
@@ -34,7 +42,7 @@ pub spec fn has_cell(periods: Periods, id: Id) -> Bool {
   opaque
 
   any _, kept in periods {
-    any _, period in kept { period.has_cell(id) }
+    any _, closed in kept { closed.has_cell(id) }
   }
 }
 
@@ -42,13 +50,13 @@ pub proof fn find_period(archive: Archive, id: Id) {
   claim (archive.holds(id) > 0) == has_cell(archive.periods, id)
 }
 
-pub proof fn figures_are_held(archive: Archive, place: Text, name: Text) {
-  claim if period_in(archive.periods, place, name) is some(period) {
-    archive.holds(period.total) > 0 and every _, bill in period.bills { archive.holds(bill) > 0 }
+pub proof fn figures_are_held(archive: Archive, neighborhood: Text, period: Text) {
+  claim if period_in(archive.periods, neighborhood, period) is some(closed) {
+    archive.holds(closed.total) > 0 and every _, bill in closed.bills { archive.holds(bill) > 0 }
   }
 
-  if period_in(archive.periods, place, name) is some(period) {
-    prove every _, bill in period.bills { archive.holds(bill) > 0 } by {
+  if period_in(archive.periods, neighborhood, period) is some(closed) {
+    prove every _, bill in closed.bills { archive.holds(bill) > 0 } by {
       find_period(archive, bill)
     }
   }
@@ -56,18 +64,18 @@ pub proof fn figures_are_held(archive: Archive, place: Text, name: Text) {
 
 // Whether any other period is as it was.
 spec fn Archive.changed_only(self, before: Archive, neighborhood: Text, period: Text) -> Bool {
-  (every place, _ in @periods { place == neighborhood or before.periods.has(place) })
-    and every place: Text {
-      every name: Text {
-        (place == neighborhood and name == period)
-          or identical(period_in(@periods, place, name), period_in(before.periods, place, name))
+  (every keeper, _ in @periods { keeper == neighborhood or before.periods.has(keeper) })
+    and every keeper: Text {
+      every each: Text {
+        (keeper == neighborhood and each == period)
+          or identical(period_in(@periods, keeper, each), period_in(before.periods, keeper, each))
       }
     }
 }
 
-spec fn Period.is_renumbering_of(self, period: Period, ids: Map<Id, Id>) -> Bool {
-  @closed_at == period.closed_at and @total == new_id(ids, period.total) and every meter: Text {
-    match period.bills.get(meter) {
+spec fn Period.is_renumbering_of(self, original: Period, ids: Map<Id, Id>) -> Bool {
+  @closed_at == original.closed_at and @total == new_id(ids, original.total) and every meter: Text {
+    match original.bills.get(meter) {
       some(bill) => @bills.get(meter) == new_id(ids, bill)
       none => not @bills.has(meter)
     }
@@ -79,20 +87,21 @@ spec fn each_is_renumbered(
   kept: Map<Text, Period>,
   ids: Map<Id, Id>,
 ) -> Bool {
-  every name: Text {
-    match kept.get(name) {
-      some(period) => saved.get(name) is some(copied) and copied.is_renumbering_of(period, ids)
-      none => not saved.has(name)
+  every period: Text {
+    match kept.get(period) {
+      some(closed) => saved.get(period) is some(copied) and copied.is_renumbering_of(closed, ids)
+      none => not saved.has(period)
     }
   }
 }
 
 // Whether they're the same periods, but with the ids that `ids` gives their cells.
 pub spec fn are_renumbered(saved: Periods, periods: Periods, ids: Map<Id, Id>) -> Bool {
-  every place: Text {
-    match periods.get(place) {
-      some(kept) => saved.get(place) is some(copied) and each_is_renumbered(copied, kept, ids)
-      none => not saved.has(place)
+  every neighborhood: Text {
+    match periods.get(neighborhood) {
+      some(kept) =>
+        saved.get(neighborhood) is some(copied) and each_is_renumbered(copied, kept, ids)
+      none => not saved.has(neighborhood)
     }
   }
 }
@@ -106,12 +115,14 @@ pub proof fn renumbering_maps_cells(saved: Periods, periods: Periods, ids: Map<I
 }
 
 pub spec fn are_alike(one: Periods, other: Periods) -> Bool {
-  every place: Text {
-    every name: Text {
-      period_in(one, place, name)?.closed_at == period_in(other, place, name)?.closed_at
-        and period_in(one, place, name)?.total == period_in(other, place, name)?.total
+  every neighborhood: Text {
+    every period: Text {
+      period_in(one, neighborhood, period)?.closed_at
+          == period_in(other, neighborhood, period)?.closed_at
+        and period_in(one, neighborhood, period)?.total
+          == period_in(other, neighborhood, period)?.total
         and every meter: Text {
-          bill_in(one, place, name, meter) == bill_in(other, place, name, meter)
+          bill_in(one, neighborhood, period, meter) == bill_in(other, neighborhood, period, meter)
         }
     }
   }

@@ -46,11 +46,11 @@ fn Known.check(edit self, database: Database) {
   self = Known { fewest: commit_count(database), most: commit_count(database) }
 }
 
-fn Known.commit_one(edit self, place: Str) {
+fn Known.commit_one(edit self, neighborhood: Str) {
   var database = open("db")
   @check(database)
   @most += 1
-  answer = ask(edit database, "install m{@most} {place} 0")
+  answer = ask(edit database, "install m{@most} {neighborhood} 0")
   expect answer == "committed {@most}\n"
   @fewest = @most
   database.close()

@@ -2,6 +2,9 @@
 //
 // A transaction's quick part uses only what's always up to date: which meters there are, where each
 // is, and its last reading. Its deferred part is the placeholders that it leaves in the records.
+//
+// Here and in the archive, `meter`, `neighborhood` and `period` are always names. What's kept under
+// a meter's or a neighborhood's name is its `state`, and what's kept under a period's is `closed`.
 part closed, history, immediate, lazy, saved_engine
 
 import bytes { Bytes }
@@ -52,10 +55,10 @@ pub type Engine {
   archive: Archive = Archive(Map()),
   graph: Graph,
 }
-  claim every _, meter in @meters { meter.usage < @graph.values.size }
-  claim every _, neighborhood in @neighborhoods { neighborhood.total < @graph.values.size }
+  claim every _, state in @meters { state.usage < @graph.values.size }
+  claim every _, state in @neighborhoods { state.total < @graph.values.size }
   claim every id: Id { @archive.holds(id) == 0 or id < @graph.values.size }
-  claim every name, _ in @archive.periods { @neighborhoods.has(name) }
+  claim every neighborhood, _ in @archive.periods { @neighborhoods.has(neighborhood) }
   // Only a commit changes the depth limit.
   claim every method {
     @graph.depth_limit == old @graph.depth_limit or @committed > old @committed
@@ -66,12 +69,12 @@ pub type Engine {
     @graph.record_holds(id) == records_at(@meters, @neighborhoods, id) + @archive.holds(id)
   }
   // A neighborhood lists exactly the meters that are in it.
-  claim every name, meter in @meters {
-    @neighborhoods.get(meter.neighborhood) is some(neighborhood) and neighborhood.meters.has(name)
+  claim every meter, state in @meters {
+    @neighborhoods.get(state.neighborhood) is some(home) and home.meters.has(meter)
   }
-  claim every place, neighborhood in @neighborhoods {
-    every name in neighborhood.meters {
-      @meters.get(name) is some(meter) and meter.neighborhood == place
+  claim every neighborhood, home in @neighborhoods {
+    every meter in home.meters {
+      @meters.get(meter) is some(state) and state.neighborhood == neighborhood
     }
   }
 
@@ -123,23 +126,27 @@ pub fn Engine.commit(edit self, transaction: Transaction) {
 // The quick part. It can't evaluate anything, since it can't edit the engine.
 fn Engine.refusal(self, transaction: Transaction) -> Refusal? {
   match transaction {
-    :install(name, _, _) => if @meters.has(name) { return :already_installed(name) }
-    :update(name, reading) => {
-      meter = @meters.get(name) else return :unknown_meter(name)
-      if reading < meter.reading { return :reading_went_down(name, meter.reading) }
+    :install(meter, _, _) => if @meters.has(meter) { return :already_installed(meter) }
+    :update(meter, reading) => {
+      state = @meters.get(meter) else return :unknown_meter(meter)
+      if reading < state.reading { return :reading_went_down(meter, state.reading) }
     }
-    :correct(name, _) => if not @meters.has(name) { return :unknown_meter(name) }
-    :move(name, neighborhood) => {
-      meter = @meters.get(name) else return :unknown_meter(name)
-      if meter.neighborhood == neighborhood { return :already_there(name, neighborhood) }
+    :correct(meter, _) => if not @meters.has(meter) { return :unknown_meter(meter) }
+    :move(meter, neighborhood) => {
+      state = @meters.get(meter) else return :unknown_meter(meter)
+      if state.neighborhood == neighborhood { return :already_there(meter, neighborhood) }
     }
-    :reset(name) => if not @neighborhoods.has(name) { return :unknown_neighborhood(name) }
-    :close(name, period) => {
-      if not @neighborhoods.has(name) { return :unknown_neighborhood(name) }
-      if @archive.get(name, period) is not none { return :already_closed(name, period) }
+    :reset(neighborhood) => if not @neighborhoods.has(neighborhood) {
+      return :unknown_neighborhood(neighborhood)
     }
-    :forget(name, period) => if @archive.get(name, period) is none {
-      return @missing_period(name, period)
+    :close(neighborhood, period) => {
+      if not @neighborhoods.has(neighborhood) { return :unknown_neighborhood(neighborhood) }
+      if @archive.get(neighborhood, period) is not none {
+        return :already_closed(neighborhood, period)
+      }
+    }
+    :forget(neighborhood, period) => if @archive.get(neighborhood, period) is none {
+      return @missing_period(neighborhood, period)
     }
     :limit(_) => {}
   }
@@ -147,90 +154,90 @@ fn Engine.refusal(self, transaction: Transaction) -> Refusal? {
   none
 }
 
-fn Engine.install(edit self, name: Text, neighborhood: Text, reading: Figure) {
-  proved require not @meters.has(name)
-  claim @follows(old self, :install(name, neighborhood, reading))
-  claim @was_lazy(old self, :install(name, neighborhood, reading))
-  claim @has_writes_of(old self, :install(name, neighborhood, reading))
+fn Engine.install(edit self, meter: Text, neighborhood: Text, reading: Figure) {
+  proved require not @meters.has(meter)
+  claim @follows(old self, :install(meter, neighborhood, reading))
+  claim @was_lazy(old self, :install(meter, neighborhood, reading))
+  claim @has_writes_of(old self, :install(meter, neighborhood, reading))
 
   @open_neighborhood(neighborhood)
-  @meters[name] = Meter { neighborhood, reading, usage: @graph.store(0) }
-  @neighborhoods[neighborhood].meters.add(name)
+  @meters[meter] = Meter { neighborhood, reading, usage: @graph.store(0) }
+  @neighborhoods[neighborhood].meters.add(meter)
 }
 
-fn Engine.update(edit self, name: Text, reading: Figure) {
-  claim @follows(old self, :update(name, reading))
-  claim @was_lazy(old self, :update(name, reading))
-  claim @has_writes_of(old self, :update(name, reading))
+fn Engine.update(edit self, meter: Text, reading: Figure) {
+  claim @follows(old self, :update(meter, reading))
+  claim @was_lazy(old self, :update(meter, reading))
+  claim @has_writes_of(old self, :update(meter, reading))
 
-  edit meter = @meters[name]
-  edit total = @neighborhoods[meter.neighborhood].total
-  write_later(edit @graph, edit meter.usage, :advance(meter.usage, meter.reading, reading))
+  edit state = @meters[meter]
+  edit total = @neighborhoods[state.neighborhood].total
+  write_later(edit @graph, edit state.usage, :advance(state.usage, state.reading, reading))
 
   // Without this, the proof takes a long search.
-  prove @graph.is_lazy_since(old @graph, (old self).inputs_of(:update(name, reading)))
-  write_later(edit @graph, edit total, :advance(total, meter.reading, reading))
-  meter.reading = reading
+  prove @graph.is_lazy_since(old @graph, (old self).inputs_of(:update(meter, reading)))
+  write_later(edit @graph, edit total, :advance(total, state.reading, reading))
+  state.reading = reading
 }
 
-fn Engine.correct(edit self, name: Text, usage: Figure) {
-  claim @follows(old self, :correct(name, usage))
-  claim @was_lazy(old self, :correct(name, usage))
-  claim @has_writes_of(old self, :correct(name, usage))
+fn Engine.correct(edit self, meter: Text, usage: Figure) {
+  claim @follows(old self, :correct(meter, usage))
+  claim @was_lazy(old self, :correct(meter, usage))
+  claim @has_writes_of(old self, :correct(meter, usage))
 
-  edit meter = @meters[name]
-  edit total = @neighborhoods[meter.neighborhood].total
-  write_later(edit @graph, edit total, :revise(total, meter.usage, usage))
-  prove @graph.is_lazy_since(old @graph, (old self).inputs_of(:correct(name, usage)))
-  write_now(edit @graph, edit meter.usage, usage)
+  edit state = @meters[meter]
+  edit total = @neighborhoods[state.neighborhood].total
+  write_later(edit @graph, edit total, :revise(total, state.usage, usage))
+  prove @graph.is_lazy_since(old @graph, (old self).inputs_of(:correct(meter, usage)))
+  write_now(edit @graph, edit state.usage, usage)
 }
 
-fn Engine.move(edit self, name: Text, neighborhood: Text) {
-  proved require not @is_in(name, neighborhood)
-  claim @follows(old self, :move(name, neighborhood))
-  claim @was_lazy(old self, :move(name, neighborhood))
-  claim @has_writes_of(old self, :move(name, neighborhood))
+fn Engine.move(edit self, meter: Text, neighborhood: Text) {
+  proved require not @is_in(meter, neighborhood)
+  claim @follows(old self, :move(meter, neighborhood))
+  claim @was_lazy(old self, :move(meter, neighborhood))
+  claim @has_writes_of(old self, :move(meter, neighborhood))
 
-  spec inputs = @inputs_of(:move(name, neighborhood))
+  spec inputs = @inputs_of(:move(meter, neighborhood))
   @open_neighborhood(neighborhood)
   prove @graph.is_lazy_since(old @graph, inputs)
   prove @graph.may_build_on(@neighborhoods[neighborhood].total, old @graph, inputs)
 
-  edit meter = @meters[name]
-  edit from = @neighborhoods[meter.neighborhood]
-  prove inputs.has(meter.usage) and inputs.has(from.total)
-  write_later(edit @graph, edit from.total, :subtract(from.total, meter.usage))
-  _ = from.meters.swap_remove(name)
+  edit state = @meters[meter]
+  edit from = @neighborhoods[state.neighborhood]
+  prove inputs.has(state.usage) and inputs.has(from.total)
+  write_later(edit @graph, edit from.total, :subtract(from.total, state.usage))
+  _ = from.meters.swap_remove(meter)
 
   edit to = @neighborhoods[neighborhood]
   prove @graph.is_lazy_since(old @graph, inputs)
   prove @graph.may_build_on(to.total, old @graph, inputs)
-  write_later(edit @graph, edit to.total, :add(to.total, meter.usage))
-  to.meters.add(name)
-  meter.neighborhood = neighborhood
+  write_later(edit @graph, edit to.total, :add(to.total, state.usage))
+  to.meters.add(meter)
+  state.neighborhood = neighborhood
 }
 
-fn Engine.reset(edit self, name: Text) {
-  claim @follows(old self, :reset(name))
-  claim @was_lazy(old self, :reset(name))
-  claim @has_writes_of(old self, :reset(name))
+fn Engine.reset(edit self, neighborhood: Text) {
+  claim @follows(old self, :reset(neighborhood))
+  claim @was_lazy(old self, :reset(neighborhood))
+  claim @has_writes_of(old self, :reset(neighborhood))
   claim @graph.work.created == old @graph.work.created
 
-  edit neighborhood = @neighborhoods[name]
-  write_now(edit @graph, edit neighborhood.total, 0)
-  for meter in neighborhood.meters {
+  edit state = @neighborhoods[neighborhood]
+  write_now(edit @graph, edit state.total, 0)
+  for meter in state.meters {
     invariant every each: Text {
       @usage(each)
-        == if (old self).is_in(each, name) and not _rest.has(each) {
+        == if (old self).is_in(each, neighborhood) and not _rest.has(each) {
           0
         } else {
           (old self).usage(each)
         }
     }
 
-    invariant @graph.keeps_formulas_of(old @graph) and @graph.formula(neighborhood.total) is none
+    invariant @graph.keeps_formulas_of(old @graph) and @graph.formula(state.total) is none
     invariant every each: Text {
-      if (old self).is_in(each, name) and not _rest.has(each) {
+      if (old self).is_in(each, neighborhood) and not _rest.has(each) {
         @cell(:usage(each)) is some(id) and @graph.formula(id) is none
       } else {
         @cell(:usage(each)) == (old self).cell(:usage(each))
@@ -241,50 +248,50 @@ fn Engine.reset(edit self, name: Text) {
   }
 }
 
-fn Engine.close(edit self, name: Text, period: Text) {
-  proved require @closed_at(name, period) is none
-  claim @follows(old self, :close(name, period))
-  claim @periods_follow(old self, :close(name, period))
-  claim @was_lazy(old self, :close(name, period))
-  claim @has_writes_of(old self, :close(name, period))
-  claim @has_closed_writes_of(old self, :close(name, period))
+fn Engine.close(edit self, neighborhood: Text, period: Text) {
+  proved require @closed_at(neighborhood, period) is none
+  claim @follows(old self, :close(neighborhood, period))
+  claim @periods_follow(old self, :close(neighborhood, period))
+  claim @was_lazy(old self, :close(neighborhood, period))
+  claim @has_writes_of(old self, :close(neighborhood, period))
+  claim @has_closed_writes_of(old self, :close(neighborhood, period))
   claim @graph.work.created == old @graph.work.created
 
-  closed = @current_period(name)
+  closed = @current_period(neighborhood)
   @graph.hold_each(closed.cells())
-  @archive.keep(name, period, closed)
+  @archive.keep(neighborhood, period, closed)
   spec held = @graph
-  @reset(name)
+  @reset(neighborhood)
   proof closed_figures_stay(old self, self)
   proof stays_lazy(held, @graph, [])
 }
 
-fn Engine.current_period(self, name: Text) -> Period {
-  claim result.closed_at == @committed and @cell(:total(name)) == result.total
+fn Engine.current_period(self, neighborhood: Text) -> Period {
+  claim result.closed_at == @committed and @cell(:total(neighborhood)) == result.total
   claim every meter: Text {
-    result.bills.get(meter) == if @is_in(meter, name) { @cell(:usage(meter)) } else { none }
+    result.bills.get(meter) == if @is_in(meter, neighborhood) { @cell(:usage(meter)) } else { none }
   }
 
-  neighborhood = @neighborhoods[name]
+  state = @neighborhoods[neighborhood]
   var bills = Map<Text, Id>()
-  for meter in neighborhood.meters { bills[meter] = @meters[meter].usage }
-  Period { closed_at: @committed, total: neighborhood.total, bills }
+  for meter in state.meters { bills[meter] = @meters[meter].usage }
+  Period { closed_at: @committed, total: state.total, bills }
 }
 
-fn Engine.forget(edit self, name: Text, period: Text) {
-  claim @follows(old self, :forget(name, period))
-  claim @periods_follow(old self, :forget(name, period))
-  claim @was_lazy(old self, :forget(name, period))
-  claim @has_writes_of(old self, :forget(name, period))
-  claim @has_closed_writes_of(old self, :forget(name, period))
+fn Engine.forget(edit self, neighborhood: Text, period: Text) {
+  claim @follows(old self, :forget(neighborhood, period))
+  claim @periods_follow(old self, :forget(neighborhood, period))
+  claim @was_lazy(old self, :forget(neighborhood, period))
+  claim @has_writes_of(old self, :forget(neighborhood, period))
+  claim @has_closed_writes_of(old self, :forget(neighborhood, period))
   claim @graph.work.created == old @graph.work.created
 
-  @graph.release_each(@archive.remove(name, period).cells())
+  @graph.release_each(@archive.remove(neighborhood, period).cells())
 }
 
-fn Engine.open_neighborhood(edit self, name: Text) {
-  if not @neighborhoods.has(name) {
-    @neighborhoods[name] = Neighborhood { total: @graph.store(0) }
+fn Engine.open_neighborhood(edit self, neighborhood: Text) {
+  if not @neighborhoods.has(neighborhood) {
+    @neighborhoods[neighborhood] = Neighborhood { total: @graph.store(0) }
   }
 }
 
@@ -358,25 +365,26 @@ pub fn Engine.read(edit self, record: Record) -> Amount {
 
 fn Engine.cell_of(self, record: Record) -> Id {
   match record {
-    :usage(name) => @meters.get(name)?.usage else fail Refusal.unknown_meter(name)
-    :total(name) => @neighborhoods.get(name)?.total else fail Refusal.unknown_neighborhood(name)
-    :closed_total(name, period) =>
-      @archive.get(name, period)?.total else fail @missing_period(name, period)
-    :bill(name, period, meter) => {
-      closed = @archive.get(name, period) else fail @missing_period(name, period)
+    :usage(meter) => @meters.get(meter)?.usage else fail Refusal.unknown_meter(meter)
+    :total(neighborhood) =>
+      @neighborhoods.get(neighborhood)?.total else fail Refusal.unknown_neighborhood(neighborhood)
+    :closed_total(neighborhood, period) =>
+      @archive.get(neighborhood, period)?.total else fail @missing_period(neighborhood, period)
+    :bill(neighborhood, period, meter) => {
+      closed = @archive.get(neighborhood, period) else fail @missing_period(neighborhood, period)
       closed.bills.get(meter) else fail Refusal.no_period(meter, period)
     }
   }
 }
 
 // A closed period's bills, in the order of their meters' names, and then its total.
-pub fn Engine.statement_of(self, name: Text, period: Text) -> List<Record> {
-  claim succeeds == @has(:closed_total(name, period))
+pub fn Engine.statement_of(self, neighborhood: Text, period: Text) -> List<Record> {
+  claim succeeds == @has(:closed_total(neighborhood, period))
   claim if succeeds {
-    @has_statement(name, period, result) and every record in result { @has(record) }
+    @has_statement(neighborhood, period, result) and every record in result { @has(record) }
   }
 
-  closed = @archive.get(name, period) else fail @missing_period(name, period)
+  closed = @archive.get(neighborhood, period) else fail @missing_period(neighborhood, period)
   meters = closed.bills.keys().sorted()
   prove meters.is_sorted()
   prove every meter: Text {
@@ -385,11 +393,11 @@ pub fn Engine.statement_of(self, name: Text, period: Text) -> List<Record> {
 
   prove every meter: Text { meters.count_of(meter) == one_if(closed.bills.has(meter)) }
   prove every meter: Text {
-    meters.count_of(meter) == one_if(@has(:bill(name, period, meter)))
+    meters.count_of(meter) == one_if(@has(:bill(neighborhood, period, meter)))
   }
 
-  var records = meters.map(meter => Record.bill(name, period, meter))
-  records.push(:closed_total(name, period))
+  var records = meters.map(meter => Record.bill(neighborhood, period, meter))
+  records.push(:closed_total(neighborhood, period))
   records
 }
 
@@ -403,20 +411,24 @@ pub fn Engine.bills_for(self, meter: Text, period: Text) -> List<Record> {
   if not @meters.has(meter) { fail Refusal.unknown_meter(meter) }
   keepers = @archive.keepers_of(meter, period)
   if keepers.is_empty() { fail Refusal.no_period(meter, period) }
-  keepers.map(name => Record.bill(name, period, meter))
+  keepers.map(neighborhood => Record.bill(neighborhood, period, meter))
 }
 
-pub fn Engine.periods_of(self, name: Text) -> List<Text> {
-  claim succeeds == @has(:total(name))
-  claim if succeeds { @has_periods(name, result) }
+pub fn Engine.periods_of(self, neighborhood: Text) -> List<Text> {
+  claim succeeds == @has(:total(neighborhood))
+  claim if succeeds { @has_periods(neighborhood, result) }
 
-  if not @neighborhoods.has(name) { fail Refusal.unknown_neighborhood(name) }
-  @archive.names_of(name)
+  if not @neighborhoods.has(neighborhood) { fail Refusal.unknown_neighborhood(neighborhood) }
+  @archive.periods_of(neighborhood)
 }
 
 // The refusal for a period that isn't kept.
-fn Engine.missing_period(self, name: Text, period: Text) -> Refusal {
-  if @neighborhoods.has(name) { :no_period(name, period) } else { :unknown_neighborhood(name) }
+fn Engine.missing_period(self, neighborhood: Text, period: Text) -> Refusal {
+  if @neighborhoods.has(neighborhood) {
+    :no_period(neighborhood, period)
+  } else {
+    :unknown_neighborhood(neighborhood)
+  }
 }
 
 pub data Report {
@@ -466,8 +478,8 @@ pub fn Engine.snapshot(self) -> Snapshot {
 
   (graph, saved_ids) = @graph.save()
   var meters = copy @meters, totals = Map<Text, Id>()
-  for _, edit meter in meters { meter.usage = saved_ids[meter.usage] }
-  for name, neighborhood in @neighborhoods { totals[name] = saved_ids[neighborhood.total] }
+  for _, edit state in meters { state.usage = saved_ids[state.usage] }
+  for neighborhood, state in @neighborhoods { totals[neighborhood] = saved_ids[state.total] }
   periods = @archive.save(saved_ids)
   snapshot = Snapshot { committed: @committed, meters, totals, graph, periods }
   proof renumbering_loses_nothing(snapshot, self, saved_ids)
@@ -484,7 +496,7 @@ pub fn Engine.restore(take snapshot: Snapshot) -> Engine? {
 
   Snapshot { committed, meters, totals, graph, periods } = take snapshot
   neighborhoods = try gather_neighborhoods(meters, totals)
-  if periods.any((name, _) => not totals.has(name)) { return none }
+  if periods.any((neighborhood, _) => not totals.has(neighborhood)) { return none }
   kept = Archive(periods)
   roots = cells_of(meters, neighborhoods) + kept.cells()
   prove every id: Id { roots.has(id) == (old snapshot).is_root(id) } by { find_period(kept, id) }
@@ -494,13 +506,13 @@ pub fn Engine.restore(take snapshot: Snapshot) -> Engine? {
 
 fn cells_of(meters: Map<Text, Meter>, neighborhoods: Map<Text, Neighborhood>) -> List<Id> {
   claim every id: Id { result.count_of(id) == records_at(meters, neighborhoods, id) }
-  claim every _, meter in meters { result.has(meter.usage) }
-  claim every _, place in neighborhoods { result.has(place.total) }
+  claim every _, state in meters { result.has(state.usage) }
+  claim every _, state in neighborhoods { result.has(state.total) }
 
-  totals = neighborhoods.map((_, place) => place.total)
-  usages = meters.map((_, meter) => meter.usage)
-  prove totals == neighborhoods.values().map(place => place.total)
-  prove usages == meters.values().map(meter => meter.usage)
+  totals = neighborhoods.map((_, state) => state.total)
+  usages = meters.map((_, state) => state.usage)
+  prove totals == neighborhoods.values().map(state => state.total)
+  prove usages == meters.values().map(state => state.usage)
 
   totals + usages
 }
@@ -510,24 +522,28 @@ fn gather_neighborhoods(
   meters: Map<Text, Meter>,
   totals: Map<Text, Id>,
 ) -> Map<Text, Neighborhood>? {
-  claim if every _, meter in meters { totals.has(meter.neighborhood) } { result is not none }
-  claim if result is some(places) {
-    (every name: Text { places.get(name)?.total == totals.get(name) })
-      and (every name, meter in meters {
-        places.get(meter.neighborhood) is some(place) and place.meters.has(name)
+  claim if every _, state in meters { totals.has(state.neighborhood) } { result is not none }
+  claim if result is some(gathered) {
+    (every neighborhood: Text {
+      gathered.get(neighborhood)?.total == totals.get(neighborhood)
+    })
+      and (every meter, state in meters {
+        gathered.get(state.neighborhood) is some(home) and home.meters.has(meter)
       })
-      and every name, place in places {
-        every meter in place.meters { meters.get(meter)?.neighborhood == name }
+      and every neighborhood, home in gathered {
+        every meter in home.meters { meters.get(meter)?.neighborhood == neighborhood }
       }
   }
 
   var neighborhoods = Map<Text, Neighborhood>()
-  for name, total in totals { neighborhoods[name] = Neighborhood { total } }
-  for name, meter in meters {
-    invariant every place: Text { neighborhoods.get(place)?.total == totals.get(place) }
+  for neighborhood, total in totals { neighborhoods[neighborhood] = Neighborhood { total } }
+  for meter, state in meters {
+    invariant every neighborhood: Text {
+      neighborhoods.get(neighborhood)?.total == totals.get(neighborhood)
+    }
 
-    edit neighborhood = neighborhoods.get(meter.neighborhood) else return none
-    neighborhood.meters.add(name)
+    edit home = neighborhoods.get(state.neighborhood) else return none
+    home.meters.add(meter)
   }
 
   neighborhoods

@@ -116,9 +116,9 @@ test "usage and totals can pass the largest reading" {
   expect engine.read(:total("north")) == i128(Int.max_value()) * 4
 }
 
-fn Snapshot.add_period(edit self, place: Text, total: Id, bill: Id) {
+fn Snapshot.add_period(edit self, neighborhood: Text, total: Id, bill: Id) {
   period = Period { closed_at: 5, total, bills: Map.of_pairs([("bo", bill)]) }
-  @periods[place] = Map.of_pairs([("jan", period)])
+  @periods[neighborhood] = Map.of_pairs([("jan", period)])
 }
 
 test "a snapshot that refers to what it doesn't have isn't restored" {

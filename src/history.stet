@@ -171,18 +171,20 @@ proof fn same_step_same_records(
   require one.is_next_after(one_before, transaction), other.is_next_after(other_before, transaction)
   claim one.has_records_of(other)
 
-  prove every name: Text {
-    every place: Text {
-      one_before.is_in(name, place) == other_before.is_in(name, place)
+  prove every meter: Text {
+    every neighborhood: Text {
+      one_before.is_in(meter, neighborhood) == other_before.is_in(meter, neighborhood)
     }
   }
 
-  prove every name: Text {
-    every place: Text { one.is_in(name, place) == other.is_in(name, place) }
+  prove every meter: Text {
+    every neighborhood: Text {
+      one.is_in(meter, neighborhood) == other.is_in(meter, neighborhood)
+    }
   }
 
-  prove every name, meter in one.meters { other.is_in(name, meter.neighborhood) }
-  prove every name, meter in other.meters { one.is_in(name, meter.neighborhood) }
+  prove every meter, state in one.meters { other.is_in(meter, state.neighborhood) }
+  prove every meter, state in other.meters { one.is_in(meter, state.neighborhood) }
 }
 
 pub spec fn Engine.is_new(self, depth_limit: DepthLimit) -> Bool {
@@ -198,40 +200,41 @@ pub proof fn every_history_adds_up(
   engine: Engine,
   start: Engine,
   history: [Transaction],
-  place: Text,
+  neighborhood: Text,
 ) {
   require start.is_new(start.graph.depth_limit), engine.follows_all(start, history)
-  claim engine.adds_up(place, engine.meters.keys())
+  claim engine.adds_up(neighborhood, engine.meters.keys())
 
-  adds_up_over(engine, start, history, place, engine.meters.keys())
+  adds_up_over(engine, start, history, neighborhood, engine.meters.keys())
 }
 
-spec fn Engine.adds_up(self, place: Text, names: [Text]) -> Bool {
-  @total(place) == names.sum(name => @share(name, place)) and every name: Text { @usage(name) >= 0 }
+spec fn Engine.adds_up(self, neighborhood: Text, meters: [Text]) -> Bool {
+  @total(neighborhood) == meters.sum(meter => @share(meter, neighborhood))
+    and every meter: Text { @usage(meter) >= 0 }
 }
 
 proof fn adds_up_over(
   engine: Engine,
   start: Engine,
   history: [Transaction],
-  place: Text,
-  names: [Text],
+  neighborhood: Text,
+  meters: [Text],
 ) {
   require start.is_new(start.graph.depth_limit), engine.follows_all(start, history)
-  require every name, _ in engine.meters { names.count_of(name) == 1 }
+  require every meter, _ in engine.meters { meters.count_of(meter) == 1 }
   decreases history.size
-  claim engine.adds_up(place, names)
+  claim engine.adds_up(neighborhood, meters)
 
   if history.last() is some(last) {
     earlier = history[..history.size - 1]
     prove every before: Engine {
       if before.follows_all(start, earlier) and engine.is_next_after(before, last) {
-        engine.adds_up(place, names)
+        engine.adds_up(neighborhood, meters)
       }
     } by {
       no_meter_is_removed(before, last, engine)
-      adds_up_over(before, start, earlier, place, names)
-      totals_add_up(before, last, engine, place, names)
+      adds_up_over(before, start, earlier, neighborhood, meters)
+      totals_add_up(before, last, engine, neighborhood, meters)
     }
   } else {
     // A new engine has no meters, so every total and every share is 0.
@@ -241,9 +244,11 @@ proof fn adds_up_over(
 
 proof fn no_meter_is_removed(before: Engine, transaction: Transaction, after: Engine) {
   require after.follows(before, transaction)
-  claim every name, _ in before.meters { after.meters.has(name) }
+  claim every meter, _ in before.meters { after.meters.has(meter) }
 
-  if transaction is :install(name, place, _) | :move(name, place) { prove after.is_in(name, place) }
+  if transaction is :install(meter, neighborhood, _) | :move(meter, neighborhood) {
+    prove after.is_in(meter, neighborhood)
+  }
 }
 
 pub proof fn changing_the_limit_changes_no_figure(
@@ -255,13 +260,13 @@ pub proof fn changing_the_limit_changes_no_figure(
   require after.is_next_after(before, :limit(limit))
   claim after.has(record) == before.has(record) and after.value(record) == before.value(record)
 
-  if record is :closed_total(place, period) | :bill(place, period, _) {
-    prove after.has_period_of(before, place, period)
+  if record is :closed_total(neighborhood, period) | :bill(neighborhood, period, _) {
+    prove after.has_period_of(before, neighborhood, period)
   }
 
-  if record is :usage(name) {
-    prove if before.meters.get(name) is some(meter) { after.is_in(name, meter.neighborhood) }
-    prove if after.meters.get(name) is some(meter) { before.is_in(name, meter.neighborhood) }
+  if record is :usage(meter) {
+    prove if before.meters.get(meter) is some(state) { after.is_in(meter, state.neighborhood) }
+    prove if after.meters.get(meter) is some(state) { before.is_in(meter, state.neighborhood) }
   }
 }
 

@@ -3,34 +3,38 @@ part of engine
 
 // The value that a record stands for, whether or not it has been evaluated. It's 0 if there's no
 // such record yet.
-spec fn Engine.usage(self, name: Text) -> Int {
-  if @meters.get(name) is some(meter) { value_at(@graph.values, meter.usage) } else { 0 }
+spec fn Engine.usage(self, meter: Text) -> Int {
+  if @meters.get(meter) is some(state) { value_at(@graph.values, state.usage) } else { 0 }
 }
 
-spec fn Engine.total(self, name: Text) -> Int {
-  if @neighborhoods.get(name) is some(place) { value_at(@graph.values, place.total) } else { 0 }
+spec fn Engine.total(self, neighborhood: Text) -> Int {
+  if @neighborhoods.get(neighborhood) is some(state) {
+    value_at(@graph.values, state.total)
+  } else {
+    0
+  }
 }
 
-spec fn Engine.reading(self, name: Text) -> Int { @meters.get(name)?.reading else 0 }
+spec fn Engine.reading(self, meter: Text) -> Int { @meters.get(meter)?.reading else 0 }
 
-spec fn Engine.is_in(self, name: Text, place: Text) -> Bool {
-  @meters.get(name) is some(meter) and meter.neighborhood == place
+spec fn Engine.is_in(self, meter: Text, neighborhood: Text) -> Bool {
+  @meters.get(meter) is some(state) and state.neighborhood == neighborhood
 }
 
 pub spec fn Engine.has(self, record: Record) -> Bool {
   match record {
-    :usage(name) => @meters.has(name)
-    :total(name) => @neighborhoods.has(name)
+    :usage(meter) => @meters.has(meter)
+    :total(neighborhood) => @neighborhoods.has(neighborhood)
     :closed_total(_, _) | :bill(_, _, _) => @cell(record) is not none
   }
 }
 
 pub spec fn Engine.value(self, record: Record) -> Int {
   match record {
-    :usage(name) => @usage(name)
-    :total(name) => @total(name)
-    :closed_total(place, period) => @closed_total(place, period) else 0
-    :bill(place, period, meter) => @bill(place, period, meter) else 0
+    :usage(meter) => @usage(meter)
+    :total(neighborhood) => @total(neighborhood)
+    :closed_total(neighborhood, period) => @closed_total(neighborhood, period) else 0
+    :bill(neighborhood, period, meter) => @bill(neighborhood, period, meter) else 0
   }
 }
 
@@ -39,51 +43,59 @@ pub spec fn Engine.may_commit(self, transaction: Transaction) -> Bool {
     :install(meter, _, _) => not @meters.has(meter)
     :update(meter, reading) => @meters.has(meter) and reading >= @reading(meter)
     :correct(meter, _) => @meters.has(meter)
-    :move(meter, place) => @meters.has(meter) and not @is_in(meter, place)
-    :reset(place) => @neighborhoods.has(place)
-    :close(place, period) => @neighborhoods.has(place) and not @has(:closed_total(place, period))
-    :forget(place, period) => @has(:closed_total(place, period))
+    :move(meter, neighborhood) => @meters.has(meter) and not @is_in(meter, neighborhood)
+    :reset(neighborhood) => @neighborhoods.has(neighborhood)
+    :close(neighborhood, period) =>
+      @neighborhoods.has(neighborhood) and not @has(:closed_total(neighborhood, period))
+    :forget(neighborhood, period) => @has(:closed_total(neighborhood, period))
     :limit(_) => true
   }
 }
 
-spec fn Engine.usage_after(self, transaction: Transaction, name: Text) -> Int {
+spec fn Engine.usage_after(self, transaction: Transaction, meter: Text) -> Int {
   match transaction {
-    :update(meter, reading) if meter == name => @usage(name) + reading - @reading(name)
-    :correct(meter, usage) if meter == name => usage
-    :reset(place) | :close(place, _) if @is_in(name, place) => 0
-    else => @usage(name)
+    :update(target, reading) if target == meter => @usage(meter) + reading - @reading(meter)
+    :correct(target, usage) if target == meter => usage
+    :reset(neighborhood) | :close(neighborhood, _) if @is_in(meter, neighborhood) => 0
+    else => @usage(meter)
   }
 }
 
-spec fn Engine.total_after(self, transaction: Transaction, name: Text) -> Int {
+spec fn Engine.total_after(self, transaction: Transaction, neighborhood: Text) -> Int {
   match transaction {
-    :update(meter, reading) if @is_in(meter, name) => @total(name) + reading - @reading(meter)
-    :correct(meter, usage) if @is_in(meter, name) => @total(name) + usage - @usage(meter)
-    :move(meter, _) if @is_in(meter, name) => @total(name) - @usage(meter)
-    :move(meter, place) if place == name => @total(name) + @usage(meter)
-    :reset(place) | :close(place, _) if place == name => 0
-    else => @total(name)
+    :update(meter, reading) if @is_in(meter, neighborhood) =>
+      @total(neighborhood) + reading - @reading(meter)
+    :correct(meter, usage) if @is_in(meter, neighborhood) =>
+      @total(neighborhood) + usage - @usage(meter)
+    :move(meter, _) if @is_in(meter, neighborhood) => @total(neighborhood) - @usage(meter)
+    :move(meter, target) if target == neighborhood => @total(neighborhood) + @usage(meter)
+    :reset(target) | :close(target, _) if target == neighborhood => 0
+    else => @total(neighborhood)
   }
 }
 
-spec fn Engine.reading_after(self, transaction: Transaction, name: Text) -> Int {
+spec fn Engine.reading_after(self, transaction: Transaction, meter: Text) -> Int {
   match transaction {
-    :install(meter, _, reading) | :update(meter, reading) if meter == name => reading
-    else => @reading(name)
+    :install(target, _, reading) | :update(target, reading) if target == meter => reading
+    else => @reading(meter)
   }
 }
 
-spec fn Engine.is_in_after(self, transaction: Transaction, name: Text, place: Text) -> Bool {
+spec fn Engine.is_in_after(
+  self,
+  transaction: Transaction,
+  meter: Text,
+  neighborhood: Text,
+) -> Bool {
   match transaction {
-    :install(meter, to, _) | :move(meter, to) if meter == name => to == place
-    else => @is_in(name, place)
+    :install(target, to, _) | :move(target, to) if target == meter => to == neighborhood
+    else => @is_in(meter, neighborhood)
   }
 }
 
-spec fn Engine.has_place_after(self, transaction: Transaction, name: Text) -> Bool {
-  @neighborhoods.has(name)
-    or (transaction is :install(_, place, _) | :move(_, place) and place == name)
+spec fn Engine.has_neighborhood_after(self, transaction: Transaction, neighborhood: Text) -> Bool {
+  @neighborhoods.has(neighborhood)
+    or (transaction is :install(_, target, _) | :move(_, target) and target == neighborhood)
 }
 
 spec fn Engine.limit_after(self, transaction: Transaction) -> Int {
@@ -92,15 +104,17 @@ spec fn Engine.limit_after(self, transaction: Transaction) -> Int {
 
 // Whether its current figures are what running the transaction on `before` would leave.
 spec fn Engine.follows(self, before: Engine, transaction: Transaction) -> Bool {
-  (every name: Text { @usage(name) == before.usage_after(transaction, name) })
-    and (every name: Text { @total(name) == before.total_after(transaction, name) })
-    and (every name: Text { @reading(name) == before.reading_after(transaction, name) })
-    and (every name: Text {
-      @neighborhoods.has(name) == before.has_place_after(transaction, name)
+  (every meter: Text { @usage(meter) == before.usage_after(transaction, meter) })
+    and (every neighborhood: Text {
+      @total(neighborhood) == before.total_after(transaction, neighborhood)
     })
-    and every name: Text {
-      every place: Text {
-        @is_in(name, place) == before.is_in_after(transaction, name, place)
+    and (every meter: Text { @reading(meter) == before.reading_after(transaction, meter) })
+    and (every neighborhood: Text {
+      @neighborhoods.has(neighborhood) == before.has_neighborhood_after(transaction, neighborhood)
+    })
+    and every meter: Text {
+      every neighborhood: Text {
+        @is_in(meter, neighborhood) == before.is_in_after(transaction, meter, neighborhood)
       }
     }
 }
@@ -118,12 +132,14 @@ pub spec fn Engine.has_records_of(self, other: Engine) -> Bool {
   @committed == other.committed
     and @graph.depth_limit == other.graph.depth_limit
     and @has_periods_of(other)
-    and (every name: Text { @usage(name) == other.usage(name) })
-    and (every name: Text { @total(name) == other.total(name) })
-    and (every name: Text { @reading(name) == other.reading(name) })
-    and (every name: Text { @neighborhoods.has(name) == other.neighborhoods.has(name) })
-    and every name: Text {
-      @meters.get(name)?.neighborhood == other.meters.get(name)?.neighborhood
+    and (every meter: Text { @usage(meter) == other.usage(meter) })
+    and (every neighborhood: Text { @total(neighborhood) == other.total(neighborhood) })
+    and (every meter: Text { @reading(meter) == other.reading(meter) })
+    and (every neighborhood: Text {
+      @neighborhoods.has(neighborhood) == other.neighborhoods.has(neighborhood)
+    })
+    and every meter: Text {
+      @meters.get(meter)?.neighborhood == other.meters.get(meter)?.neighborhood
     }
 }
 
@@ -132,48 +148,55 @@ pub proof fn no_usage_turns_negative(
   before: Engine,
   transaction: Transaction,
   after: Engine,
-  name: Text,
+  meter: Text,
 ) {
   require before.may_commit(transaction), after.follows(before, transaction)
-  require before.usage(name) >= 0
-  claim after.usage(name) >= 0
+  require before.usage(meter) >= 0
+  claim after.usage(meter) >= 0
 }
 
-// A total that's the sum of its meters' usage stays so. `names` lists each meter once. It may list
+// A total that's the sum of its meters' usage stays so. `meters` lists each meter once. It may list
 // others too, such as those that are installed later.
 pub proof fn totals_add_up(
   before: Engine,
   transaction: Transaction,
   after: Engine,
-  place: Text,
-  names: [Text],
+  neighborhood: Text,
+  meters: [Text],
 ) {
   require before.may_commit(transaction), after.follows(before, transaction)
-  require every name, _ in before.meters { names.count_of(name) == 1 }
-  require before.total(place) == names.sum(name => before.share(name, place))
-  claim after.total(place) == names.sum(name => after.share(name, place))
+  require every meter, _ in before.meters { meters.count_of(meter) == 1 }
+  require before.total(neighborhood) == meters.sum(meter => before.share(meter, neighborhood))
+  claim after.total(neighborhood) == meters.sum(meter => after.share(meter, neighborhood))
 
   match transaction {
-    :install(meter, _, _) | :update(meter, _) | :correct(meter, _) | :move(meter, _) =>
-      one_share_changes(before, after, place, names, meter)
+    :install(target, _, _) | :update(target, _) | :correct(target, _) | :move(target, _) =>
+      one_share_changes(before, after, neighborhood, meters, target)
     :reset(_) | :close(_, _) | :forget(_, _) | :limit(_) => {}
   }
 }
 
-spec fn Engine.share(self, name: Text, place: Text) -> Int {
-  if @is_in(name, place) { @usage(name) } else { 0 }
+spec fn Engine.share(self, meter: Text, neighborhood: Text) -> Int {
+  if @is_in(meter, neighborhood) { @usage(meter) } else { 0 }
 }
 
-proof fn one_share_changes(before: Engine, after: Engine, place: Text, names: [Text], meter: Text) {
-  require every name in names {
-    name == meter or after.share(name, place) == before.share(name, place)
+proof fn one_share_changes(
+  before: Engine,
+  after: Engine,
+  neighborhood: Text,
+  meters: [Text],
+  target: Text,
+) {
+  require every meter in meters {
+    meter == target or after.share(meter, neighborhood) == before.share(meter, neighborhood)
   }
 
-  claim names.sum(name => after.share(name, place))
-    == names.sum(name => before.share(name, place))
-      + names.count_of(meter) * (after.share(meter, place) - before.share(meter, place))
+  claim meters.sum(meter => after.share(meter, neighborhood))
+    == meters.sum(meter => before.share(meter, neighborhood)) + meters.count_of(target) * (
+      after.share(target, neighborhood) - before.share(target, neighborhood)
+    )
 
-  if names.size > 0 {
-    one_share_changes(before, after, place, names[..names.size - 1], meter)
+  if meters.size > 0 {
+    one_share_changes(before, after, neighborhood, meters[..meters.size - 1], target)
   }
 }

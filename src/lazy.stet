@@ -7,17 +7,17 @@ spec fn Engine.inputs_of(self, transaction: Transaction) -> [Id] {
 
   match transaction {
     :update(meter, _) | :correct(meter, _) => @usage_and_total_of(meter)
-    :move(meter, place) => @usage_and_total_of(meter) + @total_of(place)
+    :move(meter, neighborhood) => @usage_and_total_of(meter) + @total_of(neighborhood)
     :install(_, _, _) | :reset(_) | :close(_, _) | :forget(_, _) | :limit(_) => []
   }
 }
 
-spec fn Engine.usage_and_total_of(self, name: Text) -> [Id] {
-  if @meters.get(name) is some(meter) { [meter.usage] + @total_of(meter.neighborhood) } else { [] }
+spec fn Engine.usage_and_total_of(self, meter: Text) -> [Id] {
+  if @meters.get(meter) is some(state) { [state.usage] + @total_of(state.neighborhood) } else { [] }
 }
 
-spec fn Engine.total_of(self, name: Text) -> [Id] {
-  if @neighborhoods.get(name) is some(place) { [place.total] } else { [] }
+spec fn Engine.total_of(self, neighborhood: Text) -> [Id] {
+  if @neighborhoods.get(neighborhood) is some(state) { [state.total] } else { [] }
 }
 
 // Whether committing the transaction on `before` evaluated nothing but what the limit forced.
@@ -95,25 +95,29 @@ spec type Write = nothing | value | placeholder(also: Record) | cell_of(Record) 
 
 spec fn Engine.write_to(self, transaction: Transaction, record: Record) -> Write {
   match record {
-    :usage(name) => match transaction {
-      :update(meter, _) if meter == name => :placeholder(record)
-      :install(meter, _, _) | :correct(meter, _) if meter == name => :value
-      :reset(place) | :close(place, _) if @is_in(name, place) => :value
+    :usage(meter) => match transaction {
+      :update(target, _) if target == meter => :placeholder(record)
+      :install(target, _, _) | :correct(target, _) if target == meter => :value
+      :reset(neighborhood) | :close(neighborhood, _) if @is_in(meter, neighborhood) => :value
       else => :nothing
     }
-    :total(name) => match transaction {
-      :update(meter, _) if @is_in(meter, name) => :placeholder(record)
-      :correct(meter, _) | :move(meter, _) if @is_in(meter, name) => :placeholder(:usage(meter))
-      :move(meter, place) if place == name => :placeholder(:usage(meter))
-      :install(_, place, _) if place == name and not @neighborhoods.has(name) => :value
-      :reset(place) | :close(place, _) if place == name => :value
+    :total(neighborhood) => match transaction {
+      :update(meter, _) if @is_in(meter, neighborhood) => :placeholder(record)
+      :correct(meter, _) | :move(meter, _) if @is_in(meter, neighborhood) =>
+        :placeholder(:usage(meter))
+      :move(meter, target) if target == neighborhood => :placeholder(:usage(meter))
+      :install(_, target, _) if target == neighborhood and not @neighborhoods.has(neighborhood) =>
+        :value
+      :reset(target) | :close(target, _) if target == neighborhood => :value
       else => :nothing
     }
-    :closed_total(place, period) if transaction == :close(place, period) => :cell_of(:total(place))
-    :bill(place, period, meter) if transaction == :close(place, period) and @is_in(meter, place) =>
-      :cell_of(:usage(meter))
-    :closed_total(place, period) if transaction == :forget(place, period) => :removal
-    :bill(place, period, _) if transaction == :forget(place, period) => :removal
+    :closed_total(neighborhood, period) if transaction == :close(neighborhood, period) =>
+      :cell_of(:total(neighborhood))
+    :bill(neighborhood, period, meter)
+      if transaction == :close(neighborhood, period) and @is_in(meter, neighborhood) =>
+        :cell_of(:usage(meter))
+    :closed_total(neighborhood, period) if transaction == :forget(neighborhood, period) => :removal
+    :bill(neighborhood, period, _) if transaction == :forget(neighborhood, period) => :removal
     :closed_total(_, _) | :bill(_, _, _) => :nothing
   }
 }
@@ -139,17 +143,17 @@ spec fn Engine.has_written(self, before: Engine, transaction: Transaction, recor
 
 // Whether committing the transaction on `before` left just the placeholders that it should.
 pub spec fn Engine.has_writes_of(self, before: Engine, transaction: Transaction) -> Bool {
-  (every name: Text { @has_written(before, transaction, :usage(name)) })
-    and (every name: Text { @has_written(before, transaction, :total(name)) })
+  (every meter: Text { @has_written(before, transaction, :usage(meter)) })
+    and (every neighborhood: Text { @has_written(before, transaction, :total(neighborhood)) })
     and @graph.keeps_formulas_of(before.graph)
 }
 
 // Whether a close kept the current records' own cells, and no other closed record has a new one.
 pub spec fn Engine.has_closed_writes_of(self, before: Engine, transaction: Transaction) -> Bool {
-  every place: Text {
+  every neighborhood: Text {
     every period: Text {
-      @has_written(before, transaction, :closed_total(place, period)) and every meter: Text {
-        @has_written(before, transaction, :bill(place, period, meter))
+      @has_written(before, transaction, :closed_total(neighborhood, period)) and every meter: Text {
+        @has_written(before, transaction, :bill(neighborhood, period, meter))
       }
     }
   }
@@ -157,10 +161,10 @@ pub spec fn Engine.has_closed_writes_of(self, before: Engine, transaction: Trans
 
 spec fn Engine.cell(self, record: Record) -> Id? {
   match record {
-    :usage(name) => @meters.get(name)?.usage
-    :total(name) => @neighborhoods.get(name)?.total
-    :closed_total(place, period) => period_in(@archive.periods, place, period)?.total
-    :bill(place, period, meter) => bill_in(@archive.periods, place, period, meter)
+    :usage(meter) => @meters.get(meter)?.usage
+    :total(neighborhood) => @neighborhoods.get(neighborhood)?.total
+    :closed_total(neighborhood, period) => period_in(@archive.periods, neighborhood, period)?.total
+    :bill(neighborhood, period, meter) => bill_in(@archive.periods, neighborhood, period, meter)
   }
 }
 
@@ -175,15 +179,15 @@ pub proof fn usage_waits_only_on_its_own_updates(
   before: Engine,
   transaction: Transaction,
   after: Engine,
-  name: Text,
+  meter: Text,
   id: Id,
 ) {
   require after.has_writes_of(before, transaction)
-  require after.waits_on(:usage(name), id), not before.waits_on(:usage(name), id)
-  claim transaction is :update(meter, _) and meter == name
-  claim after.cell(:usage(name)) == id and id >= before.graph.values.size
+  require after.waits_on(:usage(meter), id), not before.waits_on(:usage(meter), id)
+  claim transaction is :update(target, _) and target == meter
+  claim after.cell(:usage(meter)) == id and id >= before.graph.values.size
 
-  if after.cell(:usage(name)) is some(top) { trace_wait(before.graph, after.graph, top, id) }
+  if after.cell(:usage(meter)) is some(top) { trace_wait(before.graph, after.graph, top, id) }
 }
 
 // A total never comes to wait on a transaction whose meter is neither in it nor joining it.
@@ -191,29 +195,36 @@ pub proof fn total_waits_only_on_its_own_meters(
   before: Engine,
   transaction: Transaction,
   after: Engine,
-  place: Text,
+  neighborhood: Text,
   id: Id,
 ) {
   require after.has_writes_of(before, transaction), after.follows(before, transaction)
-  require after.waits_on(:total(place), id), not before.waits_on(:total(place), id)
+  require after.waits_on(:total(neighborhood), id), not before.waits_on(:total(neighborhood), id)
   claim transaction is :update(meter, _) | :correct(meter, _) | :move(meter, _)
-    and (before.is_in(meter, place) or after.is_in(meter, place))
-    and (after.cell(:total(place)) == id or before.waits_on(:usage(meter), id))
+    and (before.is_in(meter, neighborhood) or after.is_in(meter, neighborhood))
+    and (after.cell(:total(neighborhood)) == id or before.waits_on(:usage(meter), id))
 
-  prove after.has_written(before, transaction, :total(place))
+  prove after.has_written(before, transaction, :total(neighborhood))
 
-  if after.cell(:total(place)) is some(top) { trace_wait(before.graph, after.graph, top, id) }
+  if after.cell(:total(neighborhood)) is some(top) {
+    trace_wait(before.graph, after.graph, top, id)
+  }
 }
 
 // The number of current records that point to a cell.
-spec fn records_at(meters: Map<Text, Meter>, places: Map<Text, Neighborhood>, id: Id) -> Int {
-  meters.values().count(meter => meter.usage == id)
-    + places.values().count(place => place.total == id)
+spec fn records_at(
+  meters: Map<Text, Meter>,
+  neighborhoods: Map<Text, Neighborhood>,
+  id: Id,
+) -> Int {
+  meters.values().count(state => state.usage == id)
+    + neighborhoods.values().count(state => state.total == id)
 }
 
-proof fn find_record(meters: Map<Text, Meter>, places: Map<Text, Neighborhood>, id: Id) {
-  claim if records_at(meters, places, id) > 0 {
-    (any _, meter in meters { meter.usage == id }) or any _, place in places { place.total == id }
+proof fn find_record(meters: Map<Text, Meter>, neighborhoods: Map<Text, Neighborhood>, id: Id) {
+  claim if records_at(meters, neighborhoods, id) > 0 {
+    (any _, state in meters { state.usage == id })
+      or any _, state in neighborhoods { state.total == id }
   }
 }
 
@@ -229,20 +240,20 @@ pub proof fn postponed_work_is_needed(engine: Engine, id: Id) {
     }
   } by {
     find_record(engine.meters, engine.neighborhoods, top)
-    prove every name, meter in engine.meters {
-      meter.usage != top or engine.waits_on(:usage(name), id)
+    prove every meter, state in engine.meters {
+      state.usage != top or engine.waits_on(:usage(meter), id)
     }
 
-    prove every name, place in engine.neighborhoods {
-      place.total != top or engine.waits_on(:total(name), id)
+    prove every neighborhood, state in engine.neighborhoods {
+      state.total != top or engine.waits_on(:total(neighborhood), id)
     }
 
     find_period(engine.archive, top)
-    prove every place, kept in engine.archive.periods {
-      every name, period in kept {
-        (period.total != top or engine.waits_on(:closed_total(place, name), id))
-          and every meter, bill in period.bills {
-            bill != top or engine.waits_on(:bill(place, name, meter), id)
+    prove every neighborhood, kept in engine.archive.periods {
+      every period, closed in kept {
+        (closed.total != top or engine.waits_on(:closed_total(neighborhood, period), id))
+          and every meter, bill in closed.bills {
+            bill != top or engine.waits_on(:bill(neighborhood, period, meter), id)
           }
       }
     }
@@ -254,8 +265,8 @@ pub proof fn needed_work_is_kept(engine: Engine, record: Record, id: Id) {
   require engine.cell(record) == id or engine.graph.is_an_input(id)
   claim engine.graph.has(id)
 
-  if record is :closed_total(place, name) | :bill(place, name, _) {
-    figures_are_held(engine.archive, place, name)
+  if record is :closed_total(neighborhood, period) | :bill(neighborhood, period, _) {
+    figures_are_held(engine.archive, neighborhood, period)
   }
 
   held_cells_are_kept(engine.graph, id)

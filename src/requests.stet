@@ -21,7 +21,7 @@ pub type Answer =
   | value(Readout)
   | bills(List<Readout>)
   | closed_usage(meter: Text, period: Text, bills: List<Readout>)
-  | periods(neighborhood: Text, names: List<Text>)
+  | periods(neighborhood: Text, periods: List<Text>)
   | report(Report)
   | refused(Refusal)
 
@@ -32,9 +32,10 @@ pub spec fn Answer.is_right_for(self, request: Request, engine: Engine) -> Bool 
       self is :committed(number) and number == engine.committed + 1
     :read(record) if engine.has(record) =>
       self is :value(readout) and readout.record == record and readout.value == engine.value(record)
-    :bills(place, period) if engine.has(:closed_total(place, period)) => {
+    :bills(neighborhood, period) if engine.has(:closed_total(neighborhood, period)) => {
       :bills(lines) = self else return false
-      engine.has_statement(place, period, records_of(lines)) and have_values_of(lines, engine)
+      engine.has_statement(neighborhood, period, records_of(lines))
+        and have_values_of(lines, engine)
     }
     :closed_usage(meter, period) if engine.is_billed(meter, period) => {
       :closed_usage(named_meter, named_period, bills) = self else return false
@@ -43,8 +44,9 @@ pub spec fn Answer.is_right_for(self, request: Request, engine: Engine) -> Bool 
         and engine.has_bills(meter, period, records_of(bills))
         and have_values_of(bills, engine)
     }
-    :periods(place) if engine.has(:total(place)) =>
-      self is :periods(named, names) and named == place and engine.has_periods(place, names)
+    :periods(neighborhood) if engine.has(:total(neighborhood)) => self is :periods(named, periods)
+      and named == neighborhood
+      and engine.has_periods(neighborhood, periods)
     :commit(_) | :read(_) | :bills(_, _) | :closed_usage(_, _) | :periods(_) => self is :refused(_)
     :report => self is :report(report) and report.describes(engine)
   }
@@ -100,10 +102,11 @@ fn carry_out(edit engine: Engine, request: Request) -> Answer {
       :committed(engine.committed)
     }
     :read(record) => :value(read_out(edit engine, record))
-    :bills(name, period) => :bills(read_each(edit engine, engine.statement_of(name, period)))
+    :bills(neighborhood, period) =>
+      :bills(read_each(edit engine, engine.statement_of(neighborhood, period)))
     :closed_usage(meter, period) =>
       :closed_usage(meter, period, read_each(edit engine, engine.bills_for(meter, period)))
-    :periods(name) => :periods(name, engine.periods_of(name))
+    :periods(neighborhood) => :periods(neighborhood, engine.periods_of(neighborhood))
     :report => :report(engine.report())
   }
 }
@@ -171,8 +174,8 @@ pub fn Answer.text(self) -> Text {
       bills.sum(bill => bill.value),
       bills.sum(bill => bill.evaluated),
     )
-    :periods(neighborhood, names) =>
-      "periods {neighborhood}{names.map(name => " {name}").join("")}\n"
+    :periods(neighborhood, periods) =>
+      "periods {neighborhood}{periods.map(period => " {period}").join("")}\n"
     :report(report) => report_text(report)
     :refused(reason) => "refused: {refusal_text(reason)}\n"
   }
@@ -195,8 +198,8 @@ fn label_of(record: Record) -> Text {
 
 pub fn refusal_text(reason: Refusal) -> Text {
   match reason {
-    :unknown_meter(name) => "there's no meter {name}"
-    :unknown_neighborhood(name) => "there's no neighborhood {name}"
+    :unknown_meter(meter) => "there's no meter {meter}"
+    :unknown_neighborhood(neighborhood) => "there's no neighborhood {neighborhood}"
     :already_installed(meter) => "{meter} is already installed"
     :already_there(meter, neighborhood) => "{meter} is already in {neighborhood}"
     :reading_went_down(meter, last_reading) => "{meter} already reads {last_reading}"

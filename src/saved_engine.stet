@@ -44,8 +44,11 @@ pub proof fn a_copy_is_as_good(copied: Snapshot, saved: Snapshot, engine: Engine
   claim if saved.is_sound() { copied.is_sound() }
 
   prove identical(copied.graph, saved.graph)
-  prove every name: Text { copied.meters.get(name) == saved.meters.get(name) }
-  prove every name: Text { copied.totals.get(name) == saved.totals.get(name) }
+  prove every meter: Text { copied.meters.get(meter) == saved.meters.get(meter) }
+  prove every neighborhood: Text {
+    copied.totals.get(neighborhood) == saved.totals.get(neighborhood)
+  }
+
   prove are_alike(copied.periods, saved.periods)
   prove copied.has_periods_of(engine) == saved.has_periods_of(engine)
 
@@ -60,9 +63,15 @@ pub proof fn a_copy_is_as_sound(copied: Snapshot, saved: Snapshot) {
   claim if saved.is_sound() { copied.is_sound() }
 
   prove identical(copied.graph, saved.graph)
-  prove every name: Text { copied.meters.get(name) == saved.meters.get(name) }
-  prove every name: Text { copied.totals.get(name) == saved.totals.get(name) }
-  prove every name: Text { copied.periods.has(name) == saved.periods.has(name) }
+  prove every meter: Text { copied.meters.get(meter) == saved.meters.get(meter) }
+  prove every neighborhood: Text {
+    copied.totals.get(neighborhood) == saved.totals.get(neighborhood)
+  }
+
+  prove every neighborhood: Text {
+    copied.periods.has(neighborhood) == saved.periods.has(neighborhood)
+  }
+
   prove are_alike(copied.periods, saved.periods)
   prove every id: Id { copied.is_root(id) == saved.is_root(id) } by {
     alike_periods_have_the_same_cells(copied.periods, saved.periods, id)
@@ -79,41 +88,43 @@ pub spec fn Snapshot.has_records_of(self, engine: Engine) -> Bool {
   @committed == engine.committed
     and @graph.depth_limit == engine.graph.depth_limit
     and @has_periods_of(engine)
-    and (every name: Text {
-      match (@meters.get(name), engine.meters.get(name)) {
-        (some(saved), some(meter)) => saved.neighborhood == meter.neighborhood
-          and saved.reading == meter.reading
-          and @graph.value(saved.usage) == engine.usage(name)
-        (saved, meter) => saved is none and meter is none
+    and (every meter: Text {
+      match (@meters.get(meter), engine.meters.get(meter)) {
+        (some(saved), some(state)) => saved.neighborhood == state.neighborhood
+          and saved.reading == state.reading
+          and @graph.value(saved.usage) == engine.usage(meter)
+        (saved, state) => saved is none and state is none
       }
     })
-    and every name: Text {
-      @totals.has(name) == engine.neighborhoods.has(name)
-        and if @totals.get(name) is some(total) { @graph.value(total) == engine.total(name) }
+    and every neighborhood: Text {
+      @totals.has(neighborhood) == engine.neighborhoods.has(neighborhood)
+        and if @totals.get(neighborhood) is some(total) {
+          @graph.value(total) == engine.total(neighborhood)
+        }
     }
 }
 
-spec fn Snapshot.closed_total(self, place: Text, period: Text) -> Int? {
-  @graph.value(try period_in(@periods, place, period)?.total)
+spec fn Snapshot.closed_total(self, neighborhood: Text, period: Text) -> Int? {
+  @graph.value(try period_in(@periods, neighborhood, period)?.total)
 }
 
-spec fn Snapshot.bill(self, place: Text, period: Text, meter: Text) -> Int? {
-  @graph.value(try bill_in(@periods, place, period, meter))
+spec fn Snapshot.bill(self, neighborhood: Text, period: Text, meter: Text) -> Int? {
+  @graph.value(try bill_in(@periods, neighborhood, period, meter))
 }
 
-spec fn Snapshot.has_period_of(self, engine: Engine, place: Text, period: Text) -> Bool {
-  period_in(@periods, place, period)?.closed_at == engine.closed_at(place, period)
-    and @closed_total(place, period) == engine.closed_total(place, period)
+spec fn Snapshot.has_period_of(self, engine: Engine, neighborhood: Text, period: Text) -> Bool {
+  period_in(@periods, neighborhood, period)?.closed_at == engine.closed_at(neighborhood, period)
+    and @closed_total(neighborhood, period) == engine.closed_total(neighborhood, period)
     and every meter: Text {
-      @bill(place, period, meter) == engine.bill(place, period, meter)
+      @bill(neighborhood, period, meter) == engine.bill(neighborhood, period, meter)
     }
 }
 
 spec fn Snapshot.has_periods_of(self, engine: Engine) -> Bool {
   opaque
 
-  every place: Text {
-    every period: Text { @has_period_of(engine, place, period) }
+  every neighborhood: Text {
+    every period: Text { @has_period_of(engine, neighborhood, period) }
   }
 }
 
@@ -125,10 +136,12 @@ spec fn Snapshot.has_work_of(self, engine: Engine) -> Bool {
 spec fn Snapshot.is_renumbering_of(self, engine: Engine, ids: Map<Id, Id>) -> Bool {
   @graph.is_copy_of(engine.graph, ids)
     and are_renumbered(@periods, engine.archive.periods, ids)
-    and (every name, meter in engine.meters {
-      @meters.get(name)?.usage == new_id(ids, meter.usage)
+    and (every meter, state in engine.meters {
+      @meters.get(meter)?.usage == new_id(ids, state.usage)
     })
-    and every name, place in engine.neighborhoods { @totals.get(name) == new_id(ids, place.total) }
+    and every neighborhood, state in engine.neighborhoods {
+      @totals.get(neighborhood) == new_id(ids, state.total)
+    }
 }
 
 spec fn Engine.is_loaded_from(self, snapshot: Snapshot) -> Bool {
@@ -136,20 +149,22 @@ spec fn Engine.is_loaded_from(self, snapshot: Snapshot) -> Bool {
     and @graph.work == snapshot.graph.work
     and identical(@meters, snapshot.meters)
     and identical(@archive.periods, snapshot.periods)
-    and every name: Text { @neighborhoods.get(name)?.total == snapshot.totals.get(name) }
+    and every neighborhood: Text {
+      @neighborhoods.get(neighborhood)?.total == snapshot.totals.get(neighborhood)
+    }
 }
 
 spec fn Snapshot.is_root(self, id: Id) -> Bool {
   has_cell(@periods, id)
-    or (any _, meter in @meters { meter.usage == id })
+    or (any _, state in @meters { state.usage == id })
     or any _, total in @totals { total == id }
 }
 
 // Whether it can be restored just as it is.
 pub spec fn Snapshot.is_sound(self) -> Bool {
   @graph.is_sound()
-    and (every _, meter in @meters { @totals.has(meter.neighborhood) })
-    and (every name, _ in @periods { @totals.has(name) })
+    and (every _, state in @meters { @totals.has(state.neighborhood) })
+    and (every neighborhood, _ in @periods { @totals.has(neighborhood) })
     and every roots: List<Id> {
       if every id: Id { roots.has(id) == @is_root(id) } { @graph.hangs_from(roots) }
     }
@@ -159,7 +174,7 @@ proof fn period_is_saved(
   snapshot: Snapshot,
   engine: Engine,
   ids: Map<Id, Id>,
-  place: Text,
+  neighborhood: Text,
   period: Text,
 ) {
   require are_renumbered(snapshot.periods, engine.archive.periods, ids)
@@ -169,26 +184,26 @@ proof fn period_is_saved(
     }
   }
 
-  claim snapshot.has_period_of(engine, place, period)
+  claim snapshot.has_period_of(engine, neighborhood, period)
 }
 
 proof fn renumbering_loses_nothing(snapshot: Snapshot, engine: Engine, ids: Map<Id, Id>) {
   require snapshot.is_renumbering_of(engine, ids), snapshot.committed == engine.committed
-  require every name, saved in snapshot.meters {
-    engine.meters.get(name) is some(meter)
-      and saved.neighborhood == meter.neighborhood
-      and saved.reading == meter.reading
+  require every meter, saved in snapshot.meters {
+    engine.meters.get(meter) is some(state)
+      and saved.neighborhood == state.neighborhood
+      and saved.reading == state.reading
   }
 
-  require every name, _ in snapshot.totals { engine.neighborhoods.has(name) }
+  require every neighborhood, _ in snapshot.totals { engine.neighborhoods.has(neighborhood) }
   claim snapshot.has_records_of(engine) and snapshot.has_work_of(engine) and snapshot.is_sound()
 
-  prove every name, meter in engine.meters { engine.graph.has(meter.usage) } by {
-    needed_work_is_kept(engine, :usage(name), meter.usage)
+  prove every meter, state in engine.meters { engine.graph.has(state.usage) } by {
+    needed_work_is_kept(engine, :usage(meter), state.usage)
   }
 
-  prove every name, place in engine.neighborhoods { engine.graph.has(place.total) } by {
-    needed_work_is_kept(engine, :total(name), place.total)
+  prove every neighborhood, state in engine.neighborhoods { engine.graph.has(state.total) } by {
+    needed_work_is_kept(engine, :total(neighborhood), state.total)
   }
 
   prove every id: Id {
@@ -205,10 +220,10 @@ proof fn renumbering_loses_nothing(snapshot: Snapshot, engine: Engine, ids: Map<
     copy_has_same_values(snapshot.graph, engine.graph, ids, id)
   }
 
-  prove every place: Text {
-    every period: Text { snapshot.has_period_of(engine, place, period) }
+  prove every neighborhood: Text {
+    every period: Text { snapshot.has_period_of(engine, neighborhood, period) }
   } by {
-    period_is_saved(snapshot, engine, ids, place, period)
+    period_is_saved(snapshot, engine, ids, neighborhood, period)
   }
 
   prove every id: Id {
