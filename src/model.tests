@@ -5,25 +5,25 @@
 
 // There are few names, so that steps often meet.
 pub type MeterName = ann | bo | cy
-pub type Place = north | south
+pub type Neighborhood = north | south
 pub type Month = jan | feb | mar
 
 pub type Step =
-  | install(MeterName, Place, reading: u8)
+  | install(MeterName, Neighborhood, reading: u8)
   | updates(List<(MeterName, u8)>)  // Each adds to the last reading, so that chains get long.
   | update(MeterName, reading: u8)
   | correct(MeterName, usage: u8)
-  | move(MeterName, Place)
-  | reset(Place)
-  | close(Place, Month)
-  | forget(Place, Month)
+  | move(MeterName, Neighborhood)
+  | reset(Neighborhood)
+  | close(Neighborhood, Month)
+  | forget(Neighborhood, Month)
   | limit(SmallLimit)
   | read_usage(MeterName)
-  | read_total(Place)
+  | read_total(Neighborhood)
   | read_closed_usage(MeterName, Month)
-  | read_closed_total(Place, Month)
-  | read_bills(Place, Month)
-  | read_periods(Place)
+  | read_closed_total(Neighborhood, Month)
+  | read_bills(Neighborhood, Month)
+  | read_periods(Neighborhood)
   | report
 
 pub type SmallLimit = Int where 1 <= it <= 6
@@ -34,8 +34,8 @@ pub data Exchange { line: Text, answer: Text }
 pub fn script_of(exchanges: [Exchange]) -> Text { exchanges.map(each => each.line).join("") }
 pub fn answers_of(exchanges: [Exchange]) -> Text { exchanges.map(each => each.answer).join("") }
 
-type Meter { place: Place, reading: Int, usage: Int = 0 }
-type Closed { place: Place, month: Month, usages: Map<MeterName, Int> }
+type Meter { neighborhood: Neighborhood, reading: Int, usage: Int = 0 }
+type Closed { neighborhood: Neighborhood, month: Month, usages: Map<MeterName, Int> }
 type Status = waiting | done_for_read | done_for_limit
 type Placeholder { inputs: List<Int>, status: Status = :waiting }
 
@@ -43,11 +43,11 @@ type Model {
   limit: Int,
   committed: Int = 0,
   meters: Map<MeterName, Meter> = Map(),
-  places: Set<Place> = Set(),
+  neighborhoods: Set<Neighborhood> = Set(),
   closed: List<Closed> = [],
   placeholders: List<Placeholder> = [],
-  // The placeholder that was last written to a meter's or a place's record, if it's still there.
-  // A closed record has a name such as "north jan ann", or "north jan north" for the total.
+  // The placeholder that was last written to a meter's or a neighborhood's record, if it's still
+  // there. A closed record has a name such as "north jan ann", or "north jan north" for the total.
   latest: Map<Text, Int> = Map(),
 }
 
@@ -57,10 +57,10 @@ pub fn exchanges(limit: Int, steps: [Step]) -> List<Exchange> {
   start: List<Step> = [:install(:ann, :north, 0), :install(:bo, :north, 9)]
   var end: List<Step> = [:report, :read_total(:north), :read_total(:south), :read_usage(:ann)]
   for step in steps {
-    if step is :close(place, month) {
+    if step is :close(neighborhood, month) {
       end.push_unique(:read_closed_usage(:ann, month))
-      end.push_unique(:read_bills(place, month))
-      end.push_unique(:read_periods(place))
+      end.push_unique(:read_bills(neighborhood, month))
+      end.push_unique(:read_periods(neighborhood))
     }
   }
 
@@ -72,24 +72,25 @@ pub fn exchanges(limit: Int, steps: [Step]) -> List<Exchange> {
 
 fn Model.play(edit self, step: Step) -> List<Exchange> {
   (line, answer) = match step {
-    :install(name, place, reading) =>
-      ("install {name} {place} {reading}", @install(name, place, reading))
+    :install(name, neighborhood, reading) =>
+      ("install {name} {neighborhood} {reading}", @install(name, neighborhood, reading))
     :updates(rises) => return @play_updates(rises)
     :update(name, reading) => ("update {name} {reading}", @update(name, reading))
     :correct(name, usage) => ("correct {name} {usage}", @correct(name, usage))
-    :move(name, place) => ("move {name} {place}", @move(name, place))
-    :reset(place) => ("reset {place}", @reset(place))
-    :close(place, month) => ("close {place} {month}", @close(place, month))
-    :forget(place, month) => ("forget {place} {month}", @forget(place, month))
+    :move(name, neighborhood) => ("move {name} {neighborhood}", @move(name, neighborhood))
+    :reset(neighborhood) => ("reset {neighborhood}", @reset(neighborhood))
+    :close(neighborhood, month) => ("close {neighborhood} {month}", @close(neighborhood, month))
+    :forget(neighborhood, month) => ("forget {neighborhood} {month}", @forget(neighborhood, month))
     :limit(limit) => ("limit {limit}", @set_limit(limit))
     :read_usage(name) => ("read usage {name}", @read_usage(name))
-    :read_total(place) => ("read total {place}", @read_total(place))
+    :read_total(neighborhood) => ("read total {neighborhood}", @read_total(neighborhood))
     :read_closed_usage(name, month) =>
       ("read usage {name} {month}", @read_closed_usage(name, month))
-    :read_closed_total(place, month) =>
-      ("read total {place} {month}", @read_closed_total(place, month))
-    :read_bills(place, month) => ("read bills {place} {month}", @read_bills(place, month))
-    :read_periods(place) => ("read periods {place}", @read_periods(place))
+    :read_closed_total(neighborhood, month) =>
+      ("read total {neighborhood} {month}", @read_closed_total(neighborhood, month))
+    :read_bills(neighborhood, month) =>
+      ("read bills {neighborhood} {month}", @read_bills(neighborhood, month))
+    :read_periods(neighborhood) => ("read periods {neighborhood}", @read_periods(neighborhood))
     :report => ("report", @report())
   }
 
@@ -106,10 +107,10 @@ fn Model.play_updates(edit self, rises: [(MeterName, u8)]) -> List<Exchange> {
   all
 }
 
-fn Model.install(edit self, name: MeterName, place: Place, reading: Int) -> Text {
+fn Model.install(edit self, name: MeterName, neighborhood: Neighborhood, reading: Int) -> Text {
   if @meters.has(name) { return "refused: {name} is already installed" }
-  @meters[name] = Meter { place, reading }
-  @places.add(place)
+  @meters[name] = Meter { neighborhood, reading }
+  @neighborhoods.add(neighborhood)
   @commit()
 }
 
@@ -118,33 +119,36 @@ fn Model.update(edit self, name: MeterName, reading: Int) -> Text {
   if reading < meter.reading { return "refused: {name} already reads {meter.reading}" }
   @meters[name] = Meter { ..meter, reading, usage: meter.usage + reading - meter.reading }
   @write(name.name, [name.name])
-  @write(meter.place.name, [meter.place.name])
+  @write(meter.neighborhood.name, [meter.neighborhood.name])
   @commit()
 }
 
 fn Model.correct(edit self, name: MeterName, usage: Int) -> Text {
   meter = @meters.get(name) else return "refused: there's no meter {name}"
   @meters[name].usage = usage
-  @write(meter.place.name, [meter.place.name, name.name])
+  @write(meter.neighborhood.name, [meter.neighborhood.name, name.name])
   _ = @latest.swap_remove(name.name)
   @commit()
 }
 
-fn Model.move(edit self, name: MeterName, place: Place) -> Text {
+fn Model.move(edit self, name: MeterName, neighborhood: Neighborhood) -> Text {
   meter = @meters.get(name) else return "refused: there's no meter {name}"
-  if meter.place == place { return "refused: {name} is already in {place}" }
-  @meters[name].place = place
-  @places.add(place)
-  @write(meter.place.name, [meter.place.name, name.name])
-  @write(place.name, [place.name, name.name])
+  if meter.neighborhood == neighborhood { return "refused: {name} is already in {neighborhood}" }
+  @meters[name].neighborhood = neighborhood
+  @neighborhoods.add(neighborhood)
+  @write(meter.neighborhood.name, [meter.neighborhood.name, name.name])
+  @write(neighborhood.name, [neighborhood.name, name.name])
   @commit()
 }
 
-fn Model.reset(edit self, place: Place) -> Text {
-  if not @places.has(place) { return "refused: there's no neighborhood {place}" }
-  _ = @latest.swap_remove(place.name)
+fn Model.reset(edit self, neighborhood: Neighborhood) -> Text {
+  if not @neighborhoods.has(neighborhood) {
+    return "refused: there's no neighborhood {neighborhood}"
+  }
+
+  _ = @latest.swap_remove(neighborhood.name)
   for name in MeterName.all {
-    if @meters.get(name)?.place == place {
+    if @meters.get(name)?.neighborhood == neighborhood {
       @meters[name].usage = 0
       _ = @latest.swap_remove(name.name)
     }
@@ -153,27 +157,36 @@ fn Model.reset(edit self, place: Place) -> Text {
   @commit()
 }
 
-fn Model.close(edit self, place: Place, month: Month) -> Text {
-  if not @places.has(place) { return "refused: there's no neighborhood {place}" }
-  if @find_closed(place, month) is not none { return "refused: {place} has already closed {month}" }
+fn Model.close(edit self, neighborhood: Neighborhood, month: Month) -> Text {
+  if not @neighborhoods.has(neighborhood) {
+    return "refused: there's no neighborhood {neighborhood}"
+  }
+
+  if @find_closed(neighborhood, month) is not none {
+    return "refused: {neighborhood} has already closed {month}"
+  }
+
   var usages = Map<MeterName, Int>()
   for name, meter in @meters {
-    if meter.place == place { usages[name] = meter.usage }
+    if meter.neighborhood == neighborhood { usages[name] = meter.usage }
   }
 
-  for record in usages.map((name, _) => "{name}") + ["{place}"] {
-    if @latest.get(record) is some(top) { @latest["{place} {month} {record}"] = top }
+  for record in usages.map((name, _) => "{name}") + ["{neighborhood}"] {
+    if @latest.get(record) is some(top) { @latest["{neighborhood} {month} {record}"] = top }
   }
 
-  @closed.push(Closed { place, month, usages })
-  @reset(place)
+  @closed.push(Closed { neighborhood, month, usages })
+  @reset(neighborhood)
 }
 
-fn Model.forget(edit self, place: Place, month: Month) -> Text {
-  if not @places.has(place) { return "refused: there's no neighborhood {place}" }
-  at = @find_closed(place, month) else return "refused: {place} has no period {month}"
+fn Model.forget(edit self, neighborhood: Neighborhood, month: Month) -> Text {
+  if not @neighborhoods.has(neighborhood) {
+    return "refused: there's no neighborhood {neighborhood}"
+  }
+
+  at = @find_closed(neighborhood, month) else return "refused: {neighborhood} has no period {month}"
   _ = @closed.remove(at)
-  @latest.retain((record, _) => not record.starts_with("{place} {month} "))
+  @latest.retain((record, _) => not record.starts_with("{neighborhood} {month} "))
   @commit()
 }
 
@@ -188,8 +201,8 @@ fn Model.set_limit(edit self, limit: Int) -> Text {
   @commit()
 }
 
-fn Model.find_closed(self, place: Place, month: Month) -> Int? {
-  @closed.find_where(each => each.place == place and each.month == month)
+fn Model.find_closed(self, neighborhood: Neighborhood, month: Month) -> Int? {
+  @closed.find_where(each => each.neighborhood == neighborhood and each.month == month)
 }
 
 fn Model.commit(edit self) -> Text {
@@ -202,10 +215,14 @@ fn Model.read_usage(edit self, name: MeterName) -> Text {
   "usage {name} {meter.usage} (evaluated {@evaluate_record(name.name)})"
 }
 
-fn Model.read_total(edit self, place: Place) -> Text {
-  if not @places.has(place) { return "refused: there's no neighborhood {place}" }
-  total = @meters.values().filter(meter => meter.place == place).sum(meter => meter.usage)
-  "total {place} {total} (evaluated {@evaluate_record(place.name)})"
+fn Model.read_total(edit self, neighborhood: Neighborhood) -> Text {
+  if not @neighborhoods.has(neighborhood) {
+    return "refused: there's no neighborhood {neighborhood}"
+  }
+
+  total =
+    @meters.values().filter(meter => meter.neighborhood == neighborhood).sum(meter => meter.usage)
+  "total {neighborhood} {total} (evaluated {@evaluate_record(neighborhood.name)})"
 }
 
 fn Model.read_closed_usage(edit self, name: MeterName, month: Month) -> Text {
@@ -213,35 +230,45 @@ fn Model.read_closed_usage(edit self, name: MeterName, month: Month) -> Text {
   parts = @closed.filter(each => each.month == month and each.usages.has(name))
   if parts.is_empty() { return "refused: {name} has no period {month}" }
   var evaluated = 0
-  for each in parts { evaluated += @evaluate_record("{each.place} {month} {name}") }
+  for each in parts {
+    evaluated += @evaluate_record("{each.neighborhood} {month} {name}")
+  }
+
   "usage {name} {month} {parts.sum(each => each.usages[name])} (evaluated {evaluated})"
 }
 
-fn Model.read_closed_total(edit self, place: Place, month: Month) -> Text {
-  if not @places.has(place) { return "refused: there's no neighborhood {place}" }
-  at = @find_closed(place, month) else return "refused: {place} has no period {month}"
+fn Model.read_closed_total(edit self, neighborhood: Neighborhood, month: Month) -> Text {
+  if not @neighborhoods.has(neighborhood) {
+    return "refused: there's no neighborhood {neighborhood}"
+  }
+
+  at = @find_closed(neighborhood, month) else return "refused: {neighborhood} has no period {month}"
   total = @closed[at].usages.values().sum()
-  "total {place} {month} {total} (evaluated {@evaluate_record("{place} {month} {place}")})"
+  evaluated = @evaluate_record("{neighborhood} {month} {neighborhood}")
+  "total {neighborhood} {month} {total} (evaluated {evaluated})"
 }
 
-fn Model.read_bills(edit self, place: Place, month: Month) -> Text {
+fn Model.read_bills(edit self, neighborhood: Neighborhood, month: Month) -> Text {
   var bills = ""
-  if @find_closed(place, month) is some(at) {
+  if @find_closed(neighborhood, month) is some(at) {
     for name in MeterName.all {
       usage = @closed[at].usages.get(name) else continue
-      evaluated = @evaluate_record("{place} {month} {name}")
+      evaluated = @evaluate_record("{neighborhood} {month} {name}")
       bills.add("bill {name} {month} {usage} (evaluated {evaluated})\n")
     }
   }
 
-  bills + @read_closed_total(place, month)
+  bills + @read_closed_total(neighborhood, month)
 }
 
-fn Model.read_periods(self, place: Place) -> Text {
-  if not @places.has(place) { return "refused: there's no neighborhood {place}" }
-  var answer = "periods {place}"
+fn Model.read_periods(self, neighborhood: Neighborhood) -> Text {
+  if not @neighborhoods.has(neighborhood) {
+    return "refused: there's no neighborhood {neighborhood}"
+  }
+
+  var answer = "periods {neighborhood}"
   for closed in @closed {
-    if closed.place == place { answer.add(" {closed.month}") }
+    if closed.neighborhood == neighborhood { answer.add(" {closed.month}") }
   }
 
   answer

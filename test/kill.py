@@ -12,24 +12,24 @@ from program import PROGRAM, later
 
 FIRST_LIMIT = 20
 METERS = [f"m{n}" for n in range(500)]
-PLACES = [f"p{n}" for n in range(10)]
+NEIGHBORHOODS = [f"p{n}" for n in range(10)]
 rng = random.Random(1)
 
 
 def make_script(length):
     """Returns transactions that all commit, so that a transaction's number is its line's."""
-    places = {meter: PLACES[n % len(PLACES)] for n, meter in enumerate(METERS)}
+    homes = {meter: NEIGHBORHOODS[n % len(NEIGHBORHOODS)] for n, meter in enumerate(METERS)}
     readings = dict.fromkeys(METERS, 0)
-    script = [("install", meter, place, 0) for meter, place in places.items()]
+    script = [("install", meter, neighborhood, 0) for meter, neighborhood in homes.items()]
     while len(script) < length:
         meter, roll = rng.choice(METERS), rng.random()
         if roll < 0.002:
-            script.append(("reset", rng.choice(PLACES)))
+            script.append(("reset", rng.choice(NEIGHBORHOODS)))
         elif roll < 0.02:
             script.append(("correct", meter, rng.randrange(1000)))
         elif roll < 0.04:
-            places[meter] = rng.choice([place for place in PLACES if place != places[meter]])
-            script.append(("move", meter, places[meter]))
+            homes[meter] = rng.choice([other for other in NEIGHBORHOODS if other != homes[meter]])
+            script.append(("move", meter, homes[meter]))
         elif roll < 0.0405:
             script.append(("limit", rng.randrange(1, 40)))
         else:
@@ -40,29 +40,29 @@ def make_script(length):
 
 class Immediate:
     def __init__(self):
-        self.place, self.reading, self.usage = {}, {}, {}
+        self.home, self.reading, self.usage = {}, {}, {}
         self.limit = FIRST_LIMIT
 
     def run(self, command, name, *rest):
         if command == "install":
-            self.place[name], self.reading[name], self.usage[name] = *rest, 0
+            self.home[name], self.reading[name], self.usage[name] = *rest, 0
         elif command == "update":
             self.usage[name] += rest[0] - self.reading[name]
             self.reading[name] = rest[0]
         elif command == "correct":
             self.usage[name] = rest[0]
         elif command == "move":
-            self.place[name] = rest[0]
+            self.home[name] = rest[0]
         elif command == "limit":
             self.limit = name
         else:
-            self.usage.update({meter: 0 for meter in METERS if self.place[meter] == name})
+            self.usage.update({meter: 0 for meter in METERS if self.home[meter] == name})
 
     def records(self):
         usages = [("usage", meter, self.usage[meter]) for meter in METERS]
         return usages + [
-            ("total", place, sum(self.usage[m] for m in METERS if self.place[m] == place))
-            for place in PLACES
+            ("total", each, sum(self.usage[m] for m in METERS if self.home[m] == each))
+            for each in NEIGHBORHOODS
         ]
 
 
