@@ -3,7 +3,7 @@
 // placeholder gives the same value however late it's evaluated.
 //
 // Nothing here recurses, since a chain can be longer than the stack is deep.
-part chains, holds, limit, saved_graph, saving
+part chains, graph_snapshots, holds, limit, saved_graph
 
 import ./formula { Amount, Formula, Id }
 
@@ -79,6 +79,18 @@ spec fn bound_at(cells: Map<Id, Cell>, id: Id) -> Int { cells.get(id)?.depth_bou
 
 spec fn inputs_bound(cells: Map<Id, Cell>, formula: Formula) -> Int {
   max(bound_at(cells, formula.first()), bound_at(cells, formula.last()))
+}
+
+spec fn content_at(cells: Map<Id, Cell>, id: Id) -> Content? { cells.get(id)?.content }
+
+// Whether the cells of `before` are as they were, apart from who holds them.
+spec fn Graph.has_cells_of(self, before: Graph) -> Bool {
+  every id: Id {
+    if id < before.next_id {
+      content_at(@cells, id) == content_at(before.cells, id)
+        and bound_at(@cells, id) == bound_at(before.cells, id)
+    }
+  }
 }
 
 pub fn Graph.new(depth_limit: DepthLimit) -> Graph { Graph { depth_limit } }
@@ -435,6 +447,3 @@ fn Graph.known_value(self, id: Id) -> Amount {
 fn Graph.cell(self, id: Id) -> edit Cell {
   @cells.get(id) else panic("a cell is kept while anything refers to it")
 }
-
-// A graph as plain data. A cell's id is its position, and what can be worked out is left out.
-pub data SavedGraph { depth_limit: DepthLimit, work: Work, cells: List<Content> }

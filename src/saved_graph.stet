@@ -48,18 +48,6 @@ spec fn Graph.hangs_from(self, roots: [Id]) -> Bool {
   every id: Id { id >= @next_id or roots.has(id) or @is_an_input(id) }
 }
 
-spec fn content_at(cells: Map<Id, Cell>, id: Id) -> Content? { cells.get(id)?.content }
-
-// Whether the cells of `before` are as they were, apart from who holds them.
-spec fn Graph.has_cells_of(self, before: Graph) -> Bool {
-  every id: Id {
-    if id < before.next_id {
-      content_at(@cells, id) == content_at(before.cells, id)
-        and bound_at(@cells, id) == bound_at(before.cells, id)
-    }
-  }
-}
-
 // Whether the graph has just the saved cells, under the same ids.
 pub spec fn Graph.is_loaded_from(self, saved: SavedGraph) -> Bool {
   every id: Id { content_at(@cells, id) == saved.cells.get(id) }

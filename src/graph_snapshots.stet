@@ -1,6 +1,9 @@
 // Saves a graph as plain data, and restores it.
 part of graph
 
+// A graph as plain data. A cell's id is its position, and what can be worked out is left out.
+pub data SavedGraph { depth_limit: DepthLimit, work: Work, cells: List<Content> }
+
 // Also returns the id that each cell has in the saved graph.
 pub fn Graph.save(self) -> (SavedGraph, Map<Id, Id>) {
   claim result.0.is_copy_of(self, result.1)
