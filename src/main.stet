@@ -7,6 +7,7 @@ import ./engine { Refusal }
 import ./graph { DepthLimit }
 import ./output
 import ./requests { Request }
+import ./script { Script }
 import ./script_files
 import ./session
 
@@ -27,11 +28,7 @@ type Kind = usage | total | bills | periods
 Command is cli.Cli
 
 // Only a feed prints for itself, and it does that between its turns.
-claim never uses io.write_stdout except [
-  session.Script.run_as_feed,
-  output.around_turn,
-  output.Output.add,
-]
+claim never uses io.write_stdout except [session.run_as_feed, output.around_turn, output.Output.add]
 
 // A wait that has no time limit prints the library's advice, which is to end the other run.
 claim before io.Folder.lock(_, wait, _) { wait < forever }
@@ -44,15 +41,15 @@ fn run_script(folder: Path, path: Path?, min_entry_bytes: Size) -> u8 {
     script_files.read returned some(_) or io.Reader.fill returned _
   }
 
-  var script = session.Script()
+  var script = Script()
   if script_files.read(path) is some(file) {
     output.around_turn((edit out) => {
-      script.run_in_one_turn(file, database.open(folder, min_entry_bytes), edit out)
+      session.run_in_one_turn(edit script, file, database.open(folder, min_entry_bytes), edit out)
     })
   } else {
     var input = io.reader_or_stdin(path)
     _ = input.fill(1)
-    script.run_as_feed(edit input, database.open(folder, min_entry_bytes))
+    session.run_as_feed(edit script, edit input, database.open(folder, min_entry_bytes))
   }
 
   bad = script.bad_line else return 0

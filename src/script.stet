@@ -1,7 +1,12 @@
-// Reads the lines of a script.
+// Cuts a script into batches, and parses its lines.
+import io
 import ./formula { Figure }
 import ./graph { DepthLimit }
 import ./requests { Request }
+
+const byte_order_mark = "\u{feff}"
+const first_batch_bytes = 4 << 10
+const max_batch_bytes = 64 << 10
 
 pub table Mistake | message: LogLine {
   not_utf8        | "the line isn't UTF-8"
@@ -24,6 +29,68 @@ pub table Mistake | message: LogLine {
   bad_periods     | "expected read periods NEIGHBORHOOD"
   bad_report      | "expected nothing after report"
   unfinished      | "a transaction has to end with a newline, or it may be cut short"
+}
+
+pub data BadLine { number: Int, mistake: Mistake }
+
+// How far a script has been read. It stops at the first bad line.
+pub type Script { lines_read: Int = 0, pub readonly bad_line: BadLine? = none }
+
+pub fn Script.new() -> Script { Script {} }
+
+// Parses the script's next line, and adds any request in it to the batch.
+fn Script.add_line(edit self, edit batch: List<Request>, line: [u8], has_newline: Bool) {
+  @lines_read += 1
+  unmarked = if @lines_read == 1 { line.strip_prefix(byte_order_mark) else line } else { line }
+  request = parse_unless_cut_short(unmarked, has_newline) catch mistake {
+    @bad_line = BadLine { number: @lines_read, mistake }
+    return
+  }
+
+  if request is some(next) { batch.push(next) }
+}
+
+// Waits for a line, and takes those that arrived with it too. So they share a sync, and no answer
+// waits for more input. Returns none once the script has ended or stopped.
+pub fn Script.next_feed_batch(edit self, edit input: io.Reader) -> List<Request>? {
+  if @bad_line is not none { return none }
+
+  var batch = List<Request>()
+  loop {
+    start = input.position()
+    line = try input.read_until('\n')
+    @add_line(edit batch, line, has_newline: input.position() > start + line.size)
+    if @bad_line is not none or not input.buffered().has('\n') { return batch }
+  }
+}
+
+// Takes some lines from `at`, and moves it past them. Returns none once the script has ended or
+// stopped.
+pub fn Script.next_file_batch(edit self, file: [u8], edit at: Size) -> List<Request>? {
+  if @bad_line is not none or at >= file.size { return none }
+
+  end = min(at + next_batch_bytes(bytes_done: at), file.size)
+  var batch = List<Request>()
+  while @bad_line is none and at < end {
+    (line, rest) = file[at..].cut('\n')
+    @add_line(edit batch, line, has_newline: rest is not none)
+    at += line.size + 1
+  }
+
+  batch
+}
+
+// A file's batches start small, so that its first answers come soon. Each is a little larger than
+// all before it together, so they double in size, to share syncs.
+fn next_batch_bytes(bytes_done: Size) -> Int {
+  min(bytes_done + first_batch_bytes, max_batch_bytes)
+}
+
+// A writer that dies can leave half a line, and half of "correct ann 1234" would still parse.
+fn parse_unless_cut_short(line: [u8], has_newline: Bool) -> Request? {
+  request = parse(line)
+  if request is some(:commit(_)) and not has_newline { fail Mistake.unfinished }
+  request
 }
 
 // Returns none for a line that's blank, or only a comment.
