@@ -1,10 +1,11 @@
-// These tests run other commands beside a run whose input stays open. They lower
+// These tests run other commands beside a run whose input stays open. Most lower
 // `min_entry_bytes`, so that it takes snapshots as it goes.
 import server/scenarios {
   CommandResult, HostProcess, becomes_true, read_file_bytes, remove_file, run_command,
   start_command,
 }
 import ./commands { low_limit, with_database }
+import ./frames
 import ./model { Exchange, Step }
 
 with scenarios
@@ -38,6 +39,20 @@ test "other commands go ahead while a feed waits, and each sees what the other d
     expect output_of("run db", "update ann 150\n") == "committed 3\n"
     expect_answer(feed, "update ann 140\n", "refused: ann already reads 150\n")
     expect_answer(feed, "read usage ann\n", "usage ann 50 (evaluated 1)\n")
+  })
+}
+
+test "a report or a refused read leaves a feed's entries alone, and a read folds them away" {
+  with_database(() => {
+    _ = start_feed()
+    before = read_file_bytes("db/journal")
+    expect output_of("report db").starts_with("transactions: 2\n")
+    expect run_command("read db usage bo").exit_code == 1
+    expect read_file_bytes("db/journal") == before
+
+    expect output_of("read db usage ann") == "usage ann 30 (evaluated 1)\n"
+    journal = read_file_bytes("db/journal") else panic("the database has a journal")
+    expect frames.decode(journal).rest.is_empty()
   })
 }
 

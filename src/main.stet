@@ -3,12 +3,9 @@ import cli
 import io
 import system
 import ./database { default_min_entry_bytes }
-import ./engine { Refusal }
 import ./graph { DepthLimit }
 import ./output
 import ./requests { Request }
-import ./script { Script }
-import ./script_files
 import ./session
 
 // Commits meter updates first, and calculates usage and totals when they're read.
@@ -28,36 +25,19 @@ type Kind = usage | total | bills | periods
 Command is cli.Cli
 
 // Only a feed prints for itself, and it does that between its turns.
-claim never uses io.write_stdout except [session.run_as_feed, output.around_turn, output.Output.add]
+claim never uses io.write_stdout except [session.run_feed, output.around_turn, output.Output.add]
 
 // A wait that has no time limit prints the library's advice, which is to end the other run.
 claim before io.Folder.lock(_, wait, _) { wait < forever }
 claim before io.Folder.open_appender(_, _, _, wait, _, _) { wait < forever }
 
 fn run_script(folder: Path, path: Path?, min_entry_bytes: Size) -> u8 {
-  // A file may change during the wait for a turn, and a feed's source may have to create the
-  // database first.
-  claim before database.open(_, _) {
-    script_files.read returned some(_) or io.Reader.fill returned _
-  }
-
-  var script = Script()
-  if script_files.read(path) is some(file) {
-    output.around_turn((edit out) => {
-      session.run_in_one_turn(edit script, file, database.open(folder, min_entry_bytes), edit out)
-    })
-  } else {
-    var input = io.reader_or_stdin(path)
-    _ = input.fill(1)
-    session.run_as_feed(edit script, edit input, database.open(folder, min_entry_bytes))
-  }
-
-  bad = script.bad_line else return 0
+  bad = session.run_script(folder, path, min_entry_bytes) else return 0
   io.report(1, "later: line {bad.number}: {bad.mistake.message}")
 }
 
-fn read(folder: Path, kind: Kind, name: Text, closed: Text?) -> u8 {
-  request: Request = match (kind, closed) {
+fn read(folder: Path, kind: Kind, name: Text, given_period: Text?) -> u8 {
+  request: Request = match (kind, given_period) {
     (:usage, none) => :read(:usage(name))
     (:usage, some(period)) => :closed_usage(name, period)
     (:total, none) => :read(:total(name))
@@ -68,16 +48,7 @@ fn read(folder: Path, kind: Kind, name: Text, closed: Text?) -> u8 {
     (:periods, some(_)) => return cli.report(cli.invalid("later", "periods takes no PERIOD"))
   }
 
-  refusal: Refusal? = output.around_turn((edit out) => {
-    var opened = database.open(folder)
-    answers = opened.run([request])
-    if answers[0] is :refused(reason) { return reason }
-    out.add(answers)
-    opened.close()
-    none
-  })
-
-  reason = refusal else return 0
+  reason = session.read(folder, request) else return 0
   io.report(1, "later: {system.unquoted_line(requests.refusal_text(reason))}")
 }
 
@@ -86,10 +57,7 @@ fn perform(command: Command, min_entry_bytes: Size) -> u8 {
     :init(folder, options) => database.create(folder.path(), options.depth_limit)
     :run(folder, script) => return run_script(folder.path(), script?.path(), min_entry_bytes)
     :read(folder, kind, name, period) => return read(folder.path(), kind, name, period)
-    :report(folder) => output.around_turn((edit out) => {
-      var opened = database.open(folder.path())
-      session.run_batch(edit opened, [:report], edit out)
-    })
+    :report(folder) => session.report(folder.path())
   }
 
   0

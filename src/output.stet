@@ -23,15 +23,17 @@ fn is_file_or_device() -> Bool {
   kind is some(:file | :char_device) or Terminal.is_terminal(:output)
 }
 
+// This is for use during a turn. A file or a device gets the answers at once.
 pub fn Output.add(edit self, answers: [Answer]) {
-  if @must_hold { @held.push(text_of(answers)) } else { print(answers) }
+  text = text_of(answers)
+  if @must_hold { @held.push(text) } else { io.write_stdout(text) }
 }
 
 fn Output.print_held(self) {
   for text in @held { io.write_stdout(text) }
 }
 
-// This waits for the reader, so it's for use between turns.
-pub fn print(answers: [Answer]) { io.write_stdout(text_of(answers)) }
+// This holds nothing back, so it may wait for a pipe's reader.
+pub fn print_between_turns(answers: [Answer]) { io.write_stdout(text_of(answers)) }
 
 fn text_of(answers: [Answer]) -> Text { answers.map(answer => answer.text()).join("") }
