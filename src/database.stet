@@ -94,7 +94,8 @@ pub fn Paused.resume(take self) -> Database {
   Paused { engine, journal: paused, folder, min_entry_bytes } = take self
   lock = take_turn(folder)
   var caught_up = take engine
-  if paused.resume(folder) is some((opened, added)) and catch_up(edit caught_up, added) {
+  if paused.resume(folder) is some((opened, added))
+      and catch_up(edit caught_up, added.map(entry => entry[..])) {
     prove every stages: Stages {
       if (old self).is_saved() and stages.lead_from(old @engine, added) {
         stands_for(opened.snapshot, opened.entries, caught_up)

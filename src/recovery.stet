@@ -46,20 +46,12 @@ fn replay(snapshot: [u8], entries: [[u8]]) -> Engine? {
   }
 
   var engine = try decode(snapshot)
-  for at, entry in entries {
-    invariant every original: Engine {
-      every stages: Stages {
-        if stages.explain(snapshot, entries, original) { engine.has_records_of(stages.engines[at]) }
-      }
-    }
-
-    if not replay_entry(edit engine, entry) { return none }
-  }
-
+  if not catch_up(edit engine, entries) { return none }
   engine
 }
 
-fn catch_up(edit engine: Engine, entries: [List<u8>]) -> Bool {
+// Returns false if an entry isn't one that `run` could have added. The engine is then of no use.
+fn catch_up(edit engine: Engine, entries: [[u8]]) -> Bool {
   claim if entries.is_empty() { identical(engine, old engine) }
   claim every stages: Stages {
     if result and stages.lead_from(old engine, entries) {
