@@ -3,7 +3,7 @@
 // The journal holds requests, not their results. The engine is deterministic, so replaying them
 // after a kill rebuilds the same placeholders, under the same depth limits. A run that ends
 // normally leaves only a snapshot, so the next one evaluates nothing in order to start.
-part batches, recovery, saved_journal
+part batches, encoding, recovery, saved_journal
 
 import bytes
 import io
@@ -11,7 +11,7 @@ import ./engine {
   Engine, Snapshot, Transaction, a_copy_is_as_good, a_copy_is_as_sound, history_begins,
   history_grows, same_history_same_records, same_records_same_history, same_records_same_start,
 }
-import ./frames
+import ./frames { Frames }
 import ./graph { DepthLimit }
 import ./journal { Journal }
 import ./requests { Answer, Request }
@@ -117,55 +117,6 @@ pub fn Paused.resume(take self) -> Database {
 
   _ = take caught_up  // This frees its memory for the new one.
   load(folder, lock, min_entry_bytes)
-}
-
-// Reads the journal, and recovers it if the run that last added to it was interrupted.
-fn load(take folder: io.Folder, take lock: io.Lock, min_entry_bytes: Size) -> Database {
-  // If the frames that it reads stand for an engine, it has that engine's records and limit.
-  claim if succeeds {
-    any frames.decode(_) returned found {
-      every original: Engine {
-        if stands_for(found.first, found.rest, original) {
-          result.engine.has_records_of(original) and result.is_saved()
-        }
-      }
-    }
-  }
-
-  // What it found is on the disk before anything is answered from it, or added to it.
-  claim if succeeds {
-    journal.replace_with returned _ or io.Appender.sync returned _
-  }
-
-  // The user is told of a torn end while it's still there, so no failure can drop it in silence.
-  claim before journal.replace_with(_, _) {
-    any frames.decode(_) returned found { not found.has_torn_end or Log.line called }
-  }
-
-  file = folder.read(journal.file_name) catch io.Error { reason: :missing, .. } {
-    fail Unusable.missing
-  }
-
-  found = frames.decode(file) catch damage { fail Unusable.damaged(damage.at) }
-  engine = replay(found.first, found.rest) else fail Unusable.unreadable
-  prove every original: Engine {
-    if stands_for(found.first, found.rest, original) { stands_for(found.first, found.rest, engine) }
-  }
-
-  // Damage can pass for a torn write, and only the user knows which commits were answered.
-  if found.has_torn_end {
-    Log.line("later: dropped the journal's unfinished end, after transaction {engine.committed}")
-  }
-
-  // What an interrupted run wrote may read back without being on the disk, so don't build on it.
-  is_on_disk = found.rest.is_empty() or vouching.is_vouched_for(folder, found.salt, file.size)
-  opened = if found.has_torn_end or not is_on_disk {
-    journal.replace_with(folder, encode(engine))
-  } else {
-    journal.reopen(folder, found)
-  }
-
-  Database { engine, journal: opened, folder, min_entry_bytes, lock }
 }
 
 // Answers the requests in order. What they changed is on the disk, by one sync, when this returns.

@@ -1,40 +1,58 @@
-// Turns an engine into a snapshot's bytes, and a journal's frames back into an engine.
+// Loads a database by replaying its journal, which may need recovery.
 part of database
 
-fn encode(engine: Engine) -> List<u8> {
-  claim stands_for(result, [], engine) and is_sound_snapshot(result)
-
-  snapshot = bytes.encode(engine.snapshot())
-  proof journal_begins(snapshot, engine)
-  snapshot
-}
-
-fn decode(snapshot: [u8]) -> Engine? {
-  claim if is_sound_snapshot(snapshot) { result is not none }
-  claim every original: Engine {
-    if is_snapshot_of(snapshot, original) and result is some(engine) {
-      engine.has_records_of(original)
-    }
-  }
-
-  decoded = try bytes.try_decode<Snapshot>(snapshot)
-  prove every original: Engine {
-    every saved: Snapshot {
-      if bytes.spells(snapshot, saved) and saved.has_records_of(original) {
-        decoded.has_records_of(original)
+// Reads the journal, and recovers it if the run that last added to it was interrupted.
+fn load(take folder: io.Folder, take lock: io.Lock, min_entry_bytes: Size) -> Database {
+  // If the frames that it reads stand for an engine, it has that engine's records and limit.
+  claim if succeeds {
+    any frames.decode(_) returned found {
+      every original: Engine {
+        if stands_for(found.first, found.rest, original) {
+          result.engine.has_records_of(original) and result.is_saved()
+        }
       }
     }
-  } by {
-    a_copy_is_as_good(decoded, saved, original)
   }
 
-  prove every saved: Snapshot {
-    if bytes.spells(snapshot, saved) and saved.is_sound() { decoded.is_sound() }
-  } by {
-    a_copy_is_as_sound(decoded, saved)
+  // What it found is on the disk before anything is answered from it, or added to it.
+  claim if succeeds {
+    journal.replace_with returned _ or io.Appender.sync returned _
   }
 
-  Engine.restore(decoded)
+  // The user is told of a torn end while it's still there, so no failure can drop it in silence.
+  claim before journal.replace_with(_, _) {
+    any frames.decode(_) returned found { not found.has_torn_end or Log.line called }
+  }
+
+  file = folder.read(journal.file_name) catch io.Error { reason: :missing, .. } {
+    fail Unusable.missing
+  }
+
+  found = frames.decode(file) catch damage { fail Unusable.damaged(damage.at) }
+  engine = replay(found.first, found.rest) else fail Unusable.unreadable
+  prove every original: Engine {
+    if stands_for(found.first, found.rest, original) { stands_for(found.first, found.rest, engine) }
+  }
+
+  // Damage can pass for a torn write, and only the user knows which commits were answered.
+  if found.has_torn_end {
+    Log.line("later: dropped the journal's unfinished end, after transaction {engine.committed}")
+  }
+
+  opened = if needs_recovery(folder, found, file.size) {
+    journal.replace_with(folder, encode(engine))
+  } else {
+    journal.reopen(folder, found)
+  }
+
+  Database { engine, journal: opened, folder, min_entry_bytes, lock }
+}
+
+// What an interrupted run wrote may read back without being on the disk, so nothing may be built on
+// it. Recovery saves it afresh, as a snapshot.
+fn needs_recovery(folder: io.Folder, found: Frames, file_size: Size) -> Bool {
+  is_on_disk = found.rest.is_empty() or vouching.is_vouched_for(folder, found.salt, file_size)
+  found.has_torn_end or not is_on_disk
 }
 
 // Returns none if this isn't something that `run` could have written.
