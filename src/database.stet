@@ -13,7 +13,7 @@ import ./engine {
 }
 import ./frames { Frames }
 import ./graph { DepthLimit }
-import ./journal { Journal }
+import ./journal { Bookmark, Journal }
 import ./requests { Answer, Request }
 import ./vouching
 import ./waiting
@@ -21,19 +21,15 @@ import ./waiting
 pub const default_min_entry_bytes = 4 << 20
 
 // One command's turn. The others wait until it's paused, closed or dropped.
-pub unique type Database {
-  engine: Engine,
-  journal: Journal,
-  folder: io.Folder,  // It's kept open, since its path may come to lead to another database.
-  min_entry_bytes: Size,
-  lock: io.Lock,
-}
+pub unique type Database { journal: Journal, state: State, lock: io.Lock }
 
 // A database between two turns, which holds no lock.
-pub unique type Paused {
+pub unique type Paused { bookmark: Bookmark, state: State }
+
+// What a run keeps from one turn to the next.
+unique type State {
   engine: Engine,
-  journal: journal.Paused,
-  folder: io.Folder,
+  folder: io.Folder,  // It's kept open, since its path may come to lead to another database.
   min_entry_bytes: Size,
 }
 
@@ -73,11 +69,11 @@ pub fn open(path: Path, min_entry_bytes: Size = default_min_entry_bytes) -> Data
 
 // Ends the turn. It takes no snapshot, since that would cost time that grows with the database.
 pub fn Database.pause(take self) -> Paused {
-  claim identical(result.engine, old @engine)
+  claim identical(result.state.engine, old @state.engine)
   claim if (old self).is_saved() { result.is_saved() }
 
-  Database { engine, journal: opened, folder, min_entry_bytes, lock } = take self
-  paused = Paused { engine, journal: opened.pause(folder), folder, min_entry_bytes }
+  Database { journal: opened, state, lock } = take self
+  paused = Paused { bookmark: opened.pause(state.folder), state }
   _ = take lock
   paused
 }
@@ -91,32 +87,36 @@ pub fn Paused.resume(take self) -> Database {
       or any added: List<List<u8>> { result.has_caught_up_from(old self, added) }
   }
 
-  Paused { engine, journal: paused, folder, min_entry_bytes } = take self
-  lock = take_turn(folder)
-  var caught_up = take engine
-  if paused.resume(folder) is some((opened, added))
-      and catch_up(edit caught_up, added.map(entry => entry[..])) {
+  var state = take @state
+  lock = take_turn(state.folder)
+  if @bookmark.resume(state.folder) is some((opened, added))
+      and catch_up(edit state.engine, added.map(entry => entry[..])) {
     prove every stages: Stages {
-      if (old self).is_saved() and stages.lead_from(old @engine, added) {
-        stands_for(opened.snapshot, opened.entries, caught_up)
+      if (old self).is_saved() and stages.lead_from(old @state.engine, added) {
+        stands_for(opened.contents.snapshot, opened.contents.entries, state.engine)
       }
     } by {
       journal_catches_up(
-        opened.snapshot,
-        old @journal.entries,
+        opened.contents.snapshot,
+        old @bookmark.contents.entries,
         added,
-        old @engine,
+        old @state.engine,
         stages,
         added.size,
       )
-      journal_stays(opened.snapshot, opened.entries, stages.engines[added.size], caught_up)
+      journal_stays(
+        opened.contents.snapshot,
+        opened.contents.entries,
+        stages.engines[added.size],
+        state.engine,
+      )
     }
 
-    return Database { engine: caught_up, journal: opened, folder, min_entry_bytes, lock }
+    return Database { journal: opened, state, lock }
   }
 
-  _ = take caught_up  // This frees its memory for the new one.
-  load(folder, lock, min_entry_bytes)
+  _ = take state.engine  // This frees its memory for the new one.
+  load(state.folder, lock, state.min_entry_bytes)
 }
 
 // Answers the requests in order. What they changed is on the disk, by one sync, when this returns.
@@ -125,13 +125,14 @@ pub fn Database.run(edit self, batch: [Request]) -> List<Answer> {
   // Every request is answered as if the commits before it had run at once.
   claim if succeeds {
     result.size == batch.size
-      and are_right(result, batch, old @engine)
-      and @engine.follows_all(old @engine, transactions_in(changes_in(batch, result)))
+      and are_right(result, batch, old @state.engine)
+      and @state.engine.follows_all(old @state.engine, transactions_in(changes_in(batch, result)))
   }
 
   // The only work that's done for reads is what the answers say.
   claim if succeeds {
-    @engine.work().done_for_reads == old @engine.work().done_for_reads + evaluated_in(result)
+    @state.engine.work().done_for_reads
+      == old @state.engine.work().done_for_reads + evaluated_in(result)
   }
 
   // One entry is added and synced, and it holds just the batch's changes, in order.
@@ -147,13 +148,14 @@ pub fn Database.run(edit self, batch: [Request]) -> List<Answer> {
   // So the journal still stands for the engine.
   claim if succeeds and (old self).is_saved() { @is_saved() }
 
-  if @journal.is_due_for_snapshot(@min_entry_bytes) { @save_snapshot() }
+  if @journal.is_due_for_snapshot(@state.min_entry_bytes) { @save_snapshot() }
 
-  (answers, changes) = answer_all(edit @engine, batch)
-  proof journal_stays(@journal.snapshot, @journal.entries, old @engine, @engine)
+  (answers, changes) = answer_all(edit @state.engine, batch)
+  spec written = @journal.contents
+  proof journal_stays(written.snapshot, written.entries, old @state.engine, @state.engine)
   if not changes.is_empty() {
     entry = bytes.encode(changes)
-    proof journal_grows(@journal.snapshot, @journal.entries, entry, old @engine, @engine)
+    proof journal_grows(written.snapshot, written.entries, entry, old @state.engine, @state.engine)
     @journal.append(entry)
   }
 
@@ -184,17 +186,17 @@ fn answer_all(edit engine: Engine, batch: [Request]) -> (List<Answer>, List<Requ
 }
 
 pub fn Database.close(take self) {
-  claim before journal.replace_with(_, snapshot) { stands_for(snapshot, [], old @engine) }
+  claim before journal.replace_with(_, snapshot) { stands_for(snapshot, [], old @state.engine) }
 
   if @journal.has_entries() { @save_snapshot() }
 }
 
 fn Database.save_snapshot(edit self) {
-  claim before journal.replace_with(_, snapshot) { stands_for(snapshot, [], old @engine) }
-  claim identical(@engine, old @engine)
+  claim before journal.replace_with(_, snapshot) { stands_for(snapshot, [], old @state.engine) }
+  claim identical(@state.engine, old @state.engine)
   claim if succeeds { @is_saved() }
 
-  encoded = encode(@engine)
+  encoded = encode(@state.engine)
   @journal.fail_if_changed()
-  @journal = journal.replace_with(@folder, encoded)
+  @journal = journal.replace_with(@state.folder, encoded)
 }

@@ -14,7 +14,7 @@ pub fn ask(edit database: Database, line: Str) -> Text {
 // Asks, and then drops the database without closing it, as a kill would.
 pub fn ask_once(take database: Database, line: Str) -> Text { ask(edit database, line) }
 
-pub fn commit_count(database: Database) -> Int { database.engine.committed }
+pub fn commit_count(database: Database) -> Int { database.state.engine.committed }
 
 // Leaves a journal with two entries, as a kill would.
 pub fn abandon_database() {

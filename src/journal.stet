@@ -6,13 +6,27 @@ import ./waiting
 
 pub const file_name = "journal"
 
-pub unique type Journal {
-  file: io.Appender,
+// A journal during a turn.
+pub unique type Journal { file: io.Appender, pub readonly contents: Contents }
+
+// Where a run left off, while others may use the file.
+pub unique type Bookmark { position: io.Bookmark?, pub readonly contents: Contents }
+
+// What a run knows of the file's frames.
+pub type Contents {
   salt: u64,
   snapshot_end: Size,
-  // What its frames hold.
   pub readonly snapshot: ProofOnly<List<u8>>,
-  pub readonly entries: ProofOnly<List<List<u8>>> = proof_only([]),
+  pub readonly entries: ProofOnly<List<List<u8>>>,
+}
+
+fn Contents.new(salt: u64, snapshot: [u8], entries: [[u8]]) -> Contents {
+  Contents {
+    salt,
+    snapshot_end: frames.frame_size(snapshot),
+    snapshot: proof_only(snapshot),
+    entries: proof_only(entries),
+  }
 }
 
 // Saves a new journal, and fails if there's one already.
@@ -31,20 +45,22 @@ pub fn create(folder: io.Folder, snapshot: [u8]) {
 
 // Replaces the journal with one that has only this snapshot. A crash leaves one or the other.
 pub fn replace_with(folder: io.Folder, snapshot: [u8]) -> Journal {
-  claim if succeeds { result.snapshot == snapshot and result.entries.size == 0 }
+  claim if succeeds {
+    result.contents.snapshot == snapshot and result.contents.entries.size == 0
+  }
+
   claim if succeeds {
     any io.Folder.save(parent, to, data, _, durable) returned _ {
       parent.name == folder.name
         and to == file_name
         and durable
-        and data == frames.encode(result.salt, snapshot)
+        and data == frames.encode(result.contents.salt, snapshot)
     }
   }
 
   salt = new_salt()
   folder.save(file_name, frames.encode(salt, snapshot))
-  file = open_file(folder)
-  Journal { file, salt, snapshot_end: frames.frame_size(snapshot), snapshot: proof_only(snapshot) }
+  Journal { file: open_file(folder), contents: Contents(salt, snapshot, []) }
 }
 
 // Opens a journal that has just these frames. Any entries among them have to be vouched for.
@@ -53,13 +69,7 @@ pub fn reopen(folder: io.Folder, found: Frames) -> Journal {
 
   // The last run may have ended before it synced the file's name, or the removal of a failed write.
   file.sync()
-  Journal {
-    file,
-    salt: found.salt,
-    snapshot_end: frames.frame_size(found.first),
-    snapshot: proof_only(found.first),
-    entries: proof_only(found.rest),
-  }
+  Journal { file, contents: Contents(found.salt, found.first, found.rest) }
 }
 
 // The file has its own lock, which a command on a copy that's made with hard links may be holding.
@@ -74,69 +84,66 @@ pub fn Journal.append(edit self, entry: [u8]) {
   claim if succeeds {
     @file.synced_size == @file.size
       and io.Appender.add returned _
-      and @file.added == old @file.added + frames.encode(@salt, entry)
+      and @file.added == old @file.added + frames.encode(@contents.salt, entry)
   }
 
   claim if succeeds {
-    @snapshot == old @snapshot and @entries == old @entries + [entry]
+    @contents.snapshot == old @contents.snapshot
+      and @contents.entries == old @contents.entries + [entry]
   }
 
-  @file.add(frames.encode(@salt, entry))
+  @file.add(frames.encode(@contents.salt, entry))
   @file.sync()
-  @entries = proof_only(@entries + [entry])
+  @contents.entries = proof_only(@contents.entries + [entry])
 }
 
 // Fails if another program has replaced the file, or changed its size. Any call of an Appender
 // checks that, and this one has nothing to write.
 pub fn Journal.fail_if_changed(edit self) { @file.sync() }
 
-pub fn Journal.has_entries(self) -> Bool { @file.size > @snapshot_end }
+pub fn Journal.has_entries(self) -> Bool { @file.size > @contents.snapshot_end }
 
 // Waiting until the entries outweigh the snapshot keeps the cost of snapshots in proportion.
 pub fn Journal.is_due_for_snapshot(self, min_entry_bytes: Size) -> Bool {
-  @file.size - @snapshot_end >= max(@snapshot_end, min_entry_bytes)
+  @file.size - @contents.snapshot_end >= max(@contents.snapshot_end, min_entry_bytes)
 }
 
-// What a run remembers of a journal while others may use the file.
-pub unique type Paused {
-  bookmark: io.Bookmark?,
-  salt: u64,
-  snapshot_end: Size,
-  pub readonly snapshot: ProofOnly<List<u8>>,
-  pub readonly entries: ProofOnly<List<List<u8>>>,
-}
-
-pub fn Journal.pause(take self, folder: io.Folder) -> Paused {
-  Journal { file, salt, snapshot_end, snapshot, entries } = take self
-  vouching.vouch(folder, salt, file.synced_size)
-  Paused { bookmark: file.into_bookmark(), salt, snapshot_end, snapshot, entries }
+pub fn Journal.pause(take self, folder: io.Folder) -> Bookmark {
+  Journal { file, contents } = take self
+  vouching.vouch(folder, contents.salt, file.synced_size)
+  Bookmark { position: file.into_bookmark(), contents }
 }
 
 // Also returns the entries that other runs have added. Returns none if nobody vouches for those, or
 // if the file has changed in any other way.
-pub fn Paused.resume(take self, folder: io.Folder) -> (Journal, List<List<u8>>)? {
+pub fn Bookmark.resume(take self, folder: io.Folder) -> (Journal, List<List<u8>>)? {
   claim if succeeds and result is some((resumed, added)) {
-    resumed.snapshot == old @snapshot and resumed.entries == old @entries + added
+    resumed.contents.snapshot == old @contents.snapshot
+      and resumed.contents.entries == old @contents.entries + added
   }
 
   // Opening an Appender would create it.
   if not folder.exists(file_name) { return none }
 
-  Paused { bookmark, salt, snapshot_end, snapshot, entries } = take self
-  var file = open_file(folder, bookmark)
+  Bookmark { position, contents } = take self
+  var file = open_file(folder, position)
 
   // Another journal can have the same inode, size and time, but it has its own salt.
-  if frames.salt_of(try file.file.read_exact(0, frames.header_size)) != salt { return none }
+  if frames.salt_of(try file.file.read_exact(0, frames.header_size)) != contents.salt {
+    return none
+  }
+
   added: List<List<u8>> = match file.change {
     :same => []
-    :grown(from) if vouching.is_vouched_for(folder, salt, file.size) => {
+    :grown(from) if vouching.is_vouched_for(folder, contents.salt, file.size) => {
       file.sync()  // As in `reopen`, a failed write may have been removed since.
-      try entries_from(file, from, salt)
+      try entries_from(file, from, contents.salt)
     }
     :grown(_) | :other => return none
   }
 
-  (Journal { file, salt, snapshot_end, snapshot, entries: proof_only(entries + added) }, added)
+  grown = Contents { ..contents, entries: proof_only(contents.entries + added) }
+  (Journal { file, contents: grown }, added)
 }
 
 // Returns none unless the rest of the file is whole frames.

@@ -8,7 +8,7 @@ fn load(take folder: io.Folder, take lock: io.Lock, min_entry_bytes: Size) -> Da
     any frames.decode(_) returned found {
       every original: Engine {
         if stands_for(found.first, found.rest, original) {
-          result.engine.has_records_of(original) and result.is_saved()
+          result.state.engine.has_records_of(original) and result.is_saved()
         }
       }
     }
@@ -45,7 +45,7 @@ fn load(take folder: io.Folder, take lock: io.Lock, min_entry_bytes: Size) -> Da
     journal.reopen(folder, found)
   }
 
-  Database { engine, journal: opened, folder, min_entry_bytes, lock }
+  Database { journal: opened, state: State { engine, folder, min_entry_bytes }, lock }
 }
 
 // What an interrupted run wrote may read back without being on the disk, so nothing may be built on

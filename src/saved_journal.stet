@@ -52,18 +52,22 @@ spec fn is_entry_between(entry: [u8], before: Engine, after: Engine) -> Bool {
 }
 
 // Whether what has been written to the journal stands for the engine as it is now.
-spec fn Database.is_saved(self) -> Bool { stands_for(@journal.snapshot, @journal.entries, @engine) }
+spec fn Database.is_saved(self) -> Bool {
+  stands_for(@journal.contents.snapshot, @journal.contents.entries, @state.engine)
+}
 
-spec fn Paused.is_saved(self) -> Bool { stands_for(@journal.snapshot, @journal.entries, @engine) }
+spec fn Paused.is_saved(self) -> Bool {
+  stands_for(@bookmark.contents.snapshot, @bookmark.contents.entries, @state.engine)
+}
 
 // Whether its journal has gained just these entries since the pause, and its engine their changes.
 spec fn Database.has_caught_up_from(self, paused: Paused, added: [List<u8>]) -> Bool {
-  @journal.snapshot == paused.journal.snapshot
-    and @journal.entries == paused.journal.entries + added
-    and (added.size > 0 or identical(@engine, paused.engine))
+  @journal.contents.snapshot == paused.bookmark.contents.snapshot
+    and @journal.contents.entries == paused.bookmark.contents.entries + added
+    and (added.size > 0 or identical(@state.engine, paused.state.engine))
     and every stages: Stages {
-      if stages.lead_from(paused.engine, added) {
-        @engine.has_records_of(stages.engines[added.size])
+      if stages.lead_from(paused.state.engine, added) {
+        @state.engine.has_records_of(stages.engines[added.size])
           and (@is_saved() or not paused.is_saved())
       }
     }
