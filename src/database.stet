@@ -91,27 +91,7 @@ pub fn Paused.resume(take self) -> Database {
   lock = take_turn(state.folder)
   if @bookmark.resume(state.folder) is some((opened, added))
       and catch_up(edit state.engine, added.map(entry => entry[..])) {
-    prove every stages: Stages {
-      if (old self).is_saved() and stages.lead_from(old @state.engine, added) {
-        stands_for(opened.contents.snapshot, opened.contents.entries, state.engine)
-      }
-    } by {
-      journal_catches_up(
-        opened.contents.snapshot,
-        old @bookmark.contents.entries,
-        added,
-        old @state.engine,
-        stages,
-        added.size,
-      )
-      journal_stays(
-        opened.contents.snapshot,
-        opened.contents.entries,
-        stages.engines[added.size],
-        state.engine,
-      )
-    }
-
+    proof catching_up_stays_saved(old self, added, state.engine)
     return Database { journal: opened, state, lock }
   }
 

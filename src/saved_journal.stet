@@ -106,6 +106,23 @@ proof fn journal_grows(
   }
 }
 
+// If a paused run's journal stood for its engine, it still does once both have the added entries.
+proof fn catching_up_stays_saved(paused: Paused, added: [List<u8>], caught_up: Engine) {
+  spec written = paused.bookmark.contents
+  claim every stages: Stages {
+    if paused.is_saved()
+        and stages.lead_from(paused.state.engine, added)
+        and caught_up.has_records_of(stages.engines[added.size]) {
+      stands_for(written.snapshot, written.entries + added, caught_up)
+    }
+  } by {
+    journal_catches_up(
+      written.snapshot, written.entries, added, paused.state.engine, stages, added.size,
+    )
+    journal_stays(written.snapshot, written.entries + added, stages.engines[added.size], caught_up)
+  }
+}
+
 proof fn journal_catches_up(
   snapshot: [u8],
   entries: [[u8]],
